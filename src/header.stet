@@ -1,0 +1,68 @@
+// The header, which says which pages make up the timeline. Replacing it is what commits an edit.
+must only panic explicitly
+
+import ./page { Child, Height, Link, PageNumber, page_size }
+import ./clips { Length, Samples }
+
+// The file begins with two copies of the header, and the other pages follow.
+pub const header_pages = 2
+
+// The most rows that a node may have. With at least 4, half of that is still a real branch.
+pub type Fanout = Int where 4 <= it <= page.max_rows
+
+pub data Root { height: Height, child: Child }
+
+pub data Header {
+  fanout: Fanout,
+  edits: Size = 0,  // how many have been saved since the file was created
+  page_count: PageNumber = header_pages,
+  root: Root? = none,  // An empty timeline has no tree.
+  free_list: Link? = none,
+} where page_count >= header_pages
+
+const magic = 0x656e_696c_656d_6974  // "timeline"
+const version = 1
+const checksum_at = page_size - 4
+
+pub fn Header.samples(self) -> Samples { @root?.child.samples else 0 }
+
+// Whether this looks like a header of this version, even a damaged one.
+pub fn is_recognized(bytes: [u8]) -> Bool {
+  page.unpack(bytes) is [header.magic, header.version, ..]
+}
+
+pub fn encode(header: Header) -> List<u8> {
+  var words: List<Int> = [magic, version, header.fanout, header.edits, header.page_count]
+  words.extend(link_words(header.root?.child.link))
+  words.extend([header.root?.height else 0, header.samples()])
+  words.extend(link_words(header.free_list))
+
+  var bytes = page.pack(words)
+  bytes.store_le32(checksum_at, page.checksum(bytes[..checksum_at]))
+  bytes
+}
+
+// Page 0 is a header, so it can stand for no link.
+fn link_words(link: Link?) -> [Int; 2] {
+  if link is some(found) { [found.page, found.checksum] } else { [0, 0] }
+}
+
+// Returns none if the bytes are torn or damaged.
+pub fn decode(bytes: [u8]) -> Header? {
+  if bytes.size != page_size or not is_recognized(bytes) { return none }
+  if bytes.load_le32(checksum_at) != page.checksum(bytes[..checksum_at]) { return none }
+
+  [_, _, fanout, edits, count, root, root_sum, height, samples, free, free_sum, ..] =
+    page.unpack(bytes) else return none
+  page_count = try PageNumber.of(count)
+  if page_count < header_pages { return none }
+
+  var header = Header { fanout: try Fanout.of(fanout), edits: try Size.of(edits), page_count }
+  if root != 0 {
+    child = Child { link: try Link.from_numbers(root, root_sum), samples: try Length.of(samples) }
+    header.root = Root { height: try Height.of(height), child }
+  }
+
+  if free != 0 { header.free_list = try Link.from_numbers(free, free_sum) }
+  header
+}

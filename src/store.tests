@@ -1,0 +1,111 @@
+import system { FakeDisk }
+import ./clips { Clip }
+import ./header { Root }
+import ./page { Child }
+
+with Fs, Disk, FileInfo, FileControl = FakeDisk.new()
+
+// Commits a timeline of one clip, whose recording is the number of the edit. It takes turns between
+// two pages, so each commit writes over the version before last.
+fn commit_next() {
+  store = open_to_edit("t")
+  edits = store.header.edits + 1
+  number = header_pages + (edits - 1) % 2
+  bytes = page.encode(:leaf(List.filled(170, Clip { recording: edits, start: 0, length: 1 })))
+  child = Child { link: Link { page: number, checksum: page.checksum(bytes) }, samples: 170 }
+  page_count = max(store.header.page_count, number + 1)
+  next = Header { fanout: 170, edits, page_count, root: Root { height: 0, child } }
+  _ = store.commit([NewPage { number, bytes }], next)
+}
+
+fn succeeds_in_committing() -> Bool {
+  commit_next() catch _ { return false }
+  true
+}
+
+// Returns the number of edits that the file has, having checked that it has the last one's page.
+fn saved_edits() -> Int {
+  var store = open_to_read("t")
+  root = store.header.root else return 0
+  leaf = store.read(root.child.link)
+  expect leaf is :leaf(rows) and rows[0].recording == store.header.edits
+  store.header.edits
+}
+
+fn create_with_edits(count: Int) {
+  create("t", 170)
+  for _ in 0..count { commit_next() }
+}
+
+test "a commit is there after a power cut" {
+  create_with_edits(3)
+  Disk.restart(0)
+  expect saved_edits() == 3
+}
+
+test "a power cut that garbles what's being written leaves the old version or the new" {
+  create_with_edits(2)
+  Fs.garbles_torn_writes = true
+  Disk.power_loss_after = each(0..9)
+  is_acknowledged = succeeds_in_committing()
+  Disk.restart(each(0..12))
+  expect saved_edits() == 3 or (saved_edits() == 2 and not is_acknowledged)
+}
+
+test "a failed write or sync, and then a power cut during the next run, lose nothing" {
+  earlier = each(0, 2)
+  create_with_edits(earlier)
+  Fs.garbles_torn_writes = true
+  Fs.failing_changes = [each(0..8)]
+  _ = succeeds_in_committing()
+  Fs.failing_changes = []
+  if each(false, true) { Disk.drop_cache() }
+
+  seen = saved_edits()
+  Disk.power_loss_after = each(0..10)
+  is_acknowledged = succeeds_in_committing()
+  Disk.restart(each(0..4))
+  expect if is_acknowledged {
+    saved_edits() == seen + 1
+  } else {
+    earlier <= saved_edits() <= seen + 1
+  }
+}
+
+test "only a failure of the last step leaves a commit in doubt" {
+  create_with_edits(2)
+  Fs.syncs_before_failure = each(0, 1)
+  expect commit_next() fails io.Error { .. }
+  expect saved_edits() == 2
+
+  Fs.syncs_before_failure = none
+  commit_next()
+  Fs.syncs_before_failure = 2
+  expect commit_next() fails InDoubt { .. }
+}
+
+test "either copy of the header is enough, and the next commit mends the other" {
+  create_with_edits(2)
+  damaged = each(main_copy, spare_copy)
+  Fs.files["t"][damaged * page_size + 30] ^= 1
+  expect saved_edits() == 2
+
+  commit_next()
+  Fs.files["t"][(1 - damaged) * page_size + 30] ^= 1
+  expect saved_edits() == 3
+
+  Fs.files["t"][damaged * page_size + 30] ^= 1
+  expect saved_edits() fails Damage.no_header
+}
+
+test "a changed page, a short file and someone else's file are refused" {
+  create_with_edits(1)
+  Fs.files["t"][2 * page_size + 30] ^= 1
+  expect saved_edits() fails Damage.at_page(2, :checksum)
+
+  Fs.files["t"].truncate(3 * page_size - 1)
+  expect saved_edits() fails Damage.cut_short
+
+  Fs.files["t"] = List.filled(each(0, 3 * page_size), u8('x'))
+  expect commit_next() fails Damage.not_a_timeline
+}
