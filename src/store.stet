@@ -16,6 +16,9 @@ pub table Fault | message: LogLine {
   outside       | "is linked to, but isn't one of the file's pages"
   checksum      | "doesn't match its checksum"
   malformed     | "isn't a valid page"
+  misplaced     | "isn't the kind of page that belongs there"
+  overfull      | "has too many entries"
+  wrong_total   | "doesn't have the number of samples that's recorded for it"
 }
 
 pub Damage is Shown {
