@@ -1,0 +1,87 @@
+// The engine's calls. Each one opens the file, waits for its turn, does its work and closes it.
+import ./clips { Clip, Length, Samples, Source, max_samples }
+import ./draft { Draft, PagesTouched }
+import ./node { Subtree }
+import ./store { Store }
+import ./tree { Tree }
+
+pub type Edit = | insert(position: Samples, clip: Clip)
+
+pub type Refusal = past_end(length: Samples) | too_long
+
+pub Refusal is Shown {
+  fn text(self) -> LogLine {
+    match self {
+      :past_end(length) => "that's past the end of the timeline, whose length is {length}"
+      :too_long => "the timeline would be longer than {max_samples} samples"
+    }
+  }
+}
+
+// The edit at this index can't be made, so none of them was.
+pub data Refused { index: Size, reason: Refusal }
+
+pub data Saved { edits: Size, samples: Samples, pages: PagesTouched }
+
+// Returns the reason that an edit can't be made to a timeline of this length, if there's one.
+fn refusal(change: Edit, length: Samples) -> Refusal? {
+  match change {
+    :insert(position, _) if position > length => :past_end(length)
+    :insert(_, clip) if clip.length > max_samples - length => :too_long
+    else => none
+  }
+}
+
+spec fn growth(change: Edit) -> Int {
+  match change {
+    :insert(_, clip) => clip.length
+  }
+}
+
+// Makes the edits in order, and saves all of them or none. They're durable when it returns.
+pub fn apply(path: Path, changes: [Edit]) -> Saved {
+  claim if succeeds { Store.commit returned _ }
+
+  var next = Draft(store.open_to_edit(path))
+  edited = make_edits(edit next, saved_tree(next.file), changes)
+  root = tree.save(edit next, edited)
+  edits = next.file.header.edits + changes.size
+  Saved { edits, samples: tree.length(edited), pages: next.commit(root, edits) }
+}
+
+fn make_edits(edit next: Draft, take start: Tree, changes: [Edit]) -> Tree {
+  // The timeline's length changes by exactly what's inserted and cut.
+  claim if succeeds {
+    tree.length(result) == tree.length(old start) + changes.sum(change => growth(change))
+  }
+
+  var current = start
+  for index, change in changes {
+    invariant tree.length(current)
+      == tree.length(old start) + changes[..index].sum(done => growth(done))
+
+    if refusal(change, tree.length(current)) is some(reason) { fail Refused { index, reason } }
+    current = match change {
+      :insert(position, clip) => tree.insert(edit next, current, position, clip)
+    }
+  }
+
+  current
+}
+
+fn saved_tree(file: Store) -> Tree { file.header.root.map(root => Subtree.of_root(root)) }
+
+pub fn source_at(path: Path, position: Samples) -> (Source, PagesTouched) {
+  var file = store.open_to_read(path)
+  root = saved_tree(file) else fail Refusal.past_end(0)
+  if position >= root.samples { fail Refusal.past_end(root.samples) }
+  source = root.source_at(edit file, position)
+  (source, PagesTouched { read: file.pages_read, written: 0 })
+}
+
+// Returns every clip, in order.
+pub fn all_clips(path: Path) -> List<Clip> {
+  var file = store.open_to_read(path), found = List<Clip>()
+  if saved_tree(file) is some(root) { root.collect_clips(edit file, edit found) }
+  found
+}

@@ -1,0 +1,80 @@
+import random
+import system { FakeDisk }
+import ./header { Fanout }
+
+with Fs, Disk, FileInfo, FileControl = FakeDisk.new()
+
+// The model is a list with one item for each sample of the timeline.
+type Model { samples: List<Source> = [] }
+
+fn Model.apply(edit self, change: Edit) {
+  match change {
+    :insert(position, clip) => for offset in 0..clip.length {
+      @samples.insert(position + offset, Source {
+        recording: clip.recording,
+        sample: clip.start + offset,
+      })
+    }
+  }
+}
+
+fn played(path: Path) -> List<Source> {
+  all_clips(path).flat_map(clip => List.filled_by(clip.length, at => Source {
+    recording: clip.recording,
+    sample: clip.start + at,
+  }))
+}
+
+// Clips are short, so that edits often land on a boundary.
+fn random_edit(edit rng: random.Rng, length: Size) -> Edit {
+  clip = Clip { recording: rng.below(1000), start: rng.below(1000), length: 1 + rng.below(4) }
+  :insert(rng.below(length + 1), clip)
+}
+
+// A small fanout makes a tall tree from few clips.
+type SmallFanout = Fanout where it <= 7
+
+test "random edits agree with a list of samples" (seed: u64, fanout: SmallFanout) {
+  var rng = random.new(seed), model = Model {}
+  store.create("t", fanout)
+  for _ in 0..20 {
+    var changes = List<Edit>()
+    for _ in 0..(if rng.below(3) == 0 { 30 } else { 1 }) {
+      change = random_edit(edit rng, model.samples.size)
+      model.apply(change)
+      changes.push(change)
+    }
+
+    expect apply("t", changes).samples == model.samples.size
+    expect played("t") == model.samples
+  }
+
+  for _ in 0..min(model.samples.size, 20) {
+    position = rng.below(model.samples.size)
+    expect source_at("t", position).0 == model.samples[position]
+  }
+
+  expect source_at("t", model.samples.size) fails Refusal.past_end(_)
+}
+
+fn one_sample(recording: Int) -> Clip { Clip { recording, start: 0, length: 1 } }
+
+test "a refused edit leaves the file as it was, without the edits before it" {
+  store.create("t", 4)
+  _ = apply("t", [:insert(0, one_sample(1))])
+  before = copy Fs.files["t"]
+  expect apply("t", [:insert(1, one_sample(2)), :insert(3, one_sample(3))]) fails Refused {
+    index: 1,
+    reason: :past_end(2),
+  }
+
+  expect Fs.files["t"] == before
+}
+
+test "a timeline can be as long as an Int allows, and no longer" {
+  store.create("t", 4)
+  _ = apply("t", [:insert(0, Clip { recording: 1, start: 9, length: max_samples - 9 })])
+  for at in 0..9 { _ = apply("t", [:insert(at << 59, one_sample(2))]) }
+  expect source_at("t", max_samples - 1).0 == Source { recording: 1, sample: max_samples - 1 }
+  expect apply("t", [:insert(0, one_sample(3))]) fails Refused { index: 0, reason: :too_long }
+}

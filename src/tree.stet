@@ -1,0 +1,146 @@
+// Edits of the counted tree. An edit loads the nodes on its path, changes them in memory, and
+// rebalances on its way back up. Saving then writes each loaded node to a new page.
+import ./clips { Clip, Samples, duration }
+import ./draft { Draft }
+import ./header { Root }
+import ./node { Node, Subtree, find_child, samples_in, total }
+import ./page { Child, Page }
+
+// The whole tree, which is none if the timeline is empty.
+pub type Tree = Subtree?
+
+pub fn length(tree: Tree) -> Samples { tree?.samples else 0 }
+
+pub fn insert(edit next: Draft, take tree: Tree, position: Samples, clip: Clip) -> Tree {
+  proved require position <= length(tree)
+  claim if succeeds { length(result) == length(old tree) + clip.length }
+
+  root = tree else return Subtree.loaded(0, :leaf([clip]))
+  fit_root(edit next, insert_below(edit next, root, position, clip))
+}
+
+// The result may have too many rows, which is for its parent to mend.
+fn insert_below(edit next: Draft, take tree: Subtree, position: Samples, clip: Clip) -> Subtree {
+  proved require position <= tree.samples
+  claim if succeeds { result.samples == old tree.samples + clip.length }
+
+  height = tree.height
+  var contents = open(edit next, tree)
+  match edit contents {
+    :leaf(rows) => clips.insert(edit rows, position, clip)
+    :branch(children) => {
+      // The clip goes with the sample before it, so one at the very end has a child to go in.
+      (index, start) = find_child(children, max(position - 1, 0))
+      child = children.remove(index)
+      children.insert(index, insert_below(edit next, child, position - start, clip))
+      rebalance(edit next, edit children)
+    }
+  }
+
+  Subtree.loaded(height, contents)
+}
+
+// Returns a subtree's top node, in order to change it.
+fn open(edit next: Draft, take tree: Subtree) -> Node {
+  claim if succeeds { samples_in(result) == old tree.samples }
+
+  (height, samples) = (tree.height, tree.samples)
+  match take tree.into_body() {
+    :loaded(contents) => contents
+    :stored(link) => node.read(edit next.file, link, height, samples)
+  }
+}
+
+// A node that's still stored hasn't changed, so it's the right size.
+fn is_overfull(tree: Subtree, fanout: Int) -> Bool {
+  tree.body is :loaded(contents) and contents.rows() > fanout
+}
+
+// Splits each child that has too many rows.
+fn rebalance(edit next: Draft, edit children: List<Subtree>) {
+  claim if succeeds { total(children) == total(old children) }
+
+  fanout = next.file.header.fanout
+  var index: Size = 0
+  while index < children.size {
+    invariant total(children) == total(old children)
+
+    if is_overfull(children[index], fanout) {
+      (left, right) = halve(edit next, children.remove(index))
+      children.insert(index, right)
+      children.insert(index, left)
+    } else {
+      index += 1
+    }
+  }
+}
+
+fn halve(edit next: Draft, take tree: Subtree) -> (Subtree, Subtree) {
+  claim if succeeds { result.0.samples + result.1.samples == old tree.samples }
+
+  height = tree.height
+  var left = open(edit next, tree)
+  right: Node = match edit left {
+    :leaf(rows) => :leaf(rows.split_off(rows.size / 2))
+    :branch(children) => :branch(children.split_off(children.size / 2))
+  }
+
+  (Subtree.loaded(height, left), Subtree.loaded(height, right))
+}
+
+// Adds a level above a root that has too many rows.
+fn fit_root(edit next: Draft, take root: Subtree) -> Subtree {
+  claim if succeeds { result.samples == old root.samples }
+
+  if not is_overfull(root, next.file.header.fanout) { return root }
+  height = root.height + 1
+  var children: List<Subtree> = [root]
+  rebalance(edit next, edit children)
+  Subtree.loaded(height, :branch(children))
+}
+
+// Adds a page to the draft for each node that was loaded.
+pub fn save(edit next: Draft, tree: Tree) -> Root? {
+  claim if succeeds { (result?.child.samples else 0) == length(tree) }
+
+  root = try tree
+  Root { height: root.height, child: save_below(edit next, root) }
+}
+
+spec fn samples_on(contents: Page) -> Int {
+  match contents {
+    :leaf(rows) => duration(rows)
+    :branch(_, children) => children.sum(child => child.samples)
+    :free_list(_) => 0
+  }
+}
+
+fn save_below(edit next: Draft, tree: Subtree) -> Child {
+  claim if succeeds { result.samples == tree.samples }
+
+  link = match tree.body {
+    :stored(unchanged) => unchanged
+    :loaded(contents) => next.add(to_page(edit next, tree.height, contents))
+  }
+
+  Child { link, samples: tree.samples }
+}
+
+fn to_page(edit next: Draft, height: page.Height, contents: Node) -> Page {
+  // The rows that go on a page add up to the total that its parent has for it.
+  claim if succeeds { samples_on(result) == samples_in(contents) }
+
+  match contents {
+    :leaf(rows) => :leaf(rows)
+    :branch(children) => {
+      var saved = List<Child>()
+      for index, child in children {
+        invariant saved.sum(row => row.samples) == total(children[..index])
+
+        saved.push(save_below(edit next, child))
+      }
+
+      :branch(height, saved)
+    }
+  }
+}
