@@ -19,6 +19,8 @@ type Command =
   | create(file: cli.File, Create)
   // insert LENGTH samples of a recording, from its sample START on
   | insert(file: cli.File, position: Samples, recording: Recording, start: Samples, length: Length)
+  // remove LENGTH samples, and close the gap
+  | cut(file: cli.File, position: Samples, length: Length)
   // print the recording and the sample that play at a position
   | at(file: cli.File, position: Samples)
   // print each clip's position, recording, start and length
@@ -47,6 +49,7 @@ fn run(options: Options) {
       clip = Clip.from_numbers(recording, start, length) else fail ClipOutOfRange {}
       save_edits(file.path(), [:insert(position, clip)], options.stats)
     }
+    :cut(file, position, length) => save_edits(file.path(), [:cut(position, length)], options.stats)
     :at(file, position) => {
       (source, pages) = timeline.source_at(file.path(), position)
       Console.print("recording {source.recording} sample {source.sample}")

@@ -35,6 +35,17 @@ test "an insert splits the clip that it lands in, and the rest slides along" {
   })
 }
 
+test "a cut closes the gap, and may take everything" {
+  with_episode(() => {
+    expect output("cut ep 10 30") == "samples 70 edits 2\n"
+    expect output("list ep") == "0 1 0 10\n10 1 40 60\n"
+    expect output("at ep 9") == "recording 1 sample 9\n"
+    expect output("at ep 10") == "recording 1 sample 40\n"
+    expect output("cut ep 0 70") == "samples 0 edits 3\n"
+    expect output("list ep") == ""
+  })
+}
+
 test "nothing plays in a new timeline" {
   with_episode(() => {
     expect output("create new") == ""
@@ -50,11 +61,13 @@ test "a position past the end, or a number out of range, is refused" {
     past_end = failure(1, "that's past the end of the timeline, whose length is 100")
     expect run_command("at ep 100") == past_end
     expect run_command("insert ep 101 2 0 1") == past_end
+    expect run_command("cut ep 1 100") == past_end
+    expect run_command("cut ep 9223372036854775807 9223372036854775807") == past_end
     expect run_command("insert ep 0 2 0 9223372036854775807")
       == failure(1, "the timeline would be longer than 9223372036854775807 samples")
     expect run_command("insert ep 0 2 9223372036854775807 1")
       == failure(2, "START + LENGTH can't be over 9223372036854775807")
-    for bad in ["at ep -1", "at ep x", "insert ep 0 2 0 0", "create new --fanout 3"] {
+    for bad in ["at ep -1", "at ep x", "cut ep 5 0", "insert ep 0 2 0 0", "create new --fanout 3"] {
       expect run_command(bad).exit_code == 2
     }
 

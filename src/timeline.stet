@@ -5,7 +5,7 @@ import ./node { Subtree }
 import ./store { Store }
 import ./tree { Tree }
 
-pub type Edit = | insert(position: Samples, clip: Clip)
+pub type Edit = insert(position: Samples, clip: Clip) | cut(position: Samples, length: Length)
 
 pub type Refusal = past_end(length: Samples) | too_long
 
@@ -28,6 +28,7 @@ fn refusal(change: Edit, length: Samples) -> Refusal? {
   match change {
     :insert(position, _) if position > length => :past_end(length)
     :insert(_, clip) if clip.length > max_samples - length => :too_long
+    :cut(position, count) if count > length - position => :past_end(length)
     else => none
   }
 }
@@ -35,6 +36,7 @@ fn refusal(change: Edit, length: Samples) -> Refusal? {
 spec fn growth(change: Edit) -> Int {
   match change {
     :insert(_, clip) => clip.length
+    :cut(_, length) => -length
   }
 }
 
@@ -63,6 +65,7 @@ fn make_edits(edit next: Draft, take start: Tree, changes: [Edit]) -> Tree {
     if refusal(change, tree.length(current)) is some(reason) { fail Refused { index, reason } }
     current = match change {
       :insert(position, clip) => tree.insert(edit next, current, position, clip)
+      :cut(position, length) => tree.cut(edit next, current, position, position + length)
     }
   }
 

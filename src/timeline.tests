@@ -15,6 +15,7 @@ fn Model.apply(edit self, change: Edit) {
         sample: clip.start + offset,
       })
     }
+    :cut(position, length) => @samples = @samples[..position] + @samples[position + length..]
   }
 }
 
@@ -27,6 +28,12 @@ fn played(path: Path) -> List<Source> {
 
 // Clips are short, so that edits often land on a boundary.
 fn random_edit(edit rng: random.Rng, length: Size) -> Edit {
+  if length > 0 and rng.below(4) == 0 {
+    position = rng.below(length)
+    longest = if rng.below(10) == 0 { length - position } else { min(length - position, 5) }
+    return :cut(position, 1 + rng.below(longest))
+  }
+
   clip = Clip { recording: rng.below(1000), start: rng.below(1000), length: 1 + rng.below(4) }
   :insert(rng.below(length + 1), clip)
 }
@@ -77,4 +84,38 @@ test "a timeline can be as long as an Int allows, and no longer" {
   for at in 0..9 { _ = apply("t", [:insert(at << 59, one_sample(2))]) }
   expect source_at("t", max_samples - 1).0 == Source { recording: 1, sample: max_samples - 1 }
   expect apply("t", [:insert(0, one_sample(3))]) fails Refused { index: 0, reason: :too_long }
+}
+
+// Creates a timeline in which clip number n is the first `length` samples of recording n.
+fn create_numbered(fanout: Fanout, count: Size, length: Length) {
+  store.create("t", fanout)
+  _ = apply("t", List.filled_by(count, n => :insert(n * length, Clip {
+    recording: n,
+    start: 0,
+    length,
+  })))
+}
+
+test "every possible cut of a tree of four levels" {
+  create_numbered(4, 24, 2)
+  saved = copy Fs.files["t"]
+  whole = played("t")
+  from = each(0..48)
+  for to in from + 1..=48 {
+    Fs.files["t"] = saved
+    _ = apply("t", [:cut(from, to - from)])
+    expect played("t") == whole[..from] + whole[to..]
+  }
+}
+
+test "a cut of any size touches a few pages on each level" (seed: u64) {
+  create_numbered(4, 3000, 2)
+  var rng = random.new(seed), length = 6000
+  while length > 0 {
+    levels = (store.open_to_read("t").header.root?.height else 0) + 1
+    position = rng.below(length)
+    saved = apply("t", [:cut(position, 1 + rng.below(length - position))])
+    expect saved.pages.read <= 2 + 4 * levels and saved.pages.written <= 3 + 4 * levels
+    length = saved.samples
+  }
 }

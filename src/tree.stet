@@ -40,6 +40,53 @@ fn insert_below(edit next: Draft, take tree: Subtree, position: Samples, clip: C
   Subtree.loaded(height, contents)
 }
 
+// Removes the samples from `from` up to, but not including, `to`.
+pub fn cut(edit next: Draft, take tree: Tree, from: Samples, to: Samples) -> Tree {
+  proved require from < to <= length(tree)
+  claim if succeeds { length(result) == length(old tree) - (to - from) }
+
+  root = try tree
+  if to - from == root.samples { return none }
+  fit_root(edit next, cut_below(edit next, root, from, to))
+}
+
+// Only the children that a cut's two ends fall in are opened. Those between them are dropped
+// unread, which is why a huge cut costs no more than a small one. The result may have any number of
+// rows from one up, which is for its parent to mend.
+fn cut_below(edit next: Draft, take tree: Subtree, from: Samples, to: Samples) -> Subtree {
+  proved require from < to <= tree.samples and to - from < tree.samples
+  claim if succeeds { result.samples == old tree.samples - (to - from) }
+
+  height = tree.height
+  match take open(edit next, tree) {
+    :leaf(rows) => {
+      var kept = rows
+      clips.cut(edit kept, from, to)
+      Subtree.loaded(height, :leaf(kept))
+    }
+    :branch(children) => {
+      spec all = children
+      var kept = List<Subtree>(), start: Samples = 0
+      for index, child in take children {
+        invariant start == total(all[..index])
+        invariant total(kept) == start - (min(start, to) - min(start, from))
+
+        end = start + child.samples
+        if end <= from or to <= start {
+          kept.push(child)
+        } else if start < from or to < end {
+          kept.push(cut_below(edit next, child, max(from, start) - start, min(to, end) - start))
+        }
+
+        start = end
+      }
+
+      rebalance(edit next, edit kept)
+      Subtree.loaded(height, :branch(kept))
+    }
+  }
+}
+
 // Returns a subtree's top node, in order to change it.
 fn open(edit next: Draft, take tree: Subtree) -> Node {
   claim if succeeds { samples_in(result) == old tree.samples }
@@ -56,7 +103,12 @@ fn is_overfull(tree: Subtree, fanout: Int) -> Bool {
   tree.body is :loaded(contents) and contents.rows() > fanout
 }
 
-// Splits each child that has too many rows.
+fn is_underfull(tree: Subtree, fanout: Int) -> Bool {
+  tree.body is :loaded(contents) and contents.rows() < fanout / 2
+}
+
+// Splits each child that has too many rows, and joins each that has too few to a neighbor. An only
+// child has no neighbor yet. Its parent is then underfull too, and `join` mends them both.
 fn rebalance(edit next: Draft, edit children: List<Subtree>) {
   claim if succeeds { total(children) == total(old children) }
 
@@ -69,6 +121,11 @@ fn rebalance(edit next: Draft, edit children: List<Subtree>) {
       (left, right) = halve(edit next, children.remove(index))
       children.insert(index, right)
       children.insert(index, left)
+    } else if is_underfull(children[index], fanout) and children.size > 1 {
+      if index == children.size - 1 { index -= 1 }
+      left = children.remove(index)
+      right = children.remove(index)
+      children.insert(index, join(edit next, left, right))
     } else {
       index += 1
     }
@@ -88,10 +145,27 @@ fn halve(edit next: Draft, take tree: Subtree) -> (Subtree, Subtree) {
   (Subtree.loaded(height, left), Subtree.loaded(height, right))
 }
 
-// Adds a level above a root that has too many rows.
+fn join(edit next: Draft, take left: Subtree, take right: Subtree) -> Subtree {
+  claim if succeeds { result.samples == old left.samples + old right.samples }
+
+  height = left.height
+  match take (open(edit next, left), open(edit next, right)) {
+    (:leaf(first), :leaf(second)) => Subtree.loaded(height, :leaf(first + second))
+    (:branch(first), :branch(second)) => {
+      var children = first + second
+      rebalance(edit next, edit children)
+      Subtree.loaded(height, :branch(children))
+    }
+    else => panic("neighbors have the same height")
+  }
+}
+
+// Removes the levels at the top that have only one child, and adds one above a root that has too
+// many rows.
 fn fit_root(edit next: Draft, take root: Subtree) -> Subtree {
   claim if succeeds { result.samples == old root.samples }
 
+  if root.body is :loaded(:branch([only])) { return fit_root(edit next, only) }
   if not is_overfull(root, next.file.header.fanout) { return root }
   height = root.height + 1
   var children: List<Subtree> = [root]

@@ -21,3 +21,5 @@ expect 0 'samples 48500 edits 2' insert ep 1000 2 7000 500
 expect 0 'recording 2 sample 7499' at ep 1499
 expect 0 'recording 1 sample 1000' at ep 1500
 expect 1 '' at ep 48500
+expect 0 'samples 47700 edits 3' cut ep 900 800
+expect 0 'recording 1 sample 1200' at ep 900
