@@ -1,6 +1,7 @@
 // The `timeline` command, which README.md describes.
 import cli
 import io
+import ./checker
 import ./clips { Clip, Length, Recording, Samples }
 import ./draft { PagesTouched }
 import ./header { Fanout }
@@ -27,6 +28,8 @@ type Command =
   | list(file: cli.File)
   // print the timeline's length and its number of edits
   | info(file: cli.File)
+  // check every page and every total
+  | check(file: cli.File)
 
 data Create {
   fanout: Fanout = page.max_rows,  // the most entries in a page of the tree, from 4 to 170
@@ -60,6 +63,7 @@ fn run(options: Options) {
       saved = store.open_to_read(file.path()).header
       Console.print("samples {saved.samples()} edits {saved.edits}")
     }
+    :check(file) => print_report(checker.check(file.path()))
   }
 }
 
@@ -80,6 +84,11 @@ fn print_clips(found: [Clip]) {
     Console.print("{position} {clip.recording} {clip.start} {clip.length}")
     position += clip.length
   }
+}
+
+fn print_report(report: checker.Report) {
+  tree = "samples {report.samples} clips {report.clips} levels {report.levels}"
+  Console.print("ok {tree} pages {report.tree_pages}")
 }
 
 fn main() -> u8 {

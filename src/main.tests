@@ -1,5 +1,7 @@
 // These tests run the real main on a simulated machine.
-import server/scenarios { CommandResult, read_file, run_command, set_disk_fault }
+import server/scenarios {
+  CommandResult, read_file, read_file_bytes, run_command, set_disk_fault, write_file,
+}
 
 with scenarios
 
@@ -83,6 +85,19 @@ test "no command makes a file by accident, or writes over someone else's" {
     expect run_command("insert notes 0 1 0 1")
       == failure(3, "the file isn't a timeline that this version can read")
     expect read_file("notes") == "not a timeline\n"
+  })
+}
+
+test "a damaged page is reported by every command that needs it" {
+  with_episode(() => {
+    expect output("check ep") == "ok samples 100 clips 1 levels 1 pages 1\n"
+    var bytes = read_file_bytes("ep") else panic("the file was made")
+    bytes[2 * 4096 + 16] ^= 1
+    write_file("ep", bytes)
+    for command in ["check ep", "at ep 0", "list ep", "insert ep 0 2 0 1", "cut ep 0 1"] {
+      expect run_command(command)
+        == failure(3, "the file is damaged: page 2 doesn't match its checksum")
+    }
   })
 }
 

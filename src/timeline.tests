@@ -1,5 +1,6 @@
 import random
 import system { FakeDisk }
+import ./checker
 import ./header { Fanout }
 
 with Fs, Disk, FileInfo, FileControl = FakeDisk.new()
@@ -54,6 +55,7 @@ test "random edits agree with a list of samples" (seed: u64, fanout: SmallFanout
 
     expect apply("t", changes).samples == model.samples.size
     expect played("t") == model.samples
+    expect checker.check("t").samples == model.samples.size
   }
 
   for _ in 0..min(model.samples.size, 20) {
@@ -100,11 +102,13 @@ test "every possible cut of a tree of four levels" {
   create_numbered(4, 24, 2)
   saved = copy Fs.files["t"]
   whole = played("t")
+  expect checker.check("t").levels == 4
   from = each(0..48)
   for to in from + 1..=48 {
     Fs.files["t"] = saved
     _ = apply("t", [:cut(from, to - from)])
     expect played("t") == whole[..from] + whole[to..]
+    expect checker.check("t") succeeds
   }
 }
 
@@ -112,7 +116,7 @@ test "a cut of any size touches a few pages on each level" (seed: u64) {
   create_numbered(4, 3000, 2)
   var rng = random.new(seed), length = 6000
   while length > 0 {
-    levels = (store.open_to_read("t").header.root?.height else 0) + 1
+    levels = checker.check("t").levels
     position = rng.below(length)
     saved = apply("t", [:cut(position, 1 + rng.below(length - position))])
     expect saved.pages.read <= 2 + 4 * levels and saved.pages.written <= 3 + 4 * levels

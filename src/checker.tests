@@ -1,0 +1,67 @@
+// These tests build files by hand, with valid checksums, as only a bug in the engine could.
+import system { FakeDisk }
+import ./clips { Clip, Length }
+import ./header { Header, Root }
+import ./page { Child, Link, Page }
+import ./store { NewPage }
+
+with Fs, Disk, FileInfo, FileControl = FakeDisk.new()
+
+type Builder { pages: List<NewPage> = [] }
+
+fn Builder.add(edit self, contents: Page) -> Link {
+  new = NewPage { number: 2 + @pages.size, bytes: page.encode(contents) }
+  @pages.push(new)
+  Link { page: new.number, checksum: page.checksum(new.bytes) }
+}
+
+// Adds a leaf whose clips have one sample each.
+fn Builder.leaf(edit self, count: Length) -> Child {
+  clip = Clip { recording: 1, start: 0, length: 1 }
+  Child { link: @add(:leaf(List.filled(count, clip))), samples: count }
+}
+
+// Adds a root over these leaves, saves the file and checks it.
+fn Builder.check(edit self, leaves: List<Child>) -> Report {
+  child = Child { link: @add(:branch(1, leaves)), samples: leaves.sum(leaf => leaf.samples) }
+  saved = Header { fanout: 4, page_count: 2 + @pages.size, root: Root { height: 1, child } }
+  store.create("t", 4)
+  _ = store.open_to_edit("t").commit(@pages, saved)
+  check("t")
+}
+
+test "a sound file is counted" {
+  var file = Builder {}
+  expect file.check([file.leaf(2), file.leaf(4)])
+    == Report { samples: 6, clips: 6, levels: 2, tree_pages: 3 }
+}
+
+test "a wrong total is found, even if the totals above it agree with it" {
+  var file = Builder {}
+  expect file.check([file.leaf(2), Child { ..file.leaf(4), samples: 5 }]) fails Damage.at_page(
+    3,
+    :wrong_total,
+  )
+}
+
+test "a leaf that's under half full is found" {
+  var file = Builder {}
+  expect file.check([file.leaf(2), file.leaf(1)]) fails Damage.at_page(3, :underfull)
+}
+
+test "a root with one child is found" {
+  var file = Builder {}
+  expect file.check([file.leaf(2)]) fails Damage.at_page(3, :underfull)
+}
+
+test "a page with two parents is found" {
+  var file = Builder {}
+  leaf = file.leaf(2)
+  expect file.check([leaf, leaf]) fails Damage.at_page(2, :used_twice)
+}
+
+test "a link to a header, or past the end, is found" {
+  var file = Builder {}
+  stray = Child { link: Link { page: each(1, 4), checksum: 0 }, samples: 2 }
+  expect file.check([file.leaf(2), stray]) fails Damage.at_page(_, :outside)
+}
