@@ -1,11 +1,19 @@
 // Checks a whole file. `node.read` checks each node against its parent, and this adds the rules
 // that need a view of every page.
 import io
-import ./node { Node, Subtree }
-import ./page { PageNumber }
+import ./free_space
+import ./header { header_pages }
+import ./node { Subtree }
+import ./page { Free, Link, PageNumber }
 import ./store { Damage, Store }
 
-pub data Report { samples: Int = 0, clips: Int = 0, levels: Int = 0, tree_pages: Int = 0 }
+pub data Report {
+  samples: Int = 0,
+  clips: Int = 0,
+  levels: Int = 0,
+  tree_pages: Int = 0,
+  free_pages: Int = 0,
+}
 
 type Checker { file: Store, is_seen: List<Bool>, report: Report = Report {} }
 
@@ -22,6 +30,11 @@ pub fn check(path: Path) -> Report {
     checker.visit_tree(Subtree.of_root(root), if root.height == 0 { 1 } else { 2 })
   }
 
+  if saved.free_list is some(top) { checker.visit_free_space(top) }
+  for number in header_pages..saved.page_count {
+    if not checker.is_seen[number] { fail Damage.at_page(number, :lost) }
+  }
+
   checker.report
 }
 
@@ -35,6 +48,21 @@ fn Checker.visit_tree(edit self, tree: Subtree, min_rows: Int) {
   match contents {
     :leaf(rows) => @report.clips += rows.size
     :branch(children) => for child in children { @visit_tree(child, @file.header.fanout / 2) }
+  }
+}
+
+// The free list may be a long chain, so this doesn't recurse.
+fn Checker.visit_free_space(edit self, top: Link) {
+  var pending: List<Free> = [:bundle(top)]
+  while pending.pop() is some(entry) {
+    @report.free_pages += 1
+    match entry {
+      :single(number) => @mark_seen(number)
+      :bundle(link) => {
+        @mark_seen(link.page)
+        pending.append(free_space.open_bundle(edit @file, link))
+      }
+    }
   }
 }
 

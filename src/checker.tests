@@ -7,7 +7,7 @@ import ./store { NewPage }
 
 with Fs, Disk, FileInfo, FileControl = FakeDisk.new()
 
-type Builder { pages: List<NewPage> = [] }
+type Builder { pages: List<NewPage> = [], free_list: Link? = none }
 
 fn Builder.add(edit self, contents: Page) -> Link {
   new = NewPage { number: 2 + @pages.size, bytes: page.encode(contents) }
@@ -24,7 +24,8 @@ fn Builder.leaf(edit self, count: Length) -> Child {
 // Adds a root over these leaves, saves the file and checks it.
 fn Builder.check(edit self, leaves: List<Child>) -> Report {
   child = Child { link: @add(:branch(1, leaves)), samples: leaves.sum(leaf => leaf.samples) }
-  saved = Header { fanout: 4, page_count: 2 + @pages.size, root: Root { height: 1, child } }
+  root = Root { height: 1, child }
+  saved = Header { fanout: 4, page_count: 2 + @pages.size, root, free_list: @free_list }
   store.create("t", 4)
   _ = store.open_to_edit("t").commit(@pages, saved)
   check("t")
@@ -64,4 +65,24 @@ test "a link to a header, or past the end, is found" {
   var file = Builder {}
   stray = Child { link: Link { page: each(1, 4), checksum: 0 }, samples: 2 }
   expect file.check([file.leaf(2), stray]) fails Damage.at_page(_, :outside)
+}
+
+test "the pages below a branch that was cut count as free" {
+  var file = Builder {}
+  dropped = file.add(:branch(1, [file.leaf(2), file.leaf(2)]))
+  file.free_list = file.add(:free_list([:bundle(dropped)]))
+  expect file.check([file.leaf(2), file.leaf(2)]).free_pages == 4
+}
+
+test "a page that's both free and in the tree is found" {
+  var file = Builder {}
+  leaf = file.leaf(2)
+  file.free_list = file.add(:free_list([:single(leaf.link.page)]))
+  expect file.check([leaf, file.leaf(2)]) fails Damage.at_page(2, :used_twice)
+}
+
+test "a page that's neither is found" {
+  var file = Builder {}
+  _ = file.leaf(2)
+  expect file.check([file.leaf(2), file.leaf(2)]) fails Damage.at_page(2, :lost)
 }

@@ -1,27 +1,55 @@
 // A commit that's being put together. Nothing reaches the file until it's complete.
-import ./header { Root }
-import ./page { Link, Page, PageNumber }
+import ./free_space { FreeSpace }
+import ./header { Header, Root }
+import ./page { Free, Link, Page, PageNumber, max_rows }
 import ./store { NewPage, Store }
 
-pub type Draft { pub file: Store, page_count: PageNumber, pages: List<NewPage> = [] }
+pub type Draft { pub file: Store, space: FreeSpace, pages: List<NewPage> = [] }
 
 pub data PagesTouched { read: Int, written: Int }
 
-pub fn Draft.new(take file: Store) -> Draft { Draft { page_count: file.header.page_count, file } }
+pub fn Draft.new(take file: Store) -> Draft { Draft { space: FreeSpace(file.header), file } }
+
+// Frees pages of the saved timeline, for later commits to use.
+pub fn Draft.release(edit self, entry: Free) { @space.release(entry) }
 
 // Gives a page a place in the file that the saved timeline doesn't use.
-pub fn Draft.add(edit self, contents: Page) -> Link {
-  number = @page_count
-  @page_count += 1
+pub fn Draft.add(edit self, contents: Page) -> Link { @put(@space.allocate(edit @file), contents) }
+
+fn Draft.put(edit self, number: PageNumber, contents: Page) -> Link {
   bytes = page.encode(contents)
   link = Link { page: number, checksum: page.checksum(bytes) }
   @pages.push(NewPage { number, bytes })
   link
 }
 
+// Adds the pages of the free list, and returns the top one. Each of the others is the first entry
+// of the page above it.
+fn Draft.add_free_list(edit self) -> Link? {
+  if @space.entry_count() == 0 { return none }
+
+  // Finding a page for the list changes the list, so they're all found before any is filled.
+  var numbers = List<PageNumber>()
+  while numbers.is_empty() or numbers.size * (max_rows - 1) + 1 < @space.entry_count() {
+    numbers.push(@space.allocate(edit @file))
+  }
+
+  entries = @space.entries()
+  var top: Link? = none, saved: Size = 0
+  for number in numbers {
+    below: List<Free> = if top is some(link) { [:bundle(link)] } else { [] }
+    batch = entries[saved..].first_items(max_rows - below.size)
+    top = @put(number, :free_list(below + batch))
+    saved += batch.size
+  }
+
+  top
+}
+
 // `edits` is the number of edits that the file has had, with these.
 pub fn Draft.commit(take self, root: Root?, edits: Size) -> PagesTouched {
-  next = header.Header { ..@file.header, edits, root, page_count: @page_count }
+  free_list = @add_free_list()
+  next = Header { ..@file.header, edits, root, free_list, page_count: @space.page_count }
   read = @file.pages_read
   PagesTouched { read, written: @file.commit(@pages, next) }
 }

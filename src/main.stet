@@ -88,7 +88,7 @@ fn print_clips(found: [Clip]) {
 
 fn print_report(report: checker.Report) {
   tree = "samples {report.samples} clips {report.clips} levels {report.levels}"
-  Console.print("ok {tree} pages {report.tree_pages}")
+  Console.print("ok {tree} pages {report.tree_pages} free {report.free_pages}")
 }
 
 fn main() -> u8 {

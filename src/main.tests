@@ -90,7 +90,7 @@ test "no command makes a file by accident, or writes over someone else's" {
 
 test "a damaged page is reported by every command that needs it" {
   with_episode(() => {
-    expect output("check ep") == "ok samples 100 clips 1 levels 1 pages 1\n"
+    expect output("check ep") == "ok samples 100 clips 1 levels 1 pages 1 free 0\n"
     var bytes = read_file_bytes("ep") else panic("the file was made")
     bytes[2 * 4096 + 16] ^= 1
     write_file("ep", bytes)

@@ -21,6 +21,7 @@ pub table Fault | message: LogLine {
   wrong_total   | "doesn't have the number of samples that's recorded for it"
   underfull     | "has too few entries"
   used_twice    | "is used twice"
+  lost          | "is neither in the tree nor free"
 }
 
 pub Damage is Shown {

@@ -46,6 +46,7 @@ test "random edits agree with a list of samples" (seed: u64, fanout: SmallFanout
   var rng = random.new(seed), model = Model {}
   store.create("t", fanout)
   for _ in 0..20 {
+    (headers, before) = (copy Fs.files["t"][..2 * 4096], copy model.samples)
     var changes = List<Edit>()
     for _ in 0..(if rng.below(3) == 0 { 30 } else { 1 }) {
       change = random_edit(edit rng, model.samples.size)
@@ -56,6 +57,10 @@ test "random edits agree with a list of samples" (seed: u64, fanout: SmallFanout
     expect apply("t", changes).samples == model.samples.size
     expect played("t") == model.samples
     expect checker.check("t").samples == model.samples.size
+
+    // A crash just before the new header would have left the old timeline whole.
+    Fs.files["crashed"] = headers + Fs.files["t"][2 * 4096..]
+    expect played("crashed") == before and checker.check("crashed").samples == before.size
   }
 
   for _ in 0..min(model.samples.size, 20) {
@@ -112,14 +117,50 @@ test "every possible cut of a tree of four levels" {
   }
 }
 
-test "a cut of any size touches a few pages on each level" (seed: u64) {
+// An edit opens and rewrites up to four nodes on each level: the two ends of a cut, and a neighbor
+// of each. To place them, it may read one freed branch for each, and one more for each level. The
+// rest is for the headers and the free list.
+fn is_few(pages: PagesTouched, levels: Int) -> Bool {
+  pages.read <= 6 + 9 * levels and pages.written <= 5 + 4 * levels
+}
+
+test "a cut of any size, and the edits that reuse its space, touch few pages" (seed: u64) {
   create_numbered(4, 3000, 2)
+  levels = checker.check("t").levels
   var rng = random.new(seed), length = 6000
   while length > 0 {
-    levels = checker.check("t").levels
     position = rng.below(length)
     saved = apply("t", [:cut(position, 1 + rng.below(length - position))])
-    expect saved.pages.read <= 2 + 4 * levels and saved.pages.written <= 3 + 4 * levels
+    expect is_few(saved.pages, levels)
+    if length == 6000 { expect saved.pages.read <= 2 + 4 * levels }  // Nothing is free yet.
     length = saved.samples
   }
+
+  for count in 0..50 {
+    expect is_few(apply("t", [:insert(rng.below(count + 1), one_sample(count))]).pages, levels)
+  }
+}
+
+test "the space that a cut frees is used again" {
+  create_numbered(4, 500, 1)
+  size = Fs.files["t"].size
+  for _ in 0..20 {
+    _ = apply("t", [:cut(0, 500)])
+    _ = apply("t", List.filled_by(500, n => :insert(n, one_sample(n))))
+  }
+
+  // Branches that were cut can't be reused by the commit that opens them, so some slack is needed.
+  expect Fs.files["t"].size < 2 * size
+}
+
+test "small edits don't make the file grow" {
+  create_numbered(4, 500, 1)
+  var sizes = List<Size>()
+  for round in 0..100 {
+    _ = apply("t", [:cut(250, 1)])
+    _ = apply("t", [:insert(250, one_sample(round))])
+    sizes.push(Fs.files["t"].size)
+  }
+
+  expect sizes[99] == sizes[2]
 }

@@ -2,6 +2,7 @@
 // rebalances on its way back up. Saving then writes each loaded node to a new page.
 import ./clips { Clip, Samples, duration }
 import ./draft { Draft }
+import ./free_space
 import ./header { Root }
 import ./node { Node, Subtree, find_child, samples_in, total }
 import ./page { Child, Page }
@@ -46,7 +47,11 @@ pub fn cut(edit next: Draft, take tree: Tree, from: Samples, to: Samples) -> Tre
   claim if succeeds { length(result) == length(old tree) - (to - from) }
 
   root = try tree
-  if to - from == root.samples { return none }
+  if to - from == root.samples {
+    discard(edit next, root)
+    return none
+  }
+
   fit_root(edit next, cut_below(edit next, root, from, to))
 }
 
@@ -76,6 +81,8 @@ fn cut_below(edit next: Draft, take tree: Subtree, from: Samples, to: Samples) -
           kept.push(child)
         } else if start < from or to < end {
           kept.push(cut_below(edit next, child, max(from, start) - start, min(to, end) - start))
+        } else {
+          discard(edit next, child)
         }
 
         start = end
@@ -87,14 +94,26 @@ fn cut_below(edit next: Draft, take tree: Subtree, from: Samples, to: Samples) -
   }
 }
 
-// Returns a subtree's top node, in order to change it.
+// Frees a subtree's pages without reading any. A loaded node's page was freed when it was opened.
+fn discard(edit next: Draft, tree: Subtree) {
+  match tree.body {
+    :stored(link) => next.release(free_space.whole_subtree(tree.height, link))
+    :loaded(:branch(children)) => for child in children { discard(edit next, child) }
+    :loaded(:leaf(_)) => {}
+  }
+}
+
+// Returns a subtree's top node, in order to change it. It'll be saved on another page.
 fn open(edit next: Draft, take tree: Subtree) -> Node {
   claim if succeeds { samples_in(result) == old tree.samples }
 
   (height, samples) = (tree.height, tree.samples)
   match take tree.into_body() {
     :loaded(contents) => contents
-    :stored(link) => node.read(edit next.file, link, height, samples)
+    :stored(link) => {
+      next.release(:single(link.page))
+      node.read(edit next.file, link, height, samples)
+    }
   }
 }
 

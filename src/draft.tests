@@ -1,0 +1,29 @@
+import system { FakeDisk }
+import ./checker
+
+with Fs, Disk, FileInfo, FileControl = FakeDisk.new()
+
+// Commits this many pages that nothing uses, and frees them.
+fn commit_free_pages(count: Int) {
+  var next = Draft(store.open_to_edit("t"))
+  for _ in 0..count {
+    next.release(:single(next.add(:free_list([:single(2)])).page))
+  }
+
+  _ = next.commit(none, 1)
+}
+
+fn is_all_free() -> Bool {
+  checker.check("t").free_pages == Fs.files["t"].size / 4096 - 2
+}
+
+test "no page is lost where the free list just fills one page or two" {
+  store.create("t", 4)
+  commit_free_pages(each(168, 169, 170, 171, 172, 338, 339, 340, 341))
+  expect is_all_free()
+
+  for count in [0, 1, 2, 169, 170, 171, 0] {
+    commit_free_pages(count)
+    expect is_all_free()
+  }
+}

@@ -1,0 +1,66 @@
+// Keeps track of the pages that the timeline doesn't use.
+//
+// Free space is a stack, whose entries are single pages and bundles. A bundle is a branch that was
+// cut, or a page of the stack itself. It's only opened when its turn comes to be reused, so freeing
+// a subtree takes one entry and no reads, however large it is.
+import ./header { Header }
+import ./page { Free, Height, Link, PageNumber }
+import ./store { Damage, Store }
+
+pub type FreeSpace {
+  // What was already free under the saved header, so this commit may write over it.
+  reusable: List<Free>,
+  // What this commit frees. A crash would bring back the saved header, which still needs these.
+  released: List<Free> = [],
+  pub readonly page_count: PageNumber,
+}
+
+pub fn FreeSpace.new(saved: Header) -> FreeSpace {
+  reusable: List<Free> = if saved.free_list is some(link) { [:bundle(link)] } else { [] }
+  FreeSpace { reusable, page_count: saved.page_count }
+}
+
+// The entry for a stored subtree, with all of its pages.
+pub fn whole_subtree(height: Height, link: Link) -> Free {
+  if height == 0 { :single(link.page) } else { :bundle(link) }
+}
+
+// Returns what a bundle holds, apart from its own page.
+pub fn open_bundle(edit file: Store, link: Link) -> List<Free> {
+  match take file.read(link) {
+    :free_list(entries) => entries
+    :branch(height, children) => children.map(child => whole_subtree(height - 1, child.link))
+    :leaf(_) => fail Damage.at_page(link.page, :misplaced)
+  }
+}
+
+pub fn FreeSpace.release(edit self, entry: Free) { @released.push(entry) }
+
+// Returns a page that this commit may write.
+pub fn FreeSpace.allocate(edit self, edit file: Store) -> PageNumber {
+  // The file only grows when there's nothing left to reuse.
+  claim @page_count == old @page_count or @reusable.is_empty()
+
+  while @reusable.pop() is some(entry) {
+    match entry {
+      :single(number) => {
+        file.check_number(number)
+        return number
+      }
+      :bundle(link) => {
+        @reusable.append(open_bundle(edit file, link))
+
+        // The saved header's free list leads through this page, so it can't be reused just yet.
+        @release(:single(link.page))
+      }
+    }
+  }
+
+  @page_count += 1
+  @page_count - 1
+}
+
+pub fn FreeSpace.entry_count(self) -> Int { @reusable.size + @released.size }
+
+// The stack for the next commit, from the bottom up.
+pub fn FreeSpace.entries(self) -> List<Free> { @reusable + @released }
