@@ -25,7 +25,7 @@ fn Builder.leaf(edit self, count: Length) -> Child {
 fn Builder.check(edit self, leaves: List<Child>) -> Report {
   child = Child { link: @add(:branch(1, leaves)), samples: leaves.sum(leaf => leaf.samples) }
   root = Root { height: 1, child }
-  saved = Header { fanout: 4, page_count: 2 + @pages.size, root, free_list: @free_list }
+  saved = Header { fanout: 4, edits: 1, page_count: 2 + @pages.size, root, free_list: @free_list }
   store.create("t", 4)
   _ = store.open_to_edit("t").commit(@pages, saved)
   check("t")

@@ -10,7 +10,7 @@ fn commit_free_pages(count: Int) {
     next.release(:single(next.add(:free_list([:single(2)])).page))
   }
 
-  _ = next.commit(none, 1)
+  _ = next.commit(none, next.file.header.edits + 1)
 }
 
 fn is_all_free() -> Bool {

@@ -6,6 +6,7 @@ import ./clips { Clip, Length, Recording, Samples }
 import ./draft { PagesTouched }
 import ./header { Fanout }
 import ./page
+import ./script { Script }
 import ./store
 import ./timeline { Edit }
 
@@ -22,6 +23,8 @@ type Command =
   | insert(file: cli.File, position: Samples, recording: Recording, start: Samples, length: Length)
   // remove LENGTH samples, and close the gap
   | cut(file: cli.File, position: Samples, length: Length)
+  // make the inserts and cuts on standard input, one to a line, and save all of them or none
+  | apply(file: cli.File)
   // print the recording and the sample that play at a position
   | at(file: cli.File, position: Samples)
   // print each clip's position, recording, start and length
@@ -44,6 +47,7 @@ const damaged = 3
 const in_doubt = 4
 
 data ClipOutOfRange {}
+data RefusedLine { number: Int, reason: timeline.Refusal }
 
 fn run(options: Options) {
   match options.command {
@@ -53,16 +57,14 @@ fn run(options: Options) {
       save_edits(file.path(), [:insert(position, clip)], options.stats)
     }
     :cut(file, position, length) => save_edits(file.path(), [:cut(position, length)], options.stats)
+    :apply(file) => apply_script(file.path(), options.stats)
     :at(file, position) => {
       (source, pages) = timeline.source_at(file.path(), position)
       Console.print("recording {source.recording} sample {source.sample}")
       if options.stats { print_stats(pages) }
     }
     :list(file) => print_clips(timeline.all_clips(file.path()))
-    :info(file) => {
-      saved = store.open_to_read(file.path()).header
-      Console.print("samples {saved.samples()} edits {saved.edits}")
-    }
+    :info(file) => print_info(file.path())
     :check(file) => print_report(checker.check(file.path()))
   }
 }
@@ -74,6 +76,21 @@ fn save_edits(path: Path, changes: [Edit], shows_stats: Bool) {
   saved = timeline.apply(path, changes)
   Console.print("samples {saved.samples} edits {saved.edits}")
   if shows_stats { print_stats(saved.pages) }
+}
+
+fn apply_script(path: Path, shows_stats: Bool) {
+  // All of the input is read before the file is locked, so a slow writer holds nobody up.
+  var input = Script()
+  io.each_stdin_line(line => input.add_line(line))
+  if input.edits.is_empty() { return print_info(path) }
+  save_edits(path, input.edits, shows_stats) catch timeline.Refused(e) {
+    fail RefusedLine { number: input.line_of_edit(e.index), reason: e.reason }
+  }
+}
+
+fn print_info(path: Path) {
+  saved = store.open_to_read(path).header
+  Console.print("samples {saved.samples()} edits {saved.edits}")
 }
 
 fn print_stats(pages: PagesTouched) { Log.line("pages read {pages.read} written {pages.written}") }
@@ -97,6 +114,8 @@ fn main() -> u8 {
     return match failure {
       timeline.Refusal(reason) => io.report(refused, "timeline: {reason}")
       timeline.Refused(e) => io.report(refused, "timeline: {e.reason}")
+      RefusedLine(e) => io.report(refused, "timeline: line {e.number}: {e.reason}")
+      script.BadLine(e) => io.report(unusable, "timeline: {e}")
       ClipOutOfRange(_) =>
         io.report(unusable, "timeline: START + LENGTH can't be over {clips.max_samples}")
       io.Error(e) => io.report(unusable, "timeline: {e}")

@@ -48,6 +48,25 @@ test "a cut closes the gap, and may take everything" {
   })
 }
 
+test "apply makes its edits in order, each on the result of the last" {
+  with_episode(() => {
+    expect run_command("apply ep", input: "insert 100 2 0 50\n\ncut 90 20\r\ninsert 0 3 7 1")
+      == CommandResult { stdout: "samples 131 edits 4\n" }
+    expect output("list ep") == "0 3 7 1\n1 1 0 90\n91 2 10 40\n"
+    expect output("apply ep") == "samples 131 edits 4\n"
+  })
+}
+
+test "one bad line keeps apply from making any edit" {
+  with_episode(() => {
+    expect run_command("apply ep", input: "cut 0 50\n\ncut 0 51\n")
+      == failure(1, "line 3: that's past the end of the timeline, whose length is 50")
+    unreadable = run_command("apply ep", input: "cut 0 50\ncut 0\n")
+    expect unreadable.exit_code == 2 and unreadable.stderr.starts_with("timeline: line 2: expected")
+    expect output("info ep") == "samples 100 edits 1\n"
+  })
+}
+
 test "nothing plays in a new timeline" {
   with_episode(() => {
     expect output("create new") == ""

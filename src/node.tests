@@ -20,7 +20,7 @@ fn save_tree(second: Page) -> Subtree {
   right = child(edit pages, second, 7)
   root = Root { height: 1, child: child(edit pages, :branch(1, [left, right]), 12) }
   store.create("t", 4)
-  _ = store.open_to_edit("t").commit(pages, Header { fanout: 4, page_count: 5, root })
+  _ = store.open_to_edit("t").commit(pages, Header { fanout: 4, edits: 1, page_count: 5, root })
   Subtree.of_root(root)
 }
 

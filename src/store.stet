@@ -98,6 +98,10 @@ pub fn Store.read(edit self, link: Link) -> Page {
 // Makes `next` the file's header, durably, and returns the number of pages written. The current
 // header mustn't lead to any of `pages`. After any failure but InDoubt, the timeline is as it was.
 pub fn Store.commit(take self, pages: [NewPage], next: Header) -> Int {
+  // Recovery tells the two copies apart by comparing them, so no two commits may have equal
+  // headers.
+  require next.edits > @header.edits
+
   // The new header takes effect only once the new pages and the spare copy have been synced.
   claim before Store.publish(_, published) {
     published == next and Store.stage(pages: pages, next: next) returned _

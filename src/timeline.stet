@@ -42,6 +42,7 @@ spec fn growth(change: Edit) -> Int {
 
 // Makes the edits in order, and saves all of them or none. They're durable when it returns.
 pub fn apply(path: Path, changes: [Edit]) -> Saved {
+  require not changes.is_empty()
   claim if succeeds { Store.commit returned _ }
 
   var next = Draft(store.open_to_edit(path))
