@@ -1,0 +1,56 @@
+#!/usr/bin/env python3
+# Runs the built program on a million clips, and counts the pages that single edits touch.
+import os
+import random
+import subprocess
+
+CLIPS = 1_000_000
+LENGTH = 4800
+
+
+def run(*arguments, lines=()):
+    command = [os.environ["PROGRAM"], "--stats", *map(str, arguments)]
+    return subprocess.run(command, input="".join(lines), capture_output=True, text=True, check=True)
+
+
+def touching(most_read, most_written, *arguments):
+    done = run(*arguments)
+    _, _, read, _, written = done.stderr.split()
+    assert int(read) <= most_read and int(written) <= most_written, (arguments, done.stderr)
+    return done.stdout
+
+
+def fill():
+    run("apply", "ep", lines=(f"insert {n * LENGTH} {n} 100 {LENGTH}\n" for n in range(CLIPS)))
+
+
+def expect_plays(position, original):
+    expected = f"recording {original // LENGTH} sample {100 + original % LENGTH}\n"
+    assert touching(5, 0, "at", "ep", position) == expected, position
+
+
+total = CLIPS * LENGTH
+rng = random.Random(1)
+run("create", "ep")
+fill()
+size = os.path.getsize("ep")
+assert run("check", "ep").stdout.startswith(f"ok samples {total} clips {CLIPS} levels 3 ")
+assert run("list", "ep").stdout == "".join(f"{n * LENGTH} {n} 100 {LENGTH}\n" for n in range(CLIPS))
+
+for _ in range(20):
+    boundary = rng.randrange(1, CLIPS) * LENGTH
+    expect_plays(boundary - 1, boundary - 1)
+    expect_plays(boundary, boundary)
+    touching(8, 10, "insert", "ep", boundary + 7, CLIPS, 0, 3)
+    touching(10, 10, "cut", "ep", boundary + 7, 3)
+
+# This cuts all but a few of some 12,000 pages.
+touching(16, 12, "cut", "ep", 1_000_001, total - 2_000_002)
+expect_plays(1_000_000, 1_000_000)
+expect_plays(1_000_001, total - 1_000_001)
+assert run("check", "ep").stdout.startswith("ok samples 2000002 ")
+
+touching(8, 6, "cut", "ep", 0, 2_000_002)
+fill()
+assert os.path.getsize("ep") < size * 1.02, "the space that was cut should have been reused"
+assert run("check", "ep").stdout.startswith(f"ok samples {total} ")
