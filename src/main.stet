@@ -10,6 +10,9 @@ import ./script { Script }
 import ./store
 import ./timeline { Edit }
 
+// Nothing writes to a timeline but a commit.
+claim never uses io.File.write_at except [store.Store.commit]
+
 // Keeps an episode's clips in a file. Positions and lengths are in samples, counted from 0.
 data Options {
   stats: Bool,  // say on standard error how many pages an edit or a lookup touched

@@ -103,15 +103,15 @@ pub fn Store.commit(take self, pages: [NewPage], next: Header) -> Int {
   require next.edits > @header.edits
 
   // The new header takes effect only once the new pages and the spare copy have been synced.
-  claim before Store.publish(_, published) {
-    published == next and Store.stage(pages: pages, next: next) returned _
+  claim before write_main_copy(_, written) {
+    written == old @header or (written == next and Store.stage(pages: pages, next: next) returned _)
   }
 
-  claim if succeeds { Store.publish returned _ }
+  claim if succeeds { write_main_copy(current: next) returned _ }
 
   repairs = @recover()
   @stage(pages, next)
-  @publish(next) catch cause { fail InDoubt { cause } }
+  write_main_copy(@file, next) catch cause { fail InDoubt { cause } }
   repairs + pages.size + header_pages
 }
 
@@ -132,6 +132,7 @@ fn Store.recover(self) -> Int {
 }
 
 fn Store.stage(self, pages: [NewPage], next: Header) {
+  claim if succeeds { io.File.write_at.calls.size == pages.size + 1 }
   claim if succeeds {
     after io.File.write_at(_, _, _) returned _ { io.File.sync returned _ }
   }
@@ -141,9 +142,8 @@ fn Store.stage(self, pages: [NewPage], next: Header) {
   @file.sync()
 }
 
-fn Store.publish(self, next: Header) { write_main_copy(@file, next) }
-
 fn write_main_copy(file: io.File, current: Header) {
+  claim if succeeds { io.File.write_at(at: main_copy * page_size) returned _ }
   claim if succeeds {
     after io.File.write_at(_, _, _) returned _ { io.File.sync returned _ }
   }

@@ -25,11 +25,22 @@ pub data Saved { edits: Size, samples: Samples, pages: PagesTouched }
 
 // Returns the reason that an edit can't be made to a timeline of this length, if there's one.
 fn refusal(change: Edit, length: Samples) -> Refusal? {
+  // An edit is refused only if it reaches past the end, or leaves too many samples to number.
+  claim (result is none) == (reach(change) <= length and length + growth(change) <= max_samples)
+
   match change {
     :insert(position, _) if position > length => :past_end(length)
     :insert(_, clip) if clip.length > max_samples - length => :too_long
     :cut(position, count) if count > length - position => :past_end(length)
     else => none
+  }
+}
+
+// How long a timeline has to be for an edit to land in it.
+spec fn reach(change: Edit) -> Int {
+  match change {
+    :insert(position, _) => position
+    :cut(position, length) => position + length
   }
 }
 
