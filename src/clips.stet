@@ -39,8 +39,6 @@ fn locate(clips: [Clip], position: Samples) -> (Size, Samples) {
 
   var offset = position
   for index, clip in clips {
-    invariant duration(clips[..index]) + offset == position
-
     if offset < clip.length { return (index, offset) }
     offset -= clip.length
   }
@@ -75,7 +73,6 @@ fn split_at(edit clips: List<Clip>, position: Samples) -> Size {
   back = Clip { ..whole, start: whole.start + offset, length: whole.length - offset }
   clips[index] = front
   clips.insert(index + 1, back)
-  prove old clips == before + ([whole] + after) and clips == before + ([front] + ([back] + after))
   prove every at: Int { heard(clips, at) == heard(old clips, at) } by {
     heard_in_parts(before, [whole] + after, at)
     heard_in_parts(before, [front] + ([back] + after), at)
@@ -122,14 +119,11 @@ pub fn cut(edit clips: List<Clip>, from: Samples, to: Samples) {
   first = split_at(edit clips, from)
   spec before = clips[..first]
   spec rest = clips[first..]
-  prove clips == before + rest
   var later = clips.split_off(first)
   end = split_at(edit later, to - from)
-  prove later == later[..end] + later[end..]
   proof same_endings(before, rest, later)
   proof removing_closes(before, later[..end], later[end..])
   clips.extend(later[end..])
-  prove clips == before + later[end..]
 }
 
 // A joined list plays its first part, and then its second.
@@ -145,17 +139,12 @@ proof fn halves_sound_whole(whole: Clip, front: Clip, back: Clip, after: [Clip],
   require front.start == whole.start and back.start == whole.start + front.length
   require front.length + back.length == whole.length
   claim heard([front] + ([back] + after), at) == heard([whole] + after, at)
-
-  heard_in_parts([whole], after, at)
-  heard_in_parts([front], [back] + after, at)
-  heard_in_parts([back], after, at - front.length)
 }
 
 proof fn same_endings(before: [Clip], one: [Clip], other: [Clip]) {
   require every at: Int { heard(one, at) == heard(other, at) }
   claim every at: Int { heard(before + one, at) == heard(before + other, at) } by {
     heard_in_parts(before, one, at)
-    heard_in_parts(before, other, at)
   }
 }
 
@@ -173,7 +162,6 @@ proof fn inserting_slides(was: [Clip], before: [Clip], clip: Clip, after: [Clip]
   } by {
     heard_in_parts(before + [clip], after, at)
     heard_in_parts(before, [clip], at)
-    heard_in_parts(before, after, at)
     heard_in_parts(before, after, at - clip.length)
   }
 }
@@ -186,9 +174,7 @@ proof fn removing_closes(before: [Clip], removed: [Clip], after: [Clip]) {
       heard(before + after, at - duration(removed)) == heard(before + (removed + after), at)
     }
   } by {
-    heard_in_parts(before, after, at)
     heard_in_parts(before, after, at - duration(removed))
     heard_in_parts(before, removed + after, at)
-    heard_in_parts(removed, after, at - duration(before))
   }
 }

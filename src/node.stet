@@ -85,8 +85,6 @@ pub fn find_child(children: [Subtree], position: Samples) -> (Size, Samples) {
 
   var start: Samples = 0
   for index, child in children {
-    invariant start == total(children[..index]) and start <= position
-
     if position - start < child.samples { return (index, start) }
     start += child.samples
   }

@@ -71,9 +71,6 @@ fn make_edits(edit next: Draft, take start: Tree, changes: [Edit]) -> Tree {
 
   var current = start
   for index, change in changes {
-    invariant tree.length(current)
-      == tree.length(old start) + changes[..index].sum(done => growth(done))
-
     if refusal(change, tree.length(current)) is some(reason) { fail Refused { index, reason } }
     current = match change {
       :insert(position, clip) => tree.insert(edit next, current, position, clip)

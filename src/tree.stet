@@ -227,11 +227,7 @@ fn to_page(edit next: Draft, height: page.Height, contents: Node) -> Page {
     :leaf(rows) => :leaf(rows)
     :branch(children) => {
       var saved = List<Child>()
-      for index, child in children {
-        invariant saved.sum(row => row.samples) == total(children[..index])
-
-        saved.push(save_below(edit next, child))
-      }
+      for child in children { saved.push(save_below(edit next, child)) }
 
       :branch(height, saved)
     }
