@@ -8,10 +8,29 @@
 ## Rules that must always hold
 1. Any position plays exactly the recording and sample that my edits put there, even on the first
    or last sample of a clip.
-2. An edit changes only what I asked for. Everything before it stays, and everything after it slides.
+2. An edit changes only what I asked for. What's before it stays, and what's after it slides.
 3. An edit that was acknowledged is never lost, and one that was interrupted is wholly there or
    wholly absent.
 4. Every total in the tree is the number of samples beneath it.
 5. An edit touches only a few pages for each level of the tree, however much it cuts.
 6. No page is used twice or lost, so the space that a cut frees is used again.
 7. A damaged file is reported, and is never played as if it were sound.
+
+## Other rules
+- A position on a boundary belongs to the clip that begins there. Nothing plays at the timeline's
+  length, but a clip can be inserted there.
+- An insert or a cut has at least one sample. A cut past the end is refused, and not shortened.
+- Clips are never joined, even if a cut brings two halves of one back together.
+- A timeline's length, and a clip's start plus its length, are at most 2^63 - 1.
+- Only `create` makes a file, and it never replaces one. Its `--fanout` sets the most entries in a
+  node. The default of 170 fills a page, and a smaller one makes a tall tree from few clips.
+- `apply` skips blank lines, and counts each other line as an edit. With none, it prints what `info`
+  does. It holds its input and the pages that it changes in memory, as `list` does the clips.
+- The file never shrinks. Freed pages are reused before it grows, from the next command on.
+- An edit that was interrupted may show in `info`, and still be undone by a power cut before the
+  next edit is saved.
+- One unreadable copy of the header isn't damage, since a power cut can leave that. The other copy
+  is used, and the next edit rewrites both.
+- A command only notices damage in the pages that it reads. `check` reads all that matter, stops at
+  the first fault and repairs nothing.
+- If output is lost, the exit code is 101, or 141 for a closed pipe. An edit has been saved by then.
