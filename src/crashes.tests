@@ -33,6 +33,7 @@ table Change  | arguments: Str | input: Str = "" {
 }
 
 test "whatever fails, an edit is wholly present or absent" {
+  set_time_limit(120s)
   change = each(Change.all)
   with_episode(() => check_all_or_nothing(change.arguments, input: change.input, reads: reads))
 }
