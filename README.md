@@ -55,8 +55,8 @@ Proved:
 - In a branch, the search picks the child that has the position.
 - Every total that an edit works out is the sum of the entries directly beneath it, and the
   timeline's length changes by exactly what's inserted and cut.
-- An edit is refused with code 1 exactly if it reaches past the end or makes the timeline too long,
-  going by the length that the tree records.
+- The rule that refuses an edit does so exactly if it reaches past the end, or makes the timeline
+  too long.
 - A commit writes its new main header only after it has written and synced its other pages, and an
   edit is acknowledged only after that header has been synced too.
 
