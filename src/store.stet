@@ -88,6 +88,10 @@ pub fn Store.check_number(self, number: PageNumber) {
 }
 
 pub fn Store.read(edit self, link: Link) -> Page {
+  claim if succeeds {
+    @pages_read == old @pages_read + io.File.read_exact.calls.size
+  }
+
   @check_number(link.page)
   bytes = @file.read_exact(link.page * page_size, page_size) else fail Damage.cut_short
   @pages_read += 1
@@ -108,6 +112,7 @@ pub fn Store.commit(take self, pages: [NewPage], next: Header) -> Int {
   }
 
   claim if succeeds { write_main_copy(current: next) returned _ }
+  claim if succeeds { result == io.File.write_at.calls.size }
 
   repairs = @recover()
   @stage(pages, next)

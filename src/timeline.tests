@@ -1,5 +1,5 @@
 import random
-import system { FakeDisk }
+import system { FakeDisk, OpenFile }
 import ./checker
 import ./header { Fanout }
 
@@ -117,6 +117,51 @@ test "every possible cut of a tree of four levels" {
   }
 }
 
+// Counts the pages that reach the disk, so that the engine's own counters play no part.
+type Meter { pages: PagesTouched = PagesTouched { read: 0, written: 0 } }
+
+Meter is Disk {
+  fn read_at(edit self, file: OpenFile, at: Int, edit into: [u8]) -> Disk.read_at {
+    @pages.read += into.size.ceil_div(4096)
+    Disk.read_at(file, at, edit into)
+  }
+
+  fn write_at(edit self, file: OpenFile, at: Int, bytes: [u8]) -> Disk.write_at {
+    @pages.written += bytes.size.ceil_div(4096)
+    Disk.write_at(file, at, bytes)
+  }
+
+  forward open, open_like, open_to_change, open_above, save_target, draft, draft_in_turn, draft_like
+  forward create_to_replace, publish, copy_range, read_at_yielding, sync, sync_yielding, resize
+  forward reserve, truncate_and_reopen, size, stat_file, lock, is_locked, sync_parent, unlink
+  forward keep_open, free_space, close, real_path
+}
+
+// Makes an edit, and expects it to report just the pages that the disk saw.
+fn measured(change: Edit) -> Saved {
+  var meter = Meter {}
+  saved = with Disk = edit meter { apply("t", [change]) }
+  expect saved.pages == meter.pages
+  saved
+}
+
+test "a lookup reads the two headers and one page on each level" {
+  create_numbered(4, 24, 2)
+  var meter = Meter {}
+  (_, pages) = with Disk = edit meter { source_at("t", each(0, 23, 47)) }
+  expect pages == meter.pages and pages == PagesTouched { read: 2 + 4, written: 0 }
+}
+
+test "an edit counts its pages whether or not it first rewrites the main header" {
+  create_numbered(4, 1, 10)
+  is_spare_torn = each(false, true)
+  if is_spare_torn { Fs.files["t"][4096 + 30] ^= 1 }
+
+  // It writes a leaf, a free list and both headers.
+  expect measured(:cut(0, 1)).pages
+    == PagesTouched { read: 3, written: if is_spare_torn { 4 } else { 5 } }
+}
+
 // An edit opens and rewrites up to four nodes on each level: the two ends of a cut, and a neighbor
 // of each. To place them, it may read one freed branch for each, and one more for each level. The
 // rest is for the headers and the free list.
@@ -130,14 +175,14 @@ test "a cut of any size, and the edits that reuse its space, touch few pages" (s
   var rng = random.new(seed), length = 6000
   while length > 0 {
     position = rng.below(length)
-    saved = apply("t", [:cut(position, 1 + rng.below(length - position))])
+    saved = measured(:cut(position, 1 + rng.below(length - position)))
     expect is_few(saved.pages, levels)
     if length == 6000 { expect saved.pages.read <= 2 + 4 * levels }  // Nothing is free yet.
     length = saved.samples
   }
 
   for count in 0..50 {
-    expect is_few(apply("t", [:insert(rng.below(count + 1), one_sample(count))]).pages, levels)
+    expect is_few(measured(:insert(rng.below(count + 1), one_sample(count))).pages, levels)
   }
 }
 
