@@ -13,6 +13,12 @@ import ./timeline { Edit }
 // Nothing writes to a timeline but a commit.
 claim never uses io.File.write_at except [store.Store.commit]
 
+// Commands take turns: a file is locked before it's read, and locked exclusively before it's
+// written. Only closing it gives the lock up.
+claim before io.File.read_exact(_, _, _) { io.File.lock returned _ }
+claim before io.File.write_at(_, _, _) { io.File.lock(shared: false) returned _ }
+claim never uses io.File.unlock
+
 // Keeps an episode's clips in a file. Positions and lengths are in samples, counted from 0.
 data Options {
   stats: Bool,  // say on standard error how many pages an edit or a lookup touched

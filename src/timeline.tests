@@ -1,5 +1,6 @@
 import random
 import system { FakeDisk, OpenFile }
+import tasks
 import ./checker
 import ./header { Fanout }
 
@@ -115,6 +116,30 @@ test "every possible cut of a tree of four levels" {
     expect played("t") == whole[..from] + whole[to..]
     expect checker.check("t") succeeds
   }
+}
+
+test "a slow reader keeps its timeline while edits that would reuse its pages wait" {
+  create_numbered(4, 24, 2)
+  before = all_clips("t")
+  tasks.each_index(2, role => if role == 0 {
+    var file = store.open_to_read("t"), found = List<Clip>()
+    _ = tasks.sleep(1m)
+    root = saved_tree(file) else panic("the timeline has clips")
+    root.collect_clips(edit file, edit found)
+    expect found == before
+  } else {
+    _ = tasks.sleep(1s)
+    for recording in 100..103 { _ = apply("t", [:insert(0, one_sample(recording))]) }
+  })
+
+  expect all_clips("t") == [one_sample(102), one_sample(101), one_sample(100)] + before
+}
+
+test "a reader doesn't wait for another reader" {
+  create_numbered(4, 1, 1)
+  other = store.open_to_read("t")
+  expect source_at("t", 0).0 == Source { recording: 0, sample: 0 }
+  expect other.header.edits == 1
 }
 
 // Counts the pages that reach the disk, so that the engine's own counters play no part.
