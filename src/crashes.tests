@@ -44,15 +44,15 @@ test "whatever fails, a new file is whole or absent" {
   ]))
 }
 
-test "whatever fails during several edits, those that were acknowledged are kept" {
+test "whatever fails, acknowledged edits are kept, and those said to have failed are absent" {
   scenarios.run(main.main, autostart: false, () => {
-    var acknowledged = List<Int>()
+    var acknowledged = List<Int>(), not_made = List<Int>()
     simulate(() => {
       _ = run_command("create ep --fanout 4")
       for recording in 0..6 {
-        if run_command("insert ep 0 {recording} 0 1").exit_code == 0 {
-          acknowledged.push(recording)
-        }
+        exit_code = run_command("insert ep 0 {recording} 0 1").exit_code
+        if exit_code == 0 { acknowledged.push(recording) }
+        if exit_code is 1..=3 { not_made.push(recording) }
       }
     })
 
@@ -63,6 +63,7 @@ test "whatever fails during several edits, those that were acknowledged are kept
     saved =
       output("list ep").lines().map(line => line.words().get(1)?.to_int() else panic("a number"))
     expect acknowledged.all(recording => saved.has(recording))
+    expect not not_made.any(recording => saved.has(recording))
     expect every i in 1..saved.size { saved[i - 1] > saved[i] }
     expect output("info ep") == "samples {saved.size} edits {saved.size}\n"
     expect output("check ep").starts_with("ok ")
