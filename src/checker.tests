@@ -1,8 +1,8 @@
 // These tests build files by hand, with valid checksums, as only a bug in the engine could.
 import system { FakeDisk }
 import ./clips { Clip, Length }
-import ./header { Header, Root }
-import ./page { Child, Link, Page }
+import ./header { Fanout, Header, Root }
+import ./page { Child, Height, Link, Page }
 import ./store { NewPage }
 
 with Fs, Disk, FileInfo, FileControl = FakeDisk.new()
@@ -21,12 +21,20 @@ fn Builder.leaf(edit self, count: Length) -> Child {
   Child { link: @add(:leaf(List.filled(count, clip))), samples: count }
 }
 
-// Adds a root over these leaves, saves the file and checks it.
-fn Builder.check(edit self, leaves: List<Child>) -> Report {
-  child = Child { link: @add(:branch(1, leaves)), samples: leaves.sum(leaf => leaf.samples) }
-  root = Root { height: 1, child }
-  saved = Header { fanout: 4, edits: 1, page_count: 2 + @pages.size, root, free_list: @free_list }
-  store.create("t", 4)
+fn Builder.branch(edit self, height: Height, children: List<Child>) -> Child {
+  Child { link: @add(:branch(height, children)), samples: children.sum(child => child.samples) }
+}
+
+// Adds a root over these children, saves the file and checks it.
+fn Builder.check(
+  edit self,
+  children: List<Child>,
+  height: Height = 1,
+  fanout: Fanout = 4,
+) -> Report {
+  root = Root { height, child: @branch(height, children) }
+  saved = Header { fanout, edits: 1, page_count: 2 + @pages.size, root, free_list: @free_list }
+  store.create("t", fanout)
   _ = store.open_to_edit("t").commit(@pages, saved)
   check("t")
 }
@@ -48,6 +56,20 @@ test "a wrong total is found, even if the totals above it agree with it" {
 test "a leaf that's under half full is found" {
   var file = Builder {}
   expect file.check([file.leaf(2), file.leaf(1)]) fails Damage.at_page(3, :underfull)
+}
+
+test "a branch below the root has to be half full" {
+  var file = Builder {}
+  (fanout, rows) = (each(4, 6, 7), each(1..=4))
+  full = file.branch(1, List.filled_by(4, _ => file.leaf(3)))
+  other = file.branch(1, List.filled_by(rows, _ => file.leaf(3)))
+  if 2 * rows + 1 >= fanout {
+    expect file.check([full, other], height: 2, fanout: fanout).levels == 3
+  } else {
+    expect file.check([full, other], height: 2, fanout: fanout) fails Damage.at_page(
+      other.link.page, :underfull,
+    )
+  }
 }
 
 test "a root with one child is found" {
@@ -79,6 +101,18 @@ test "a page that's both free and in the tree is found" {
   leaf = file.leaf(2)
   file.free_list = file.add(:free_list([:single(leaf.link.page)]))
   expect file.check([leaf, file.leaf(2)]) fails Damage.at_page(2, :used_twice)
+}
+
+test "a free page that's a header, or past the end, is found" {
+  var file = Builder {}
+  file.free_list = file.add(:free_list([:single(each(0, 1, 6))]))
+  expect file.check([file.leaf(2), file.leaf(2)]) fails Damage.at_page(_, :outside)
+}
+
+test "a leaf that's listed as a bundle is found" {
+  var file = Builder {}
+  file.free_list = file.add(:free_list([:bundle(file.leaf(2).link)]))
+  expect file.check([file.leaf(2), file.leaf(2)]) fails Damage.at_page(2, :misplaced)
 }
 
 test "a page that's neither is found" {

@@ -1,5 +1,6 @@
 import system { FakeDisk }
 import ./checker
+import ./store { Damage }
 
 with Fs, Disk, FileInfo, FileControl = FakeDisk.new()
 
@@ -26,4 +27,17 @@ test "no page is lost where the free list just fills one page or two" {
     commit_free_pages(count)
     expect is_all_free()
   }
+}
+
+test "a free list that offers a header, or a page past the end, is refused" {
+  store.create("t", 4)
+  stray = each(0, 1, 3, 4)
+  var first = Draft(store.open_to_edit("t"))
+  first.release(:single(stray))
+  _ = first.commit(none, 1)
+
+  // The file has three pages: the two headers, and the list.
+  before = copy Fs.files["t"]
+  expect commit_free_pages(1) fails Damage.at_page(stray, :outside)
+  expect Fs.files["t"] == before
 }

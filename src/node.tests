@@ -53,6 +53,23 @@ test "a page of the wrong kind is refused" {
   expect fault_in(:free_list([:single(2)])) == :misplaced
 }
 
+test "a node is read at its own height, and refused at any other" {
+  var pages = List<NewPage>()
+  (height, expected) = (each(0..=2), each(0..=3))
+  below = child(edit pages, :leaf([clip(1, 7)]), 7)
+  top = if height == 0 { below } else { child(edit pages, :branch(height, [below]), 7) }
+  store.create("t", 4)
+  _ = store.open_to_edit("t")
+    .commit(pages, Header { fanout: 4, edits: 1, page_count: 2 + pages.size })
+
+  var file = store.open_to_read("t")
+  if height == expected {
+    expect read(edit file, top.link, expected, 7) succeeds
+  } else {
+    expect read(edit file, top.link, expected, 7) fails Damage.at_page(_, :misplaced)
+  }
+}
+
 test "a page with more rows than the file allows is refused" {
   expect fault_in(:leaf(List.filled(7, clip(3, 1)))) == :overfull
 }
