@@ -10,8 +10,20 @@ import ./script { Script }
 import ./store
 import ./timeline { Edit }
 
-// Nothing writes to a timeline but a commit.
+// Nothing changes a timeline but a commit, and a commit only does so in ways that its claims cover.
 claim never uses io.File.write_at except [store.Store.commit]
+claim never uses io.File.resize except [store.Store.commit]
+
+claim never uses files except [
+  files.read,
+  io.save_new,
+  io.open_to_write,
+  io.File.lock,
+  io.File.write_at,
+  io.File.resize,
+  io.File.sync,
+  io.sync_parent,
+]
 
 // Commands take turns: a file is locked before it's read, and locked exclusively before it's
 // written. Only closing it gives the lock up.

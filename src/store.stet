@@ -111,8 +111,26 @@ pub fn Store.commit(take self, pages: [NewPage], next: Header) -> Int {
     written == old @header or (written == next and Store.stage(pages: pages, next: next) returned _)
   }
 
+  // It writes nothing but the new pages, each in its own place, and the two copies of the header.
+  claim before io.File.write_at(_, at, bytes) {
+    (any new in pages { at == new.number * page_size and bytes == new.bytes })
+      or (at == spare_copy * page_size and bytes == header.encode(next))
+      or (at == main_copy * page_size and bytes == header.encode(old @header))
+      or (at == main_copy * page_size
+        and bytes == header.encode(next)
+        and Store.stage(pages: pages, next: next) returned _)
+  }
+
+  // It only trims what's past the saved header's pages, and does so before it writes any.
+  claim before io.File.resize(_, size) {
+    size == old @header.page_count * page_size and io.File.write_at never called
+  }
+
   claim if succeeds { write_main_copy(current: next) returned _ }
   claim if succeeds { result == io.File.write_at.calls.size }
+
+  // A failure that isn't reported as InDoubt came before the new header was offered to the disk.
+  claim if fails io.Error(_) { write_main_copy(current: next) never called }
 
   repairs = @recover()
   @stage(pages, next)
@@ -139,6 +157,16 @@ fn Store.recover(self) -> Int {
 fn Store.stage(self, pages: [NewPage], next: Header) {
   claim if succeeds { io.File.write_at.calls.size == pages.size + 1 }
   claim if succeeds {
+    every new in pages {
+      io.File.write_at(at: new.number * page_size, data: new.bytes) returned _
+    }
+  }
+
+  claim if succeeds {
+    io.File.write_at(at: spare_copy * page_size, data: header.encode(next)) returned _
+  }
+
+  claim if succeeds {
     after io.File.write_at(_, _, _) returned _ { io.File.sync returned _ }
   }
 
@@ -148,7 +176,10 @@ fn Store.stage(self, pages: [NewPage], next: Header) {
 }
 
 fn write_main_copy(file: io.File, current: Header) {
-  claim if succeeds { io.File.write_at(at: main_copy * page_size) returned _ }
+  claim if succeeds {
+    io.File.write_at(at: main_copy * page_size, data: header.encode(current)) returned _
+  }
+
   claim if succeeds {
     after io.File.write_at(_, _, _) returned _ { io.File.sync returned _ }
   }
