@@ -127,7 +127,7 @@ pub fn cut(edit clips: List<Clip>, from: Samples, to: Samples) {
 }
 
 // A joined list plays its first part, and then its second.
-proof fn heard_in_parts(front: [Clip], back: [Clip], at: Int) {
+pub proof fn heard_in_parts(front: [Clip], back: [Clip], at: Int) {
   claim heard(front + back, at)
     == if at < duration(front) { heard(front, at) } else { heard(back, at - duration(front)) }
 

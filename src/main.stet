@@ -31,6 +31,14 @@ claim before io.File.read_exact(_, _, _) { io.File.lock returned _ }
 claim before io.File.write_at(_, _, _) { io.File.lock(shared: false) returned _ }
 claim never uses io.File.unlock
 
+// A command reads one file, and never after it has written. So all of its reads are of one image,
+// which the claims that mention `was_read` depend on.
+claim before io.File.read_exact(_, _, _) {
+  io.File.write_at never called
+    and io.File.resize never called
+    and store.read_header.calls.size <= 1
+}
+
 // Keeps an episode's clips in a file. Positions and lengths are in samples, counted from 0.
 data Options {
   stats: Bool,  // say on standard error how many pages an edit or a lookup touched

@@ -1,7 +1,9 @@
 // The counted tree as it's held in memory, and how it's read and searched.
 import ./clips { Clip, Length, Samples, Source, duration }
 import ./header { Root }
+import ./image { Image, was_read }
 import ./page { Child, Height, Link }
+import ./sound
 import ./store { Damage, Store }
 
 pub type Node = leaf(List<Clip>) | branch(List<Subtree>)
@@ -64,11 +66,19 @@ fn Node.count_samples(self) -> Samples? {
 // Reads the node that a link leads to, and checks it against what its parent says of it.
 pub fn read(edit file: Store, link: Link, height: Height, samples: Length) -> Node {
   claim if succeeds { samples_in(result) == samples }
+  claim every image: Image {
+    if succeeds and was_read(image) {
+      sound.of_node(image, result) == sound.of_stored(image, height, Child { link, samples })
+    }
+  }
 
   node: Node = match take file.read(link) {
     :leaf(rows) if height == 0 => :leaf(rows)
-    :branch(found, children) if found == height and height > 0 =>
-      :branch(children.map(child => Subtree.stored(height - 1, child)))
+    :branch(found, children) if found == height and height > 0 => {
+      subtrees = children.map(child => Subtree.stored(height - 1, child))
+      proof sound.stored_children(height - 1, children, subtrees)
+      :branch(subtrees)
+    }
     else => fail Damage.at_page(link.page, :misplaced)
   }
 
@@ -95,11 +105,15 @@ pub fn find_child(children: [Subtree], position: Samples) -> (Size, Samples) {
 // Returns what plays at a position, by reading one page on each level.
 pub fn Subtree.source_at(self, edit file: Store, position: Samples) -> Source {
   proved require position < @samples
+  claim every image: Image {
+    if succeeds and was_read(image) { sound.of_subtree(image, self)[position] == result }
+  }
 
   match @node(edit file) {
     :leaf(rows) => clips.source_at(rows, position)
     :branch(children) => {
       (index, start) = find_child(children, position)
+      proof sound.around_child(children, index)
       children[index].source_at(edit file, position - start)
     }
   }
@@ -107,14 +121,37 @@ pub fn Subtree.source_at(self, edit file: Store, position: Samples) -> Source {
 
 // Adds all of the subtree's clips to `found`, in order.
 pub fn Subtree.collect_clips(self, edit file: Store, edit found: List<Clip>) {
+  claim every image: Image {
+    if succeeds and was_read(image) {
+      sound.of_clips(found) == sound.of_clips(old found) + sound.of_subtree(image, self)
+    }
+  }
+
   match @node(edit file) {
-    :leaf(rows) => found.extend(rows)
-    :branch(children) => for child in children { child.collect_clips(edit file, edit found) }
+    :leaf(rows) => {
+      proof sound.clips_join(found, rows)
+      found.extend(rows)
+    }
+    :branch(children) => for index, child in children {
+      invariant every image: Image {
+        if was_read(image) {
+          sound.of_clips(found)
+            == sound.of_clips(old found) + sound.of_children(image, children[..index])
+        }
+      }
+
+      child.collect_clips(edit file, edit found)
+    }
   }
 }
 
 fn Subtree.node(self, edit file: Store) -> Node {
   claim if succeeds { samples_in(result) == @samples }
+  claim every image: Image {
+    if succeeds and was_read(image) {
+      sound.of_node(image, result) == sound.of_subtree(image, self)
+    }
+  }
 
   match @body {
     :stored(link) => read(edit file, link, @height, @samples)

@@ -5,6 +5,7 @@
 // uses the main copy. If that's torn, the spare is durable and has the same commit in full.
 import io
 import ./header { Fanout, Header, header_pages }
+import ./image { Image, header_of, page_at, was_read }
 import ./page { Link, Page, PageNumber, page_size }
 
 const main_copy = 0
@@ -70,6 +71,10 @@ pub fn open_to_edit(path: Path) -> Store {
 }
 
 fn read_header(path: Path, take file: io.File) -> Store {
+  claim every image: Image {
+    if succeeds and was_read(image) { header_of(image) == result.header }
+  }
+
   main_bytes = file.read_exact(main_copy * page_size, page_size) else fail Damage.not_a_timeline
   spare_bytes = file.read_exact(spare_copy * page_size, page_size) else fail Damage.not_a_timeline
   spare = header.decode(spare_bytes)
@@ -90,6 +95,10 @@ pub fn Store.check_number(self, number: PageNumber) {
 pub fn Store.read(edit self, link: Link) -> Page {
   claim if succeeds {
     @pages_read == old @pages_read + io.File.read_exact.calls.size
+  }
+
+  claim every image: Image {
+    if succeeds and was_read(image) { page_at(image, link) == result }
   }
 
   @check_number(link.page)

@@ -1,7 +1,9 @@
 // The engine's calls. Each one opens the file, waits for its turn, does its work and closes it.
 import ./clips { Clip, Length, Samples, Source, max_samples }
 import ./draft { Draft, PagesTouched }
+import ./image { Image, was_read }
 import ./node { Subtree }
+import ./sound
 import ./store { Store }
 import ./tree { Tree }
 
@@ -84,6 +86,17 @@ fn make_edits(edit next: Draft, take start: Tree, changes: [Edit]) -> Tree {
 fn saved_tree(file: Store) -> Tree { file.header.root.map(root => Subtree.of_root(root)) }
 
 pub fn source_at(path: Path, position: Samples) -> (Source, PagesTouched) {
+  // The answer is the sample that the file has at that position, however tall its tree is.
+  claim every image: Image {
+    if succeeds and was_read(image) {
+      position < sound.of_file(image).size and sound.of_file(image)[position] == result.0
+    }
+  }
+
+  claim every image: Image {
+    if fails Refusal(_) and was_read(image) { position >= sound.of_file(image).size }
+  }
+
   var file = store.open_to_read(path)
   root = saved_tree(file) else fail Refusal.past_end(0)
   if position >= root.samples { fail Refusal.past_end(root.samples) }
@@ -93,6 +106,10 @@ pub fn source_at(path: Path, position: Samples) -> (Source, PagesTouched) {
 
 // Returns every clip, in order.
 pub fn all_clips(path: Path) -> List<Clip> {
+  claim every image: Image {
+    if succeeds and was_read(image) { sound.of_clips(result) == sound.of_file(image) }
+  }
+
   var file = store.open_to_read(path), found = List<Clip>()
   if saved_tree(file) is some(root) { root.collect_clips(edit file, edit found) }
   found

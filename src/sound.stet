@@ -1,0 +1,58 @@
+// What a tree plays, as a plain list with an item for each sample. Only claims use this.
+//
+// It ignores the totals that steer a search, and just lays the leaves end to end. A subtree that's
+// damaged plays as a run of `none`, which no lookup can return.
+part proofs/sound
+
+import ./clips { Clip, Source, duration, heard }
+import ./header { Root }
+import ./image { Image, header_of, page_at }
+import ./node { Node, Subtree, samples_in, total }
+import ./page { Child, Height }
+
+pub spec fn of_clips(rows: [Clip]) -> List<Source?> {
+  claim result.size == duration(rows)
+  claim every at in 0..result.size { result[at] == heard(rows, at) }
+
+  range_list(0, duration(rows)).map(at => heard(rows, at))
+}
+
+// The timeline that's saved in a file.
+pub spec fn of_file(image: Image) -> List<Source?> { of_root(image, header_of(image)?.root) }
+
+pub spec fn of_root(image: Image, root: Root?) -> List<Source?> {
+  if root is some(top) { of_stored(image, top.height, top.child) } else { [] }
+}
+
+pub spec fn of_stored(image: Image, height: Int, child: Child) -> List<Source?> {
+  decreases max(height, 0)
+  claim result.size == child.samples
+
+  found: List<Source?> = match page_at(image, child.link) {
+    some(:leaf(rows)) if height == 0 => of_clips(rows)
+    some(:branch(level, children)) if level == height and height > 0 =>
+      children.flat_map(below => of_stored(image, height - 1, below))
+    else => []
+  }
+
+  if found.size == child.samples { found } else { range_list(0, child.samples).map(_ => none) }
+}
+
+pub spec fn of_subtree(image: Image, tree: Subtree) -> List<Source?> {
+  match tree.body {
+    :stored(link) => of_stored(image, tree.height, Child { link, samples: tree.samples })
+    :loaded(:leaf(rows)) => of_clips(rows)
+    :loaded(:branch(children)) => children.flat_map(child => of_subtree(image, child))
+  }
+}
+
+pub spec fn of_children(image: Image, children: [Subtree]) -> List<Source?> {
+  children.flat_map(child => of_subtree(image, child))
+}
+
+pub spec fn of_node(image: Image, contents: Node) -> List<Source?> {
+  match contents {
+    :leaf(rows) => of_clips(rows)
+    :branch(children) => of_children(image, children)
+  }
+}
