@@ -38,6 +38,10 @@ pub spec fn of_stored(image: Image, height: Int, child: Child) -> List<Source?> 
   if found.size == child.samples { found } else { range_list(0, child.samples).map(_ => none) }
 }
 
+pub spec fn of_tree(image: Image, tree: Subtree?) -> List<Source?> {
+  if tree is some(root) { of_subtree(image, root) } else { [] }
+}
+
 pub spec fn of_subtree(image: Image, tree: Subtree) -> List<Source?> {
   match tree.body {
     :stored(link) => of_stored(image, tree.height, Child { link, samples: tree.samples })
@@ -55,4 +59,15 @@ pub spec fn of_node(image: Image, contents: Node) -> List<Source?> {
     :leaf(rows) => of_clips(rows)
     :branch(children) => of_children(image, children)
   }
+}
+
+// The clip plays at the position, and what was there and later slides along.
+pub spec fn with_clip(samples: [Source?], position: Int, clip: Clip) -> List<Source?> {
+  if not (0 <= position <= samples.size) { return samples }
+  samples[..position] + of_clips([clip]) + samples[position..]
+}
+
+// The samples from `from` up to `to` are gone, and what was later closes the gap.
+pub spec fn without(samples: [Source?], from: Int, to: Int) -> List<Source?> {
+  samples[..from.clamp(0, samples.size)] + samples[to.clamp(0, samples.size)..]
 }

@@ -53,6 +53,16 @@ spec fn growth(change: Edit) -> Int {
   }
 }
 
+// What a plain list of samples is like after these edits.
+pub spec fn after_edits(samples: [Source?], changes: [Edit]) -> List<Source?> {
+  last = changes.last() else return samples
+  earlier = after_edits(samples, changes[..changes.size - 1])
+  match last {
+    :insert(position, clip) => sound.with_clip(earlier, position, clip)
+    :cut(position, length) => sound.without(earlier, position, position + length)
+  }
+}
+
 // Makes the edits in order, and saves all of them or none. They're durable when it returns.
 pub fn apply(path: Path, changes: [Edit]) -> Saved {
   require not changes.is_empty()
@@ -71,8 +81,21 @@ fn make_edits(edit next: Draft, take start: Tree, changes: [Edit]) -> Tree {
     tree.length(result) == tree.length(old start) + changes.sum(change => growth(change))
   }
 
+  claim every image: Image {
+    if succeeds and was_read(image) {
+      sound.of_tree(image, result) == after_edits(sound.of_tree(image, old start), changes)
+    }
+  }
+
   var current = start
   for index, change in changes {
+    invariant every image: Image {
+      if was_read(image) {
+        sound.of_tree(image, current)
+          == after_edits(sound.of_tree(image, old start), changes[..index])
+      }
+    }
+
     if refusal(change, tree.length(current)) is some(reason) { fail Refused { index, reason } }
     current = match change {
       :insert(position, clip) => tree.insert(edit next, current, position, clip)

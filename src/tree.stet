@@ -4,8 +4,10 @@ import ./clips { Clip, Samples, duration }
 import ./draft { Draft }
 import ./free_space
 import ./header { Root }
+import ./image { Image, was_read }
 import ./node { Node, Subtree, find_child, samples_in, total }
 import ./page { Child, Page }
+import ./sound
 
 // The whole tree, which is none if the timeline is empty.
 pub type Tree = Subtree?
@@ -15,6 +17,12 @@ pub fn length(tree: Tree) -> Samples { tree?.samples else 0 }
 pub fn insert(edit next: Draft, take tree: Tree, position: Samples, clip: Clip) -> Tree {
   proved require position <= length(tree)
   claim if succeeds { length(result) == length(old tree) + clip.length }
+  claim every image: Image {
+    if succeeds and was_read(image) {
+      sound.of_tree(image, result)
+        == sound.with_clip(sound.of_tree(image, old tree), position, clip)
+    }
+  }
 
   root = tree else return Subtree.loaded(0, :leaf([clip]))
   fit_root(edit next, insert_below(edit next, root, position, clip))
@@ -24,6 +32,12 @@ pub fn insert(edit next: Draft, take tree: Tree, position: Samples, clip: Clip) 
 fn insert_below(edit next: Draft, take tree: Subtree, position: Samples, clip: Clip) -> Subtree {
   proved require position <= tree.samples
   claim if succeeds { result.samples == old tree.samples + clip.length }
+  claim every image: Image {
+    if succeeds and was_read(image) {
+      sound.of_subtree(image, result)
+        == sound.with_clip(sound.of_subtree(image, old tree), position, clip)
+    }
+  }
 
   height = tree.height
   var contents = open(edit next, tree)
@@ -32,8 +46,10 @@ fn insert_below(edit next: Draft, take tree: Subtree, position: Samples, clip: C
     :branch(children) => {
       // The clip goes with the sample before it, so one at the very end has a child to go in.
       (index, start) = find_child(children, max(position - 1, 0))
+      spec was = children
       child = children.remove(index)
       children.insert(index, insert_below(edit next, child, position - start, clip))
+      proof sound.insert_in_child(was, children, index, position, clip)
       rebalance(edit next, edit children)
     }
   }
@@ -45,6 +61,11 @@ fn insert_below(edit next: Draft, take tree: Subtree, position: Samples, clip: C
 pub fn cut(edit next: Draft, take tree: Tree, from: Samples, to: Samples) -> Tree {
   proved require from < to <= length(tree)
   claim if succeeds { length(result) == length(old tree) - (to - from) }
+  claim every image: Image {
+    if succeeds and was_read(image) {
+      sound.of_tree(image, result) == sound.without(sound.of_tree(image, old tree), from, to)
+    }
+  }
 
   root = try tree
   if to - from == root.samples {
@@ -61,6 +82,11 @@ pub fn cut(edit next: Draft, take tree: Tree, from: Samples, to: Samples) -> Tre
 fn cut_below(edit next: Draft, take tree: Subtree, from: Samples, to: Samples) -> Subtree {
   proved require from < to <= tree.samples and to - from < tree.samples
   claim if succeeds { result.samples == old tree.samples - (to - from) }
+  claim every image: Image {
+    if succeeds and was_read(image) {
+      sound.of_subtree(image, result) == sound.without(sound.of_subtree(image, old tree), from, to)
+    }
+  }
 
   height = tree.height
   match take open(edit next, tree) {
@@ -75,6 +101,12 @@ fn cut_below(edit next: Draft, take tree: Subtree, from: Samples, to: Samples) -
       for index, child in take children {
         invariant start == total(all[..index])
         invariant total(kept) == start - (min(start, to) - min(start, from))
+        invariant every image: Image {
+          if was_read(image) {
+            sound.of_children(image, kept)
+              == sound.without(sound.of_children(image, all[..index]), from, to)
+          }
+        }
 
         end = start + child.samples
         if end <= from or to <= start {
@@ -106,6 +138,11 @@ fn discard(edit next: Draft, tree: Subtree) {
 // Returns a subtree's top node, in order to change it. It'll be saved on another page.
 fn open(edit next: Draft, take tree: Subtree) -> Node {
   claim if succeeds { samples_in(result) == old tree.samples }
+  claim every image: Image {
+    if succeeds and was_read(image) {
+      sound.of_node(image, result) == sound.of_subtree(image, old tree)
+    }
+  }
 
   (height, samples) = (tree.height, tree.samples)
   match take tree.into_body() {
@@ -130,21 +167,34 @@ fn is_underfull(tree: Subtree, fanout: Int) -> Bool {
 // child has no neighbor yet. Its parent is then underfull too, and `join` mends them both.
 fn rebalance(edit next: Draft, edit children: List<Subtree>) {
   claim if succeeds { total(children) == total(old children) }
+  claim every image: Image {
+    if succeeds and was_read(image) {
+      sound.of_children(image, children) == sound.of_children(image, old children)
+    }
+  }
 
   fanout = next.file.header.fanout
   var index: Size = 0
   while index < children.size {
     invariant total(children) == total(old children)
+    invariant every image: Image {
+      if was_read(image) {
+        sound.of_children(image, children) == sound.of_children(image, old children)
+      }
+    }
 
+    spec was = children
     if is_overfull(children[index], fanout) {
       (left, right) = halve(edit next, children.remove(index))
       children.insert(index, right)
       children.insert(index, left)
+      proof sound.same_run(was, children, index, 1, 2)
     } else if is_underfull(children[index], fanout) and children.size > 1 {
       if index == children.size - 1 { index -= 1 }
       left = children.remove(index)
       right = children.remove(index)
       children.insert(index, join(edit next, left, right))
+      proof sound.same_run(was, children, index, 2, 1)
     } else {
       index += 1
     }
@@ -153,9 +203,16 @@ fn rebalance(edit next: Draft, edit children: List<Subtree>) {
 
 fn halve(edit next: Draft, take tree: Subtree) -> (Subtree, Subtree) {
   claim if succeeds { result.0.samples + result.1.samples == old tree.samples }
+  claim every image: Image {
+    if succeeds and was_read(image) {
+      sound.of_subtree(image, result.0) + sound.of_subtree(image, result.1)
+        == sound.of_subtree(image, old tree)
+    }
+  }
 
   height = tree.height
   var left = open(edit next, tree)
+  proof sound.node_split(left, left.rows() / 2)
   right: Node = match edit left {
     :leaf(rows) => :leaf(rows.split_off(rows.size / 2))
     :branch(children) => :branch(children.split_off(children.size / 2))
@@ -166,10 +223,19 @@ fn halve(edit next: Draft, take tree: Subtree) -> (Subtree, Subtree) {
 
 fn join(edit next: Draft, take left: Subtree, take right: Subtree) -> Subtree {
   claim if succeeds { result.samples == old left.samples + old right.samples }
+  claim every image: Image {
+    if succeeds and was_read(image) {
+      sound.of_subtree(image, result)
+        == sound.of_subtree(image, old left) + sound.of_subtree(image, old right)
+    }
+  }
 
   height = left.height
   match take (open(edit next, left), open(edit next, right)) {
-    (:leaf(first), :leaf(second)) => Subtree.loaded(height, :leaf(first + second))
+    (:leaf(first), :leaf(second)) => {
+      proof sound.clips_join(first, second)
+      Subtree.loaded(height, :leaf(first + second))
+    }
     (:branch(first), :branch(second)) => {
       var children = first + second
       rebalance(edit next, edit children)
@@ -183,6 +249,11 @@ fn join(edit next: Draft, take left: Subtree, take right: Subtree) -> Subtree {
 // many rows.
 fn fit_root(edit next: Draft, take root: Subtree) -> Subtree {
   claim if succeeds { result.samples == old root.samples }
+  claim every image: Image {
+    if succeeds and was_read(image) {
+      sound.of_subtree(image, result) == sound.of_subtree(image, old root)
+    }
+  }
 
   if root.body is :loaded(:branch([only])) { return fit_root(edit next, only) }
   if not is_overfull(root, next.file.header.fanout) { return root }

@@ -68,3 +68,80 @@ pub proof fn clips_join(front: [Clip], back: [Clip]) {
     clips.heard_in_parts(front, back, at)
   }
 }
+
+pub proof fn clips_split(rows: [Clip], at: Int) {
+  require 0 <= at <= rows.size
+  claim of_clips(rows) == of_clips(rows[..at]) + of_clips(rows[at..])
+
+  clips_join(rows[..at], rows[at..])
+}
+
+pub proof fn node_split(contents: Node, at: Int) {
+  require 0 <= at <= contents.rows()
+  claim if contents is :leaf(rows) {
+    of_clips(rows) == of_clips(rows[..at]) + of_clips(rows[at..])
+  }
+
+  claim if contents is :branch(children) {
+    every image: Image {
+      of_children(image, children)
+        == of_children(image, children[..at]) + of_children(image, children[at..])
+    }
+  }
+
+  if contents is :leaf(rows) { clips_split(rows, at) }
+}
+
+// Replacing some neighbors by others that play the same changes nothing.
+pub proof fn same_run(was: [Subtree], now: [Subtree], at: Int, removed: Int, added: Int) {
+  require at >= 0, removed >= 0, added >= 0, at + removed <= was.size, at + added <= now.size
+  require now[..at] == was[..at], now[at + added..] == was[at + removed..]
+  claim every image: Image {
+    if of_children(image, now[at..at + added]) == of_children(image, was[at..at + removed]) {
+      of_children(image, now) == of_children(image, was)
+    }
+  } by {
+    prove was == was[..at] + was[at..at + removed] + was[at + removed..]
+    prove now == now[..at] + now[at..at + added] + now[at + added..]
+  }
+}
+
+pub proof fn insert_in_child(
+  was: [Subtree],
+  now: [Subtree],
+  index: Int,
+  position: Int,
+  clip: Clip,
+) {
+  require 0 <= index < was.size, now.size == was.size
+  require now[..index] == was[..index], now[index + 1..] == was[index + 1..]
+  require 0 <= position - total(was[..index]) <= was[index].samples
+  claim every image: Image {
+    if of_subtree(image, now[index])
+        == with_clip(of_subtree(image, was[index]), position - total(was[..index]), clip) {
+      of_children(image, now) == with_clip(of_children(image, was), position, clip)
+    }
+  } by {
+    around_child(was, index)
+    around_child(now, index)
+    insert_between(
+      of_children(image, was[..index]),
+      of_subtree(image, was[index]),
+      of_children(image, was[index + 1..]),
+      position,
+      clip,
+    )
+  }
+}
+
+proof fn insert_between(
+  before: [Source?],
+  middle: [Source?],
+  after: [Source?],
+  position: Int,
+  clip: Clip,
+) {
+  require 0 <= position - before.size <= middle.size
+  claim with_clip(before + middle + after, position, clip)
+    == before + with_clip(middle, position - before.size, clip) + after
+}
