@@ -32,6 +32,13 @@ pub fn is_recognized(bytes: [u8]) -> Bool {
 }
 
 pub fn encode(header: Header) -> List<u8> {
+  claim result.size == page_size
+
+  // No link leads to page 0, which is a header itself.
+  claim if header.root?.child.link.page != 0 and header.free_list?.page != 0 {
+    decode(result) == header
+  }
+
   var words: List<Int> = [magic, version, header.fanout, header.edits, header.page_count]
   words.extend(link_words(header.root?.child.link))
   words.extend([header.root?.height else 0, header.samples()])

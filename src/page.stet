@@ -43,8 +43,15 @@ pub fn Link.from_numbers(page: Int, checksum: Int) -> Link? {
   Link { page: try PageNumber.of(page), checksum: try u32.of(checksum) }
 }
 
+pub spec fn word_at(bytes: [u8], index: Int) -> Int {
+  if 0 <= index < bytes.size / 8 { Int.wrap(bytes.load_le64(index * 8)) } else { 0 }
+}
+
 // Returns a page that begins with these words, and has zeros after them.
 pub fn pack(words: [Int]) -> List<u8> {
+  claim result.size == page_size and words.size <= page_size / 8
+  claim every index in 0..words.size { word_at(result, index) == words[index] }
+
   if words.size > page_size / 8 { panic("the words don't fit in a page") }
   var bytes = List.filled(page_size, u8(0))
   for index, word in words { bytes.store_le64(index * 8, u64.wrap(word)) }
@@ -52,16 +59,49 @@ pub fn pack(words: [Int]) -> List<u8> {
 }
 
 pub fn unpack(bytes: [u8]) -> List<Int> {
+  claim result.size == bytes.size / 8
+  claim every index in 0..result.size { result[index] == word_at(bytes, index) }
+
   List.filled_by(bytes.size / 8, index => Int.wrap(bytes.load_le64(index * 8)))
 }
 
 fn pack_rows<T>(kind: Int, rows: [T], to_words: fn(T) -> [Int; 3]) -> List<u8> {
+  claim result.size == page_size and rows.size <= max_rows
+  claim word_at(result, 0) == kind and word_at(result, 1) == rows.size
+  claim every i, row in rows {
+    word_at(result, 2 + 3 * i) == to_words(row)[0]
+      and word_at(result, 3 + 3 * i) == to_words(row)[1]
+      and word_at(result, 4 + 3 * i) == to_words(row)[2]
+  }
+
   var words: List<Int> = [kind, rows.size]
-  for row in rows { words.extend(to_words(row)) }
+  for done, row in rows {
+    invariant words.size == 2 + 3 * done and words[0] == kind and words[1] == rows.size
+    invariant every i in 0..done {
+      words[2 + 3 * i] == to_words(rows[i])[0]
+        and words[3 + 3 * i] == to_words(rows[i])[1]
+        and words[4 + 3 * i] == to_words(rows[i])[2]
+    }
+
+    words.extend(to_words(row))
+  }
+
   pack(words)
 }
 
 fn unpack_rows<T>(words: [Int], from_words: fn(Int, Int, Int) -> T?) -> List<T>? {
+  claim if words.size == page_size / 8 and 1 <= words[1] <= max_rows {
+    if result is some(rows) {
+      rows.size == words[1] and every i in 0..rows.size {
+        identical(from_words(words[2 + 3 * i], words[3 + 3 * i], words[4 + 3 * i]), some(rows[i]))
+      }
+    } else {
+      any i in 0..words[1] {
+        from_words(words[2 + 3 * i], words[3 + 3 * i], words[4 + 3 * i]) is none
+      }
+    }
+  }
+
   count = try words.get(1)
   if not (1 <= count <= max_rows) or words.size < 2 + 3 * count { return none }
 
@@ -74,7 +114,19 @@ fn unpack_rows<T>(words: [Int], from_words: fn(Int, Int, Int) -> T?) -> List<T>?
   rows
 }
 
+// Whether this can be saved: it has a row, and a branch is above the leaves.
+pub spec fn is_proper(contents: Page) -> Bool {
+  match contents {
+    :leaf(rows) => rows.size > 0
+    :branch(height, children) => height > 0 and children.size > 0
+    :free_list(entries) => entries.size > 0
+  }
+}
+
 pub fn encode(page: Page) -> List<u8> {
+  claim result.size == page_size
+  claim if is_proper(page) { decode(result) == page }
+
   match page {
     :leaf(leaf) => pack_rows(0, leaf, clip => [clip.recording, clip.start, clip.length])
     :branch(height, children) =>
