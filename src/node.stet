@@ -18,6 +18,19 @@ pub type Subtree {
 }
   // Whatever an edit does, each total that it makes is the sum of what's directly beneath it.
   claim if @body is :loaded(node) { @samples == samples_in(node) }
+  // All of the leaves are at the same depth.
+  claim if @body is :loaded(node) { has_height(node, @height) }
+
+pub spec fn all_of_height(children: [Subtree], height: Int) -> Bool {
+  every child in children { child.height == height }
+}
+
+pub spec fn has_height(node: Node, height: Int) -> Bool {
+  match node {
+    :leaf(_) => height == 0
+    :branch(children) => height > 0 and all_of_height(children, height - 1)
+  }
+}
 
 pub spec fn total(children: [Subtree]) -> Int { children.sum(child => child.samples) }
 
@@ -35,6 +48,7 @@ pub fn Subtree.stored(height: Height, child: Child) -> Subtree {
 pub fn Subtree.of_root(root: Root) -> Subtree { Subtree.stored(root.height, root.child) }
 
 pub fn Subtree.loaded(height: Height, take node: Node) -> Subtree {
+  proved require has_height(node, height)
   claim result.samples == samples_in(old node)
 
   samples = node.count_samples() else panic("a timeline's length fits in an Int")
@@ -65,12 +79,14 @@ fn Node.count_samples(self) -> Samples? {
 
 // Reads the node that a link leads to, and checks it against what its parent says of it.
 pub fn read(edit file: Store, link: Link, height: Height, samples: Length) -> Node {
-  claim if succeeds { samples_in(result) == samples }
+  claim if succeeds { samples_in(result) == samples and has_height(result, height) }
   claim every image: Image {
     if succeeds and was_read(image) {
       sound.of_node(image, result) == sound.of_stored(image, height, Child { link, samples })
     }
   }
+
+  claim if succeeds { file.pages_read == old file.pages_read + 1 }
 
   node: Node = match take file.read(link) {
     :leaf(rows) if height == 0 => :leaf(rows)
@@ -109,6 +125,8 @@ pub fn Subtree.source_at(self, edit file: Store, position: Samples) -> Source {
     if succeeds and was_read(image) { sound.of_subtree(image, self)[position] == result }
   }
 
+  claim if succeeds { file.pages_read <= old file.pages_read + @height + 1 }
+
   match @node(edit file) {
     :leaf(rows) => clips.source_at(rows, position)
     :branch(children) => {
@@ -146,7 +164,10 @@ pub fn Subtree.collect_clips(self, edit file: Store, edit found: List<Clip>) {
 }
 
 fn Subtree.node(self, edit file: Store) -> Node {
-  claim if succeeds { samples_in(result) == @samples }
+  claim if succeeds {
+    samples_in(result) == @samples and has_height(result, @height)
+  }
+
   claim every image: Image {
     if succeeds and was_read(image) {
       sound.of_node(image, result) == sound.of_subtree(image, self)

@@ -1,7 +1,7 @@
 // The engine's calls. Each one opens the file, waits for its turn, does its work and closes it.
 import ./clips { Clip, Length, Samples, Source, max_samples }
 import ./draft { Draft, PagesTouched }
-import ./image { Image, was_read }
+import ./image { Image, header_of, was_read }
 import ./node { Subtree }
 import ./sound
 import ./store { Store }
@@ -118,6 +118,13 @@ pub fn source_at(path: Path, position: Samples) -> (Source, PagesTouched) {
 
   claim every image: Image {
     if fails Refusal(_) and was_read(image) { position >= sound.of_file(image).size }
+  }
+
+  // It reads the two headers, and one page on each level.
+  claim every image: Image {
+    if succeeds and was_read(image) {
+      result.1.read <= 2 + (header_of(image)?.root?.height else 0) + 1
+    }
   }
 
   var file = store.open_to_read(path)

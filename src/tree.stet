@@ -5,7 +5,7 @@ import ./draft { Draft }
 import ./free_space
 import ./header { Root }
 import ./image { Image, was_read }
-import ./node { Node, Subtree, find_child, samples_in, total }
+import ./node { Node, Subtree, all_of_height, find_child, has_height, samples_in, total }
 import ./page { Child, Page }
 import ./sound
 
@@ -32,6 +32,7 @@ pub fn insert(edit next: Draft, take tree: Tree, position: Samples, clip: Clip) 
 fn insert_below(edit next: Draft, take tree: Subtree, position: Samples, clip: Clip) -> Subtree {
   proved require position <= tree.samples
   claim if succeeds { result.samples == old tree.samples + clip.length }
+  claim if succeeds { result.height == old tree.height }
   claim every image: Image {
     if succeeds and was_read(image) {
       sound.of_subtree(image, result)
@@ -82,6 +83,7 @@ pub fn cut(edit next: Draft, take tree: Tree, from: Samples, to: Samples) -> Tre
 fn cut_below(edit next: Draft, take tree: Subtree, from: Samples, to: Samples) -> Subtree {
   proved require from < to <= tree.samples and to - from < tree.samples
   claim if succeeds { result.samples == old tree.samples - (to - from) }
+  claim if succeeds { result.height == old tree.height }
   claim every image: Image {
     if succeeds and was_read(image) {
       sound.of_subtree(image, result) == sound.without(sound.of_subtree(image, old tree), from, to)
@@ -101,6 +103,7 @@ fn cut_below(edit next: Draft, take tree: Subtree, from: Samples, to: Samples) -
       for index, child in take children {
         invariant start == total(all[..index])
         invariant total(kept) == start - (min(start, to) - min(start, from))
+        invariant all_of_height(kept, height - 1)
         invariant every image: Image {
           if was_read(image) {
             sound.of_children(image, kept)
@@ -137,7 +140,10 @@ fn discard(edit next: Draft, tree: Subtree) {
 
 // Returns a subtree's top node, in order to change it. It'll be saved on another page.
 fn open(edit next: Draft, take tree: Subtree) -> Node {
-  claim if succeeds { samples_in(result) == old tree.samples }
+  claim if succeeds {
+    samples_in(result) == old tree.samples and has_height(result, old tree.height)
+  }
+
   claim every image: Image {
     if succeeds and was_read(image) {
       sound.of_node(image, result) == sound.of_subtree(image, old tree)
@@ -166,7 +172,12 @@ fn is_underfull(tree: Subtree, fanout: Int) -> Bool {
 // Splits each child that has too many rows, and joins each that has too few to a neighbor. An only
 // child has no neighbor yet. Its parent is then underfull too, and `join` mends them both.
 fn rebalance(edit next: Draft, edit children: List<Subtree>) {
-  claim if succeeds { total(children) == total(old children) }
+  spec height = old children.first()?.height else 0
+  proved require all_of_height(children, height)
+  claim if succeeds {
+    total(children) == total(old children) and all_of_height(children, height)
+  }
+
   claim every image: Image {
     if succeeds and was_read(image) {
       sound.of_children(image, children) == sound.of_children(image, old children)
@@ -177,6 +188,7 @@ fn rebalance(edit next: Draft, edit children: List<Subtree>) {
   var index: Size = 0
   while index < children.size {
     invariant total(children) == total(old children)
+    invariant all_of_height(children, height)
     invariant every image: Image {
       if was_read(image) {
         sound.of_children(image, children) == sound.of_children(image, old children)
@@ -203,6 +215,10 @@ fn rebalance(edit next: Draft, edit children: List<Subtree>) {
 
 fn halve(edit next: Draft, take tree: Subtree) -> (Subtree, Subtree) {
   claim if succeeds { result.0.samples + result.1.samples == old tree.samples }
+  claim if succeeds {
+    result.0.height == old tree.height and result.1.height == old tree.height
+  }
+
   claim every image: Image {
     if succeeds and was_read(image) {
       sound.of_subtree(image, result.0) + sound.of_subtree(image, result.1)
@@ -222,7 +238,9 @@ fn halve(edit next: Draft, take tree: Subtree) -> (Subtree, Subtree) {
 }
 
 fn join(edit next: Draft, take left: Subtree, take right: Subtree) -> Subtree {
+  proved require left.height == right.height
   claim if succeeds { result.samples == old left.samples + old right.samples }
+  claim if succeeds { result.height == old left.height }
   claim every image: Image {
     if succeeds and was_read(image) {
       sound.of_subtree(image, result)
