@@ -1,10 +1,11 @@
 // A commit that's being put together. Nothing reaches the file until it's complete.
 import ./free_space { FreeSpace }
 import ./header { Header, Root }
+import ./image { Image, has_pages, page_at }
 import ./page { Free, Link, Page, PageNumber, max_rows }
 import ./store { NewPage, Store }
 
-pub type Draft { pub file: Store, space: FreeSpace, pages: List<NewPage> = [] }
+pub type Draft { pub file: Store, space: FreeSpace, pub readonly pages: List<NewPage> = [] }
 
 pub data PagesTouched { read: Int, written: Int }
 
@@ -14,7 +15,15 @@ pub fn Draft.new(take file: Store) -> Draft { Draft { space: FreeSpace(file.head
 pub fn Draft.release(edit self, entry: Free) { @space.release(entry) }
 
 // Gives a page a place in the file that the saved timeline doesn't use.
-pub fn Draft.add(edit self, contents: Page) -> Link { @put(@space.allocate(edit @file), contents) }
+pub fn Draft.add(edit self, contents: Page) -> Link {
+  proved require page.is_proper(contents)
+  claim if succeeds { (old @pages).is_prefix_of(@pages) }
+  claim every image: Image {
+    if succeeds and has_pages(image, @pages) { page_at(image, result) == contents }
+  }
+
+  @put(@space.allocate(edit @file), contents)
+}
 
 fn Draft.put(edit self, number: PageNumber, contents: Page) -> Link {
   bytes = page.encode(contents)

@@ -5,6 +5,7 @@
 import io
 import ./header { Header }
 import ./page { Link, Page, page_size }
+import ./store { NewPage }
 
 pub type Image = List<u8>
 
@@ -36,4 +37,9 @@ pub spec fn page_at(image: Image, link: Link) -> Page? {
 // The header that's in effect: the main copy, on page 0, or the spare if that one is torn.
 pub spec fn header_of(image: Image) -> Header? {
   header.decode(try block(image, 0)) else header.decode(try block(image, 1))
+}
+
+// Whether each of these pages has reached its place.
+pub spec fn has_pages(image: Image, pages: [NewPage]) -> Bool {
+  every new in pages { block(image, new.number) == new.bytes }
 }

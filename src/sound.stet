@@ -8,7 +8,7 @@ import ./clips { Clip, Source, duration, heard }
 import ./header { Root }
 import ./image { Image, header_of, page_at }
 import ./node { Node, Subtree, samples_in, total }
-import ./page { Child, Height }
+import ./page { Child, Height, Page }
 
 pub spec fn of_clips(rows: [Clip]) -> List<Source?> {
   claim result.size == duration(rows)
@@ -25,17 +25,33 @@ pub spec fn of_root(image: Image, root: Root?) -> List<Source?> {
 }
 
 pub spec fn of_stored(image: Image, height: Int, child: Child) -> List<Source?> {
-  decreases max(height, 0)
+  decreases (max(height, 0), 1)
   claim result.size == child.samples
 
-  found: List<Source?> = match page_at(image, child.link) {
-    some(:leaf(rows)) if height == 0 => of_clips(rows)
-    some(:branch(level, children)) if level == height and height > 0 =>
-      children.flat_map(below => of_stored(image, height - 1, below))
-    else => []
+  found = if page_at(image, child.link) is some(contents) {
+    of_page(image, height, contents)
+  } else {
+    []
   }
 
   if found.size == child.samples { found } else { range_list(0, child.samples).map(_ => none) }
+}
+
+pub spec fn of_page(image: Image, height: Int, contents: Page) -> List<Source?> {
+  decreases (max(height, 0), 0)
+
+  match contents {
+    :leaf(rows) if height == 0 => of_clips(rows)
+    :branch(level, children) if level == height and height > 0 =>
+      of_links(image, height - 1, children)
+    else => []
+  }
+}
+
+pub spec fn of_links(image: Image, height: Int, children: [Child]) -> List<Source?> {
+  decreases (max(height, 0), 2)
+
+  children.flat_map(child => of_stored(image, height, child))
 }
 
 pub spec fn of_tree(image: Image, tree: Subtree?) -> List<Source?> {

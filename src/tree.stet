@@ -4,7 +4,7 @@ import ./clips { Clip, Samples, duration }
 import ./draft { Draft }
 import ./free_space
 import ./header { Root }
-import ./image { Image, was_read }
+import ./image { Image, has_pages, was_read }
 import ./node { Node, Subtree, all_of_height, find_child, has_height, samples_in, total }
 import ./page { Child, Page }
 import ./sound
@@ -285,6 +285,13 @@ fn fit_root(edit next: Draft, take root: Subtree) -> Subtree {
 pub fn save(edit next: Draft, tree: Tree) -> Root? {
   claim if succeeds { (result?.child.samples else 0) == length(tree) }
 
+  // Once the draft's pages are in a file, the new root plays just what the tree in memory does.
+  claim every image: Image {
+    if succeeds and has_pages(image, next.pages) {
+      sound.of_root(image, result) == sound.of_tree(image, tree)
+    }
+  }
+
   root = try tree
   Root { height: root.height, child: save_below(edit next, root) }
 }
@@ -300,6 +307,13 @@ spec fn samples_on(contents: Page) -> Int {
 fn save_below(edit next: Draft, tree: Subtree) -> Child {
   claim if succeeds { result.samples == tree.samples }
 
+  claim if succeeds { (old next.pages).is_prefix_of(next.pages) }
+  claim every image: Image {
+    if succeeds and has_pages(image, next.pages) {
+      sound.of_stored(image, tree.height, result) == sound.of_subtree(image, tree)
+    }
+  }
+
   link = match tree.body {
     :stored(unchanged) => unchanged
     :loaded(contents) => next.add(to_page(edit next, tree.height, contents))
@@ -309,14 +323,35 @@ fn save_below(edit next: Draft, tree: Subtree) -> Child {
 }
 
 fn to_page(edit next: Draft, height: page.Height, contents: Node) -> Page {
+  proved require has_height(contents, height) and samples_in(contents) > 0
+
   // The rows that go on a page add up to the total that its parent has for it.
   claim if succeeds { samples_on(result) == samples_in(contents) }
+
+  claim if succeeds {
+    page.is_proper(result) and (old next.pages).is_prefix_of(next.pages)
+  }
+
+  claim every image: Image {
+    if succeeds and has_pages(image, next.pages) {
+      sound.of_page(image, height, result) == sound.of_node(image, contents)
+    }
+  }
 
   match contents {
     :leaf(rows) => :leaf(rows)
     :branch(children) => {
       var saved = List<Child>()
-      for child in children { saved.push(save_below(edit next, child)) }
+      for index, child in children {
+        invariant saved.size == index and (old next.pages).is_prefix_of(next.pages)
+        invariant every image: Image {
+          if has_pages(image, next.pages) {
+            sound.of_links(image, height - 1, saved) == sound.of_children(image, children[..index])
+          }
+        }
+
+        saved.push(save_below(edit next, child))
+      }
 
       :branch(height, saved)
     }

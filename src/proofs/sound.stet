@@ -48,7 +48,7 @@ pub proof fn stored_children(height: Height, children: [Child], subtrees: [Subtr
   require subtrees.size == children.size
   require every i in 0..children.size { subtrees[i] == Subtree.stored(height, children[i]) }
   claim every image: Image {
-    of_children(image, subtrees) == children.flat_map(below => of_stored(image, height, below))
+    of_children(image, subtrees) == of_links(image, height, children)
   } by {
     flat_map_same(
       subtrees,
