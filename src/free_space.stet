@@ -4,8 +4,10 @@
 // cut, or a page of the stack itself. It's only opened when its turn comes to be reused, so freeing
 // a subtree takes one entry and no reads, however large it is.
 import ./header { Header }
+import ./image { was_read }
 import ./page { Free, Height, Link, PageNumber }
 import ./store { Damage, Store }
+import ./usage { Census, is_kept, once_if }
 
 pub type FreeSpace {
   // What was already free under the saved header, so this commit may write over it.
@@ -13,6 +15,18 @@ pub type FreeSpace {
   // What this commit frees. A crash would bring back the saved header, which still needs these.
   released: List<Free> = [],
   pub readonly page_count: PageNumber,
+}
+
+// How many times a page is free. Every page past the end of the file is.
+pub spec fn FreeSpace.holds(self, census: Census) -> Int {
+  census.of_entries(@reusable)
+    + census.of_entries(@released)
+    + once_if(census.number >= @page_count)
+}
+
+// How many times it could be handed out in this commit.
+pub spec fn FreeSpace.offers(self, census: Census) -> Int {
+  census.of_kind(:singles, @reusable) + once_if(census.number >= @page_count)
 }
 
 pub fn FreeSpace.new(saved: Header) -> FreeSpace {
@@ -27,7 +41,18 @@ pub fn whole_subtree(height: Height, link: Link) -> Free {
 
 // Returns what a bundle holds, apart from its own page.
 pub fn open_bundle(edit file: Store, link: Link) -> List<Free> {
-  match take file.read(link) {
+  claim every census: Census {
+    if succeeds and was_read(census.image) {
+      is_kept(
+        census.of_entry(:bundle(link)),
+        census.of_page_number(link.page) + census.of_entries(result),
+      ) and is_kept(census.of_kind(:singles, [:bundle(link)]), census.of_kind(:singles, result))
+    }
+  }
+
+  contents = file.read(link)
+  proof usage.bundle_opened(link, contents)
+  match take contents {
     :free_list(entries) => entries
     :branch(height, children) => children.map(child => whole_subtree(height - 1, child.link))
     :leaf(_) => fail Damage.at_page(link.page, :misplaced)
@@ -41,14 +66,41 @@ pub fn FreeSpace.allocate(edit self, edit file: Store) -> PageNumber {
   // The file only grows when there's nothing left to reuse.
   claim @page_count == old @page_count or @reusable.is_empty()
 
+  // The page is one that was on offer, and no other is gained or lost.
+  claim every census: Census {
+    if succeeds and was_read(census.image) {
+      is_kept((old self).holds(census), @holds(census) + census.of_page_number(result))
+        and is_kept((old self).offers(census), @offers(census) + census.of_page_number(result))
+    }
+  }
+
   while @reusable.pop() is some(entry) {
+    invariant every census: Census {
+      if was_read(census.image) {
+        is_kept((old self).holds(census), @holds(census))
+          and is_kept((old self).offers(census), @offers(census))
+      }
+    }
+
+    proof {
+      usage.joined(@reusable, [entry])
+      usage.alone(entry)
+    }
+
     match entry {
       :single(number) => {
         file.check_number(number)
         return number
       }
       :bundle(link) => {
-        @reusable.append(open_bundle(edit file, link))
+        entries = open_bundle(edit file, link)
+        proof {
+          usage.joined(@reusable, entries)
+          usage.joined(@released, [:single(link.page)])
+          usage.alone(:single(link.page))
+        }
+
+        @reusable.append(entries)
 
         // The saved header's free list leads through this page, so it can't be reused just yet.
         @release(:single(link.page))

@@ -1,0 +1,74 @@
+// Counts the uses of each page of a file. Only claims use this.
+//
+// A stored subtree is counted as the entry that would free it, so one count serves for the tree and
+// the free list. A leaf is then a single page, and a branch is a bundle.
+part proofs/usage
+
+import ./header { Header, Root, header_pages }
+import ./image { Image, page_at }
+import ./node { Node, Subtree }
+import ./page { Child, Free, Link, Page }
+
+// A count of the uses of page `number`. The links in a damaged file could go round in a circle, so
+// it follows them only `depth` deep.
+pub spec data Census { image: Image, number: Int, depth: Int }
+
+pub spec type Kind = singles | bundles
+
+// The count for a bundle that's unreadable or too deep, which is more than a sound file can have.
+const too_many = 2
+
+pub spec fn once_if(condition: Bool) -> Int {
+  if condition { 1 } else { 0 }
+}
+
+// Whether a step left a page with as many uses as it had. Nothing is claimed if it had too many.
+pub spec fn is_kept(before: Int, after: Int) -> Bool { before >= too_many or after == before }
+
+pub spec fn entry_for(height: Int, link: Link) -> Free {
+  if height == 0 { :single(link.page) } else { :bundle(link) }
+}
+
+pub spec fn entries_on(contents: Page) -> List<Free> {
+  match contents {
+    :leaf(_) => []
+    :branch(height, children) => children.map(child => entry_for(height - 1, child.link))
+    :free_list(entries) => entries
+  }
+}
+
+// How often the page is an entry of this kind, at or below `entry`.
+pub spec fn tally(image: Image, number: Int, depth: Int, kind: Kind, entry: Free) -> Int {
+  decreases max(depth, 0)
+  claim result >= 0
+
+  match entry {
+    :single(own) => once_if(kind == :singles and own == number)
+    :bundle(link) => {
+      contents = page_at(image, link) else return too_many
+      if depth <= 0 or contents is :leaf(_) { return too_many }
+      once_if(kind == :bundles and link.page == number)
+        + entries_on(contents).sum(inner => tally(image, number, depth - 1, kind, inner))
+    }
+  }
+}
+
+pub spec fn Census.of_kind(self, kind: Kind, entries: [Free]) -> Int {
+  claim result >= 0
+
+  entries.sum(entry => tally(@image, @number, @depth, kind, entry))
+}
+
+pub spec fn Census.of_entry(self, entry: Free) -> Int {
+  claim result >= 0
+
+  tally(@image, @number, @depth, :singles, entry) + tally(@image, @number, @depth, :bundles, entry)
+}
+
+pub spec fn Census.of_entries(self, entries: [Free]) -> Int {
+  claim result == @of_kind(:singles, entries) + @of_kind(:bundles, entries)
+
+  entries.sum(entry => @of_entry(entry))
+}
+
+pub spec fn Census.of_page_number(self, number: Int) -> Int { once_if(number == @number) }
