@@ -4,10 +4,18 @@ import ./header { Header, Root }
 import ./image { Image, has_pages, page_at }
 import ./page { Free, Link, Page, PageNumber, max_rows }
 import ./store { NewPage, Store }
+import ./usage { Census }
 
 pub type Draft { pub file: Store, space: FreeSpace, pub readonly pages: List<NewPage> = [] }
 
 pub data PagesTouched { read: Int, written: Int }
+
+// How many times a page is free, or is one of the draft's new ones.
+pub spec fn Draft.holds(self, census: Census) -> Int {
+  claim result >= 0
+
+  @space.holds(census) + @pages.count(new => new.number == census.number)
+}
 
 pub fn Draft.new(take file: Store) -> Draft { Draft { space: FreeSpace(file.header), file } }
 

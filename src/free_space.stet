@@ -59,7 +59,13 @@ pub fn open_bundle(edit file: Store, link: Link) -> List<Free> {
   }
 }
 
-pub fn FreeSpace.release(edit self, entry: Free) { @released.push(entry) }
+pub fn FreeSpace.release(edit self, entry: Free) {
+  claim every census: Census {
+    @holds(census) == (old self).holds(census) + census.of_entry(entry)
+  }
+
+  @released.push(entry)
+}
 
 // Returns a page that this commit may write.
 pub fn FreeSpace.allocate(edit self, edit file: Store) -> PageNumber {

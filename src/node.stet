@@ -5,6 +5,7 @@ import ./image { Image, was_read }
 import ./page { Child, Height, Link }
 import ./sound
 import ./store { Damage, Store }
+import ./usage { Census, entry_for, is_kept }
 
 pub type Node = leaf(List<Clip>) | branch(List<Subtree>)
 
@@ -88,11 +89,21 @@ pub fn read(edit file: Store, link: Link, height: Height, samples: Length) -> No
 
   claim if succeeds { file.pages_read == old file.pages_read + 1 }
 
+  claim every census: Census {
+    if succeeds and was_read(census.image) {
+      is_kept(
+        census.of_entry(entry_for(height, link)),
+        census.of_page_number(link.page) + census.of_node(result),
+      )
+    }
+  }
+
   node: Node = match take file.read(link) {
     :leaf(rows) if height == 0 => :leaf(rows)
     :branch(found, children) if found == height and height > 0 => {
       subtrees = children.map(child => Subtree.stored(height - 1, child))
       proof sound.stored_children(height - 1, children, subtrees)
+      proof usage.branch_opened(link, height, children, subtrees)
       :branch(subtrees)
     }
     else => fail Damage.at_page(link.page, :misplaced)

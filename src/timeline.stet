@@ -6,6 +6,7 @@ import ./node { Subtree }
 import ./sound
 import ./store { Store }
 import ./tree { Tree }
+import ./usage { Census, is_kept }
 
 pub type Edit = insert(position: Samples, clip: Clip) | cut(position: Samples, length: Length)
 
@@ -87,12 +88,30 @@ fn make_edits(edit next: Draft, take start: Tree, changes: [Edit]) -> Tree {
     }
   }
 
+  claim every census: Census {
+    if succeeds and was_read(census.image) {
+      is_kept(
+        (old next).holds(census) + census.of_tree(old start),
+        next.holds(census) + census.of_tree(result),
+      )
+    }
+  }
+
   var current = start
   for index, change in changes {
     invariant every image: Image {
       if was_read(image) {
         sound.of_tree(image, current)
           == after_edits(sound.of_tree(image, old start), changes[..index])
+      }
+    }
+
+    invariant every census: Census {
+      if was_read(census.image) {
+        is_kept(
+          (old next).holds(census) + census.of_tree(old start),
+          next.holds(census) + census.of_tree(current),
+        )
       }
     }
 

@@ -8,6 +8,7 @@ import ./image { Image, has_pages, was_read }
 import ./node { Node, Subtree, all_of_height, find_child, has_height, samples_in, total }
 import ./page { Child, Page }
 import ./sound
+import ./usage { Census, is_kept }
 
 // The whole tree, which is none if the timeline is empty.
 pub type Tree = Subtree?
@@ -24,6 +25,15 @@ pub fn insert(edit next: Draft, take tree: Tree, position: Samples, clip: Clip) 
     }
   }
 
+  claim every census: Census {
+    if succeeds and was_read(census.image) {
+      is_kept(
+        (old next).holds(census) + census.of_tree(old tree),
+        next.holds(census) + census.of_tree(result),
+      )
+    }
+  }
+
   root = tree else return Subtree.loaded(0, :leaf([clip]))
   fit_root(edit next, insert_below(edit next, root, position, clip))
 }
@@ -37,6 +47,15 @@ fn insert_below(edit next: Draft, take tree: Subtree, position: Samples, clip: C
     if succeeds and was_read(image) {
       sound.of_subtree(image, result)
         == sound.with_clip(sound.of_subtree(image, old tree), position, clip)
+    }
+  }
+
+  claim every census: Census {
+    if succeeds and was_read(census.image) {
+      is_kept(
+        (old next).holds(census) + census.of_subtree(old tree),
+        next.holds(census) + census.of_subtree(result),
+      )
     }
   }
 
@@ -68,6 +87,15 @@ pub fn cut(edit next: Draft, take tree: Tree, from: Samples, to: Samples) -> Tre
     }
   }
 
+  claim every census: Census {
+    if succeeds and was_read(census.image) {
+      is_kept(
+        (old next).holds(census) + census.of_tree(old tree),
+        next.holds(census) + census.of_tree(result),
+      )
+    }
+  }
+
   root = try tree
   if to - from == root.samples {
     discard(edit next, root)
@@ -90,6 +118,15 @@ fn cut_below(edit next: Draft, take tree: Subtree, from: Samples, to: Samples) -
     }
   }
 
+  claim every census: Census {
+    if succeeds and was_read(census.image) {
+      is_kept(
+        (old next).holds(census) + census.of_subtree(old tree),
+        next.holds(census) + census.of_subtree(result),
+      )
+    }
+  }
+
   height = tree.height
   match take open(edit next, tree) {
     :leaf(rows) => {
@@ -104,6 +141,15 @@ fn cut_below(edit next: Draft, take tree: Subtree, from: Samples, to: Samples) -
         invariant start == total(all[..index])
         invariant total(kept) == start - (min(start, to) - min(start, from))
         invariant all_of_height(kept, height - 1)
+        invariant every census: Census {
+          if was_read(census.image) {
+            is_kept(
+              (old next).holds(census) + census.of_subtree(old tree),
+              next.holds(census) + census.of_children(kept) + census.of_children(all[index..]),
+            )
+          }
+        }
+
         invariant every image: Image {
           if was_read(image) {
             sound.of_children(image, kept)
@@ -131,6 +177,10 @@ fn cut_below(edit next: Draft, take tree: Subtree, from: Samples, to: Samples) -
 
 // Frees a subtree's pages without reading any. A loaded node's page was freed when it was opened.
 fn discard(edit next: Draft, tree: Subtree) {
+  claim every census: Census {
+    next.holds(census) == (old next).holds(census) + census.of_subtree(tree)
+  }
+
   match tree.body {
     :stored(link) => next.release(free_space.whole_subtree(tree.height, link))
     :loaded(:branch(children)) => for child in children { discard(edit next, child) }
@@ -147,6 +197,15 @@ fn open(edit next: Draft, take tree: Subtree) -> Node {
   claim every image: Image {
     if succeeds and was_read(image) {
       sound.of_node(image, result) == sound.of_subtree(image, old tree)
+    }
+  }
+
+  claim every census: Census {
+    if succeeds and was_read(census.image) {
+      is_kept(
+        (old next).holds(census) + census.of_subtree(old tree),
+        next.holds(census) + census.of_node(result),
+      )
     }
   }
 
@@ -184,11 +243,29 @@ fn rebalance(edit next: Draft, edit children: List<Subtree>) {
     }
   }
 
+  claim every census: Census {
+    if succeeds and was_read(census.image) {
+      is_kept(
+        (old next).holds(census) + census.of_children(old children),
+        next.holds(census) + census.of_children(children),
+      )
+    }
+  }
+
   fanout = next.file.header.fanout
   var index: Size = 0
   while index < children.size {
     invariant total(children) == total(old children)
     invariant all_of_height(children, height)
+    invariant every census: Census {
+      if was_read(census.image) {
+        is_kept(
+          (old next).holds(census) + census.of_children(old children),
+          next.holds(census) + census.of_children(children),
+        )
+      }
+    }
+
     invariant every image: Image {
       if was_read(image) {
         sound.of_children(image, children) == sound.of_children(image, old children)
@@ -226,6 +303,15 @@ fn halve(edit next: Draft, take tree: Subtree) -> (Subtree, Subtree) {
     }
   }
 
+  claim every census: Census {
+    if succeeds and was_read(census.image) {
+      is_kept(
+        (old next).holds(census) + census.of_subtree(old tree),
+        next.holds(census) + census.of_subtree(result.0) + census.of_subtree(result.1),
+      )
+    }
+  }
+
   height = tree.height
   var left = open(edit next, tree)
   proof sound.node_split(left, left.rows() / 2)
@@ -245,6 +331,15 @@ fn join(edit next: Draft, take left: Subtree, take right: Subtree) -> Subtree {
     if succeeds and was_read(image) {
       sound.of_subtree(image, result)
         == sound.of_subtree(image, old left) + sound.of_subtree(image, old right)
+    }
+  }
+
+  claim every census: Census {
+    if succeeds and was_read(census.image) {
+      is_kept(
+        (old next).holds(census) + census.of_subtree(old left) + census.of_subtree(old right),
+        next.holds(census) + census.of_subtree(result),
+      )
     }
   }
 
@@ -270,6 +365,15 @@ fn fit_root(edit next: Draft, take root: Subtree) -> Subtree {
   claim every image: Image {
     if succeeds and was_read(image) {
       sound.of_subtree(image, result) == sound.of_subtree(image, old root)
+    }
+  }
+
+  claim every census: Census {
+    if succeeds and was_read(census.image) {
+      is_kept(
+        (old next).holds(census) + census.of_subtree(old root),
+        next.holds(census) + census.of_subtree(result),
+      )
     }
   }
 

@@ -7,7 +7,7 @@ part proofs/usage
 import ./header { Header, Root, header_pages }
 import ./image { Image, page_at }
 import ./node { Node, Subtree }
-import ./page { Child, Free, Link, Page }
+import ./page { Child, Free, Height, Link, Page }
 
 // A count of the uses of page `number`. The links in a damaged file could go round in a circle, so
 // it follows them only `depth` deep.
@@ -72,3 +72,28 @@ pub spec fn Census.of_entries(self, entries: [Free]) -> Int {
 }
 
 pub spec fn Census.of_page_number(self, number: Int) -> Int { once_if(number == @number) }
+
+// The pages that a tree in memory still has in the file. A node that's loaded has given up its own.
+pub spec fn Census.of_subtree(self, tree: Subtree) -> Int {
+  claim result >= 0
+
+  match tree.body {
+    :stored(link) => @of_entry(entry_for(tree.height, link))
+    :loaded(:leaf(_)) => 0
+    :loaded(:branch(children)) => children.sum(child => @of_subtree(child))
+  }
+}
+
+pub spec fn Census.of_children(self, children: [Subtree]) -> Int {
+  claim result >= 0
+
+  children.sum(child => @of_subtree(child))
+}
+
+pub spec fn Census.of_node(self, contents: Node) -> Int {
+  if contents is :branch(children) { @of_children(children) } else { 0 }
+}
+
+pub spec fn Census.of_tree(self, tree: Subtree?) -> Int {
+  if tree is some(root) { @of_subtree(root) } else { 0 }
+}

@@ -80,3 +80,19 @@ pub proof fn joined(front: [Free], back: [Free]) {
 pub proof fn alone(entry: Free) {
   claim every census: Census { census.of_entries([entry]) == census.of_entry(entry) }
 }
+
+pub proof fn branch_opened(link: Link, height: Height, children: [Child], subtrees: [Subtree]) {
+  require height > 0, subtrees.size == children.size
+  require every i in 0..children.size { subtrees[i] == Subtree.stored(height - 1, children[i]) }
+  claim every census: Census {
+    if page_at(census.image, link) == :branch(height, children) {
+      is_kept(
+        census.of_entry(:bundle(link)),
+        census.of_page_number(link.page) + census.of_children(subtrees),
+      )
+    }
+  } by {
+    bundle_opened(link, :branch(height, children))
+    prove census.of_children(subtrees) == census.of_entries(entries_on(:branch(height, children)))
+  }
+}
