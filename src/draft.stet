@@ -1,10 +1,10 @@
 // A commit that's being put together. Nothing reaches the file until it's complete.
 import ./free_space { FreeSpace }
 import ./header { Header, Root }
-import ./image { Image, has_pages, page_at }
+import ./image { Image, has_pages, page_at, was_read }
 import ./page { Free, Link, Page, PageNumber, max_rows }
 import ./store { NewPage, Store }
-import ./usage { Census }
+import ./usage { Census, is_kept }
 
 pub type Draft { pub file: Store, space: FreeSpace, pub readonly pages: List<NewPage> = [] }
 
@@ -14,7 +14,18 @@ pub data PagesTouched { read: Int, written: Int }
 pub spec fn Draft.holds(self, census: Census) -> Int {
   claim result >= 0
 
-  @space.holds(census) + @pages.count(new => new.number == census.number)
+  @space.holds(census) + census.of_new(@pages)
+}
+
+// How many times it may be written, or is going to be.
+pub spec fn Draft.offers(self, census: Census) -> Int {
+  @space.offers(census) + census.of_new(@pages)
+}
+
+// Whether adding pages to a draft took them from those on offer, and from nowhere else.
+pub spec fn Draft.grew_from(self, earlier: Draft, census: Census) -> Bool {
+  is_kept(earlier.holds(census), @holds(census))
+    and is_kept(earlier.offers(census), @offers(census))
 }
 
 pub fn Draft.new(take file: Store) -> Draft { Draft { space: FreeSpace(file.header), file } }
@@ -28,6 +39,16 @@ pub fn Draft.add(edit self, contents: Page) -> Link {
   claim if succeeds { (old @pages).is_prefix_of(@pages) }
   claim every image: Image {
     if succeeds and has_pages(image, @pages) { page_at(image, result) == contents }
+  }
+
+  claim every census: Census {
+    if succeeds {
+      census.of_new(@pages) == census.of_new(old @pages) + census.of_page_number(result.page)
+    }
+  }
+
+  claim every census: Census {
+    if succeeds and was_read(census.image) { @grew_from(old self, census) }
   }
 
   @put(@space.allocate(edit @file), contents)

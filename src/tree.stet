@@ -8,7 +8,7 @@ import ./image { Image, has_pages, was_read }
 import ./node { Node, Subtree, all_of_height, find_child, has_height, samples_in, total }
 import ./page { Child, Page }
 import ./sound
-import ./usage { Census, is_kept }
+import ./usage { Census, entries_on, entry_for, is_kept, tree_entries }
 
 // The whole tree, which is none if the timeline is empty.
 pub type Tree = Subtree?
@@ -396,6 +396,19 @@ pub fn save(edit next: Draft, tree: Tree) -> Root? {
     }
   }
 
+  claim every census: Census {
+    if succeeds and was_read(census.image) { next.grew_from(old next, census) }
+  }
+
+  claim every census: Census {
+    if succeeds and has_pages(census.image, next.pages) {
+      is_kept(
+        census.of_tree(tree) + census.of_new(next.pages) - census.of_new(old next.pages),
+        census.deeper(tree?.height else 0).of_entries(tree_entries(result)),
+      )
+    }
+  }
+
   root = try tree
   Root { height: root.height, child: save_below(edit next, root) }
 }
@@ -418,9 +431,30 @@ fn save_below(edit next: Draft, tree: Subtree) -> Child {
     }
   }
 
+  claim every census: Census {
+    if succeeds and was_read(census.image) { next.grew_from(old next, census) }
+  }
+
+  claim every census: Census {
+    if succeeds and has_pages(census.image, next.pages) {
+      is_kept(
+        census.of_subtree(tree) + census.of_new(next.pages) - census.of_new(old next.pages),
+        census.deeper(tree.height).of_entry(entry_for(tree.height, result.link)),
+      )
+    }
+  }
+
   link = match tree.body {
-    :stored(unchanged) => unchanged
-    :loaded(contents) => next.add(to_page(edit next, tree.height, contents))
+    :stored(unchanged) => {
+      proof usage.looking_deeper([entry_for(tree.height, unchanged)], tree.height)
+      unchanged
+    }
+    :loaded(contents) => {
+      laid_out = to_page(edit next, tree.height, contents)
+      added = next.add(laid_out)
+      proof usage.bundle_closed(added, laid_out, tree.height)
+      added
+    }
   }
 
   Child { link, samples: tree.samples }
@@ -442,6 +476,20 @@ fn to_page(edit next: Draft, height: page.Height, contents: Node) -> Page {
     }
   }
 
+  claim if succeeds { (result is :leaf(_)) == (height == 0) }
+  claim every census: Census {
+    if succeeds and was_read(census.image) { next.grew_from(old next, census) }
+  }
+
+  claim every census: Census {
+    if succeeds and has_pages(census.image, next.pages) {
+      is_kept(
+        census.of_node(contents) + census.of_new(next.pages) - census.of_new(old next.pages),
+        census.deeper(height - 1).of_entries(entries_on(result)),
+      )
+    }
+  }
+
   match contents {
     :leaf(rows) => :leaf(rows)
     :branch(children) => {
@@ -451,6 +499,21 @@ fn to_page(edit next: Draft, height: page.Height, contents: Node) -> Page {
         invariant every image: Image {
           if has_pages(image, next.pages) {
             sound.of_links(image, height - 1, saved) == sound.of_children(image, children[..index])
+          }
+        }
+
+        invariant every census: Census {
+          if was_read(census.image) { next.grew_from(old next, census) }
+        }
+
+        invariant every census: Census {
+          if has_pages(census.image, next.pages) {
+            is_kept(
+              census.of_children(children[..index])
+                + census.of_new(next.pages)
+                - census.of_new(old next.pages),
+              census.deeper(height - 1).of_entries(entries_on(:branch(height, saved))),
+            )
           }
         }
 

@@ -8,10 +8,11 @@ import ./header { Header, Root, header_pages }
 import ./image { Image, page_at }
 import ./node { Node, Subtree }
 import ./page { Child, Free, Height, Link, Page }
+import ./store { NewPage }
 
 // A count of the uses of page `number`. The links in a damaged file could go round in a circle, so
 // it follows them only `depth` deep.
-pub spec data Census { image: Image, number: Int, depth: Int }
+pub spec data Census { image: Image, number: Int, depth: Int } where depth >= 0
 
 pub spec type Kind = singles | bundles
 
@@ -96,4 +97,20 @@ pub spec fn Census.of_node(self, contents: Node) -> Int {
 
 pub spec fn Census.of_tree(self, tree: Subtree?) -> Int {
   if tree is some(root) { @of_subtree(root) } else { 0 }
+}
+
+pub spec fn Census.of_new(self, pages: [NewPage]) -> Int {
+  pages.count(new => new.number == @number)
+}
+
+pub spec fn Census.deeper(self, levels: Int) -> Census {
+  Census { ..self, depth: @depth + max(levels, 0) }
+}
+
+pub spec fn tree_entries(root: Root?) -> List<Free> {
+  if root is some(top) { [entry_for(top.height, top.child.link)] } else { [] }
+}
+
+pub spec fn free_entries(top: Link?) -> List<Free> {
+  if top is some(link) { [:bundle(link)] } else { [] }
 }

@@ -47,7 +47,9 @@ pub proof fn opened(census: Census, link: Link, contents: Page) {
     census.of_kind(:singles, entries_on(contents)),
   )
 
-  deeper_is_same(Census { ..census, depth: census.depth - 1 }, census.depth, entries_on(contents))
+  if census.depth > 0 {
+    deeper_is_same(Census { ..census, depth: census.depth - 1 }, census.depth, entries_on(contents))
+  }
 }
 
 pub proof fn bundle_opened(link: Link, contents: Page) {
@@ -94,5 +96,24 @@ pub proof fn branch_opened(link: Link, height: Height, children: [Child], subtre
   } by {
     bundle_opened(link, :branch(height, children))
     prove census.of_children(subtrees) == census.of_entries(entries_on(:branch(height, children)))
+  }
+}
+
+pub proof fn looking_deeper(entries: [Free], levels: Int) {
+  claim every census: Census {
+    is_kept(census.of_entries(entries), census.deeper(levels).of_entries(entries))
+  } by {
+    deeper_is_same(census, census.deeper(levels).depth, entries)
+  }
+}
+
+// A new page counts for itself and for what it holds, one level further down.
+pub proof fn bundle_closed(link: Link, contents: Page, levels: Int) {
+  claim every census: Census {
+    if levels > 0 and page_at(census.image, link) == contents and contents is not :leaf(_) {
+      census.deeper(levels).of_entry(:bundle(link))
+        == census.of_page_number(link.page)
+          + census.deeper(levels - 1).of_entries(entries_on(contents))
+    }
   }
 }
