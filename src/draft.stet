@@ -4,7 +4,7 @@ import ./header { Header, Root }
 import ./image { Image, has_pages, page_at, was_read }
 import ./page { Free, Link, Page, PageNumber, max_rows }
 import ./store { NewPage, Store }
-import ./usage { Census, is_kept }
+import ./usage { Census, free_entries, is_kept }
 
 pub type Draft { pub file: Store, space: FreeSpace, pub readonly pages: List<NewPage> = [] }
 
@@ -55,6 +55,17 @@ pub fn Draft.add(edit self, contents: Page) -> Link {
 }
 
 fn Draft.put(edit self, number: PageNumber, contents: Page) -> Link {
+  proved require page.is_proper(contents)
+  claim @pages.size == old @pages.size + 1 and (old @pages).is_prefix_of(@pages)
+  claim every image: Image {
+    if has_pages(image, @pages) { page_at(image, result) == contents }
+  }
+
+  claim result.page == number
+  claim every census: Census {
+    census.of_new(@pages) == census.of_new(old @pages) + census.of_page_number(number)
+  }
+
   bytes = page.encode(contents)
   link = Link { page: number, checksum: page.checksum(bytes) }
   @pages.push(NewPage { number, bytes })
@@ -64,20 +75,63 @@ fn Draft.put(edit self, number: PageNumber, contents: Page) -> Link {
 // Adds the pages of the free list, and returns the top one. Each of the others is the first entry
 // of the page above it.
 fn Draft.add_free_list(edit self) -> Link? {
+  claim if succeeds { (old @pages).is_prefix_of(@pages) }
+  claim every census: Census {
+    if succeeds and was_read(census.image) { @grew_from(old self, census) }
+  }
+
+  // The saved list accounts for every free entry and for each of its own pages, once.
+  claim every census: Census {
+    if succeeds and has_pages(census.image, @pages) {
+      is_kept(
+        census.of_entries(@space.listed()) + census.of_new(@pages) - census.of_new(old @pages),
+        census.deeper(@pages.size - old @pages.size).of_entries(free_entries(result)),
+      )
+    }
+  }
+
   if @space.entry_count() == 0 { return none }
 
   // Finding a page for the list changes the list, so they're all found before any is filled.
   var numbers = List<PageNumber>()
   while numbers.is_empty() or numbers.size * (max_rows - 1) + 1 < @space.entry_count() {
+    invariant @space.listed().size > 0
+    invariant every census: Census {
+      if was_read(census.image) {
+        is_kept((old self).holds(census), @holds(census) + census.of_numbers(numbers))
+          and is_kept((old self).offers(census), @offers(census) + census.of_numbers(numbers))
+      }
+    }
+
     numbers.push(@space.allocate(edit @file))
   }
 
   entries = @space.entries()
   var top: Link? = none, saved: Size = 0
-  for number in numbers {
-    below: List<Free> = if top is some(link) { [:bundle(link)] } else { [] }
+  for done, number in numbers {
+    invariant (top is none) == (done == 0)
+    invariant saved == if done == 0 { 0 } else { min(entries.size, done * (max_rows - 1) + 1) }
+    invariant @pages.size == old @pages.size + done and (old @pages).is_prefix_of(@pages)
+    invariant every census: Census {
+      census.of_new(@pages) == census.of_new(old @pages) + census.of_numbers(numbers[..done])
+    }
+
+    invariant every census: Census {
+      if has_pages(census.image, @pages) {
+        is_kept(
+          census.of_entries(entries[..saved]) + census.of_numbers(numbers[..done]),
+          census.deeper(done).of_entries(free_entries(top)),
+        )
+      }
+    }
+
+    below: List<Free> = if top is some(lower) { [:bundle(lower)] } else { [] }
     batch = entries[saved..].first_items(max_rows - below.size)
-    top = @put(number, :free_list(below + batch))
+    link = @put(number, :free_list(below + batch))
+    proof usage.list_page_added(link, free_entries(top), batch, done)
+    proof usage.joined(entries[..saved], batch)
+    prove entries[..saved + batch.size] == entries[..saved] + batch
+    top = link
     saved += batch.size
   }
 

@@ -16,6 +16,10 @@ pub type FreeSpace {
   released: List<Free> = [],
   pub readonly page_count: PageNumber,
 }
+  // A free page is only reached by opening a bundle, which releases that bundle's own page.
+  claim @released.size > 0 or every entry in @reusable { entry is :bundle(_) }
+
+pub spec fn FreeSpace.listed(self) -> List<Free> { @reusable + @released }
 
 // How many times a page is free. Every page past the end of the file is.
 pub spec fn FreeSpace.holds(self, census: Census) -> Int {
@@ -80,7 +84,11 @@ pub fn FreeSpace.allocate(edit self, edit file: Store) -> PageNumber {
     }
   }
 
+  claim if succeeds and (old self).listed().size > 0 { @listed().size > 0 }
+
   while @reusable.pop() is some(entry) {
+    invariant @released.size > 0 or every left in @reusable { left is :bundle(_) }
+    invariant (old self).listed().size == 0 or @listed().size > 0
     invariant every census: Census {
       if was_read(census.image) {
         is_kept((old self).holds(census), @holds(census))
@@ -100,16 +108,11 @@ pub fn FreeSpace.allocate(edit self, edit file: Store) -> PageNumber {
       }
       :bundle(link) => {
         entries = open_bundle(edit file, link)
-        proof {
-          usage.joined(@reusable, entries)
-          usage.joined(@released, [:single(link.page)])
-          usage.alone(:single(link.page))
-        }
-
-        @reusable.append(entries)
+        proof usage.joined(@reusable, entries)
 
         // The saved header's free list leads through this page, so it can't be reused just yet.
         @release(:single(link.page))
+        @reusable.append(entries)
       }
     }
   }

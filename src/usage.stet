@@ -7,7 +7,7 @@ part proofs/usage
 import ./header { Header, Root, header_pages }
 import ./image { Image, page_at }
 import ./node { Node, Subtree }
-import ./page { Child, Free, Height, Link, Page }
+import ./page { Child, Free, Height, Link, Page, PageNumber }
 import ./store { NewPage }
 
 // A count of the uses of page `number`. The links in a damaged file could go round in a circle, so
@@ -101,6 +101,10 @@ pub spec fn Census.of_tree(self, tree: Subtree?) -> Int {
 
 pub spec fn Census.of_new(self, pages: [NewPage]) -> Int {
   pages.count(new => new.number == @number)
+}
+
+pub spec fn Census.of_numbers(self, numbers: [PageNumber]) -> Int {
+  numbers.count(number => number == @number)
 }
 
 pub spec fn Census.deeper(self, levels: Int) -> Census {

@@ -117,3 +117,21 @@ pub proof fn bundle_closed(link: Link, contents: Page, levels: Int) {
     }
   }
 }
+
+pub proof fn list_page_added(link: Link, below: [Free], batch: [Free], done: Int) {
+  require done >= 0
+  claim every census: Census {
+    if page_at(census.image, link) is some(:free_list(entries)) and entries == below + batch {
+      is_kept(
+        census.of_page_number(link.page)
+          + census.deeper(done).of_entries(below)
+          + census.of_entries(batch),
+        census.deeper(done + 1).of_entries([:bundle(link)]),
+      )
+    }
+  } by {
+    looking_deeper(batch, done)
+    joined(below, batch)
+    if page_at(census.image, link) is some(contents) { bundle_closed(link, contents, done + 1) }
+  }
+}
