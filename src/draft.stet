@@ -6,7 +6,12 @@ import ./page { Free, Link, Page, PageNumber, max_rows }
 import ./store { NewPage, Store }
 import ./usage { Census, free_entries, is_kept }
 
-pub type Draft { pub file: Store, space: FreeSpace, pub readonly pages: List<NewPage> = [] }
+pub type Draft {
+  pub file: Store,
+  pub readonly space: FreeSpace,
+  pub readonly pages: List<NewPage> = [],
+}
+  claim every new in @pages { new.bytes.size == page.page_size }
 
 pub data PagesTouched { read: Int, written: Int }
 
@@ -27,6 +32,8 @@ pub spec fn Draft.grew_from(self, earlier: Draft, census: Census) -> Bool {
   is_kept(earlier.holds(census), @holds(census))
     and is_kept(earlier.offers(census), @offers(census))
 }
+
+pub spec fn Draft.is_new(self) -> Bool { @pages.is_empty() and @space == FreeSpace(@file.header) }
 
 pub fn Draft.new(take file: Store) -> Draft { Draft { space: FreeSpace(file.header), file } }
 
@@ -138,10 +145,14 @@ fn Draft.add_free_list(edit self) -> Link? {
   top
 }
 
-// `edits` is the number of edits that the file has had, with these.
-pub fn Draft.commit(take self, root: Root?, edits: Size) -> PagesTouched {
+// Completes the draft with its free list, and returns the header that would commit it. `edits` is
+// the number of edits that the file has had, with these.
+pub fn Draft.seal(edit self, root: Root?, edits: Size) -> Header {
   free_list = @add_free_list()
-  next = Header { ..@file.header, edits, root, free_list, page_count: @space.page_count }
+  Header { ..@file.header, edits, root, free_list, page_count: @space.page_count }
+}
+
+pub fn Draft.commit(take self, next: Header) -> PagesTouched {
   read = @file.pages_read
   PagesTouched { read, written: @file.commit(@pages, next) }
 }

@@ -11,7 +11,8 @@ fn commit_free_pages(count: Int) {
     next.release(:single(next.add(:free_list([:single(2)])).page))
   }
 
-  _ = next.commit(none, next.file.header.edits + 1)
+  sealed = next.seal(none, next.file.header.edits + 1)
+  _ = next.commit(sealed)
 }
 
 fn is_all_free() -> Bool {
@@ -34,7 +35,8 @@ test "a free list that offers a header, or a page past the end, is refused" {
   stray = each(0, 1, 3, 4)
   var first = Draft(store.open_to_edit("t"))
   first.release(:single(stray))
-  _ = first.commit(none, 1)
+  sealed = first.seal(none, 1)
+  _ = first.commit(sealed)
 
   // The file has three pages: the two headers, and the list.
   before = copy Fs.files["t"]

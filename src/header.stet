@@ -31,13 +31,14 @@ pub fn is_recognized(bytes: [u8]) -> Bool {
   page.unpack(bytes) is [header.magic, header.version, ..]
 }
 
+// No link leads to page 0, which is a header itself.
+pub spec fn is_proper(header: Header) -> Bool {
+  header.root?.child.link.page != 0 and header.free_list?.page != 0
+}
+
 pub fn encode(header: Header) -> List<u8> {
   claim result.size == page_size
-
-  // No link leads to page 0, which is a header itself.
-  claim if header.root?.child.link.page != 0 and header.free_list?.page != 0 {
-    decode(result) == header
-  }
+  claim if is_proper(header) { decode(result) == header }
 
   var words: List<Int> = [magic, version, header.fanout, header.edits, header.page_count]
   words.extend(link_words(header.root?.child.link))

@@ -7,6 +7,7 @@ import io
 import ./header { Fanout, Header, header_pages }
 import ./image { Image, header_of, page_at, was_read }
 import ./page { Link, Page, PageNumber, page_size }
+import ./safety
 
 const main_copy = 0
 const spare_copy = 1
@@ -54,6 +55,15 @@ pub type Store {
 
 // Makes a file with an empty timeline. It appears whole, and never replaces another.
 pub fn create(path: Path, fanout: Fanout) {
+  claim before io.save_new(_, bytes) {
+    every image: Image {
+      if image == bytes {
+        header_of(image) is some(saved) and saved.root is none and safety.is_sound(image, saved)
+      }
+    }
+  }
+
+  proof safety.empty_is_sound(Header { fanout })
   bytes = header.encode(Header { fanout })
   io.save_new(path, bytes + bytes)
 }

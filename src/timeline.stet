@@ -1,8 +1,10 @@
 // The engine's calls. Each one opens the file, waits for its turn, does its work and closes it.
 import ./clips { Clip, Length, Samples, Source, max_samples }
 import ./draft { Draft, PagesTouched }
+import ./header { Header }
 import ./image { Image, header_of, was_read }
 import ./node { Subtree }
+import ./safety { is_sound }
 import ./sound
 import ./store { Store }
 import ./tree { Tree }
@@ -69,11 +71,54 @@ pub fn apply(path: Path, changes: [Edit]) -> Saved {
   require not changes.is_empty()
   claim if succeeds { Store.commit returned _ }
 
+  claim before Store.commit(file, _, _) {
+    every image: Image {
+      if was_read(image) { header_of(image) == file.header }
+    }
+  }
+
+  // A commit leaves alone every page that the saved header needs.
+  claim before Store.commit(file, pages, _) {
+    every image: Image {
+      if was_read(image) and is_sound(image, file.header) {
+        safety.are_apart(pages) and safety.spares_saved(image, file.header, pages)
+      }
+    }
+  }
+
   var next = Draft(store.open_to_edit(path))
+  sealed = prepare(edit next, changes)
+  Saved { edits: sealed.edits, samples: sealed.samples(), pages: next.commit(sealed) }
+}
+
+// Puts the edited timeline in a new draft, and returns its header.
+fn prepare(edit next: Draft, changes: [Edit]) -> Header {
+  spec saved = old next.file.header
+  proved require next.is_new()
+  claim every image: Image {
+    if succeeds and was_read(image) and is_sound(image, saved) {
+      safety.are_apart(next.pages) and safety.spares_saved(image, saved, next.pages)
+    }
+  }
+
   edited = make_edits(edit next, saved_tree(next.file), changes)
   root = tree.save(edit next, edited)
-  edits = next.file.header.edits + changes.size
-  Saved { edits, samples: tree.length(edited), pages: next.commit(root, edits) }
+  sealed = next.seal(root, next.file.header.edits + changes.size)
+  prove every census: Census {
+    if was_read(census.image) and safety.uses(census, saved) == 1 {
+      safety.takes_free_pages(census, saved, next.pages)
+    }
+  }
+
+  prove every image: Image {
+    if was_read(image) and is_sound(image, saved) {
+      safety.are_apart(next.pages) and safety.spares_saved(image, saved, next.pages)
+    }
+  } by {
+    safety.commit_spares_saved(image, saved, next.pages)
+  }
+
+  sealed
 }
 
 fn make_edits(edit next: Draft, take start: Tree, changes: [Edit]) -> Tree {
