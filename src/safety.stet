@@ -62,3 +62,20 @@ pub spec fn spares_saved(before: Image, saved: Header, pages: [NewPage]) -> Bool
     }
   }
 }
+
+// Once all of its pages are written, the next header leads to these samples.
+pub spec fn leads_to(
+  before: Image,
+  saved: Header,
+  pages: [NewPage],
+  next: Header,
+  samples: [Source?],
+) -> Bool {
+  every after: Image {
+    if may_become(before, after, saved, pages) and has_pages(after, pages) {
+      is_sound(after, next)
+        and sound.of_root(after, next.root) == samples
+        and header.is_proper(next)
+    }
+  }
+}

@@ -2,7 +2,7 @@
 import ./clips { Clip, Length, Samples, Source, max_samples }
 import ./draft { Draft, PagesTouched }
 import ./header { Header }
-import ./image { Image, header_of, was_read }
+import ./image { Image, has_pages, header_of, was_read }
 import ./node { Subtree }
 import ./safety { is_sound }
 import ./sound
@@ -77,6 +77,21 @@ pub fn apply(path: Path, changes: [Edit]) -> Saved {
     }
   }
 
+  // The new pages and header hold what a plain list of samples would after the same edits.
+  claim before Store.commit(file, pages, sealed) {
+    every image: Image {
+      if was_read(image) and is_sound(image, file.header) {
+        safety.leads_to(
+          image,
+          file.header,
+          pages,
+          sealed,
+          after_edits(sound.of_file(image), changes),
+        )
+      }
+    }
+  }
+
   // A commit leaves alone every page that the saved header needs.
   claim before Store.commit(file, pages, _) {
     every image: Image {
@@ -101,8 +116,21 @@ fn prepare(edit next: Draft, changes: [Edit]) -> Header {
     }
   }
 
+  claim every image: Image {
+    if succeeds and was_read(image) and is_sound(image, saved) {
+      safety.leads_to(
+        image,
+        saved,
+        next.pages,
+        result,
+        after_edits(sound.of_root(image, saved.root), changes),
+      )
+    }
+  }
+
   edited = make_edits(edit next, saved_tree(next.file), changes)
   root = tree.save(edit next, edited)
+  spec tree_pages = next.pages
   sealed = next.seal(root, next.file.header.edits + changes.size)
   prove every census: Census {
     if was_read(census.image) and safety.uses(census, saved) == 1 {
@@ -118,7 +146,58 @@ fn prepare(edit next: Draft, changes: [Edit]) -> Header {
     safety.commit_spares_saved(image, saved, next.pages)
   }
 
+  spec entries = next.space.listed()
+  spec levels = 62 + next.pages.size
+  prove every census: Census {
+    if was_read(census.image) and safety.uses(census, saved) == 1 {
+      safety.is_accounted(census, saved, edited, entries, next.pages, sealed)
+    }
+  }
+
+  prove every image: Image {
+    if has_pages(image, next.pages) { has_pages(image, tree_pages) }
+  }
+
+  prove every census: Census {
+    if has_pages(census.image, next.pages) {
+      safety.is_laid_out(census, levels, edited, entries, next.pages, sealed)
+    }
+  } by {
+    usage.deeper_is_same(
+      census.deeper(edited?.height else 0),
+      census.depth + levels,
+      usage.tree_entries(root),
+    )
+    usage.deeper_is_same(
+      census.deeper(next.pages.size - tree_pages.size),
+      census.depth + levels,
+      usage.free_entries(sealed.free_list),
+    )
+  }
+
+  prove every image: Image {
+    if was_read(image) and is_sound(image, saved) {
+      safety.leads_to(
+        image,
+        saved,
+        next.pages,
+        sealed,
+        after_edits(sound.of_root(image, saved.root), changes),
+      )
+    }
+  } by {
+    edits_are_playable(sound.of_root(image, saved.root), changes)
+    safety.commit_leads_to(image, levels, saved, edited, entries, next.pages, sealed)
+  }
+
   sealed
+}
+
+proof fn edits_are_playable(samples: [Source?], changes: [Edit]) {
+  require safety.is_playable(samples)
+  claim safety.is_playable(after_edits(samples, changes))
+
+  if changes.size > 0 { edits_are_playable(samples, changes[..changes.size - 1]) }
 }
 
 fn make_edits(edit next: Draft, take start: Tree, changes: [Edit]) -> Tree {

@@ -69,6 +69,53 @@ proof fn same_stored(before: Image, after: Image, depth: Int, height: Int, child
   }
 }
 
+spec fn keeps_subtree(before: Image, after: Image, depth: Int, tree: Subtree) -> Bool {
+  depth >= 0 and every number: PageNumber {
+    block(after, number) == block(before, number)
+      or Census { image: before, number, depth }.of_subtree(tree) == 0
+  }
+}
+
+proof fn same_subtree(before: Image, after: Image, number: Int, depth: Int, tree: Subtree) {
+  require keeps_subtree(before, after, depth, tree)
+  claim sound.of_subtree(after, tree) == sound.of_subtree(before, tree)
+  claim Census { image: after, number, depth }.of_subtree(tree)
+    == Census { image: before, number, depth }.of_subtree(tree)
+
+  if tree.body is :stored(link) {
+    entry = entry_for(tree.height, link)
+    prove keeps_pages(before, after, depth, entry) by {
+      prove every other: PageNumber {
+        Census { image: before, number: other, depth }.of_subtree(tree)
+          == tally(before, other, depth, :bundles, entry)
+            + tally(before, other, depth, :singles, entry)
+      }
+    }
+
+    same_stored(before, after, depth, tree.height, Child { link, samples: tree.samples })
+    same_tally(before, after, number, depth, :singles, entry)
+    same_tally(before, after, number, depth, :bundles, entry)
+  }
+
+  if tree.body is :loaded(:branch(children)) {
+    prove every child in children {
+      sound.of_subtree(after, child) == sound.of_subtree(before, child)
+        and Census { image: after, number, depth }.of_subtree(child)
+          == Census { image: before, number, depth }.of_subtree(child)
+    } by {
+      prove keeps_subtree(before, after, depth, child)
+      same_subtree(before, after, number, depth, child)
+    }
+
+    flat_map_same(
+      children,
+      child => sound.of_subtree(after, child),
+      children,
+      child => sound.of_subtree(before, child),
+    )
+  }
+}
+
 spec fn keeps_entries(before: Image, after: Image, depth: Int, entries: [Free]) -> Bool {
   depth >= 0 and every number: PageNumber {
     block(after, number) == block(before, number)
@@ -189,5 +236,158 @@ pub proof fn empty_is_sound(empty: Header) {
   require empty.root is none, empty.free_list is none, empty.page_count == header_pages
   claim every image: Image { is_sound(image, empty) } by {
     prove uses_each_page_once(image, empty, Limit { depth: 0 })
+  }
+}
+
+// The page has one use in a finished draft, whose tree and free entries are still in memory. If it
+// was past the saved header's last page, it's not needed to reach anything that's stored.
+pub spec fn is_accounted(
+  census: Census,
+  saved: Header,
+  tree: Subtree?,
+  entries: [Free],
+  pages: [NewPage],
+  next: Header,
+) -> Bool {
+  once_if(census.number < header_pages)
+        + census.of_tree(tree)
+        + census.of_entries(entries)
+        + census.of_new(pages)
+        + once_if(census.number >= next.page_count)
+      == 1
+    and (census.number < saved.page_count
+      or census.of_tree(tree) + census.of_kind(:bundles, entries) == 0)
+}
+
+// The next header leads to that tree, those entries and the new pages, and to nothing else.
+pub spec fn is_laid_out(
+  census: Census,
+  levels: Int,
+  tree: Subtree?,
+  entries: [Free],
+  pages: [NewPage],
+  next: Header,
+) -> Bool {
+  usage.is_kept(
+    census.of_tree(tree) + census.of_entries(entries) + census.of_new(pages),
+    census.deeper(levels).of_entries(tree_entries(next.root))
+      + census.deeper(levels).of_entries(free_entries(next.free_list)),
+  )
+}
+
+proof fn next_is_sound(
+  before: Image,
+  after: Image,
+  limit: Limit,
+  levels: Int,
+  saved: Header,
+  tree: Subtree?,
+  entries: [Free],
+  pages: [NewPage],
+  next: Header,
+) {
+  require levels >= 0, may_become(before, after, saved, pages)
+  require every number: PageNumber {
+    is_accounted(
+      Census { image: before, number, depth: limit.depth },
+      saved,
+      tree,
+      entries,
+      pages,
+      next,
+    )
+  }
+
+  require every number: PageNumber {
+    is_laid_out(
+      Census { image: after, number, depth: limit.depth },
+      levels,
+      tree,
+      entries,
+      pages,
+      next,
+    )
+  }
+
+  claim uses_each_page_once(after, next, Limit { depth: limit.depth + levels })
+  claim sound.of_tree(after, tree) == sound.of_tree(before, tree)
+  claim header.is_proper(next)
+
+  depth = limit.depth
+  prove every number: PageNumber {
+    block(after, number) == block(before, number)
+      or Census { image: before, number, depth }.of_tree(tree)
+          + Census { image: before, number, depth }.of_kind(:bundles, entries)
+        == 0
+  } by {
+    prove is_accounted(Census { image: before, number, depth }, saved, tree, entries, pages, next)
+  }
+
+  prove keeps_entries(before, after, depth, entries)
+  if tree is some(root) {
+    prove keeps_subtree(before, after, depth, root)
+    same_subtree(before, after, 0, depth, root)
+  }
+
+  prove every number: PageNumber {
+    uses(Census { image: after, number, depth: depth + levels }, next) == 1
+  } by {
+    same_entries(before, after, number, depth, entries)
+    if tree is some(root) { same_subtree(before, after, number, depth, root) }
+    prove is_accounted(Census { image: before, number, depth }, saved, tree, entries, pages, next)
+    prove is_laid_out(Census { image: after, number, depth }, levels, tree, entries, pages, next)
+  }
+
+  prove uses(Census { image: after, number: 0, depth: depth + levels }, next) == 1
+  no_link_to_header(after, depth + levels, next)
+}
+
+proof fn no_link_to_header(image: Image, depth: Int, next: Header) {
+  require depth >= 0, uses(Census { image, number: 0, depth }, next) == 1
+  claim header.is_proper(next)
+}
+
+pub proof fn commit_leads_to(
+  before: Image,
+  levels: Int,
+  saved: Header,
+  tree: Subtree?,
+  entries: [Free],
+  pages: [NewPage],
+  next: Header,
+) {
+  require levels >= 0, is_sound(before, saved), is_playable(sound.of_tree(before, tree))
+  require every census: Census {
+    if census.image == before and uses(census, saved) == 1 {
+      is_accounted(census, saved, tree, entries, pages, next)
+    }
+  }
+
+  require every census: Census {
+    if has_pages(census.image, pages) { is_laid_out(census, levels, tree, entries, pages, next) }
+  }
+
+  require every after: Image {
+    if has_pages(after, pages) {
+      sound.of_root(after, next.root) == sound.of_tree(after, tree)
+    }
+  }
+
+  claim leads_to(before, saved, pages, next, sound.of_tree(before, tree))
+
+  prove every limit: Limit {
+    if uses_each_page_once(before, saved, limit) {
+      leads_to(before, saved, pages, next, sound.of_tree(before, tree))
+    }
+  } by {
+    prove every after: Image {
+      if may_become(before, after, saved, pages) and has_pages(after, pages) {
+        is_sound(after, next)
+          and sound.of_root(after, next.root) == sound.of_tree(before, tree)
+          and header.is_proper(next)
+      }
+    } by {
+      next_is_sound(before, after, limit, levels, saved, tree, entries, pages, next)
+    }
   }
 }
