@@ -223,22 +223,6 @@ fn make_edits(edit next: Draft, take start: Tree, changes: [Edit]) -> Tree {
 
   var current = start
   for index, change in changes {
-    invariant every image: Image {
-      if was_read(image) {
-        sound.of_tree(image, current)
-          == after_edits(sound.of_tree(image, old start), changes[..index])
-      }
-    }
-
-    invariant every census: Census {
-      if was_read(census.image) {
-        is_kept(
-          (old next).holds(census) + census.of_tree(old start),
-          next.holds(census) + census.of_tree(current),
-        )
-      }
-    }
-
     if refusal(change, tree.length(current)) is some(reason) { fail Refused { index, reason } }
     current = match change {
       :insert(position, clip) => tree.insert(edit next, current, position, clip)

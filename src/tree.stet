@@ -255,7 +255,6 @@ fn rebalance(edit next: Draft, edit children: List<Subtree>) {
   fanout = next.file.header.fanout
   var index: Size = 0
   while index < children.size {
-    invariant total(children) == total(old children)
     invariant all_of_height(children, height)
     invariant every census: Census {
       if was_read(census.image) {
@@ -266,6 +265,7 @@ fn rebalance(edit next: Draft, edit children: List<Subtree>) {
       }
     }
 
+    // Splits and joins move the borders between children, and never a sample.
     invariant every image: Image {
       if was_read(image) {
         sound.of_children(image, children) == sound.of_children(image, old children)

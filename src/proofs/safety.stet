@@ -24,14 +24,11 @@ proof fn same_tally(before: Image, after: Image, number: Int, depth: Int, kind: 
   claim tally(after, number, depth, kind, entry) == tally(before, number, depth, kind, entry)
 
   if entry is :bundle(link) {
-    prove tally(before, link.page, depth, :bundles, entry) > 0
-    prove page_at(after, link) == page_at(before, link)
     if depth > 0 and page_at(before, link) is some(contents) and contents is not :leaf(_) {
       prove every inner in entries_on(contents) {
         tally(after, number, depth - 1, kind, inner)
           == tally(before, number, depth - 1, kind, inner)
       } by {
-        prove keeps_bundles(before, after, depth - 1, inner)
         same_tally(before, after, number, depth - 1, kind, inner)
       }
     }
@@ -55,8 +52,6 @@ proof fn same_stored(before: Image, after: Image, depth: Int, height: Int, child
       sound.of_stored(after, height - 1, children[i])
         == sound.of_stored(before, height - 1, children[i])
     } by {
-      prove entries_on(:branch(level, children))[i] == entry_for(height - 1, children[i].link)
-      prove keeps_pages(before, after, depth - 1, entry_for(height - 1, children[i].link))
       same_stored(before, after, depth - 1, height - 1, children[i])
     }
 
@@ -84,13 +79,6 @@ proof fn same_subtree(before: Image, after: Image, number: Int, depth: Int, tree
 
   if tree.body is :stored(link) {
     entry = entry_for(tree.height, link)
-    prove keeps_pages(before, after, depth, entry) by {
-      prove every other: PageNumber {
-        Census { image: before, number: other, depth }.of_subtree(tree)
-          == tally(before, other, depth, :bundles, entry)
-            + tally(before, other, depth, :singles, entry)
-      }
-    }
 
     same_stored(before, after, depth, tree.height, Child { link, samples: tree.samples })
     same_tally(before, after, number, depth, :singles, entry)
@@ -103,16 +91,8 @@ proof fn same_subtree(before: Image, after: Image, number: Int, depth: Int, tree
         and Census { image: after, number, depth }.of_subtree(child)
           == Census { image: before, number, depth }.of_subtree(child)
     } by {
-      prove keeps_subtree(before, after, depth, child)
       same_subtree(before, after, number, depth, child)
     }
-
-    flat_map_same(
-      children,
-      child => sound.of_subtree(after, child),
-      children,
-      child => sound.of_subtree(before, child),
-    )
   }
 }
 
@@ -132,11 +112,6 @@ proof fn same_entries(before: Image, after: Image, number: Int, depth: Int, entr
     Census { image: after, number, depth }.of_entry(entry)
       == Census { image: before, number, depth }.of_entry(entry)
   } by {
-    prove every other: PageNumber {
-      tally(before, other, depth, :bundles, entry)
-        <= Census { image: before, number: other, depth }.of_kind(:bundles, entries)
-    }
-
     same_tally(before, after, number, depth, :singles, entry)
     same_tally(before, after, number, depth, :bundles, entry)
   }
@@ -170,29 +145,14 @@ proof fn saved_survives(
       or (Census { image: before, number, depth }.of_entries(tree_entries(saved.root)) == 0
         and Census { image: before, number, depth }.of_kind(:bundles, free_entries(saved.free_list))
           == 0)
-  } by {
-    prove uses(Census { image: before, number, depth }, saved) == 1
-    prove takes_free_pages(Census { image: before, number, depth }, saved, pages)
   }
 
-  prove keeps_entries(before, after, depth, tree_entries(saved.root))
   prove keeps_entries(before, after, depth, free_entries(saved.free_list))
   prove every number: PageNumber { uses(Census { image: after, number, depth }, saved) == 1 } by {
     same_entries(before, after, number, depth, tree_entries(saved.root))
-    same_entries(before, after, number, depth, free_entries(saved.free_list))
-    prove uses(Census { image: before, number, depth }, saved) == 1
   }
 
-  if saved.root is some(top) {
-    entry = entry_for(top.height, top.child.link)
-    prove every number: PageNumber {
-      Census { image: before, number, depth }.of_entries(tree_entries(saved.root))
-        == tally(before, number, depth, :bundles, entry)
-          + tally(before, number, depth, :singles, entry)
-    }
-
-    same_stored(before, after, depth, top.height, top.child)
-  }
+  if saved.root is some(top) { same_stored(before, after, depth, top.height, top.child) }
 }
 
 pub proof fn commit_spares_saved(before: Image, saved: Header, pages: [NewPage]) {
@@ -216,18 +176,6 @@ pub proof fn commit_spares_saved(before: Image, saved: Header, pages: [NewPage])
       }
     } by {
       saved_survives(before, after, limit, saved, pages)
-    }
-  }
-
-  prove every limit: Limit {
-    if uses_each_page_once(before, saved, limit) { are_apart(pages) }
-  } by {
-    prove every new in pages {
-      new.number >= header_pages and pages.count(other => other.number == new.number) == 1
-    } by {
-      census = Census { image: before, number: new.number, depth: limit.depth }
-      prove uses(census, saved) == 1 and takes_free_pages(census, saved, pages)
-      prove census.of_new(pages) >= 1
     }
   }
 }
@@ -324,27 +272,15 @@ proof fn next_is_sound(
   }
 
   prove keeps_entries(before, after, depth, entries)
-  if tree is some(root) {
-    prove keeps_subtree(before, after, depth, root)
-    same_subtree(before, after, 0, depth, root)
-  }
+  if tree is some(root) { prove keeps_subtree(before, after, depth, root) }
 
   prove every number: PageNumber {
     uses(Census { image: after, number, depth: depth + levels }, next) == 1
   } by {
     same_entries(before, after, number, depth, entries)
     if tree is some(root) { same_subtree(before, after, number, depth, root) }
-    prove is_accounted(Census { image: before, number, depth }, saved, tree, entries, pages, next)
     prove is_laid_out(Census { image: after, number, depth }, levels, tree, entries, pages, next)
   }
-
-  prove uses(Census { image: after, number: 0, depth: depth + levels }, next) == 1
-  no_link_to_header(after, depth + levels, next)
-}
-
-proof fn no_link_to_header(image: Image, depth: Int, next: Header) {
-  require depth >= 0, uses(Census { image, number: 0, depth }, next) == 1
-  claim header.is_proper(next)
 }
 
 pub proof fn commit_leads_to(

@@ -30,8 +30,6 @@ pub proof fn subtree_size(image: Image, tree: Subtree) {
 pub proof fn children_size(image: Image, children: [Subtree]) {
   about of_children
   claim of_children(image, children).size == total(children)
-
-  sizes_add_up(image, children)
 }
 
 pub proof fn around_child(children: [Subtree], index: Int) {
@@ -102,7 +100,6 @@ pub proof fn same_run(was: [Subtree], now: [Subtree], at: Int, removed: Int, add
     }
   } by {
     prove was == was[..at] + was[at..at + removed] + was[at + removed..]
-    prove now == now[..at] + now[at..at + added] + now[at + added..]
   }
 }
 
@@ -124,24 +121,5 @@ pub proof fn insert_in_child(
   } by {
     around_child(was, index)
     around_child(now, index)
-    insert_between(
-      of_children(image, was[..index]),
-      of_subtree(image, was[index]),
-      of_children(image, was[index + 1..]),
-      position,
-      clip,
-    )
   }
-}
-
-proof fn insert_between(
-  before: [Source?],
-  middle: [Source?],
-  after: [Source?],
-  position: Int,
-  clip: Clip,
-) {
-  require 0 <= position - before.size <= middle.size
-  claim with_clip(before + middle + after, position, clip)
-    == before + with_clip(middle, position - before.size, clip) + after
 }

@@ -95,7 +95,6 @@ pub proof fn branch_opened(link: Link, height: Height, children: [Child], subtre
     }
   } by {
     bundle_opened(link, :branch(height, children))
-    prove census.of_children(subtrees) == census.of_entries(entries_on(:branch(height, children)))
   }
 }
 
@@ -131,7 +130,6 @@ pub proof fn list_page_added(link: Link, below: [Free], batch: [Free], done: Int
     }
   } by {
     looking_deeper(batch, done)
-    joined(below, batch)
     if page_at(census.image, link) is some(contents) { bundle_closed(link, contents, done + 1) }
   }
 }
