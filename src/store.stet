@@ -58,12 +58,12 @@ pub fn create(path: Path, fanout: Fanout) {
   claim before io.save_new(_, bytes) {
     every image: Image {
       if image == bytes {
-        header_of(image) is some(saved) and saved.root is none and safety.is_sound(image, saved)
+        header_of(image) is some(saved) and saved.root is none and safety.is_intact(image, saved)
       }
     }
   }
 
-  proof safety.empty_is_sound(Header { fanout })
+  proof safety.empty_is_intact(Header { fanout })
   bytes = header.encode(Header { fanout })
   io.save_new(path, bytes + bytes)
 }

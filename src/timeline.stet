@@ -2,9 +2,9 @@
 import ./clips { Clip, Length, Samples, Source, max_samples }
 import ./draft { Draft, PagesTouched }
 import ./header { Header }
-import ./image { Image, has_pages, header_of, was_read }
+import ./image { Image, header_of, was_read }
 import ./node { Subtree }
-import ./safety { is_sound }
+import ./safety { is_intact, is_safe }
 import ./sound
 import ./store { Store }
 import ./tree { Tree }
@@ -71,32 +71,15 @@ pub fn apply(path: Path, changes: [Edit]) -> Saved {
   require not changes.is_empty()
   claim if succeeds { Store.commit returned _ }
 
-  claim before Store.commit(file, _, _) {
-    every image: Image {
-      if was_read(image) { header_of(image) == file.header }
-    }
-  }
-
-  // The new pages and header hold what a plain list of samples would after the same edits.
+  // The commit leaves alone every page that the saved header needs, and its own header leads to
+  // what a plain list of samples would have after the same edits.
   claim before Store.commit(file, pages, sealed) {
     every image: Image {
-      if was_read(image) and is_sound(image, file.header) {
-        safety.leads_to(
-          image,
-          file.header,
-          pages,
-          sealed,
-          after_edits(sound.of_file(image), changes),
-        )
-      }
-    }
-  }
-
-  // A commit leaves alone every page that the saved header needs.
-  claim before Store.commit(file, pages, _) {
-    every image: Image {
-      if was_read(image) and is_sound(image, file.header) {
-        safety.are_apart(pages) and safety.spares_saved(image, file.header, pages)
+      if was_read(image) {
+        header_of(image) == file.header
+          and if is_intact(image, file.header) {
+            is_safe(image, file.header, pages, sealed, after_edits(sound.of_file(image), changes))
+          }
       }
     }
   }
@@ -111,14 +94,8 @@ fn prepare(edit next: Draft, changes: [Edit]) -> Header {
   spec saved = old next.file.header
   proved require next.is_new()
   claim every image: Image {
-    if succeeds and was_read(image) and is_sound(image, saved) {
-      safety.are_apart(next.pages) and safety.spares_saved(image, saved, next.pages)
-    }
-  }
-
-  claim every image: Image {
-    if succeeds and was_read(image) and is_sound(image, saved) {
-      safety.leads_to(
+    if succeeds and was_read(image) and is_intact(image, saved) {
+      is_safe(
         image,
         saved,
         next.pages,
@@ -132,62 +109,17 @@ fn prepare(edit next: Draft, changes: [Edit]) -> Header {
   root = tree.save(edit next, edited)
   spec tree_pages = next.pages
   sealed = next.seal(root, next.file.header.edits + changes.size)
-  prove every census: Census {
-    if was_read(census.image) and safety.uses(census, saved) == 1 {
-      safety.takes_free_pages(census, saved, next.pages)
-    }
-  }
 
+  spec (pages, free) = (next.pages, next.space.listed())
+  proof safety.both_laid_out(edited, tree_pages, free, pages, sealed)
   prove every image: Image {
-    if was_read(image) and is_sound(image, saved) {
-      safety.are_apart(next.pages) and safety.spares_saved(image, saved, next.pages)
-    }
-  } by {
-    safety.commit_spares_saved(image, saved, next.pages)
-  }
-
-  spec entries = next.space.listed()
-  spec levels = 62 + next.pages.size
-  prove every census: Census {
-    if was_read(census.image) and safety.uses(census, saved) == 1 {
-      safety.is_accounted(census, saved, edited, entries, next.pages, sealed)
-    }
-  }
-
-  prove every image: Image {
-    if has_pages(image, next.pages) { has_pages(image, tree_pages) }
-  }
-
-  prove every census: Census {
-    if has_pages(census.image, next.pages) {
-      safety.is_laid_out(census, levels, edited, entries, next.pages, sealed)
-    }
-  } by {
-    usage.deeper_is_same(
-      census.deeper(edited?.height else 0),
-      census.depth + levels,
-      usage.tree_entries(root),
-    )
-    usage.deeper_is_same(
-      census.deeper(next.pages.size - tree_pages.size),
-      census.depth + levels,
-      usage.free_entries(sealed.free_list),
-    )
-  }
-
-  prove every image: Image {
-    if was_read(image) and is_sound(image, saved) {
-      safety.leads_to(
-        image,
-        saved,
-        next.pages,
-        sealed,
-        after_edits(sound.of_root(image, saved.root), changes),
-      )
+    if was_read(image) and is_intact(image, saved) {
+      is_safe(image, saved, pages, sealed, after_edits(sound.of_root(image, saved.root), changes))
     }
   } by {
     edits_are_playable(sound.of_root(image, saved.root), changes)
-    safety.commit_leads_to(image, levels, saved, edited, entries, next.pages, sealed)
+    safety.commit_spares_saved(image, saved, pages)
+    safety.commit_leads_to(image, saved, edited, free, pages, sealed)
   }
 
   sealed

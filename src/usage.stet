@@ -16,7 +16,7 @@ pub spec data Census { image: Image, number: Int, depth: Int } where depth >= 0
 
 pub spec type Kind = singles | bundles
 
-// The count for a bundle that's unreadable or too deep, which is more than a sound file can have.
+// The count for a bundle that's unreadable or too deep, which is more than an intact file can have.
 const too_many = 2
 
 pub spec fn once_if(condition: Bool) -> Int {

@@ -1,3 +1,5 @@
+// The proofs rest on one idea. A page that a commit may change has its one use already, as a header
+// or a free page, so nothing that's still needed can lead through it.
 part of safety
 
 // Whether no page that differs between two images is a bundle at or below this entry.
@@ -156,7 +158,7 @@ proof fn saved_survives(
 }
 
 pub proof fn commit_spares_saved(before: Image, saved: Header, pages: [NewPage]) {
-  require is_sound(before, saved)
+  require is_intact(before, saved)
   require every census: Census {
     if census.image == before and uses(census, saved) == 1 {
       takes_free_pages(census, saved, pages)
@@ -171,7 +173,7 @@ pub proof fn commit_spares_saved(before: Image, saved: Header, pages: [NewPage])
   } by {
     prove every after: Image {
       if may_become(before, after, saved, pages) {
-        is_sound(after, saved)
+        is_intact(after, saved)
           and sound.of_root(after, saved.root) == sound.of_root(before, saved.root)
       }
     } by {
@@ -180,9 +182,9 @@ pub proof fn commit_spares_saved(before: Image, saved: Header, pages: [NewPage])
   }
 }
 
-pub proof fn empty_is_sound(empty: Header) {
+pub proof fn empty_is_intact(empty: Header) {
   require empty.root is none, empty.free_list is none, empty.page_count == header_pages
-  claim every image: Image { is_sound(image, empty) } by {
+  claim every image: Image { is_intact(image, empty) } by {
     prove uses_each_page_once(image, empty, Limit { depth: 0 })
   }
 }
@@ -207,10 +209,12 @@ pub spec fn is_accounted(
       or census.of_tree(tree) + census.of_kind(:bundles, entries) == 0)
 }
 
+// How much further down a commit can put a page: below the tallest tree, or all of its new pages.
+spec fn added_depth(pages: [NewPage]) -> Int { 62 + pages.size }
+
 // The next header leads to that tree, those entries and the new pages, and to nothing else.
 pub spec fn is_laid_out(
   census: Census,
-  levels: Int,
   tree: Subtree?,
   entries: [Free],
   pages: [NewPage],
@@ -218,23 +222,22 @@ pub spec fn is_laid_out(
 ) -> Bool {
   usage.is_kept(
     census.of_tree(tree) + census.of_entries(entries) + census.of_new(pages),
-    census.deeper(levels).of_entries(tree_entries(next.root))
-      + census.deeper(levels).of_entries(free_entries(next.free_list)),
+    census.deeper(added_depth(pages)).of_entries(tree_entries(next.root))
+      + census.deeper(added_depth(pages)).of_entries(free_entries(next.free_list)),
   )
 }
 
-proof fn next_is_sound(
+proof fn next_is_intact(
   before: Image,
   after: Image,
   limit: Limit,
-  levels: Int,
   saved: Header,
   tree: Subtree?,
   entries: [Free],
   pages: [NewPage],
   next: Header,
 ) {
-  require levels >= 0, may_become(before, after, saved, pages)
+  require may_become(before, after, saved, pages)
   require every number: PageNumber {
     is_accounted(
       Census { image: before, number, depth: limit.depth },
@@ -247,17 +250,10 @@ proof fn next_is_sound(
   }
 
   require every number: PageNumber {
-    is_laid_out(
-      Census { image: after, number, depth: limit.depth },
-      levels,
-      tree,
-      entries,
-      pages,
-      next,
-    )
+    is_laid_out(Census { image: after, number, depth: limit.depth }, tree, entries, pages, next)
   }
 
-  claim uses_each_page_once(after, next, Limit { depth: limit.depth + levels })
+  claim uses_each_page_once(after, next, Limit { depth: limit.depth + added_depth(pages) })
   claim sound.of_tree(after, tree) == sound.of_tree(before, tree)
   claim header.is_proper(next)
 
@@ -275,24 +271,23 @@ proof fn next_is_sound(
   if tree is some(root) { prove keeps_subtree(before, after, depth, root) }
 
   prove every number: PageNumber {
-    uses(Census { image: after, number, depth: depth + levels }, next) == 1
+    uses(Census { image: after, number, depth: depth + added_depth(pages) }, next) == 1
   } by {
     same_entries(before, after, number, depth, entries)
     if tree is some(root) { same_subtree(before, after, number, depth, root) }
-    prove is_laid_out(Census { image: after, number, depth }, levels, tree, entries, pages, next)
+    prove is_laid_out(Census { image: after, number, depth }, tree, entries, pages, next)
   }
 }
 
 pub proof fn commit_leads_to(
   before: Image,
-  levels: Int,
   saved: Header,
   tree: Subtree?,
   entries: [Free],
   pages: [NewPage],
   next: Header,
 ) {
-  require levels >= 0, is_sound(before, saved), is_playable(sound.of_tree(before, tree))
+  require is_intact(before, saved), is_playable(sound.of_tree(before, tree))
   require every census: Census {
     if census.image == before and uses(census, saved) == 1 {
       is_accounted(census, saved, tree, entries, pages, next)
@@ -300,7 +295,7 @@ pub proof fn commit_leads_to(
   }
 
   require every census: Census {
-    if has_pages(census.image, pages) { is_laid_out(census, levels, tree, entries, pages, next) }
+    if has_pages(census.image, pages) { is_laid_out(census, tree, entries, pages, next) }
   }
 
   require every after: Image {
@@ -318,12 +313,47 @@ pub proof fn commit_leads_to(
   } by {
     prove every after: Image {
       if may_become(before, after, saved, pages) and has_pages(after, pages) {
-        is_sound(after, next)
+        is_intact(after, next)
           and sound.of_root(after, next.root) == sound.of_tree(before, tree)
           and header.is_proper(next)
       }
     } by {
-      next_is_sound(before, after, limit, levels, saved, tree, entries, pages, next)
+      next_is_intact(before, after, limit, saved, tree, entries, pages, next)
     }
+  }
+}
+
+// A finished draft is laid out as it should be if its tree and its free list each are.
+pub proof fn both_laid_out(
+  tree: Subtree?,
+  tree_pages: [NewPage],
+  entries: [Free],
+  pages: [NewPage],
+  next: Header,
+) {
+  require tree_pages.is_prefix_of(pages)
+  claim every image: Image {
+    if has_pages(image, pages) { has_pages(image, tree_pages) }
+  }
+
+  claim every census: Census {
+    if usage.is_kept(
+      census.of_tree(tree) + census.of_new(tree_pages),
+      census.deeper(tree?.height else 0).of_entries(tree_entries(next.root)),
+    )
+        and usage.is_kept(
+          census.of_entries(entries) + census.of_new(pages) - census.of_new(tree_pages),
+          census.deeper(pages.size - tree_pages.size).of_entries(free_entries(next.free_list)),
+        ) {
+      is_laid_out(census, tree, entries, pages, next)
+    }
+  } by {
+    depth = census.depth + added_depth(pages)
+    usage.deeper_is_same(census.deeper(tree?.height else 0), depth, tree_entries(next.root))
+    usage.deeper_is_same(
+      census.deeper(pages.size - tree_pages.size),
+      depth,
+      free_entries(next.free_list),
+    )
   }
 }
