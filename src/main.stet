@@ -25,6 +25,9 @@ claim never uses files except [
   io.sync_parent,
 ]
 
+// Every commit is one that `apply` has proved safe.
+claim never uses store.Store.commit except [timeline.apply]
+
 // Commands take turns: a file is locked before it's read, and locked exclusively before it's
 // written. Only closing it gives the lock up.
 claim before io.File.read_exact(_, _, _) { io.File.lock returned _ }

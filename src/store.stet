@@ -140,12 +140,21 @@ pub fn Store.commit(take self, pages: [NewPage], next: Header) -> Int {
         and Store.stage(pages: pages, next: next) returned _)
   }
 
+  // If the main copy of the saved header may not be durable, it's made so before any page is
+  // reused.
+  claim before Store.stage(_, _, _) {
+    not old @is_main_suspect or write_main_copy(current: old @header) returned _
+  }
+
   // It only trims what's past the saved header's pages, and does so before it writes any.
   claim before io.File.resize(_, size) {
     size == old @header.page_count * page_size and io.File.write_at never called
   }
 
-  claim if succeeds { write_main_copy(current: next) returned _ }
+  claim if succeeds {
+    last write_main_copy(_, written) returned _ and written == next
+  }
+
   claim if succeeds { result == io.File.write_at.calls.size }
 
   // A failure that isn't reported as InDoubt came before the new header was offered to the disk.

@@ -1,4 +1,5 @@
 // The engine's calls. Each one opens the file, waits for its turn, does its work and closes it.
+import io
 import ./clips { Clip, Length, Samples, Source, max_samples }
 import ./draft { Draft, PagesTouched }
 import ./header { Header }
@@ -70,6 +71,9 @@ pub spec fn after_edits(samples: [Source?], changes: [Edit]) -> List<Source?> {
 pub fn apply(path: Path, changes: [Edit]) -> Saved {
   require not changes.is_empty()
   claim if succeeds { Store.commit returned _ }
+  claim if fails Refused(_) or fails store.Damage(_) {
+    io.File.write_at never called and io.File.resize never called
+  }
 
   // The commit leaves alone every page that the saved header needs, and its own header leads to
   // what a plain list of samples would have after the same edits.
@@ -81,6 +85,17 @@ pub fn apply(path: Path, changes: [Edit]) -> Saved {
             is_safe(image, file.header, pages, sealed, after_edits(sound.of_file(image), changes))
           }
       }
+    }
+  }
+
+  // Each edit is counted once, and it reports what it saved.
+  claim before Store.commit(file, _, sealed) {
+    sealed.edits == file.header.edits + changes.size and sealed.fanout == file.header.fanout
+  }
+
+  claim if succeeds {
+    any Store.commit(_, _, sealed) returned _ {
+      result.edits == sealed.edits and result.samples == sealed.samples()
     }
   }
 
@@ -103,6 +118,10 @@ fn prepare(edit next: Draft, changes: [Edit]) -> Header {
         after_edits(sound.of_root(image, saved.root), changes),
       )
     }
+  }
+
+  claim if succeeds {
+    result.edits == saved.edits + changes.size and result.fanout == saved.fanout
   }
 
   edited = make_edits(edit next, saved_tree(next.file), changes)
