@@ -77,6 +77,12 @@ test "a root with one child is found" {
   expect file.check([file.leaf(2)]) fails Damage.at_page(3, :underfull)
 }
 
+test "a taller root with one child is found too" {
+  var file = Builder {}
+  only = file.branch(1, [file.leaf(2), file.leaf(2)])
+  expect file.check([only], height: 2) fails Damage.at_page(5, :underfull)
+}
+
 test "a page with two parents is found" {
   var file = Builder {}
   leaf = file.leaf(2)
@@ -119,4 +125,18 @@ test "a page that's neither is found" {
   var file = Builder {}
   _ = file.leaf(2)
   expect file.check([file.leaf(2), file.leaf(2)]) fails Damage.at_page(2, :lost)
+}
+
+test "the file's last page is found if it's lost" {
+  store.create("t", 4)
+  stray = NewPage { number: 2, bytes: page.pack([]) }
+  _ = store.open_to_edit("t").commit([stray], Header { fanout: 4, edits: 1, page_count: 3 })
+  expect check("t") fails Damage.at_page(2, :lost)
+}
+
+test "a leaf or a branch with one row too many is found" {
+  var file = Builder {}
+  (in_leaf, in_root, number) = each((5, 4, 2), (4, 5, 7))
+  leaves = List.filled_by(in_root, _ => file.leaf(in_leaf))
+  expect file.check(leaves) fails Damage.at_page(number, :overfull)
 }

@@ -29,3 +29,21 @@ test "a change to any byte is noticed" {
     bytes[at] ^= 1
   }
 }
+
+// The sample's bytes with one word replaced, and a checksum that matches.
+fn with_word(index: Size, word: Int) -> List<u8> {
+  var bytes = encode(sample())
+  bytes.store_le64(index * 8, u64.wrap(word))
+  bytes.store_le32(4092, page.checksum(bytes[..4092]))
+  bytes
+}
+
+test "words that mean nothing are refused, even with the right checksum" {
+  expect decode(with_word(3, 13)) == Header { ..sample(), edits: 13 }
+  expect decode(with_word(0, 0)) is none             // not a timeline
+  expect decode(with_word(1, 2)) is none             // a later version
+  expect decode(with_word(2, each(3, 171))) is none  // a fanout out of range
+  expect decode(with_word(4, 1)) is none             // no room for the headers
+  expect decode(with_word(7, 63)) is none            // too tall
+  expect decode(with_word(8, 0)) is none             // a tree with no samples
+}

@@ -24,6 +24,20 @@ test "the layout stays as saved files have it" {
   expect pack([0x0102])[..3] == [2, 1, 0]
 }
 
+test "the checksum is CRC-32C, as saved files have it" {
+  expect checksum("123456789") == 0xe306_9283
+}
+
+test "the checksum covers every byte of a page" {
+  var bytes = pack([])
+  before = checksum(bytes)
+  for at in 0..page_size {
+    bytes[at] ^= 1
+    expect checksum(bytes) != before
+    bytes[at] ^= 1
+  }
+}
+
 test "words that mean nothing are refused" {
   expect decode([]) is none
   expect decode(pack([0, 0])) is none            // no rows

@@ -109,3 +109,39 @@ test "a changed page, a short file and someone else's file are refused" {
   Fs.files["t"] = List.filled(each(0, 3 * page_size), u8('x'))
   expect commit_next() fails Damage.not_a_timeline
 }
+
+test "a file that has lost even a byte of its last page is refused before any is read" {
+  create_with_edits(2)
+  Fs.files["t"].truncate(4 * page_size - 1)
+  expect open_to_read("t") fails Damage.cut_short
+  expect open_to_edit("t") fails Damage.cut_short
+}
+
+test "a file is known for a damaged timeline by either copy of its header" {
+  create_with_edits(1)
+  wiped = each(main_copy, spare_copy)
+  Fs.files["t"][wiped * page_size] ^= 1
+  Fs.files["t"][(1 - wiped) * page_size + 30] ^= 1
+  expect saved_edits() fails Damage.no_header
+}
+
+test "a link isn't followed to a header, or to what an unfinished commit left past the end" {
+  create_with_edits(1)
+  leftover = copy Fs.files["t"][2 * page_size..]
+  Fs.files["t"].append(leftover)
+  number = each(main_copy, spare_copy, 3)
+  checksum = page.checksum(Fs.files["t"][number * page_size..(number + 1) * page_size])
+  var store = open_to_read("t")
+  expect store.read(Link { page: number, checksum }) fails Damage.at_page(number, :outside)
+}
+
+test "bytes that aren't a page are refused, even with the right checksum" {
+  create_with_edits(1)
+  zeros = page.pack([])
+  Fs.files["t"] = Fs.files["t"][..2 * page_size] + zeros
+  var store = open_to_read("t")
+  expect store.read(Link { page: 2, checksum: page.checksum(zeros) }) fails Damage.at_page(
+    2,
+    :malformed,
+  )
+}
