@@ -1,4 +1,5 @@
 // The counted tree as it's held in memory, and how it's read and searched.
+import io
 import ./clips { Clip, Length, Samples, Source, duration }
 import ./header { Root }
 import ./image { Image, was_read }
@@ -87,7 +88,9 @@ pub fn read(edit file: Store, link: Link, height: Height, samples: Length) -> No
     }
   }
 
-  claim if succeeds { file.pages_read == old file.pages_read + 1 }
+  claim if succeeds {
+    file.pages_read == old file.pages_read + 1 and io.File.read_exact.calls.size == 1
+  }
 
   claim every census: Census {
     if succeeds and was_read(census.image) {
@@ -137,6 +140,10 @@ pub fn Subtree.source_at(self, edit file: Store, position: Samples) -> Source {
   }
 
   claim if succeeds { file.pages_read <= old file.pages_read + @height + 1 }
+
+  claim if succeeds {
+    file.pages_read == old file.pages_read + io.File.read_exact.calls.size
+  }
 
   match @node(edit file) {
     :leaf(rows) => clips.source_at(rows, position)

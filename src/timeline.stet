@@ -198,6 +198,8 @@ pub fn source_at(path: Path, position: Samples) -> (Source, PagesTouched) {
     if fails Refusal(_) and was_read(image) { position >= sound.of_file(image).size }
   }
 
+  claim if succeeds { result.1.read == io.File.read_exact.calls.size }
+
   // It reads the two headers, and one page on each level.
   claim every image: Image {
     if succeeds and was_read(image) {
