@@ -130,6 +130,5 @@ pub proof fn list_page_added(link: Link, below: [Free], batch: [Free], done: Int
     }
   } by {
     looking_deeper(batch, done)
-    if page_at(census.image, link) is some(contents) { bundle_closed(link, contents, done + 1) }
   }
 }
