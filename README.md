@@ -49,28 +49,55 @@ then. Several commands may run at once, and take turns.
 - **Each link** (src/page.stet) has the checksum of the page that it leads to.
 
 ## What's proved, and what's only tested
-Proved:
-- Within one leaf, a position resolves to the right recording and sample. An insert or a cut there
-  leaves every earlier sample in place, and slides every later one by the right amount.
-- In a branch, the search picks the child that has the position.
-- Every total that an edit works out is the sum of the entries directly beneath it, and the
-  timeline's length changes by exactly what's inserted and cut.
-- The rule that refuses an edit does so exactly if it reaches past the end, or makes the timeline
-  too long.
-- A commit writes its new main header only after it has written and synced its other pages, and an
-  edit is acknowledged only after that header has been synced too.
+The proofs are about the bytes of the file, for a tree of any height. They read it as a plain list
+with one item for each sample (src/sound.stet). A file is *intact* if every sample can be reached,
+every total is right, and every page is either in use or free, exactly once (src/safety.stet).
 
-Checked on every read of a tree's page: its checksum, its height, and that its entries add up to the
-total that its parent has for it. `check` does that for the whole tree, and also checks that nodes
-are at least half full and that every page is either in use or free, exactly once.
+Proved:
+- **Lookups.** If a lookup or a listing gives an answer, it's what the file has at those positions.
+  It never comes from a page of the tree that has the wrong checksum, height or total. A lookup is
+  only refused past the end, and reads at most the two headers and one page on each level.
+- **Edits.** On an intact file, the pages and header that an edit commits hold just what a plain
+  list of samples would after the same inserts and cuts. With them the file is intact again, and a
+  new file is intact too. So totals stay right, and no page is used twice or lost.
+- **The saved timeline is left alone.** On an intact file, each new page has a place of its own.
+  Whatever bytes end up in those places, the saved header still leads to the same samples, and the
+  file is still intact under it.
+- **What a commit writes.** It writes each new page in its place and the two headers in theirs, and
+  nothing else. It only trims what's past the saved header's last page. Pages and headers read back
+  as they were written. Nothing but a commit changes a file that exists.
+- **Its order.** The new main header is written only after the other pages have been written and
+  synced, and an edit is acknowledged only after that header has been synced too. An edit that's
+  refused, or that meets damage, writes nothing.
+- **Refusals.** The rule that refuses an edit does so exactly if it reaches past the end, or makes
+  the timeline too long.
+- **Locks.** A file is locked before it's read, locked exclusively before a commit writes to it, and
+  never unlocked before it's closed.
+
+Where the proofs stop:
+- They suppose that nothing else changes the file while a command has it locked.
+- They don't say that a command succeeds. One that wrongly reported damage, or panicked, would keep
+  them all.
+- They don't model a crash. They show that the saved header and the new one each lead to the right
+  timeline, and the order of the writes. That a restart then finds one of those two is only tested.
+- They use the program's own checksum and decoders to say what a page or a header holds. Tests pin
+  those to the file format. Damage that leaves a page's 32-bit checksum the same may not be noticed.
+- They begin after the command line and the input are parsed, and end before the output is worded.
+
+Checked at run time, on every read of a tree's page: its checksum, its height, its number of
+entries, and that they add up to the total that its parent has for it. `check` does that for the
+whole tree, and also checks that nodes are at least half full and that every page is either in use
+or free, exactly once.
 
 Only tested:
-- That lookups and edits are right across the whole tree, and that splits and joins keep the clips
-  in order. They're compared with a plain list of samples, on random edits and on every possible cut
-  of a small tree.
-- That an edit is wholly present or absent, and kept once acknowledged, which includes never writing
-  over a page that's still needed. Tests simulate kills, power cuts, torn writes and failing disks
-  at each file operation, and kill the built program at random moments.
-- That the pages touched grow with the tree's height alone, and that freed space is reused. This
-  runs on up to a million clips.
-- The bytes of pages and headers, commands that run at once, and the command line.
+- That an edit is wholly present or absent after a crash, kept once acknowledged, and absent if its
+  exit code says that no edit was made. Tests simulate kills, power cuts, torn writes and failing
+  disks at each file operation, and kill the built program at random moments.
+- That valid edits and lookups succeed. They're compared with a plain list of samples, on random
+  edits and on every possible cut of a small tree.
+- That the tree stays balanced, that the pages an edit touches grow with its height alone, and that
+  freed space is reused. The counts that `--stats` gives are compared with what a simulated disk
+  sees, and the built program is run on a million clips.
+- That `check` finds each kind of damage.
+- That commands which run at once take turns, including a slow reader that several edits wait for.
+- The command line, the output and the exit codes.
