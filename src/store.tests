@@ -1,3 +1,4 @@
+import file_details
 import system { FakeDisk }
 import ./clips { Clip }
 import ./header { Root }
@@ -144,4 +145,17 @@ test "bytes that aren't a page are refused, even with the right checksum" {
     2,
     :malformed,
   )
+}
+
+test "a first edit through a link is kept, even if `create` didn't make the name durable" {
+  io.make_folders("episodes")
+  file_details.make_symlink("episodes/t", "t")
+  io.sync_parent("t")
+  Fs.syncs_before_failure = 1
+  expect create("episodes/t", 170) fails io.Error { .. }
+  Fs.syncs_before_failure = none
+
+  commit_next()
+  Disk.restart(each(0..4))
+  expect saved_edits() == 1
 }
