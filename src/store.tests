@@ -159,3 +159,66 @@ test "a first edit through a link is kept, even if `create` didn't make the name
   Disk.restart(each(0..4))
   expect saved_edits() == 1
 }
+
+// The ways for a file to get a name. None of them has to sync it, as `cp`, `mv` and `ln` don't.
+table Naming {
+  copied
+  moved
+  moved_over_another
+  hard_linked
+}
+
+fn give_name(naming: Naming, from: Path, to: Path) {
+  match naming {
+    :copied => {
+      io.create_new(to, replacing: none).add(io.read(from))
+      io.sync(to)
+    }
+    :moved => io.rename(from, to, durable: false)
+    :moved_over_another => {
+      create(to, 170)
+      io.rename(from, to, durable: false)
+    }
+    :hard_linked => file_details.make_hard_link(from, to)
+  }
+}
+
+table Route {
+  direct
+  link
+  link_to_link
+  linked_folder
+}
+
+// Makes `t` lead to a file that needn't exist yet, and returns that file's own path.
+fn lay_route(route: Route) -> Path {
+  io.make_folders("episodes")
+  io.make_folders("links")
+  match route {
+    :direct => return "t"
+    :link => file_details.make_symlink("episodes/e", "t")
+    :link_to_link => {
+      file_details.make_symlink("../episodes/e", "links/e")
+      file_details.make_symlink("links/e", "t")
+    }
+    :linked_folder => {
+      file_details.make_symlink("../episodes", "links/folder")
+      file_details.make_symlink("links/folder/e", "t")
+    }
+  }
+
+  io.sync_all([".", "links"])
+  "episodes/e"
+}
+
+test "an acknowledged edit is kept, however its file was named and however it's reached" {
+  earlier = each(0, 2)
+  create_with_edits(earlier)
+  io.make_folders("elsewhere")
+  io.rename("t", "elsewhere/original")
+  give_name(each(Naming.all), "elsewhere/original", lay_route(each(Route.all)))
+
+  commit_next()
+  Disk.restart(each(0..4))
+  expect saved_edits() == earlier + 1
+}
