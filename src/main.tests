@@ -130,10 +130,11 @@ test "a full disk refuses an edit, and the timeline can still be read" {
   })
 }
 
-// An edit syncs three times here: to settle the last commit, for its pages, and for its header.
+// An edit syncs four times here: for the file's name, to settle the last commit, for its pages, and
+// for its header.
 test "a disk that fails before an edit's last step gives 2, and no edit is made" {
   with_episode(() => {
-    set_disk_fault(:error_after(each(0, 1)))
+    set_disk_fault(:error_after(each(0, 1, 2)))
     result = run_command("insert ep 0 2 0 1")
     expect result.exit_code == 2 and result.stdout == ""
     set_disk_fault(:ok)
@@ -143,7 +144,7 @@ test "a disk that fails before an edit's last step gives 2, and no edit is made"
 
 test "a disk that fails in an edit's last step gives 4, since the edit may have been made" {
   with_episode(() => {
-    set_disk_fault(:error_after(2))
+    set_disk_fault(:error_after(3))
     result = run_command(each("insert ep 0 2 0 1", "cut ep 0 1", "apply ep"), input: "cut 0 1")
     expect result.exit_code == 4 and result.stdout == ""
     expect result.stderr.starts_with("timeline: the edit may or may not have been saved: ")

@@ -3,6 +3,7 @@
 // No commit writes over a page that the current header leads to. It writes its new pages and the
 // spare copy of the header, syncs, and only then writes the main copy, and syncs again. A reader
 // uses the main copy. If that's torn, the spare is durable and has the same commit in full.
+import file_details
 import io
 import ./header { Fanout, Header, header_pages }
 import ./image { Image, header_of, page_at, was_read }
@@ -146,6 +147,9 @@ pub fn Store.commit(take self, pages: [NewPage], next: Header) -> Int {
     not old @is_main_suspect or write_main_copy(current: old @header) returned _
   }
 
+  // Whatever has happened to the file, its folder is synced before any edit is written.
+  claim before io.File.write_at(_, _, _) { io.sync_parent returned _ }
+
   // It only trims what's past the saved header's pages, and does so before it writes any.
   claim before io.File.resize(_, size) {
     size == old @header.page_count * page_size and io.File.write_at never called
@@ -166,10 +170,11 @@ pub fn Store.commit(take self, pages: [NewPage], next: Header) -> Int {
   repairs + pages.size + header_pages
 }
 
-// Finishes what a run that died may have left undone, and returns the number of pages written.
+// Finishes what an earlier run may have left undone, and returns the number of pages written.
 fn Store.recover(self) -> Int {
-  // `create` may have been killed before the file's name was durable.
-  if @header.edits == 0 { io.sync_parent(@path) }
+  // An edit only lasts as long as the file's name. `create` may have been killed before that was
+  // durable, and a copy or a move doesn't make it so.
+  io.sync_parent(file_details.resolve_link(@path))
 
   // A block that was added by a commit whose sync failed can't be trusted, even if it's rewritten.
   size = @header.page_count * page_size
