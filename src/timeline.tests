@@ -251,3 +251,23 @@ test "undoing the insert that added a level costs about as much as undoing anoth
   _ = apply("at_edge", [:cut(0, 1)])
   expect checker.check("at_edge").levels == 7
 }
+
+// Work that touches no page is seen by the memory that it asks for.
+test "an edit in a batch takes memory for each level, and not for each clip" (seed: u64) {
+  store.create("t", 4)
+  var next = Draft(store.open_to_edit("t")), rng = random.new(seed)
+  var current = make_edits(edit next, none, List.filled_by(4000, n => :insert(n, one_sample(n))))
+  while current?.height is some(height) {
+    length = tree.length(current)
+    count = 1 + rng.below(if rng.below(2) == 0 { min(length, 3) } else { length / 4 + 1 })
+    position = [0, rng.below(length - count + 1), length - count][rng.below(3)]
+    change: Edit = if rng.below(3) == 0 {
+      :insert(position, one_sample(0))
+    } else {
+      :cut(position, count)
+    }
+
+    bytes = sim.bytes_allocated(() => { current = make_edits(edit next, current.take(), [change]) })
+    expect bytes <= 4096 * (height + 1)
+  }
+}
