@@ -377,7 +377,16 @@ fn fit_root(edit next: Draft, take root: Subtree) -> Subtree {
     }
   }
 
-  if root.body is :loaded(:branch([only])) { return fit_root(edit next, only) }
+  if root.body is :loaded(:branch([_])) {
+    // The child is moved out. Naming it in a pattern would copy all that's loaded beneath it.
+    var children = match take open(edit next, root) {
+      :branch(only) => only
+      :leaf(_) => panic("the root is a branch")
+    }
+
+    return fit_root(edit next, children.remove(0))
+  }
+
   if not is_overfull(root, next.file.header.fanout) { return root }
   height = root.height + 1
   var children: List<Subtree> = [root]
