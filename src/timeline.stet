@@ -57,6 +57,14 @@ spec fn growth(change: Edit) -> Int {
   }
 }
 
+// Whether the edit at this index is out of range, once those before it have been made to a timeline
+// of this length.
+spec fn is_out_of_range(changes: [Edit], index: Size, length: Int) -> Bool {
+  change = changes.get(index) else return false
+  so_far = length + changes[..index].sum(earlier => growth(earlier))
+  reach(change) > so_far or so_far + growth(change) > max_samples
+}
+
 // What a plain list of samples is like after these edits.
 pub spec fn after_edits(samples: [Source?], changes: [Edit]) -> List<Source?> {
   last = changes.last() else return samples
@@ -73,6 +81,13 @@ pub fn apply(path: Path, changes: [Edit]) -> Saved {
   claim if succeeds { Store.commit returned _ }
   claim if fails Refused(_) or fails store.Damage(_) {
     io.File.write_at never called and io.File.resize never called
+  }
+
+  // It only refuses an edit that doesn't fit the file's timeline, and says which.
+  claim every image: Image {
+    if fails Refused(e) and was_read(image) {
+      is_out_of_range(changes, e.index, sound.of_file(image).size)
+    }
   }
 
   // The commit leaves alone every page that the saved header needs, and its own header leads to
@@ -124,6 +139,8 @@ fn prepare(edit next: Draft, changes: [Edit]) -> Header {
     result.edits == saved.edits + changes.size and result.fanout == saved.fanout
   }
 
+  claim if fails Refused(e) { is_out_of_range(changes, e.index, saved.samples()) }
+
   edited = make_edits(edit next, saved_tree(next.file), changes)
   root = tree.save(edit next, edited)
   spec tree_pages = next.pages
@@ -156,6 +173,8 @@ fn make_edits(edit next: Draft, take start: Tree, changes: [Edit]) -> Tree {
   claim if succeeds {
     tree.length(result) == tree.length(old start) + changes.sum(change => growth(change))
   }
+
+  claim if fails Refused(e) { is_out_of_range(changes, e.index, tree.length(old start)) }
 
   claim every image: Image {
     if succeeds and was_read(image) {
