@@ -4,6 +4,23 @@
 - **How is a recording named?** The spec doesn't say. Here it's a whole number that the editor
   chooses, which keeps every entry of a page the same size.
 - **Does "killed" include a power cut?** It's taken to, and a failing disk as well.
+- **Should a damaged main header be reported?** It looks just like one that a power cut tore, so the
+  spare is used without a word, and `check` says ok. If the last edit failed with exit code 2, or
+  was killed, the spare may hold it, and it then takes effect after all. This is an exception to
+  rule 7. Writing the spare after the main copy would rule it out for exit code 2, but changes how
+  files are recovered.
+- **Should `info` settle an interrupted edit?** It never writes. So it may count an edit that a
+  power cut then undoes, or after exit code 4, that's undone when the system drops its cache. To
+  give a final answer, it would need to write to the file.
+- **Should damage in free space stop edits?** A branch that was cut is read when its pages are
+  reused. If it's damaged, each edit that reaches it fails with exit code 3, though the timeline is
+  whole. The way out is to insert what `list` prints into a new file. Skipping the branch would
+  keep edits going, but lose its pages, against rule 6.
+- **Should a waiting edit hold new readers back?** It doesn't, so eight `check`s in a loop on a
+  million clips kept one waiting for over 30 s. That would take a second lock.
+- **Should `apply` insist on an end to its input?** It takes a last line with no newline, so if its
+  writer dies partway through `cut 0 48000`, it may save `cut 0 48`. Requiring a closing line would
+  prevent that, but refuse the scripts that work today.
 
 ## Rules that must always hold
 1. Any position plays exactly the recording and sample that my edits put there, even on the first
@@ -12,7 +29,7 @@
 3. An edit that was acknowledged is never lost, and one that was interrupted is wholly there or
    wholly absent.
 4. Every total in the tree is the number of samples beneath it.
-5. An edit touches only a few pages for each level of the tree, however much it cuts.
+5. An edit touches only a few pages for each level of the tree at its tallest, however much it cuts.
 6. No page is used twice or lost, so the space that a cut frees is used again.
 7. A damaged file is reported, and is never played as if it were sound.
 
@@ -26,9 +43,10 @@
   node. The default of 170 fills a page, and a smaller one makes a tall tree from few clips.
 - `apply` skips blank lines, and counts each other line as an edit. With none, it prints what `info`
   does. It holds its input and the pages that it changes in memory, as `list` does the clips.
-- The file never shrinks. Freed pages are reused before it grows, from the next command on.
-- An edit that was interrupted may show in `info`, and still be undone by a power cut before the
-  next edit is saved.
+- The file never shrinks, except to drop what an unfinished edit added. Freed pages are reused
+  before it grows, from the next command on, though a branch that was cut takes one command more.
+- Each edit syncs the folder that holds the file, following any link. It can't if the user may not
+  read that folder, or names the file as /dev/fd/N. An edit through /proc/self/fd/N is refused.
 - One unreadable copy of the header isn't damage, since a power cut can leave that. The other copy
   is used, and the next edit rewrites both.
 - A command only notices damage in the pages that it reads. `check` reads all that matter, stops at

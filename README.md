@@ -29,7 +29,8 @@ count the samples beneath them. Cutting five million clips out of eight million 
 
 Positions count samples from 0, and a recording is a number that you choose. `--stats` says how many
 pages an edit or a lookup touched. An edit is acknowledged by its line of output, and is durable by
-then. Several commands may run at once, and take turns.
+then. Several commands may run at once. An edit waits until it has the file to itself, and there's
+no queue, so readers that keep overlapping can hold it up for as long as they do.
 
 | Exit code | Meaning |
 |-|-|
@@ -37,13 +38,17 @@ then. Several commands may run at once, and take turns.
 | 1 | Refused: it's past the end, or the timeline would be too long. Nothing changed |
 | 2 | A bad argument or input line, or the file can't be read or written. No edit was made |
 | 3 | The file is damaged, or isn't a timeline. Nothing changed |
-| 4 | The disk failed in the last step of an edit. As after a kill, `info` counts it if it was made |
+| 4 | The disk failed in the last step of an edit. As after a kill, it may have been made |
+
+After a kill or exit code 4, `info` says whether the edit is there now. That only becomes final with
+the next acknowledged edit, so check the count of edits on that one's line too.
 
 ## How it works
 - **Edits** (src/tree.stet) copy the nodes on their path to unused pages. A cut opens only the nodes
   at its two ends and their neighbors, and drops the subtrees between them unread.
-- **A commit** (src/store.stet) writes those pages and a spare header, syncs, writes the main header
-  and syncs again. There's no log to replay.
+- **A commit** (src/store.stet) first makes sure that the file's name and the last commit are
+  durable. It then writes those pages and a spare header, syncs, writes the main header and syncs
+  again. There's no log to replay.
 - **Free space** (src/free_space.stet) has one entry for a dropped subtree, which is opened a page
   at a time as later edits need room.
 - **Each link** (src/page.stet) has the checksum of the page that it leads to.
@@ -69,17 +74,19 @@ Proved:
 - **Its order.** The new main header is written only after the other pages have been written and
   synced, and an edit is acknowledged only after that header has been synced too. An edit that's
   refused, or that meets damage, writes nothing.
-- **Refusals.** The rule that refuses an edit does so exactly if it reaches past the end, or makes
-  the timeline too long.
+- **Refusals.** An edit is only refused if it reaches past the end of the file's timeline, as the
+  edits before it in a batch leave that, or makes it too long.
 - **Locks.** A file is locked before it's read, locked exclusively before a commit writes to it, and
   never unlocked before it's closed.
 
 Where the proofs stop:
 - They suppose that nothing else changes the file while a command has it locked.
 - They don't say that a command succeeds. One that wrongly reported damage, or panicked, would keep
-  them all.
+  them all. So would an edit that saved a node with too many entries, which later commands would
+  refuse as damaged.
 - They don't model a crash. They show that the saved header and the new one each lead to the right
-  timeline, and the order of the writes. That a restart then finds one of those two is only tested.
+  timeline, and the order of the writes. That a restart then finds one of those two is only tested,
+  and so is what an edit does to settle a commit that was interrupted.
 - They use the program's own checksum and decoders to say what a page or a header holds. Tests pin
   those to the file format. Damage that leaves a page's 32-bit checksum the same may not be noticed.
 - They begin after the command line and the input are parsed, and end before the output is worded.
@@ -92,12 +99,15 @@ or free, exactly once.
 Only tested:
 - That an edit is wholly present or absent after a crash, kept once acknowledged, and absent if its
   exit code says that no edit was made. Tests simulate kills, power cuts, torn writes and failing
-  disks at each file operation, and kill the built program at random moments.
+  disks at each file operation, and kill the built program at random moments. They also cut the
+  power after an edit of a file that was just copied or moved, or is reached through a link.
 - That valid edits and lookups succeed. They're compared with a plain list of samples, on random
   edits and on every possible cut of a small tree.
-- That the tree stays balanced, that the pages an edit touches grow with its height alone, and that
-  freed space is reused. The counts that `--stats` gives are compared with what a simulated disk
-  sees, and the built program is run on a million clips.
+- That the tree stays balanced, that the pages an edit touches grow only with the greatest height
+  that the tree has had, and that freed space is reused. The counts that `--stats` gives are
+  compared with what a simulated disk sees, and the built program is run on a million clips.
+- That each edit in a batch takes memory for each level, and not for each clip.
 - That `check` finds each kind of damage.
-- That commands which run at once take turns, including a slow reader that several edits wait for.
+- That commands which run at once act as if one ran after the other, including a slow reader that
+  several edits wait for.
 - The command line, the output and the exit codes.
