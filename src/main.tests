@@ -67,6 +67,14 @@ test "one bad line keeps apply from making any edit" {
   })
 }
 
+test "apply saves nothing if its last edit was cut short" {
+  with_episode(() => {
+    result = run_command("apply ep", input: each("cut 0 48", "cut 0 10\ncut 0 48"))
+    expect result.exit_code == 2 and result.stdout == "" and result.stderr.contains("incomplete")
+    expect output("info ep") == "samples 100 edits 1\n"
+  })
+}
+
 test "nothing plays in a new timeline" {
   with_episode(() => {
     expect output("create new") == ""
