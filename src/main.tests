@@ -75,6 +75,47 @@ test "apply saves nothing if its last edit was cut short" {
   })
 }
 
+// Up to three of these fit a timeline of 100 samples, in any order.
+type SmallNumber = Int where 1 <= it <= 25
+type SmallEdit = insert(SmallNumber, SmallNumber) | cut(SmallNumber, SmallNumber)
+type SmallBatch = List<SmallEdit> where it.size <= 3
+
+fn lines_of(batch: SmallBatch, ending: Str) -> Text {
+  lines = batch.map(change => match change {
+    :insert(position, length) => "insert {position} 2 0 {length}{ending}"
+    :cut(position, length) => "cut {position} {length}{ending}"
+  })
+
+  lines.join("")
+}
+
+fn expect_incomplete(input: Str) {
+  before = read_file_bytes("ep")
+  result = run_command("apply ep", input: input)
+  expect result.exit_code == 2 and result.stdout == "" and result.stderr.contains("incomplete")
+  expect read_file_bytes("ep") == before
+}
+
+test "a batch that stops within a line changes nothing" (batch: SmallBatch, has_cr: Bool) {
+  input = lines_of(batch, if has_cr { "\r\n" } else { "\n" })
+  with_episode(() => {
+    for size in 1..input.size {
+      if input[size - 1] != '\n' { expect_incomplete(input[..size]) }
+    }
+
+    expect run_command("apply ep", input: input).stdout.ends_with(" edits {1 + batch.size}\n")
+  })
+}
+
+test "a batch with `begin` changes nothing until its `end` arrives" (batch: SmallBatch) {
+  ending = each("\n", "\r\n\n")
+  input = "begin{ending}{lines_of(batch, ending)}end"
+  with_episode(() => {
+    for size in 1..input.size { expect_incomplete(input[..size]) }
+    expect run_command("apply ep", input: input).stdout.ends_with(" edits {1 + batch.size}\n")
+  })
+}
+
 test "nothing plays in a new timeline" {
   with_episode(() => {
     expect output("create new") == ""
