@@ -18,9 +18,6 @@
   keep edits going, but lose its pages, against rule 6.
 - **Should a waiting edit hold new readers back?** It doesn't, so eight `check`s in a loop on a
   million clips kept one waiting for over 30 s. That would take a second lock.
-- **Should `apply` insist on an end to its input?** It takes a last line with no newline, so if its
-  writer dies partway through `cut 0 48000`, it may save `cut 0 48`. Requiring a closing line would
-  prevent that, but refuse the scripts that work today.
 
 ## Rules that must always hold
 1. Any position plays exactly the recording and sample that my edits put there, even on the first
@@ -32,6 +29,8 @@
 5. An edit touches only a few pages for each level of the tree at its tallest, however much it cuts.
 6. No page is used twice or lost, so the space that a cut frees is used again.
 7. A damaged file is reported, and is never played as if it were sound.
+8. Wherever a batch that opens with `begin` is cut short, it changes nothing unless its `end`
+   arrived.
 
 ## Other rules
 - A position on a boundary belongs to the clip that begins there. Nothing plays at the timeline's
@@ -41,8 +40,14 @@
 - A timeline's length, and a clip's start plus its length, are at most 2^63 - 1.
 - Only `create` makes a file, and it never replaces one. Its `--fanout` sets the most entries in a
   node. The default of 170 fills a page, and a smaller one makes a tall tree from few clips.
-- `apply` skips blank lines, and counts each other line as an edit. With none, it prints what `info`
-  does. It holds its input and the pages that it changes in memory, as `list` does the clips.
+- `apply` skips blank lines. They count in line numbers, as `begin` and `end` do. With no edits, it
+  prints what `info` does. It holds its input and the pages that it changes in memory, as `list`
+  does the clips.
+- `begin` anywhere but first, `end` with no `begin`, and anything but blank lines after `end` are
+  bad lines. `apply` stops at the first bad line, without reading on to see if the input is complete.
+- A last line with no newline makes the input incomplete, unless it's blank or `end`. That goes for
+  one that isn't a whole edit too, such as `cut 0`. No edit is refused as past the end or too long
+  until the input is known to be complete.
 - The file never shrinks, except to drop what an unfinished edit added. Freed pages are reused
   before it grows, from the next command on, though a branch that was cut takes one command more.
 - Each edit syncs the folder that holds the file, following any link. It can't if the user may not

@@ -32,11 +32,20 @@ pages an edit or a lookup touched. An edit is acknowledged by its line of output
 then. Several commands may run at once. An edit waits until it has the file to itself, and there's
 no queue, so readers that keep overlapping can hold it up for as long as they do.
 
+If a program feeds `apply`, have it put its lines between `begin` and `end`:
+
+    $ printf 'begin\ncut 0 50\ninsert 100 3 0 50\nend\n' | timeline apply ep
+    samples 48150 edits 7
+
+If it dies before its `end`, the input is incomplete, and nothing changes. Without `begin`, a last
+edit that lacks its newline is incomplete too, but **a batch that stops early at a line's end can't
+be noticed**, and the lines that arrived are saved.
+
 | Exit code | Meaning |
 |-|-|
 | 0 | Done |
 | 1 | Refused: it's past the end, or the timeline would be too long. Nothing changed |
-| 2 | A bad argument or input line, or the file can't be read or written. No edit was made |
+| 2 | A bad argument or line, incomplete input, or the file can't be read or written. No edit was made |
 | 3 | The file is damaged, or isn't a timeline. Nothing changed |
 | 4 | The disk failed in the last step of an edit. As after a kill, it may have been made |
 
@@ -101,6 +110,7 @@ Only tested:
   exit code says that no edit was made. Tests simulate kills, power cuts, torn writes and failing
   disks at each file operation, and kill the built program at random moments. They also cut the
   power after an edit of a file that was just copied or moved, or is reached through a link.
+- That a batch which is cut short changes nothing. Random batches are cut at every byte.
 - That valid edits and lookups succeed. They're compared with a plain list of samples, on random
   edits and on every possible cut of a small tree.
 - That the tree stays balanced, that the pages an edit touches grow only with the greatest height

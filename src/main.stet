@@ -1,6 +1,8 @@
 // The `timeline` command, which README.md describes.
 import cli
 import io
+import streams
+import system
 import ./checker
 import ./clips { Clip, Length, Recording, Samples }
 import ./draft { PagesTouched }
@@ -55,7 +57,8 @@ type Command =
   | insert(file: cli.File, position: Samples, recording: Recording, start: Samples, length: Length)
   // remove LENGTH samples, and close the gap
   | cut(file: cli.File, position: Samples, length: Length)
-  // make the inserts and cuts on standard input, one to a line, and save all of them or none
+  // make the inserts and cuts on standard input, one to a line, and save all of them or none.
+  // After a first line of `begin`, none is saved unless the last line is `end`
   | apply(file: cli.File)
   // print the recording and the sample that play at a position
   | at(file: cli.File, position: Samples)
@@ -111,13 +114,22 @@ fn save_edits(path: Path, changes: [Edit], shows_stats: Bool) {
 }
 
 fn apply_script(path: Path, shows_stats: Bool) {
+  // Nothing is saved, or refused as out of range, until the input is known to be complete.
+  claim before timeline.apply(_, _) { Script.check_complete returned _ }
+
   // All of the input is read before the file is locked, so a slow writer holds nobody up.
-  var input = Script()
-  io.each_stdin_line(line => input.add_line(line))
+  input = read_script()
   if input.edits.is_empty() { return print_info(path) }
   save_edits(path, input.edits, shows_stats) catch timeline.Refused(e) {
     fail RefusedLine { number: input.line_of_edit(e.index), reason: e.reason }
   }
+}
+
+fn read_script() -> Script {
+  var input = Script(), lines = streams.LineReader.new(system.no_limit)
+  while lines.next(() => io.read_stdin_chunk()) { input.add_line(lines.line_with_ending()) }
+  input.check_complete()
+  input
 }
 
 fn print_info(path: Path) {
@@ -148,6 +160,7 @@ fn main() -> u8 {
       timeline.Refused(e) => io.report(refused, "timeline: {e.reason}")
       RefusedLine(e) => io.report(refused, "timeline: line {e.number}: {e.reason}")
       script.BadLine(e) => io.report(unusable, "timeline: {e}")
+      streams.LineTooLong(e) => io.report(unusable, "timeline: {e}")
       ClipOutOfRange(_) =>
         io.report(unusable, "timeline: START + LENGTH can't be over {clips.max_samples}")
       io.Error(e) => io.report(unusable, "timeline: {e}")

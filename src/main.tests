@@ -50,7 +50,7 @@ test "a cut closes the gap, and may take everything" {
 
 test "apply makes its edits in order, each on the result of the last" {
   with_episode(() => {
-    expect run_command("apply ep", input: "insert 100 2 0 50\n\ncut 90 20\r\ninsert 0 3 7 1")
+    expect run_command("apply ep", input: "insert 100 2 0 50\n\ncut 90 20\r\ninsert 0 3 7 1\n")
       == CommandResult { stdout: "samples 131 edits 4\n" }
     expect output("list ep") == "0 3 7 1\n1 1 0 90\n91 2 10 40\n"
     expect output("apply ep") == "samples 131 edits 4\n"
@@ -113,6 +113,33 @@ test "a batch with `begin` changes nothing until its `end` arrives" (batch: Smal
   with_episode(() => {
     for size in 1..input.size { expect_incomplete(input[..size]) }
     expect run_command("apply ep", input: input).stdout.ends_with(" edits {1 + batch.size}\n")
+  })
+}
+
+test "`begin` and `end` aren't edits, and incomplete input is reported before a refusal" {
+  with_episode(() => {
+    _ = output("create new")
+    expect run_command("apply new", input: "begin\ninsert 0 1 0 96000\ninsert 1000 2 0 500\nend\n")
+      == CommandResult { stdout: "samples 96500 edits 2\n" }
+    expect run_command("apply new", input: "cut 0 10\ncut 0 48")
+      == failure(2, "line 2: the input is incomplete, since this line has no newline after it")
+    expect run_command("apply new", input: "begin\ncut 0 1000\ncut 0 999999\n")
+      == failure(2, "line 3: the input is incomplete, since it stops here without an `end`")
+    expect run_command("apply new", input: "begin\ncut 0 1000\nend\ncut 0 5\n")
+      == failure(2, "line 4: only blank lines can come after `end`")
+    expect run_command("apply new", input: "\nbegin\ncut 0 1000\n\ninsert 95500 1 0 1000\nend")
+      == CommandResult { stdout: "samples 96500 edits 4\n" }
+    expect run_command("apply new", input: "begin\ncut 0 1\ncut 96499 1\nend\n")
+      == failure(1, "line 3: that's past the end of the timeline, whose length is 96499")
+    expect output("list new") == "0 2 0 500\n500 1 1000 95000\n95500 1 0 1000\n"
+    expect_incomplete("cut 0 999999\ncut 0 1")
+  })
+}
+
+test "a batch with no edits prints what `info` does" {
+  with_episode(() => {
+    input = each("begin\nend", " begin \r\n\r\n\tend\r\n\n ", "\u{feff}begin\nend\n", "\n ")
+    expect run_command("apply ep", input: input) == CommandResult { stdout: output("info ep") }
   })
 }
 
@@ -194,7 +221,7 @@ test "a disk that fails before an edit's last step gives 2, and no edit is made"
 test "a disk that fails in an edit's last step gives 4, since the edit may have been made" {
   with_episode(() => {
     set_disk_fault(:error_after(3))
-    result = run_command(each("insert ep 0 2 0 1", "cut ep 0 1", "apply ep"), input: "cut 0 1")
+    result = run_command(each("insert ep 0 2 0 1", "cut ep 0 1", "apply ep"), input: "cut 0 1\n")
     expect result.exit_code == 4 and result.stdout == ""
     expect result.stderr.starts_with("timeline: the edit may or may not have been saved: ")
     set_disk_fault(:ok)
