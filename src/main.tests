@@ -229,6 +229,22 @@ test "a disk that fails in an edit's last step gives 4, since the edit may have 
   })
 }
 
+fn flip_bit(at: Size) {
+  var bytes = read_file_bytes("ep") else panic("the file was made")
+  bytes[at] ^= 1
+  write_file("ep", bytes)
+}
+
+test "an edit that gave 2 doesn't come back when a copy of the header is damaged" {
+  with_episode(() => {
+    set_disk_fault(:error_after(2))
+    expect run_command("cut ep 0 48").exit_code == 2
+    set_disk_fault(:ok)
+    flip_bit(each(100, 4096 + 100))
+    expect output("info ep") == "samples 100 edits 1\n"
+  })
+}
+
 test "--stats counts the pages, with the two headers" {
   with_episode(() => {
     expect run_command("--stats at ep 0").stderr == "pages read 3 written 0\n"
