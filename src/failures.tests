@@ -1,0 +1,103 @@
+// These tests make edits on a disk that fails again and again, and hold the file to what each
+// edit's user was told, with either copy of the header damaged.
+import io
+import system { FakeDisk }
+import ./checker
+import ./clips { Clip }
+import ./header
+import ./page { page_size }
+import ./store
+import ./timeline
+
+with Fs, Disk, FileInfo, FileControl = FakeDisk.new()
+
+type Answer = acknowledged | not_made | in_doubt
+
+// Edit number n inserts a clip of recording n.
+type History { answers: List<Answer> = [] }
+
+fn History.new(edits: Size) -> History {
+  Fs.garbles_torn_writes = true
+  store.create("t", 4)
+  var history = History {}
+  for _ in 0..edits { history.answers.push(history.try_edit()) }
+  history
+}
+
+fn History.try_edit(self) -> Answer {
+  clip = Clip { recording: @answers.size, start: 0, length: 1 }
+  _ = timeline.apply("t", [:insert(0, clip)]) catch e {
+    expect e is io.Error(_) | store.InDoubt(_)
+    return if e is io.Error(_) { :not_made } else { :in_doubt }
+  }
+
+  :acknowledged
+}
+
+// An edit of a small file makes fewer writes and syncs than this, so the largest lets it finish.
+const most_changes = 12
+
+type ChangeCount = Int where 0 <= it <= most_changes
+type HeaderCopy = Int where 0 <= it <= 1
+
+type Step =
+  | failing_edit(after: ChangeCount)
+  | edit_with_power_cut(after: ChangeCount, seed: u8)
+  | drop_cache
+  | restart_with_damage(HeaderCopy)
+
+fn History.add(edit self, step: Step) {
+  match step {
+    :failing_edit(after) => {
+      Fs.failing_changes = [after]
+      @answers.push(@try_edit())
+      Fs.failing_changes = []
+    }
+    :edit_with_power_cut(after, seed) => {
+      Disk.power_loss_after = after
+      @answers.push(@try_edit())
+      Disk.restart(seed)
+    }
+    :drop_cache => Disk.drop_cache()
+    :restart_with_damage(number) => {
+      Disk.restart(0)
+      damage_if_other_is_readable("t", number)
+    }
+  }
+}
+
+fn damage_if_other_is_readable(path: Str, number: HeaderCopy) {
+  other = (1 - number) * page_size
+  if header.decode(Fs.files[path][other..other + page_size]) is not none {
+    Fs.files[path][number * page_size + 100] +%= 1
+  }
+}
+
+fn History.expect_kept(self) {
+  for number in 0..2 {
+    Fs.files["damaged"] = Fs.files["t"]
+    damage_if_other_is_readable("damaged", number)
+    saved = timeline.all_clips("damaged").map(clip => clip.recording)
+    expect checker.check("damaged").clips == saved.size
+    for recording, answer in @answers {
+      if answer is not :in_doubt { expect saved.has(recording) == (answer is :acknowledged) }
+    }
+  }
+}
+
+test "three edits in a row may each fail at any write or sync, and their answers stay true" {
+  set_time_limit(120s)
+  var history = History(3)
+  for _ in 0..3 { history.add(:failing_edit(each(0..=most_changes))) }
+  history.expect_kept()
+  Disk.restart(0)
+  history.expect_kept()
+}
+
+test "answers stay true through any mix of failures, power cuts and damage" (steps: List<Step>) {
+  var history = History(each(0, 3))
+  for step in steps {
+    history.add(step)
+    history.expect_kept()
+  }
+}
