@@ -4,11 +4,6 @@
 - **How is a recording named?** The spec doesn't say. Here it's a whole number that the editor
   chooses, which keeps every entry of a page the same size.
 - **Does "killed" include a power cut?** It's taken to, and a failing disk as well.
-- **Should a damaged main header be reported?** It looks just like one that a power cut tore, so the
-  spare is used without a word, and `check` says ok. If the last edit failed with exit code 2, or
-  was killed, the spare may hold it, and it then takes effect after all. This is an exception to
-  rule 7. Writing the spare after the main copy would rule it out for exit code 2, but changes how
-  files are recovered.
 - **Should `info` settle an interrupted edit?** It never writes. So it may count an edit that a
   power cut then undoes, or after exit code 4, that's undone when the system drops its cache. To
   give a final answer, it would need to write to the file.
@@ -31,6 +26,8 @@
 7. A damaged file is reported, and is never played as if it were sound.
 8. Wherever a batch that opens with `begin` is cut short, it changes nothing unless its `end`
    arrived.
+9. An edit that I was told wasn't made never appears, and one that was acknowledged is never lost,
+   even if either copy of the header is damaged later.
 
 ## Other rules
 - A position on a boundary belongs to the clip that begins there. Nothing plays at the timeline's
@@ -54,6 +51,9 @@
   read that folder, or names the file as /dev/fd/N. An edit through /proc/self/fd/N is refused.
 - One unreadable copy of the header isn't damage, since a power cut can leave that. The other copy
   is used, and the next edit rewrites both.
+- An earlier version could leave an edit that gave exit code 2 in the spare header. The next edit
+  replaces that. If the main copy is damaged first, nothing tells it from an acknowledged edit, so
+  it's used.
 - A command only notices damage in the pages that it reads. `check` reads all that matter, stops at
   the first fault and repairs nothing.
 - If output is lost, the exit code is 101, or 141 for a closed pipe. An edit has been saved by then.

@@ -47,7 +47,7 @@ be noticed**, and the lines that arrived are saved.
 | 1 | Refused: it's past the end, or the timeline would be too long. Nothing changed |
 | 2 | A bad argument or line, incomplete input, or the file can't be read or written. No edit was made |
 | 3 | The file is damaged, or isn't a timeline. Nothing changed |
-| 4 | The disk failed in the last step of an edit. As after a kill, it may have been made |
+| 4 | The disk failed after an edit's pages were synced. As after a kill, it may have been made |
 
 After a kill or exit code 4, `info` says whether the edit is there now. That only becomes final with
 the next acknowledged edit, so check the count of edits on that one's line too.
@@ -55,9 +55,9 @@ the next acknowledged edit, so check the count of edits on that one's line too.
 ## How it works
 - **Edits** (src/tree.stet) copy the nodes on their path to unused pages. A cut opens only the nodes
   at its two ends and their neighbors, and drops the subtrees between them unread.
-- **A commit** (src/store.stet) first makes sure that the file's name and the last commit are
-  durable. It then writes those pages and a spare header, syncs, writes the main header and syncs
-  again. There's no log to replay.
+- **A commit** (src/store.stet) first makes sure that the file's name is durable, and that both
+  copies of the header have the last commit. It then writes those pages, the spare copy and the main
+  copy, and syncs after each of the three. There's no log to replay.
 - **Free space** (src/free_space.stet) has one entry for a dropped subtree, which is opened a page
   at a time as later edits need room.
 - **Each link** (src/page.stet) has the checksum of the page that it leads to.
@@ -80,9 +80,11 @@ Proved:
 - **What a commit writes.** It writes each new page in its place and the two headers in theirs, and
   nothing else. It only trims what's past the saved header's last page. Pages and headers read back
   as they were written. Nothing but a commit changes a file that exists.
-- **Its order.** The new main header is written only after the other pages have been written and
-  synced, and an edit is acknowledged only after that header has been synced too. An edit that's
-  refused, or that meets damage, writes nothing.
+- **Its order.** Neither copy of the new header is written until the new pages have been written and
+  synced, and the main copy only once the spare has been too. An edit is acknowledged only after
+  both have been synced. An edit that's refused, or that meets damage, writes nothing.
+- **A failed commit.** If it's reported as a plain failure, it has written only its pages and the
+  saved header. It's only reported as in doubt once its pages have been synced.
 - **Refusals.** An edit is only refused if it reaches past the end of the file's timeline, as the
   edits before it in a batch leave that, or makes it too long.
 - **Locks.** A file is locked before it's read, locked exclusively before a commit writes to it, and
@@ -95,7 +97,7 @@ Where the proofs stop:
   refuse as damaged.
 - They don't model a crash. They show that the saved header and the new one each lead to the right
   timeline, and the order of the writes. That a restart then finds one of those two is only tested,
-  and so is what an edit does to settle a commit that was interrupted.
+  and so is an edit's choice of which copy to rewrite first, to settle an interrupted commit.
 - They use the program's own checksum and decoders to say what a page or a header holds. Tests pin
   those to the file format. Damage that leaves a page's 32-bit checksum the same may not be noticed.
 - They begin after the command line and the input are parsed, and end before the output is worded.
@@ -110,6 +112,8 @@ Only tested:
   exit code says that no edit was made. Tests simulate kills, power cuts, torn writes and failing
   disks at each file operation, and kill the built program at random moments. They also cut the
   power after an edit of a file that was just copied or moved, or is reached through a link.
+- That this still holds with either copy of the header damaged. Tests fail three edits in a row at
+  each write and sync, and mix failures, power cuts and damage at random.
 - That a batch which is cut short changes nothing. Random batches are cut at every byte.
 - That valid edits and lookups succeed. They're compared with a plain list of samples, on random
   edits and on every possible cut of a small tree.

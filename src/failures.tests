@@ -87,11 +87,22 @@ fn History.expect_kept(self) {
 
 test "three edits in a row may each fail at any write or sync, and their answers stay true" {
   set_time_limit(120s)
-  var history = History(3)
-  for _ in 0..3 { history.add(:failing_edit(each(0..=most_changes))) }
+  var history = History(2)  // The next edit reuses one page, and adds another.
+  for round in 0..3 {
+    if round > 0 and each(false, true) { history.add(:drop_cache) }
+    history.add(:failing_edit(each(0..=most_changes)))
+  }
+
   history.expect_kept()
   Disk.restart(0)
   history.expect_kept()
+}
+
+test "`most_changes` is enough for an edit that has to trim the file" {
+  var history = History(2)
+  history.add(:failing_edit(5))
+  history.add(:failing_edit(most_changes))
+  expect history.answers[2..] == [:not_made, :acknowledged]
 }
 
 test "answers stay true through any mix of failures, power cuts and damage" (steps: List<Step>) {

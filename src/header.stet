@@ -18,6 +18,7 @@ pub data Header {
   page_count: PageNumber = header_pages,
   root: Root? = none,  // An empty timeline has no tree.
   free_list: Link? = none,
+  mark: Bool = false,  // This only tells a header from its twin.
 } where page_count >= header_pages
 
 const magic = 0x656e_696c_656d_6974  // "timeline"
@@ -25,6 +26,13 @@ const version = 1
 const checksum_at = page_size - 4
 
 pub fn Header.samples(self) -> Samples { @root?.child.samples else 0 }
+
+// A header that leads to the same timeline, but isn't equal to this one.
+pub fn Header.twin(self) -> Header {
+  claim result != self and Header { ..result, mark: @mark } == self
+
+  Header { ..self, mark: not @mark }
+}
 
 // Whether this looks like a header of this version, even a damaged one.
 pub fn is_recognized(bytes: [u8]) -> Bool {
@@ -44,6 +52,7 @@ pub fn encode(header: Header) -> List<u8> {
   words.extend(link_words(header.root?.child.link))
   words.extend([header.root?.height else 0, header.samples()])
   words.extend(link_words(header.free_list))
+  words.push(if header.mark { 1 } else { 0 })
 
   var bytes = page.pack(words)
   bytes.store_le32(checksum_at, page.checksum(bytes[..checksum_at]))
@@ -60,7 +69,7 @@ pub fn decode(bytes: [u8]) -> Header? {
   if bytes.size != page_size or not is_recognized(bytes) { return none }
   if bytes.load_le32(checksum_at) != page.checksum(bytes[..checksum_at]) { return none }
 
-  [_, _, fanout, edits, count, root, root_sum, height, samples, free, free_sum, ..] =
+  [_, _, fanout, edits, count, root, root_sum, height, samples, free, free_sum, mark, ..] =
     page.unpack(bytes) else return none
   page_count = try PageNumber.of(count)
   if page_count < header_pages { return none }
@@ -72,5 +81,6 @@ pub fn decode(bytes: [u8]) -> Header? {
   }
 
   if free != 0 { header.free_list = try Link.from_numbers(free, free_sum) }
+  header.mark = mark != 0
   header
 }

@@ -206,9 +206,9 @@ test "a full disk refuses an edit, and the timeline can still be read" {
   })
 }
 
-// An edit syncs four times here: for the file's name, to settle the last commit, for its pages, and
-// for its header.
-test "a disk that fails before an edit's last step gives 2, and no edit is made" {
+// An edit syncs five times: for the file's name, to settle the last commit, for its pages, and for
+// each copy of its header.
+test "a disk that fails before an edit's pages are synced gives 2, and no edit is made" {
   with_episode(() => {
     set_disk_fault(:error_after(each(0, 1, 2)))
     result = run_command("insert ep 0 2 0 1")
@@ -218,14 +218,15 @@ test "a disk that fails before an edit's last step gives 2, and no edit is made"
   })
 }
 
-test "a disk that fails in an edit's last step gives 4, since the edit may have been made" {
+test "a disk that fails on an edit's header gives 4, since the edit may have been made" {
   with_episode(() => {
-    set_disk_fault(:error_after(3))
+    (syncs, edits) = each((3, 1), (4, 2))
+    set_disk_fault(:error_after(syncs))
     result = run_command(each("insert ep 0 2 0 1", "cut ep 0 1", "apply ep"), input: "cut 0 1\n")
     expect result.exit_code == 4 and result.stdout == ""
     expect result.stderr.starts_with("timeline: the edit may or may not have been saved: ")
     set_disk_fault(:ok)
-    expect output("info ep").ends_with(" edits 2\n")
+    expect output("info ep").ends_with(" edits {edits}\n")
   })
 }
 

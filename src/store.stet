@@ -1,8 +1,9 @@
 // The file of pages, and the order of writes that makes a commit all or nothing.
 //
-// No commit writes over a page that the current header leads to. It writes its new pages and the
-// spare copy of the header, syncs, and only then writes the main copy, and syncs again. A reader
-// uses the main copy. If that's torn, the spare is durable and has the same commit in full.
+// No commit writes over a page that either copy of the header leads to. It writes its new pages,
+// then the spare copy and then the main copy, and syncs after each of the three. A reader uses the
+// main copy. If that's torn or damaged, the spare has a commit in full, and no earlier one than the
+// last that was acknowledged.
 import file_details
 import io
 import ./header { Fanout, Header, header_pages }
@@ -38,7 +39,7 @@ pub Damage is Shown {
   }
 }
 
-// The last step of a commit failed, so the file may hold either version.
+// A commit failed as it wrote its header, so the file may hold either version.
 pub data InDoubt { cause: io.Error }
 
 pub data NewPage { number: PageNumber, bytes: List<u8> }
@@ -48,8 +49,9 @@ pub type Store {
   path: Path,
   file: io.File,
   pub readonly header: Header,
-  // The main copy may be torn, or only in the system's cache, if the last run died writing it.
-  // Once a later commit has begun to replace the spare, that can't be so.
+  // At most one copy is torn, or only in the system's cache, after a run died or failed writing it.
+  // The main copy is only ever given what the spare already has durably. So it's the suspect if
+  // it's unreadable or they're equal, and otherwise the spare is.
   is_main_suspect: Bool,
   pub readonly pages_read: Int = header_pages,
 }
@@ -120,75 +122,92 @@ pub fn Store.read(edit self, link: Link) -> Page {
 }
 
 // Makes `next` the file's header, durably, and returns the number of pages written. The current
-// header mustn't lead to any of `pages`. After any failure but InDoubt, the timeline is as it was.
+// header mustn't lead to any of `pages`. After any failure but InDoubt, neither copy has `next`.
 pub fn Store.commit(take self, pages: [NewPage], next: Header) -> Int {
   // Recovery tells the two copies apart by comparing them, so no two commits may have equal
   // headers.
   require next.edits > @header.edits
 
-  // The new header takes effect only once the new pages and the spare copy have been synced.
-  claim before write_main_copy(_, written) {
-    written == old @header or (written == next and Store.stage(pages: pages, next: next) returned _)
-  }
-
   // It writes nothing but the new pages, each in its own place, and the two copies of the header.
+  // Until the pages have been synced, those only get the saved header. The main copy only gets the
+  // new one once the spare has it.
   claim before io.File.write_at(_, at, bytes) {
     (any new in pages { at == new.number * page_size and bytes == new.bytes })
-      or (at == spare_copy * page_size and bytes == header.encode(next))
       or (at == main_copy * page_size and bytes == header.encode(old @header))
-      or (at == main_copy * page_size
-        and bytes == header.encode(next)
-        and Store.stage(pages: pages, next: next) returned _)
+      or (at == spare_copy * page_size and bytes == header.encode((old @header).twin()))
+      or (bytes == header.encode(next)
+        and Store.write_pages(pages: pages) returned _
+        and (at == spare_copy * page_size
+          or (at == main_copy * page_size
+            and write_header(place: spare_copy, contents: next) returned _)))
   }
 
-  // If the main copy of the saved header may not be durable, it's made so before any page is
-  // reused.
-  claim before Store.stage(_, _, _) {
-    not old @is_main_suspect or write_main_copy(current: old @header) returned _
-  }
+  // So with this, a failure that isn't reported as InDoubt offered no new header to the disk.
+  claim if fails io.Error(_) { Store.write_pages never returned _ }
+
+  // Only a failure after the pages were synced is in doubt.
+  claim if fails InDoubt(_) { Store.write_pages(pages: pages) returned _ }
+
+  // The copy that may not have the saved header durably gets it before any page is reused or
+  // trimmed.
+  claim before Store.write_pages(_, _) { is_settled(old @header, old @is_main_suspect) }
+  claim before io.File.resize(_, _) { is_settled(old @header, old @is_main_suspect) }
 
   // Whatever has happened to the file, its folder is synced before any edit is written.
   claim before io.File.write_at(_, _, _) { io.sync_parent returned _ }
 
   // It only trims what's past the saved header's pages, and does so before it writes any.
   claim before io.File.resize(_, size) {
-    size == old @header.page_count * page_size and io.File.write_at never called
+    size == old @header.page_count * page_size and Store.write_pages never called
   }
 
+  claim if succeeds { write_header(place: spare_copy, contents: next) returned _ }
   claim if succeeds {
-    last write_main_copy(_, written) returned _ and written == next
+    last write_header(_, place, written) returned _ and place == main_copy and written == next
   }
 
   claim if succeeds { result == io.File.write_at.calls.size }
 
-  // A failure that isn't reported as InDoubt came before the new header was offered to the disk.
-  claim if fails io.Error(_) { write_main_copy(current: next) never called }
+  @recover()
+  @write_pages(pages)
+  {
+    write_header(@file, spare_copy, next)
+    write_header(@file, main_copy, next)
+  } catch cause {
+    fail InDoubt { cause }
+  }
 
-  repairs = @recover()
-  @stage(pages, next)
-  write_main_copy(@file, next) catch cause { fail InDoubt { cause } }
-  repairs + pages.size + header_pages
+  1 + pages.size + header_pages
 }
 
-// Finishes what an earlier run may have left undone, and returns the number of pages written.
-fn Store.recover(self) -> Int {
+spec fn is_settled(saved: Header, is_main_suspect: Bool) -> Bool {
+  (is_main_suspect and write_header(place: main_copy, contents: saved) returned _)
+    or (not is_main_suspect and write_header(place: spare_copy, contents: saved.twin()) returned _)
+}
+
+// Settles what an earlier run may have left undone, by writing one page.
+fn Store.recover(self) {
   // An edit only lasts as long as the file's name. `create` may have been killed before that was
   // durable, and a copy or a move doesn't make it so.
   io.sync_parent(file_details.resolve_link(@path))
 
+  // Free pages are about to be reused, so neither copy may be left with a header that needs them:
+  // the one before the last commit, or that of an unfinished one. A sync alone wouldn't do, after
+  // one that failed. The spare gets a twin, since it mustn't equal the main copy until it's
+  // durable.
+  if @is_main_suspect {
+    write_header(@file, main_copy, @header)
+  } else {
+    write_header(@file, spare_copy, @header.twin())
+  }
+
   // A block that was added by a commit whose sync failed can't be trusted, even if it's rewritten.
   size = @header.page_count * page_size
   if @file.size() > size { @file.resize(size) }
-
-  // The pages that the last commit freed are about to be reused, so a power cut must no longer be
-  // able to bring back the header before it. A sync alone wouldn't do, after one that failed.
-  if not @is_main_suspect { return 0 }
-  write_main_copy(@file, @header)
-  1
 }
 
-fn Store.stage(self, pages: [NewPage], next: Header) {
-  claim if succeeds { io.File.write_at.calls.size == pages.size + 1 }
+fn Store.write_pages(self, pages: [NewPage]) {
+  claim if succeeds { io.File.write_at.calls.size == pages.size }
   claim if succeeds {
     every new in pages {
       io.File.write_at(at: new.number * page_size, data: new.bytes) returned _
@@ -196,27 +215,22 @@ fn Store.stage(self, pages: [NewPage], next: Header) {
   }
 
   claim if succeeds {
-    io.File.write_at(at: spare_copy * page_size, data: header.encode(next)) returned _
-  }
-
-  claim if succeeds {
     after io.File.write_at(_, _, _) returned _ { io.File.sync returned _ }
   }
 
   for new in pages { @file.write_at(new.number * page_size, new.bytes) }
-  @file.write_at(spare_copy * page_size, header.encode(next))
   @file.sync()
 }
 
-fn write_main_copy(file: io.File, current: Header) {
+fn write_header(file: io.File, place: PageNumber, contents: Header) {
   claim if succeeds {
-    io.File.write_at(at: main_copy * page_size, data: header.encode(current)) returned _
+    io.File.write_at(at: place * page_size, data: header.encode(contents)) returned _
   }
 
   claim if succeeds {
     after io.File.write_at(_, _, _) returned _ { io.File.sync returned _ }
   }
 
-  file.write_at(main_copy * page_size, header.encode(current))
+  file.write_at(place * page_size, header.encode(contents))
   file.sync()
 }

@@ -47,7 +47,7 @@ test "a commit is there after a power cut" {
 test "a power cut that garbles what's being written leaves the old version or the new" {
   create_with_edits(2)
   Fs.garbles_torn_writes = true
-  Disk.power_loss_after = each(0..10)
+  Disk.power_loss_after = each(0..11)
   is_acknowledged = succeeds_in_committing()
   Disk.restart(each(0..12))
   expect saved_edits() == 3 or (saved_edits() == 2 and not is_acknowledged)
@@ -57,13 +57,13 @@ test "a failed write or sync, and then a power cut during the next run, lose not
   earlier = each(0, 2)
   create_with_edits(earlier)
   Fs.garbles_torn_writes = true
-  Fs.failing_changes = [each(0..9)]
+  Fs.failing_changes = [each(0..10)]
   _ = succeeds_in_committing()
   Fs.failing_changes = []
   if each(false, true) { Disk.drop_cache() }
 
   seen = saved_edits()
-  Disk.power_loss_after = each(0..11)
+  Disk.power_loss_after = each(0..12)
   is_acknowledged = succeeds_in_committing()
   Disk.restart(each(0..4))
   expect if is_acknowledged {
@@ -73,7 +73,7 @@ test "a failed write or sync, and then a power cut during the next run, lose not
   }
 }
 
-test "only a failure of the last step leaves a commit in doubt" {
+test "only a failure to save the new header leaves a commit in doubt" {
   create_with_edits(2)
   Fs.syncs_before_failure = each(0, 1, 2)
   expect commit_next() fails io.Error { .. }
@@ -81,7 +81,7 @@ test "only a failure of the last step leaves a commit in doubt" {
 
   Fs.syncs_before_failure = none
   commit_next()
-  Fs.syncs_before_failure = 3
+  Fs.syncs_before_failure = each(3, 4)
   expect commit_next() fails InDoubt { .. }
 }
 
@@ -97,6 +97,19 @@ test "either copy of the header is enough, and the next commit mends the other" 
 
   Fs.files["t"][damaged * page_size + 30] ^= 1
   expect saved_edits() fails Damage.no_header
+}
+
+test "a spare that an earlier version wrote without its pages is passed over, and then replaced" {
+  create_with_edits(1)
+  saved = open_to_read("t").header
+  stray = header.encode(Header { ..saved, edits: 2, page_count: 9 })
+  Fs.files["t"] = Fs.files["t"][..page_size] + stray + Fs.files["t"][2 * page_size..]
+  expect saved_edits() == 1
+
+  Fs.syncs_before_failure = 2
+  expect commit_next() fails io.Error { .. }
+  Fs.files["t"][30] ^= 1
+  expect saved_edits() == 1
 }
 
 test "a changed page, a short file and someone else's file are refused" {

@@ -178,14 +178,13 @@ test "a lookup reads the two headers and one page on each level" {
   expect pages == meter.pages and pages == PagesTouched { read: 2 + 4, written: 0 }
 }
 
-test "an edit counts its pages whether or not it first rewrites the main header" {
+test "an edit counts its pages whichever copy of the header it first rewrites" {
   create_numbered(4, 1, 10)
   is_spare_torn = each(false, true)
   if is_spare_torn { Fs.files["t"][4096 + 30] ^= 1 }
 
-  // It writes a leaf, a free list and both headers.
-  expect measured(:cut(0, 1)).pages
-    == PagesTouched { read: 3, written: if is_spare_torn { 4 } else { 5 } }
+  // It then writes a leaf, a free list and both headers.
+  expect measured(:cut(0, 1)).pages == PagesTouched { read: 3, written: 5 }
 }
 
 // An edit opens and rewrites up to four nodes on each level: the two ends of a cut, and a neighbor
