@@ -50,7 +50,8 @@
 - Each edit syncs the folder that holds the file, following any link. It can't if the user may not
   read that folder, or names the file as /dev/fd/N. An edit through /proc/self/fd/N is refused.
 - One unreadable copy of the header isn't damage, since a power cut can leave that. The other copy
-  is used, and the next edit rewrites both.
+  is used, and the next edit rewrites both. Until then `check` says so on standard error, even if it
+  goes on to find a damaged page. It doesn't if the file is too short for an edit to open.
 - An earlier version could leave an edit that gave exit code 2 in the spare header. The next edit
   replaces that. If the main copy is damaged first, nothing tells it from an acknowledged edit, so
   it's used.

@@ -52,6 +52,9 @@ be noticed**, and the lines that arrived are saved.
 After a kill or exit code 4, `info` says whether the edit is there now. That only becomes final with
 the next acknowledged edit, so check the count of edits on that one's line too.
 
+The file has two copies of its header, and either is enough. If one can't be read, `check` says so
+on standard error, with its usual output and exit code, and the next edit rewrites it.
+
 ## How it works
 - **Edits** (src/tree.stet) copy the nodes on their path to unused pages. A cut opens only the nodes
   at its two ends and their neighbors, and drops the subtrees between them unread.

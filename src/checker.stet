@@ -22,6 +22,12 @@ pub fn check(path: Path) -> Report {
   claim never uses io.File.write_at
 
   file = store.open_to_read(path)
+
+  // This isn't damage, and it's said at once, so that damage elsewhere doesn't hide it.
+  if file.has_unreadable_copy {
+    Log.line("timeline: one copy of the header can't be read; the next edit rewrites it")
+  }
+
   saved = file.header
   var checker = Checker { file, is_seen: List.filled(saved.page_count, false) }
   if saved.root is some(root) {

@@ -246,6 +246,41 @@ test "an edit that gave 2 doesn't come back when a copy of the header is damaged
   })
 }
 
+const header_warning = "timeline: one copy of the header can't be read; the next edit rewrites it\n"
+
+test "check alone mentions an unreadable copy of the header, until an edit mends it" {
+  with_episode(() => {
+    sound = output("check ep")
+    flip_bit(each(0, 100, 4096, 4096 + 100))
+    expect run_command("check ep") == CommandResult { stdout: sound, stderr: header_warning }
+    expect output("info ep") == "samples 100 edits 1\n"
+    expect output("cut ep 0 1") == "samples 99 edits 2\n"
+    expect output("check ep").starts_with("ok samples 99 ")
+  })
+}
+
+test "check mentions an unreadable copy beside other damage, but not if both are unreadable" {
+  with_episode(() => {
+    flip_bit(100)
+    flip_bit(2 * 4096 + 16)
+    damage = failure(3, "the file is damaged: page 2 doesn't match its checksum")
+    expect run_command("check ep")
+      == CommandResult { ..damage, stderr: header_warning + damage.stderr }
+    flip_bit(4096 + 100)
+    expect run_command("check ep")
+      == failure(3, "the file is damaged: neither copy of its header can be read")
+  })
+}
+
+test "check doesn't mention a copy that's readable, but has an unfinished edit" {
+  with_episode(() => {
+    set_disk_fault(:error_after(3))
+    expect run_command("cut ep 0 1").exit_code == 4
+    set_disk_fault(:ok)
+    expect output("check ep").starts_with("ok samples 100 ")
+  })
+}
+
 test "--stats counts the pages, with the two headers" {
   with_episode(() => {
     expect run_command("--stats at ep 0").stderr == "pages read 3 written 0\n"

@@ -53,6 +53,7 @@ pub type Store {
   // The main copy is only ever given what the spare already has durably. So it's the suspect if
   // it's unreadable or they're equal, and otherwise the spare is.
   is_main_suspect: Bool,
+  pub readonly has_unreadable_copy: Bool,
   pub readonly pages_read: Int = header_pages,
 }
 
@@ -90,14 +91,15 @@ fn read_header(path: Path, take file: io.File) -> Store {
 
   main_bytes = file.read_exact(main_copy * page_size, page_size) else fail Damage.not_a_timeline
   spare_bytes = file.read_exact(spare_copy * page_size, page_size) else fail Damage.not_a_timeline
-  spare = header.decode(spare_bytes)
-  current = (header.decode(main_bytes) else spare) else {
+  (main, spare) = (header.decode(main_bytes), header.decode(spare_bytes))
+  current = (main else spare) else {
     is_ours = header.is_recognized(main_bytes) or header.is_recognized(spare_bytes)
     fail if is_ours { Damage.no_header } else { Damage.not_a_timeline }
   }
 
   if file.size() < current.page_count * page_size { fail Damage.cut_short }
-  Store { path, file, header: current, is_main_suspect: spare == current }
+  has_unreadable_copy = main is none or spare is none
+  Store { path, file, header: current, is_main_suspect: spare == current, has_unreadable_copy }
 }
 
 // Fails unless the number is of one of the pages after the headers.
