@@ -1,18 +1,7 @@
 # Notes
 
 ## Open questions about the spec
-- **How is a recording named?** The spec doesn't say. Here it's a whole number that the editor
-  chooses, which keeps every entry of a page the same size.
-- **Does "killed" include a power cut?** It's taken to, and a failing disk as well.
-- **Should `info` settle an interrupted edit?** It never writes. So it may count an edit that a
-  power cut then undoes, or after exit code 4, that's undone when the system drops its cache. To
-  give a final answer, it would need to write to the file.
-- **Should damage in free space stop edits?** A branch that was cut is read when its pages are
-  reused. If it's damaged, each edit that reaches it fails with exit code 3, though the timeline is
-  whole. The way out is to insert what `list` prints into a new file. Skipping the branch would
-  keep edits going, but lose its pages, against rule 6.
-- **Should a waiting edit hold new readers back?** It doesn't, so eight `check`s in a loop on a
-  million clips kept one waiting for over 30 s. That would take a second lock.
+None.
 
 ## Rules that must always hold
 1. Any position plays exactly the recording and sample that my edits put there, even on the first
@@ -30,6 +19,12 @@
    even if either copy of the header is damaged later.
 
 ## Other rules
+- A recording is a whole number.
+- "Killed" includes a power cut and a failing disk.
+- `info` never writes. An edit that was killed or gave exit code 4 is only final with the next
+  acknowledged edit, and until then it may appear or disappear.
+- Readers can hold up an edit, for as long as they keep overlapping.
+- Damage in free space stops the edits that reach it, with exit code 3.
 - A position on a boundary belongs to the clip that begins there. Nothing plays at the timeline's
   length, but a clip can be inserted there.
 - An insert or a cut has at least one sample. A cut past the end is refused, and not shortened.

@@ -55,6 +55,15 @@ the next acknowledged edit, so check the count of edits on that one's line too.
 The file has two copies of its header, and either is enough. If one can't be read, `check` says so
 on standard error, with its usual output and exit code, and the next edit rewrites it.
 
+Damage in free space stops the edits that reach it, with exit code 3, though the timeline is whole.
+To go on, copy its clips into a new file:
+
+    $ timeline create new
+    $ { echo begin; timeline list ep && echo end; } | sed '/^[0-9]/s/^/insert /' | timeline apply new
+    samples 48150 edits 5
+
+If `list` fails, there's no `end`, and nothing is saved. The new file counts one edit for each clip.
+
 ## How it works
 - **Edits** (src/tree.stet) copy the nodes on their path to unused pages. A cut opens only the nodes
   at its two ends and their neighbors, and drops the subtrees between them unread.

@@ -24,3 +24,30 @@ expect 1 '' at ep 48500
 expect 0 'samples 47700 edits 3' cut ep 900 800
 expect 0 'recording 1 sample 1200' at ep 900
 expect 0 'ok samples 47700 clips 2 levels 1 pages 1 free 3' check ep
+
+printf 'cut 0 48' | expect 2 '' apply ep
+printf 'begin\ncut 0 48\n' | expect 2 '' apply ep
+printf 'begin\nend' | expect 0 'samples 47700 edits 3' apply ep
+
+# Runs README.md's commands, which copy the clips of `ep` into a new file, and checks the last.
+expect_copy() {
+  rm -f new
+  "$PROGRAM" create new
+  { echo begin; "$PROGRAM" list ep && echo end; } | sed '/^[0-9]/s/^/insert /' | expect "$@" apply new
+}
+
+# Spoils the page whose number is in this word of the header.
+damage() {
+  page=$(od -An -tu8 -j $(($1 * 8)) -N 8 ep)
+  printf x | dd of=ep bs=1 seek=$((page * 4096 + 100)) conv=notrunc 2> err
+}
+
+damage 9  # the free list
+expect 3 '' cut ep 0 1
+expect_copy 0 'samples 47700 edits 2'
+expect 0 "$("$PROGRAM" list ep)" list new
+expect 0 'samples 47699 edits 3' cut new 0 1
+
+damage 5  # the tree
+expect_copy 2 ''
+expect 0 'samples 0 edits 0' info new
