@@ -1,7 +1,11 @@
 # Notes
 
 ## Open questions about the spec
-None.
+- **May an edit that mends the main header take a sixth sync?** It takes five, like any other, and
+  trusts the spare that it read. If the spare's last sync had failed, both copies were really bad at
+  once. Should the mending edit fail too, and the main copy be damaged a second time before any edit
+  is acknowledged, the file is reported as damaged. Ruling that out means rewriting both copies
+  first, which is one sync more than you allowed.
 
 ## Rules that must always hold
 1. Any position plays exactly the recording and sample that my edits put there, even on the first

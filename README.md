@@ -95,8 +95,8 @@ Proved:
 - **Its order.** Neither copy of the new header is written until the new pages have been written and
   synced, and the main copy only once the spare has been too. An edit is acknowledged only after
   both have been synced. An edit that's refused, or that meets damage, writes nothing.
-- **A failed commit.** If it's reported as a plain failure, it has written only its pages and the
-  saved header. It's only reported as in doubt once its pages have been synced.
+- **A failed commit.** If it says that no edit was made, it has written only its pages and the saved
+  header. It only says that the edit may have been made once its pages have been synced.
 - **Refusals.** An edit is only refused if it reaches past the end of the file's timeline, as the
   edits before it in a batch leave that, or makes it too long.
 - **Locks.** A file is locked before it's read, locked exclusively before a commit writes to it, and
@@ -125,7 +125,8 @@ Only tested:
   disks at each file operation, and kill the built program at random moments. They also cut the
   power after an edit of a file that was just copied or moved, or is reached through a link.
 - That this still holds with either copy of the header damaged. Tests fail three edits in a row at
-  each write and sync, and mix failures, power cuts and damage at random.
+  each write and sync, and mix failures, power cuts and damage at random. NOTES.md has one case that
+  isn't survived, in which the main copy is damaged twice.
 - That a batch which is cut short changes nothing. Random batches are cut at every byte.
 - That valid edits and lookups succeed. They're compared with a plain list of samples, on random
   edits and on every possible cut of a small tree.
