@@ -1,26 +1,26 @@
 # Notes
 
 ## Open questions about the spec
-- **May an edit that mends the main header take a sixth sync?** It takes five, like any other, and
-  trusts the spare that it read. If the spare's last sync had failed, both copies were really bad at
-  once. Should the mending edit fail too, and the main copy be damaged a second time before any edit
-  is acknowledged, the file is reported as damaged. Ruling that out means rewriting both copies
-  first, which is one sync more than you allowed.
+None.
 
 ## Rules that must always hold
 1. Any position plays exactly the recording and sample that my edits put there, even on the first
    or last sample of a clip.
 2. An edit changes only what I asked for. What's before it stays, and what's after it slides.
 3. An edit that was acknowledged is never lost, and one that was interrupted is wholly there or
-   wholly absent.
+   wholly absent. That covers `undo`, `redo` and `forget`, and the history along with the timeline.
 4. Every total in the tree is the number of samples beneath it.
-5. An edit touches only a few pages for each level of the tree at its tallest, however much it cuts.
-6. No page is used twice or lost, so the space that a cut frees is used again.
+5. An edit touches only a few pages for each level of the tree at its tallest, however much it cuts,
+   and however large or many the steps that it keeps, restores or drops.
+6. No page is used twice or lost, so the space that only dropped steps needed is used again.
 7. A damaged file is reported, and is never played as if it were sound.
 8. Wherever a batch that opens with `begin` is cut short, it changes nothing unless its `end`
    arrived.
 9. An edit that I was told wasn't made never appears, and one that was acknowledged is never lost,
    even if either copy of the header is damaged later.
+10. Undo gives back exactly the clips that I had before that step, with the same boundaries, and
+    redo exactly those that I had after it.
+11. Nothing that a kept step needs is ever written over, even by an edit that fails or is killed.
 
 ## Other rules
 - A recording is a whole number.
@@ -51,6 +51,13 @@
 - One unreadable copy of the header isn't damage, since a power cut can leave that. The other copy
   is used, and the next edit rewrites both. Until then `check` says so on standard error, even if it
   goes on to find a damaged page. It doesn't if the file is too short for an edit to open.
+- An edit syncs five times. One that mends the main header, or finishes mending it, syncs six times.
+- With `--keep 0`, no step is kept. The limit counts the steps both ways, and can't be changed later.
+- An `apply` whose edits cancel out is still a step.
+- `undo` and `redo` read only the top page of the tree that they bring back, so damage further down
+  is found later. `history` reads only the header, and `forget` reads no step.
+- The version that had no history refuses any file that this one has created or edited, with exit
+  code 3, even if it has no steps.
 - An earlier version could leave an edit that gave exit code 2 in the spare header. The next edit
   replaces that. If the main copy is damaged first, nothing tells it from an acknowledged edit, so
   it's used.
