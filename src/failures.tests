@@ -35,7 +35,7 @@ fn History.try_edit(self) -> Answer {
 }
 
 // An edit of a small file makes fewer writes and syncs than this, so the largest lets it finish.
-const most_changes = 12
+const most_changes = 14
 
 type ChangeCount = Int where 0 <= it <= most_changes
 type HeaderCopy = Int where 0 <= it <= 1
@@ -98,9 +98,37 @@ test "three edits in a row may each fail at any write or sync, and their answers
   history.expect_kept()
 }
 
-test "`most_changes` is enough for an edit that has to trim the file" {
+test "answers stay true if the main copy is damaged twice, among edits that fail" {
+  set_time_limit(120s)
+  var history = History(2)
+
+  // The spare's sync fails, so the disk has an older header there than the one that's read.
+  Fs.syncs_before_failure = 3
+  history.answers.push(history.try_edit())
+  Fs.syncs_before_failure = none
+  expect history.answers[2] is :in_doubt
+  damage_if_other_is_readable("t", 0)
+
+  // The first of these may stop with only one copy mended.
+  for _ in 0..each(1, 2) { history.add(:failing_edit(each(0..=most_changes))) }
+  history.expect_kept()
+  if each(false, true) { Disk.drop_cache() } else { Disk.restart(0) }
+  history.expect_kept()
+}
+
+test "an edit that fails to mend the main copy, and then a power cut, lose nothing" {
+  set_time_limit(120s)
+  var history = History(2)
+  history.add(:restart_with_damage(0))
+  history.add(:failing_edit(each(0..=most_changes)))
+  history.add(:edit_with_power_cut(each(0..=most_changes), u8(each(0..4))))
+  history.expect_kept()
+}
+
+test "`most_changes` is enough for an edit that has to mend the header and trim the file" {
   var history = History(2)
   history.add(:failing_edit(5))
+  damage_if_other_is_readable("t", 0)
   history.add(:failing_edit(most_changes))
   expect history.answers[2..] == [:not_made, :acknowledged]
 }

@@ -18,7 +18,8 @@ pub data Header {
   page_count: PageNumber = header_pages,
   root: Root? = none,  // An empty timeline has no tree.
   free_list: Link? = none,
-  mark: Bool = false,  // This only tells a header from its twin.
+  mark: Bool = false,       // This only tells a header from its twin.
+  mend_mark: Bool = false,  // This only tells it from the main copy that was mended from it.
 } where page_count >= header_pages
 
 const magic = 0x656e_696c_656d_6974  // "timeline"
@@ -27,11 +28,23 @@ const checksum_at = page_size - 4
 
 pub fn Header.samples(self) -> Samples { @root?.child.samples else 0 }
 
+// Whether two headers differ in nothing but their marks.
+pub spec fn Header.is_like(self, other: Header) -> Bool {
+  Header { ..self, mark: other.mark, mend_mark: other.mend_mark } == other
+}
+
 // A header that leads to the same timeline, but isn't equal to this one.
 pub fn Header.twin(self) -> Header {
   claim result != self and Header { ..result, mark: @mark } == self
 
   Header { ..self, mark: not @mark }
+}
+
+// Another such header, for a main copy that's mended from this one.
+pub fn Header.mended(self) -> Header {
+  claim result != self and result != @twin() and result.is_like(self)
+
+  Header { ..self, mend_mark: not @mend_mark }
 }
 
 // Whether this looks like a header of this version, even a damaged one.
@@ -53,6 +66,7 @@ pub fn encode(header: Header) -> List<u8> {
   words.extend([header.root?.height else 0, header.samples()])
   words.extend(link_words(header.free_list))
   words.push(if header.mark { 1 } else { 0 })
+  words.push(if header.mend_mark { 1 } else { 0 })
 
   var bytes = page.pack(words)
   bytes.store_le32(checksum_at, page.checksum(bytes[..checksum_at]))
@@ -69,8 +83,9 @@ pub fn decode(bytes: [u8]) -> Header? {
   if bytes.size != page_size or not is_recognized(bytes) { return none }
   if bytes.load_le32(checksum_at) != page.checksum(bytes[..checksum_at]) { return none }
 
-  [_, _, fanout, edits, count, root, root_sum, height, samples, free, free_sum, mark, ..] =
-    page.unpack(bytes) else return none
+  words = page.unpack(bytes)
+  [_, _, fanout, edits, count, root, root_sum, height, samples, ..] = words else return none
+  [free, free_sum, mark, mend_mark, ..] = words[9..] else return none
   page_count = try PageNumber.of(count)
   if page_count < header_pages { return none }
 
@@ -82,5 +97,6 @@ pub fn decode(bytes: [u8]) -> Header? {
 
   if free != 0 { header.free_list = try Link.from_numbers(free, free_sum) }
   header.mark = mark != 0
+  header.mend_mark = mend_mark != 0
   header
 }

@@ -20,6 +20,7 @@ test "the layout stays as saved files have it" {
   expect bytes.starts_with("timeline")
   expect page.unpack(bytes)[1..11] == [1, 170, 12, 9, 7, 77, 1, 500, 8, 88]
   expect page.unpack(bytes)[11] == 0 and page.unpack(encode(sample().twin()))[11] == 1
+  expect page.unpack(bytes)[12] == 0 and page.unpack(encode(sample().mended()))[12] == 1
 }
 
 test "a change to any byte is noticed" {

@@ -44,18 +44,31 @@ pub data InDoubt { cause: io.Error }
 
 pub data NewPage { number: PageNumber, bytes: List<u8> }
 
+// The copy of the header that may be torn, or only in the system's cache, after a run died or
+// failed writing it.
+type Suspect =
+  | main   // They're equal, and the main copy only gets what the spare already has durably.
+  | spare  // They differ, and the spare is only written once the main copy is durable.
+  // The main copy is unreadable, so nothing vouches for the spare. It's given a header that keeps
+  // both suspect until the spare has been rewritten too.
+  | both(mended: Header)
+
+fn find_suspect(main: Header?, spare: Header?) -> Suspect {
+  readable = spare else return :spare
+  if main is none or main == readable.mended() { return :both(readable.mended()) }
+  if main == readable { :main } else { :spare }
+}
+
 // An open file, which is locked until this is dropped.
 pub type Store {
   path: Path,
   file: io.File,
   pub readonly header: Header,
-  // At most one copy is torn, or only in the system's cache, after a run died or failed writing it.
-  // The main copy is only ever given what the spare already has durably. So it's the suspect if
-  // it's unreadable or they're equal, and otherwise the spare is.
-  is_main_suspect: Bool,
+  suspect: Suspect,
   pub readonly has_unreadable_copy: Bool,
   pub readonly pages_read: Int = header_pages,
 }
+  claim if @suspect is :both(mended) { mended.is_like(@header) }
 
 // Makes a file with an empty timeline. It appears whole, and never replaces another.
 pub fn create(path: Path, fanout: Fanout) {
@@ -99,7 +112,7 @@ fn read_header(path: Path, take file: io.File) -> Store {
 
   if file.size() < current.page_count * page_size { fail Damage.cut_short }
   has_unreadable_copy = main is none or spare is none
-  Store { path, file, header: current, is_main_suspect: spare == current, has_unreadable_copy }
+  Store { path, file, header: current, suspect: find_suspect(main, spare), has_unreadable_copy }
 }
 
 // Fails unless the number is of one of the pages after the headers.
@@ -130,13 +143,15 @@ pub fn Store.commit(take self, pages: [NewPage], next: Header) -> Int {
   // headers.
   require next.edits > @header.edits
 
+  spec settled = (old self).settled_header()
+
   // It writes nothing but the new pages, each in its own place, and the two copies of the header.
   // Until the pages have been synced, those only get the saved header. The main copy only gets the
   // new one once the spare has it.
   claim before io.File.write_at(_, at, bytes) {
     (any new in pages { at == new.number * page_size and bytes == new.bytes })
-      or (at == main_copy * page_size and bytes == header.encode(old @header))
-      or (at == spare_copy * page_size and bytes == header.encode((old @header).twin()))
+      or (at == main_copy * page_size and bytes == header.encode(settled))
+      or (at == spare_copy * page_size and bytes == header.encode(settled.twin()))
       or (bytes == header.encode(next)
         and Store.write_pages(pages: pages) returned _
         and (at == spare_copy * page_size
@@ -150,10 +165,10 @@ pub fn Store.commit(take self, pages: [NewPage], next: Header) -> Int {
   // Only a failure after the pages were synced is in doubt.
   claim if fails InDoubt(_) { Store.write_pages(pages: pages) returned _ }
 
-  // The copy that may not have the saved header durably gets it before any page is reused or
+  // Each copy that may not have the saved header durably gets it before any page is reused or
   // trimmed.
-  claim before Store.write_pages(_, _) { is_settled(old @header, old @is_main_suspect) }
-  claim before io.File.resize(_, _) { is_settled(old @header, old @is_main_suspect) }
+  claim before Store.write_pages(_, _) { is_settled(settled, old @suspect) }
+  claim before io.File.resize(_, _) { is_settled(settled, old @suspect) }
 
   // Whatever has happened to the file, its folder is synced before any edit is written.
   claim before io.File.write_at(_, _, _) { io.sync_parent returned _ }
@@ -170,7 +185,7 @@ pub fn Store.commit(take self, pages: [NewPage], next: Header) -> Int {
 
   claim if succeeds { result == io.File.write_at.calls.size }
 
-  @recover()
+  recovered = @recover()
   @write_pages(pages)
   {
     write_header(@file, spare_copy, next)
@@ -179,16 +194,25 @@ pub fn Store.commit(take self, pages: [NewPage], next: Header) -> Int {
     fail InDoubt { cause }
   }
 
-  1 + pages.size + header_pages
+  recovered + pages.size + header_pages
 }
 
-spec fn is_settled(saved: Header, is_main_suspect: Bool) -> Bool {
-  (is_main_suspect and write_header(place: main_copy, contents: saved) returned _)
-    or (not is_main_suspect and write_header(place: spare_copy, contents: saved.twin()) returned _)
+spec fn is_settled(saved: Header, suspect: Suspect) -> Bool {
+  (suspect is :spare or write_header(place: main_copy, contents: saved) returned _)
+    and (suspect is :main or write_header(place: spare_copy, contents: saved.twin()) returned _)
 }
 
-// Settles what an earlier run may have left undone, by writing one page.
-fn Store.recover(self) {
+// What the main copy has, once the file has been recovered.
+fn Store.settled_header(self) -> Header {
+  claim result.is_like(@header)
+
+  if @suspect is :both(mended) { mended } else { @header }
+}
+
+// Settles what an earlier run may have left undone, and returns the number of pages written.
+fn Store.recover(self) -> Int {
+  claim if succeeds { result == io.File.write_at.calls.size }
+
   // An edit only lasts as long as the file's name. `create` may have been killed before that was
   // durable, and a copy or a move doesn't make it so.
   io.sync_parent(file_details.resolve_link(@path))
@@ -197,15 +221,14 @@ fn Store.recover(self) {
   // the one before the last commit, or that of an unfinished one. A sync alone wouldn't do, after
   // one that failed. The spare gets a twin, since it mustn't equal the main copy until it's
   // durable.
-  if @is_main_suspect {
-    write_header(@file, main_copy, @header)
-  } else {
-    write_header(@file, spare_copy, @header.twin())
-  }
+  settled = @settled_header()
+  if @suspect is not :spare { write_header(@file, main_copy, settled) }
+  if @suspect is not :main { write_header(@file, spare_copy, settled.twin()) }
 
   // A block that was added by a commit whose sync failed can't be trusted, even if it's rewritten.
   size = @header.page_count * page_size
   if @file.size() > size { @file.resize(size) }
+  if @suspect is :both(_) { 2 } else { 1 }
 }
 
 fn Store.write_pages(self, pages: [NewPage]) {

@@ -99,6 +99,17 @@ test "either copy of the header is enough, and the next commit mends the other" 
   expect saved_edits() fails Damage.no_header
 }
 
+test "a commit takes a sixth sync only to mend the main copy" {
+  create_with_edits(2)
+  (damaged, syncs) = each((main_copy, 6), (spare_copy, 5))
+  Fs.files["t"][damaged * page_size + 30] ^= 1
+  for allowed in [syncs, 5] {
+    Fs.syncs_before_failure = allowed
+    commit_next()
+    expect Fs.syncs_before_failure == 0
+  }
+}
+
 test "a spare that an earlier version wrote without its pages is passed over, and then replaced" {
   create_with_edits(1)
   saved = open_to_read("t").header
