@@ -12,18 +12,38 @@ pub type Fanout = Int where 4 <= it <= page.max_rows
 
 pub data Root { height: Height, child: Child }
 
+// The most steps that a file keeps.
+pub type Keep = Int where 0 <= it <= 1000
+pub const default_keep = 100
+
+pub type StepCount = Keep where it >= 1
+
+// A link to a stack of steps, with the number that it has.
+pub data Steps { link: Link, count: StepCount }
+
+pub data History { keep: Keep = default_keep, undo: Steps? = none, redo: Steps? = none }
+  where step_count(undo) + step_count(redo) <= keep
+
+pub fn step_count(steps: Steps?) -> Keep { steps?.count else 0 }
+
 pub data Header {
   fanout: Fanout,
   edits: Size = 0,  // how many have been saved since the file was created
   page_count: PageNumber = header_pages,
   root: Root? = none,  // An empty timeline has no tree.
   free_list: Link? = none,
+  history: History = History {},
   mark: Bool = false,       // This only tells a header from its twin.
   mend_mark: Bool = false,  // This only tells it from the main copy that was mended from it.
 } where page_count >= header_pages
 
 const magic = 0x656e_696c_656d_6974  // "timeline"
-const version = 1
+
+// The first version had no history. Its program refuses this one, and so can't lose a step.
+const first_version = 1
+const version = 2
+
+const history_at = 13  // in words
 const checksum_at = page_size - 4
 
 pub fn Header.samples(self) -> Samples { @root?.child.samples else 0 }
@@ -47,9 +67,9 @@ pub fn Header.mended(self) -> Header {
   Header { ..self, mend_mark: not @mend_mark }
 }
 
-// Whether this looks like a header of this version, even a damaged one.
+// Whether this looks like a header that this version reads, even a damaged one.
 pub fn is_recognized(bytes: [u8]) -> Bool {
-  page.unpack(bytes) is [header.magic, header.version, ..]
+  page.unpack(bytes) is [header.magic, header.first_version | header.version, ..]
 }
 
 // No link leads to page 0, which is a header itself.
@@ -67,6 +87,9 @@ pub fn encode(header: Header) -> List<u8> {
   words.extend(link_words(header.free_list))
   words.push(if header.mark { 1 } else { 0 })
   words.push(if header.mend_mark { 1 } else { 0 })
+  words.push(header.history.keep)
+  words.extend(steps_words(header.history.undo))
+  words.extend(steps_words(header.history.redo))
 
   var bytes = page.pack(words)
   bytes.store_le32(checksum_at, page.checksum(bytes[..checksum_at]))
@@ -78,13 +101,17 @@ fn link_words(link: Link?) -> [Int; 2] {
   if link is some(found) { [found.page, found.checksum] } else { [0, 0] }
 }
 
+fn steps_words(steps: Steps?) -> [Int; 3] {
+  if steps is some(found) { [found.link.page, found.link.checksum, found.count] } else { [0, 0, 0] }
+}
+
 // Returns none if the bytes are torn or damaged.
 pub fn decode(bytes: [u8]) -> Header? {
   if bytes.size != page_size or not is_recognized(bytes) { return none }
   if bytes.load_le32(checksum_at) != page.checksum(bytes[..checksum_at]) { return none }
 
   words = page.unpack(bytes)
-  [_, _, fanout, edits, count, root, root_sum, height, samples, ..] = words else return none
+  [_, format, fanout, edits, count, root, root_sum, height, samples, ..] = words else return none
   [free, free_sum, mark, mend_mark, ..] = words[9..] else return none
   page_count = try PageNumber.of(count)
   if page_count < header_pages { return none }
@@ -98,5 +125,18 @@ pub fn decode(bytes: [u8]) -> Header? {
   if free != 0 { header.free_list = try Link.from_numbers(free, free_sum) }
   header.mark = mark != 0
   header.mend_mark = mend_mark != 0
+  if format != first_version { header.history = try decode_history(words[history_at..]) }
   header
+}
+
+fn decode_history(words: [Int]) -> History? {
+  [keep, undo, undo_sum, undo_count, redo, redo_sum, redo_count, ..] = words else return none
+  back = if undo_count == 0 { none } else { some(try decode_steps(undo, undo_sum, undo_count)) }
+  ahead = if redo_count == 0 { none } else { some(try decode_steps(redo, redo_sum, redo_count)) }
+  if step_count(back) + step_count(ahead) > keep { return none }
+  History { keep: try Keep.of(keep), undo: back, redo: ahead }
+}
+
+fn decode_steps(number: Int, checksum: Int, count: Int) -> Steps? {
+  Steps { link: try Link.from_numbers(number, checksum), count: try StepCount.of(count) }
 }

@@ -5,6 +5,11 @@ fn sample() -> Header {
     page_count: 9,
     root: Root { height: 1, child: Child { link: Link { page: 7, checksum: 77 }, samples: 500 } },
     free_list: Link { page: 8, checksum: 88 },
+    history: History {
+      keep: 20,
+      undo: Steps { link: Link { page: 5, checksum: 55 }, count: 3 },
+      redo: Steps { link: Link { page: 6, checksum: 66 }, count: 4 },
+    },
   }
 }
 
@@ -18,9 +23,10 @@ test "a header reads back" (header: Header) {
 test "the layout stays as saved files have it" {
   bytes = encode(sample())
   expect bytes.starts_with("timeline")
-  expect page.unpack(bytes)[1..11] == [1, 170, 12, 9, 7, 77, 1, 500, 8, 88]
+  expect page.unpack(bytes)[1..11] == [2, 170, 12, 9, 7, 77, 1, 500, 8, 88]
   expect page.unpack(bytes)[11] == 0 and page.unpack(encode(sample().twin()))[11] == 1
   expect page.unpack(bytes)[12] == 0 and page.unpack(encode(sample().mended()))[12] == 1
+  expect page.unpack(bytes)[13..20] == [20, 5, 55, 3, 6, 66, 4]
 }
 
 test "a change to any byte is noticed" {
@@ -43,9 +49,15 @@ fn with_word(index: Size, word: Int) -> List<u8> {
 test "words that mean nothing are refused, even with the right checksum" {
   expect decode(with_word(3, 13)) == Header { ..sample(), edits: 13 }
   expect decode(with_word(0, 0)) is none             // not a timeline
-  expect decode(with_word(1, 2)) is none             // a later version
+  expect decode(with_word(1, 3)) is none             // a later version
   expect decode(with_word(2, each(3, 171))) is none  // a fanout out of range
   expect decode(with_word(4, 1)) is none             // no room for the headers
   expect decode(with_word(7, 63)) is none            // too tall
   expect decode(with_word(8, 0)) is none             // a tree with no samples
+  expect decode(with_word(13, 1001)) is none         // a limit out of range
+  expect decode(with_word(13, 6)) is none            // more steps than the limit
+}
+
+test "a header of the first version has no steps, and a limit of 100" {
+  expect decode(with_word(1, 1)) == Header { ..sample(), history: History { keep: 100 } }
 }

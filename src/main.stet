@@ -6,7 +6,7 @@ import system
 import ./checker
 import ./clips { Clip, Length, Recording, Samples }
 import ./draft { PagesTouched }
-import ./header { Fanout }
+import ./header { Fanout, Keep, step_count }
 import ./page
 import ./script { Script }
 import ./store
@@ -66,15 +66,18 @@ type Command =
   | list(file: cli.File)
   // print the timeline's length and its number of edits
   | info(file: cli.File)
+  // print how many steps can be undone and redone, and the most that are kept
+  | history(file: cli.File)
   // check every page and every total
   | check(file: cli.File)
 
 data Create {
-  fanout: Fanout = page.max_rows,  // the most entries in a page of the tree, from 4 to 170
+  fanout: Fanout = page.max_rows,    // the most entries in a page of the tree, from 4 to 170
+  keep: Keep = header.default_keep,  // the most steps to keep for undo and redo, from 0 to 1000
 }
 
 Options is cli.Cli { command as "COMMAND" }
-Create is cli.Cli { fanout as "--fanout N" }
+Create is cli.Cli { fanout as "--fanout N", keep as "--keep N" }
 
 const refused = 1
 const unusable = 2
@@ -86,7 +89,7 @@ data RefusedLine { number: Int, reason: timeline.Refusal }
 
 fn run(options: Options) {
   match options.command {
-    :create(file, settings) => store.create(file.path(), settings.fanout)
+    :create(file, settings) => store.create(file.path(), settings.fanout, settings.keep)
     :insert(file, position, recording, start, length) => {
       clip = Clip.from_numbers(recording, start, length) else fail ClipOutOfRange {}
       save_edits(file.path(), [:insert(position, clip)], options.stats)
@@ -100,6 +103,7 @@ fn run(options: Options) {
     }
     :list(file) => print_clips(timeline.all_clips(file.path()))
     :info(file) => print_info(file.path())
+    :history(file) => print_history(file.path())
     :check(file) => print_report(checker.check(file.path()))
   }
 }
@@ -135,6 +139,13 @@ fn read_script() -> Script {
 fn print_info(path: Path) {
   saved = store.open_to_read(path).header
   Console.print("samples {saved.samples()} edits {saved.edits}")
+}
+
+fn print_history(path: Path) {
+  claim never uses io.File.write_at
+
+  kept = store.open_to_read(path).header.history
+  Console.print("undo {step_count(kept.undo)} redo {step_count(kept.redo)} keep {kept.keep}")
 }
 
 fn print_stats(pages: PagesTouched) { Log.line("pages read {pages.read} written {pages.written}") }

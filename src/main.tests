@@ -287,3 +287,15 @@ test "--stats counts the pages, with the two headers" {
     expect run_command("--stats cut ep 0 1").stderr == "pages read 3 written 5\n"
   })
 }
+
+test "a file keeps 100 steps, unless it's created with another limit" {
+  with_episode(() => {
+    for bad in ["-1", "1001", "x", "1.5"] {
+      expect run_command("create new --keep {bad}").exit_code == 2 and read_file("new") is none
+    }
+
+    (option, limit) = each(("", 100), (" --keep 0", 0), (" --keep 1000", 1000))
+    expect output("create new{option}") == ""
+    expect output("history new") == "undo 0 redo 0 keep {limit}\n"
+  })
+}

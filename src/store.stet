@@ -6,7 +6,7 @@
 // last that was acknowledged.
 import file_details
 import io
-import ./header { Fanout, Header, header_pages }
+import ./header { Fanout, Header, History, Keep, header_pages }
 import ./image { Image, header_of, page_at, was_read }
 import ./page { Link, Page, PageNumber, page_size }
 import ./safety
@@ -71,7 +71,7 @@ pub type Store {
   claim if @suspect is :both(mended) { mended.is_like(@header) }
 
 // Makes a file with an empty timeline. It appears whole, and never replaces another.
-pub fn create(path: Path, fanout: Fanout) {
+pub fn create(path: Path, fanout: Fanout, keep: Keep = header.default_keep) {
   claim before io.save_new(_, bytes) {
     every image: Image {
       if image == bytes {
@@ -80,8 +80,9 @@ pub fn create(path: Path, fanout: Fanout) {
     }
   }
 
-  proof safety.empty_is_intact(Header { fanout })
-  bytes = header.encode(Header { fanout })
+  empty = Header { fanout, history: History { keep } }
+  proof safety.empty_is_intact(empty)
+  bytes = header.encode(empty)
   io.save_new(path, bytes + bytes)
 }
 
