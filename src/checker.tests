@@ -1,8 +1,8 @@
 // These tests build files by hand, with valid checksums, as only a bug in the engine could.
 import system { FakeDisk }
 import ./clips { Clip, Length }
-import ./header { Fanout, Header, Root }
-import ./page { Child, Height, Link, Page }
+import ./header { Fanout, Header }
+import ./page { Child, Height, Link, Page, Root }
 import ./store { NewPage }
 
 with Fs, Disk, FileInfo, FileControl = FakeDisk.new()

@@ -1,8 +1,8 @@
 // A commit that's being put together. Nothing reaches the file until it's complete.
 import ./free_space { FreeSpace }
-import ./header { Header, Root }
+import ./header { Header }
 import ./image { Image, has_pages, page_at, was_read }
-import ./page { Free, Link, Page, PageNumber, max_rows }
+import ./page { Free, Link, Page, PageNumber, Root, max_rows }
 import ./store { NewPage, Store }
 import ./usage { Census, free_entries, is_kept }
 

@@ -1,11 +1,11 @@
 // Keeps track of the pages that the timeline doesn't use.
 //
 // Free space is a stack, whose entries are single pages and bundles. A bundle is a branch that was
-// cut, or a page of the stack itself. It's only opened when its turn comes to be reused, so freeing
-// a subtree takes one entry and no reads, however large it is.
+// cut, some steps that were dropped, or a page of a list. It's only opened when its turn comes to
+// be reused, so freeing a subtree or a history takes one entry and no reads, however large it is.
 import ./header { Header }
 import ./image { was_read }
-import ./page { Free, Height, Link, PageNumber }
+import ./page { Free, Height, Link, PageNumber, Step }
 import ./store { Damage, Store }
 import ./usage { Census, is_kept, once_if }
 
@@ -59,9 +59,13 @@ pub fn open_bundle(edit file: Store, link: Link) -> List<Free> {
   match take contents {
     :free_list(entries) => entries
     :branch(height, children) => children.map(child => whole_subtree(height - 1, child.link))
+    :stack(stack) =>
+      held_by(stack.far) + stack.runs.map(run => Free.bundle(run)) + held_by(stack.near)
     :leaf(_) => fail Damage.at_page(link.page, :misplaced)
   }
 }
+
+fn held_by(steps: [Step]) -> List<Free> { steps.map(step => :bundle(step.held)) }
 
 pub fn FreeSpace.release(edit self, entry: Free) {
   claim every census: Census {

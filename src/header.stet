@@ -1,7 +1,7 @@
 // The header, which says which pages make up the timeline. Replacing it is what commits an edit.
 must only panic explicitly
 
-import ./page { Child, Height, Link, PageNumber, page_size }
+import ./page { Child, Height, Link, PageNumber, Root, page_size }
 import ./clips { Length, Samples }
 
 // The file begins with two copies of the header, and the other pages follow.
@@ -9,8 +9,6 @@ pub const header_pages = 2
 
 // The most rows that a node may have. With at least 4, half of that is still a real branch.
 pub type Fanout = Int where 4 <= it <= page.max_rows
-
-pub data Root { height: Height, child: Child }
 
 // The most steps that a file keeps.
 pub type Keep = Int where 0 <= it <= 1000

@@ -1,9 +1,8 @@
 // The counted tree as it's held in memory, and how it's read and searched.
 import io
 import ./clips { Clip, Length, Samples, Source, duration }
-import ./header { Root }
 import ./image { Image, was_read }
-import ./page { Child, Height, Link }
+import ./page { Child, Height, Link, Root }
 import ./sound
 import ./store { Damage, Store }
 import ./usage { Census, entry_for, is_kept }

@@ -1,8 +1,9 @@
 // What a page holds, and its bytes.
 //
 // A page is 512 little-endian 64-bit words: its kind, its number of rows, and then up to 170 rows
-// of three words. It has no checksum of its own. That's in the link that leads to it, so a page
-// that holds an old version, or another page's bytes, is noticed as well.
+// of three words. A stack of steps has three numbers of rows, and rows of other sizes. A page has
+// no checksum of its own. That's in the link that leads to it, so a page that holds an old version,
+// or another page's bytes, is noticed as well.
 must only panic explicitly
 
 import crc
@@ -22,18 +23,38 @@ pub data Link { page: PageNumber, checksum: u32 }
 // A branch's record of one child, with the number of samples beneath it.
 pub data Child { link: Link, samples: Length }
 
+pub data Root { height: Height, child: Child }
+
 // Space that the timeline no longer uses.
 pub type Free =
   | single(PageNumber)  // one page, whose contents don't matter
-  | bundle(Link)        // a branch or a free list, along with all the pages that it leads to
+  | bundle(Link)        // any page but a leaf, along with all the pages that it leads to
+
+// A way from one version of the timeline to its neighbor, which has this root. Both links are to
+// free lists. `held` has the pages that only the neighbor's tree uses, and `other` has those that
+// only this version's does. Each also has the pages of the other list itself, so freeing `held`
+// frees all that the step needs, without reading any of it.
+pub data Step { root: Root?, held: Link, other: Link }
+
+// The most steps at either end of a stack. With the links for 1000 steps, they fit in a page.
+pub const run_size = 25
+
+// Steps, from the farthest to the nearest. Those at the two ends are on the stack's own page, and
+// the rest are in runs. A run is a stack with `run_size` near steps, and nothing else.
+pub data Stack { far: List<Step> = [], runs: List<Link> = [], near: List<Step> = [] }
+
+pub fn Stack.count(self) -> Int { @far.size + run_size * @runs.size + @near.size }
 
 pub type Page =
   | leaf(clips: List<Clip>)
   | branch(height: Height, children: List<Child>)
   | free_list(entries: List<Free>)
+  | stack(Stack)
 
 // A node's kind is its height, which is 0 for a leaf.
 const free_list_kind = -1
+const stack_kind = -2
+const step_width = 8  // in words
 const single_tag = 0
 const bundle_tag = 1
 
@@ -120,6 +141,7 @@ pub spec fn is_proper(contents: Page) -> Bool {
     :leaf(rows) => rows.size > 0
     :branch(height, children) => height > 0 and children.size > 0
     :free_list(entries) => entries.size > 0
+    :stack(_) => true
   }
 }
 
@@ -135,14 +157,40 @@ pub fn encode(page: Page) -> List<u8> {
       :single(number) => [number, 0, single_tag]
       :bundle(link) => [link.page, link.checksum, bundle_tag]
     })
+    :stack(stack) => encode_stack(stack)
   }
 }
 
-// Returns none if the bytes aren't a page with at least one row.
+fn encode_stack(stack: Stack) -> List<u8> {
+  var words: List<Int> = [stack_kind, stack.far.size, stack.near.size, stack.runs.size]
+  for step in stack.far + stack.near { words.extend(step_words(step)) }
+  for link in stack.runs { words.extend([link.page, link.checksum]) }
+  pack(words)
+}
+
+// An empty timeline is one with no samples.
+fn step_words(step: Step) -> [Int; step_width] {
+  Step { root, held, other } = step
+  top = root else return [held.page, held.checksum, other.page, other.checksum, 0, 0, 0, 0]
+  Child { link, samples } = top.child
+  [
+    held.page,
+    held.checksum,
+    other.page,
+    other.checksum,
+    link.page,
+    link.checksum,
+    samples,
+    top.height,
+  ]
+}
+
+// Returns none if the bytes aren't a proper page.
 pub fn decode(bytes: [u8]) -> Page? {
   words = unpack(bytes)
   match try words.first() {
     page.free_list_kind => :free_list(try unpack_rows(words, decode_free))
+    page.stack_kind => :stack(try decode_stack(words))
     0 => :leaf(try unpack_rows(words, Clip.from_numbers))
     height => :branch(try Height.of(height), try unpack_rows(words, decode_child))
   }
@@ -159,4 +207,31 @@ fn decode_free(number: Int, checksum: Int, tag: Int) -> Free? {
     page.bundle_tag => :bundle(link)
     else => none
   }
+}
+
+fn decode_stack(words: [Int]) -> Stack? {
+  [_, far, near, run_count, ..] = words else return none
+  if not (0 <= far <= max_rows and 0 <= near <= max_rows and 0 <= run_count <= max_rows) {
+    return none
+  }
+
+  runs_at = 4 + step_width * (far + near)
+  if words.size < runs_at + 2 * run_count { return none }
+
+  var steps = List<Step>(), runs = List<Link>()
+  for row in 0..far + near { steps.push(try decode_step(words, 4 + step_width * row)) }
+  for row in 0..run_count {
+    runs.push(try Link.from_numbers(words[runs_at + 2 * row], words[runs_at + 2 * row + 1]))
+  }
+
+  Stack { far: steps[..far], runs, near: steps[far..] }
+}
+
+fn decode_step(words: [Int], at: Size) -> Step? {
+  if at + step_width > words.size { return none }
+  held = try Link.from_numbers(words[at], words[at + 1])
+  other = try Link.from_numbers(words[at + 2], words[at + 3])
+  if words[at + 6] == 0 { return Step { root: none, held, other } }
+  child = try decode_child(words[at + 4], words[at + 5], words[at + 6])
+  Step { root: Root { height: try Height.of(words[at + 7]), child }, held, other }
 }

@@ -14,6 +14,22 @@ test "a branch reads back" (height: BranchHeight, rows: Rows<Child>) {
 
 test "a free list reads back" (rows: Rows<Free>) { expect reads_back(:free_list(rows)) }
 
+type Run = List<Step> where it.size <= run_size
+type Runs = List<Link> where it.size <= 1000 / run_size
+
+test "a stack reads back" (far: Run, runs: Runs, near: Run) {
+  expect reads_back(:stack(Stack { far, runs, near }))
+}
+
+test "the fullest stack fits in a page" (step: Step) {
+  run = List.filled(run_size, step)
+  expect reads_back(:stack(Stack {
+    far: run,
+    runs: List.filled(1000 / run_size, step.held),
+    near: run,
+  }))
+}
+
 test "a full page reads back" (clip: Clip) { expect reads_back(:leaf(List.filled(170, clip))) }
 
 test "the layout stays as saved files have it" {
@@ -21,6 +37,15 @@ test "the layout stays as saved files have it" {
   expect encode(:leaf([Clip { recording: 1, start: 2, length: 3 }])) == pack([0, 1, 1, 2, 3])
   expect encode(:branch(2, [Child { link, samples: 5 }])) == pack([2, 1, 7, 9, 5])
   expect encode(:free_list([:single(4), :bundle(link)])) == pack([-1, 2, 4, 0, 0, 7, 9, 1])
+  to_empty = Step {
+    root: none,
+    held: Link { page: 3, checksum: 4 },
+    other: Link { page: 5, checksum: 6 },
+  }
+
+  step = Step { ..to_empty, root: Root { height: 2, child: Child { link, samples: 8 } } }
+  expect encode(:stack(Stack { far: [to_empty], runs: [link], near: [step] }))
+    == pack([-2, 1, 1, 1, 3, 4, 5, 6, 0, 0, 0, 0, 3, 4, 5, 6, 7, 9, 8, 2, 7, 9])
   expect pack([0x0102])[..3] == [2, 1, 0]
 }
 
@@ -46,4 +71,6 @@ test "words that mean nothing are refused" {
   expect decode(pack([63, 1, 7, 9, 5])) is none  // too tall
   expect decode(pack([1, 1, -7, 9, 5])) is none  // no such page
   expect decode(pack([-1, 1, 7, 9, 2])) is none  // an unknown tag
+  expect decode(pack([-2, 32, 32])) is none      // too many steps
+  expect decode(pack([-2, -1, 2])) is none       // too few
 }

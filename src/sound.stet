@@ -5,10 +5,9 @@
 part proofs/sound
 
 import ./clips { Clip, Source, duration, heard }
-import ./header { Root }
 import ./image { Image, header_of, page_at }
 import ./node { Node, Subtree, samples_in, total }
-import ./page { Child, Height, Page }
+import ./page { Child, Height, Page, Root }
 
 pub spec fn of_clips(rows: [Clip]) -> List<Source?> {
   claim result.size == duration(rows)

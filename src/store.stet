@@ -23,6 +23,7 @@ pub table Fault | message: LogLine {
   misplaced     | "isn't the kind of page that belongs there"
   overfull      | "has too many entries"
   wrong_total   | "doesn't have the number of samples that's recorded for it"
+  wrong_count   | "doesn't have the number of steps that's recorded for it"
   underfull     | "has too few entries"
   used_twice    | "is used twice"
   lost          | "is neither in the tree nor free"

@@ -1,8 +1,8 @@
 import file_details
 import system { FakeDisk }
 import ./clips { Clip }
-import ./header { Root }
-import ./page { Child }
+import ./header
+import ./page { Child, Root }
 
 with Fs, Disk, FileInfo, FileControl = FakeDisk.new()
 

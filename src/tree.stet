@@ -3,10 +3,9 @@
 import ./clips { Clip, Samples, duration }
 import ./draft { Draft }
 import ./free_space
-import ./header { Root }
 import ./image { Image, has_pages, was_read }
 import ./node { Node, Subtree, all_of_height, find_child, has_height, samples_in, total }
-import ./page { Child, Page }
+import ./page { Child, Page, Root }
 import ./sound
 import ./usage { Census, entries_on, entry_for, is_kept, tree_entries }
 
@@ -426,7 +425,7 @@ spec fn samples_on(contents: Page) -> Int {
   match contents {
     :leaf(rows) => duration(rows)
     :branch(_, children) => children.sum(child => child.samples)
-    :free_list(_) => 0
+    :free_list(_) | :stack(_) => 0
   }
 }
 

@@ -4,10 +4,10 @@
 // the free list. A leaf is then a single page, and a branch is a bundle.
 part proofs/usage
 
-import ./header { Header, Root, header_pages }
+import ./header { Header, header_pages }
 import ./image { Image, page_at }
 import ./node { Node, Subtree }
-import ./page { Child, Free, Height, Link, Page, PageNumber }
+import ./page { Child, Free, Height, Link, Page, PageNumber, Root, Stack, Step }
 import ./store { NewPage }
 
 // A count of the uses of page `number`. The links in a damaged file could go round in a circle, so
@@ -35,8 +35,17 @@ pub spec fn entries_on(contents: Page) -> List<Free> {
     :leaf(_) => []
     :branch(height, children) => children.map(child => entry_for(height - 1, child.link))
     :free_list(entries) => entries
+    :stack(stack) => stack_entries(stack)
   }
 }
+
+pub spec fn stack_entries(stack: Stack) -> List<Free> {
+  step_entries(stack.far) + run_entries(stack.runs) + step_entries(stack.near)
+}
+
+pub spec fn step_entries(steps: [Step]) -> List<Free> { steps.map(step => :bundle(step.held)) }
+
+pub spec fn run_entries(runs: [Link]) -> List<Free> { runs.map(run => :bundle(run)) }
 
 // How often the page is an entry of this kind, at or below `entry`.
 pub spec fn tally(image: Image, number: Int, depth: Int, kind: Kind, entry: Free) -> Int {
