@@ -13,6 +13,7 @@ pub data Report {
   levels: Int = 0,
   tree_pages: Int = 0,
   free_pages: Int = 0,
+  history_pages: Int = 0,
 }
 
 type Checker { file: Store, is_seen: List<Bool>, report: Report = Report {} }
@@ -36,7 +37,13 @@ pub fn check(path: Path) -> Report {
     checker.visit_tree(Subtree.of_root(root), if root.height == 0 { 1 } else { 2 })
   }
 
-  if saved.free_list is some(top) { checker.visit_free_space(top) }
+  if saved.free_list is some(top) { checker.report.free_pages = checker.visit_bundle(top) }
+  for stack in [saved.history.undo, saved.history.redo] {
+    if stack is some(steps) {
+      checker.report.history_pages += checker.visit_bundle(steps.link)
+    }
+  }
+
   for number in header_pages..saved.page_count {
     if not checker.is_seen[number] { fail Damage.at_page(number, :lost) }
   }
@@ -57,11 +64,11 @@ fn Checker.visit_tree(edit self, tree: Subtree, min_rows: Int) {
   }
 }
 
-// The free list may be a long chain, so this doesn't recurse.
-fn Checker.visit_free_space(edit self, top: Link) {
-  var pending: List<Free> = [:bundle(top)]
+// Returns the number of pages. A list may be a long chain, so this doesn't recurse.
+fn Checker.visit_bundle(edit self, top: Link) -> Int {
+  var pending: List<Free> = [:bundle(top)], count = 0
   while pending.pop() is some(entry) {
-    @report.free_pages += 1
+    count += 1
     match entry {
       :single(number) => @mark_seen(number)
       :bundle(link) => {
@@ -70,6 +77,8 @@ fn Checker.visit_free_space(edit self, top: Link) {
       }
     }
   }
+
+  count
 }
 
 fn Checker.mark_seen(edit self, number: PageNumber) {

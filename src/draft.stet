@@ -1,6 +1,6 @@
 // A commit that's being put together. Nothing reaches the file until it's complete.
 import ./free_space { FreeSpace }
-import ./header { Header }
+import ./header { Header, History }
 import ./image { Image, has_pages, page_at, was_read }
 import ./page { Free, Link, Page, PageNumber, Root, max_rows }
 import ./store { NewPage, Store }
@@ -39,6 +39,13 @@ pub fn Draft.new(take file: Store) -> Draft { Draft { space: FreeSpace(file.head
 
 // Frees pages of the saved timeline, for later commits to use.
 pub fn Draft.release(edit self, entry: Free) { @space.release(entry) }
+
+// Takes back all that has been freed, to keep it for a step. No page may have been added yet.
+pub fn Draft.withhold(edit self) -> List<Free> {
+  proved require @space.is_unopened()
+
+  @space.withhold()
+}
 
 // Gives a page a place in the file that the saved timeline doesn't use.
 pub fn Draft.add(edit self, contents: Page) -> Link {
@@ -79,8 +86,7 @@ fn Draft.put(edit self, number: PageNumber, contents: Page) -> Link {
   link
 }
 
-// Adds the pages of the free list, and returns the top one. Each of the others is the first entry
-// of the page above it.
+// Adds the pages of the free list, and returns the top one.
 fn Draft.add_free_list(edit self) -> Link? {
   claim if succeeds { (old @pages).is_prefix_of(@pages) }
   claim every census: Census {
@@ -101,7 +107,7 @@ fn Draft.add_free_list(edit self) -> Link? {
 
   // Finding a page for the list changes the list, so they're all found before any is filled.
   var numbers = List<PageNumber>()
-  while numbers.is_empty() or numbers.size * (max_rows - 1) + 1 < @space.entry_count() {
+  while not can_list(numbers.size, @space.entry_count()) {
     invariant @space.listed().size > 0
     invariant every census: Census {
       if was_read(census.image) {
@@ -113,7 +119,39 @@ fn Draft.add_free_list(edit self) -> Link? {
     numbers.push(@space.allocate(edit @file))
   }
 
-  entries = @space.entries()
+  @put_list(numbers, @space.entries())
+}
+
+// Adds two lists. Each has these entries, and the other list's own pages.
+pub fn Draft.add_list_pair(edit self, first: [Free], second: [Free]) -> (Link, Link) {
+  var first_pages = List<PageNumber>(), second_pages = List<PageNumber>()
+  loop {
+    if not can_list(first_pages.size, first.size + second_pages.size) {
+      first_pages.push(@space.allocate(edit @file))
+    } else if not can_list(second_pages.size, second.size + first_pages.size) {
+      second_pages.push(@space.allocate(edit @file))
+    } else {
+      break
+    }
+  }
+
+  first_top = @put_list(first_pages, first + singles(second_pages))
+  second_top = @put_list(second_pages, second + singles(first_pages))
+  (first_top, second_top)
+}
+
+fn singles(numbers: [PageNumber]) -> List<Free> { numbers.map(number => :single(number)) }
+
+// The entries that would free the pages which have been added so far.
+pub fn Draft.added(self) -> List<Free> { @pages.map(new => :single(new.number)) }
+
+fn can_list(pages: Size, entries: Int) -> Bool {
+  pages > 0 and entries <= pages * (max_rows - 1) + 1
+}
+
+// Puts a list on these pages, and returns the top one. Each of the others is the first entry of the
+// page above it.
+fn Draft.put_list(edit self, numbers: [PageNumber], entries: [Free]) -> Link {
   var top: Link? = none, saved: Size = 0
   for done, number in numbers {
     invariant (top is none) == (done == 0)
@@ -142,14 +180,14 @@ fn Draft.add_free_list(edit self) -> Link? {
     saved += batch.size
   }
 
-  top
+  top else panic("a list has a page")
 }
 
 // Completes the draft with its free list, and returns the header that would commit it. `edits` is
 // the number of edits that the file has had, with these.
-pub fn Draft.seal(edit self, root: Root?, edits: Size) -> Header {
+pub fn Draft.seal(edit self, root: Root?, history: History, edits: Size) -> Header {
   free_list = @add_free_list()
-  Header { ..@file.header, edits, root, free_list, page_count: @space.page_count }
+  Header { ..@file.header, edits, root, history, free_list, page_count: @space.page_count }
 }
 
 pub fn Draft.commit(take self, next: Header) -> PagesTouched {

@@ -11,7 +11,7 @@ fn commit_free_pages(count: Int) {
     next.release(:single(next.add(:free_list([:single(2)])).page))
   }
 
-  sealed = next.seal(none, next.file.header.edits + 1)
+  sealed = next.seal(none, History {}, next.file.header.edits + 1)
   _ = next.commit(sealed)
 }
 
@@ -30,12 +30,27 @@ test "no page is lost where the free list just fills one page or two" {
   }
 }
 
+test "either list of a pair frees its entries and both lists, where they just fill their pages" {
+  store.create("t", 4)
+  var next = Draft(store.open_to_edit("t"))
+  (first_size, second_size) = (each(0, 168, 169, 170, 338), each(0, 168, 169, 170, 338))
+  for _ in 0..first_size + second_size { _ = next.add(:free_list([:single(2)])) }
+  added = next.added()
+  (first, second) = next.add_list_pair(added[..first_size], added[first_size..])
+  (top, rest) = each((first, added[first_size..]), (second, added[..first_size]))
+  next.release(:bundle(top))
+  for entry in rest { next.release(entry) }
+  sealed = next.seal(none, History {}, 1)
+  _ = next.commit(sealed)
+  expect is_all_free()
+}
+
 test "a free list that offers a header, or a page past the end, is refused" {
   store.create("t", 4)
   stray = each(0, 1, 3, 4)
   var first = Draft(store.open_to_edit("t"))
   first.release(:single(stray))
-  sealed = first.seal(none, 1)
+  sealed = first.seal(none, History {}, 1)
   _ = first.commit(sealed)
 
   // The file has three pages: the two headers, and the list.

@@ -18,7 +18,7 @@ type History { answers: List<Answer> = [] }
 
 fn History.new(edits: Size) -> History {
   Fs.garbles_torn_writes = true
-  store.create("t", 4)
+  store.create("t", 4, keep: 0)  // So pages are reused at once.
   var history = History {}
   for _ in 0..edits { history.answers.push(history.try_edit()) }
   history

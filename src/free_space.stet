@@ -21,6 +21,10 @@ pub type FreeSpace {
 
 pub spec fn FreeSpace.listed(self) -> List<Free> { @reusable + @released }
 
+pub spec fn FreeSpace.is_unopened(self) -> Bool {
+  every entry in @reusable { entry is :bundle(_) }
+}
+
 // How many times a page is free. Every page past the end of the file is.
 pub spec fn FreeSpace.holds(self, census: Census) -> Int {
   census.of_entries(@reusable)
@@ -73,6 +77,13 @@ pub fn FreeSpace.release(edit self, entry: Free) {
   }
 
   @released.push(entry)
+}
+
+// Takes back all that has been released, before any page is allocated.
+pub fn FreeSpace.withhold(edit self) -> List<Free> {
+  proved require @is_unopened()
+
+  replace(edit @released, [])
 }
 
 // Returns a page that this commit may write.

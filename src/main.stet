@@ -160,7 +160,8 @@ fn print_clips(found: [Clip]) {
 
 fn print_report(report: checker.Report) {
   tree = "samples {report.samples} clips {report.clips} levels {report.levels}"
-  Console.print("ok {tree} pages {report.tree_pages} free {report.free_pages}")
+  pages = "pages {report.tree_pages} free {report.free_pages} history {report.history_pages}"
+  Console.print("ok {tree} {pages}")
 }
 
 fn main() -> u8 {

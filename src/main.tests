@@ -185,7 +185,7 @@ test "no command makes a file by accident, or writes over someone else's" {
 
 test "a damaged page is reported by every command that needs it" {
   with_episode(() => {
-    expect output("check ep") == "ok samples 100 clips 1 levels 1 pages 1 free 0\n"
+    expect output("check ep") == "ok samples 100 clips 1 levels 1 pages 1 free 0 history 3\n"
     var bytes = read_file_bytes("ep") else panic("the file was made")
     bytes[2 * 4096 + 16] ^= 1
     write_file("ep", bytes)
@@ -284,7 +284,7 @@ test "check doesn't mention a copy that's readable, but has an unfinished edit" 
 test "--stats counts the pages, with the two headers" {
   with_episode(() => {
     expect run_command("--stats at ep 0").stderr == "pages read 3 written 0\n"
-    expect run_command("--stats cut ep 0 1").stderr == "pages read 3 written 5\n"
+    expect run_command("--stats cut ep 0 1").stderr == "pages read 4 written 8\n"
   })
 }
 
@@ -297,5 +297,19 @@ test "a file keeps 100 steps, unless it's created with another limit" {
     (option, limit) = each(("", 100), (" --keep 0", 0), (" --keep 1000", 1000))
     expect output("create new{option}") == ""
     expect output("history new") == "undo 0 redo 0 keep {limit}\n"
+  })
+}
+
+test "each command that saves edits is one step, up to the limit" {
+  with_episode(() => {
+    keep = each(0, 2, 4)
+    _ = output("create new --keep {keep}")
+    _ = output("insert new 0 1 0 100")
+    _ = output("cut new 0 1")
+    expect run_command("apply new", input: "cut 0 1\ncut 0 1\n").exit_code == 0
+    expect run_command("apply new", input: "cut 0 1\ncut 0 100\n").exit_code == 1
+    _ = output("apply new")
+    expect output("history new") == "undo {min(keep, 3)} redo 0 keep {keep}\n"
+    expect output("check new").ends_with(" history 0\n") == (keep == 0)
   })
 }

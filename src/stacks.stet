@@ -53,7 +53,7 @@ pub fn save(edit next: Draft, take stack: Stack) -> Steps? {
   if count == 0 { return none }
   if stack.near.size > run_size {
     stack.runs.push(next.add(:stack(Stack { near: stack.near[..run_size] })))
-    stack.near = stack.near[run_size..]
+    stack.near.remove_range(0, run_size)
   }
 
   Steps { link: next.add(:stack(stack)), count }

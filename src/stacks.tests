@@ -13,8 +13,7 @@ fn numbered(number: Size) -> Step {
 }
 
 fn commit(take next: Draft, undo: Steps?) {
-  var sealed = next.seal(none, next.file.header.edits + 1)
-  sealed.history = History { keep: 1000, undo }
+  sealed = next.seal(none, History { keep: 1000, undo }, next.file.header.edits + 1)
   _ = next.commit(sealed)
 }
 

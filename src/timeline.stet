@@ -3,6 +3,7 @@ import io
 import ./clips { Clip, Length, Samples, Source, max_samples }
 import ./draft { Draft, PagesTouched }
 import ./header { Header }
+import ./history
 import ./image { Image, header_of, was_read }
 import ./node { Subtree }
 import ./safety { is_intact, is_safe }
@@ -142,23 +143,15 @@ fn prepare(edit next: Draft, changes: [Edit]) -> Header {
   claim if fails Refused(e) { is_out_of_range(changes, e.index, saved.samples()) }
 
   edited = make_edits(edit next, saved_tree(next.file), changes)
-  root = tree.save(edit next, edited)
-  spec tree_pages = next.pages
-  sealed = next.seal(root, next.file.header.edits + changes.size)
-
-  spec (pages, free) = (next.pages, next.space.listed())
-  proof safety.both_laid_out(edited, tree_pages, free, pages, sealed)
   prove every image: Image {
-    if was_read(image) and is_intact(image, saved) {
-      is_safe(image, saved, pages, sealed, after_edits(sound.of_root(image, saved.root), changes))
+    if is_intact(image, saved) {
+      safety.is_playable(after_edits(sound.of_root(image, saved.root), changes))
     }
   } by {
     edits_are_playable(sound.of_root(image, saved.root), changes)
-    safety.commit_spares_saved(image, saved, pages)
-    safety.commit_leads_to(image, saved, edited, free, pages, sealed)
   }
 
-  sealed
+  history.add_step(edit next, edited, next.file.header.edits + changes.size)
 }
 
 proof fn edits_are_playable(samples: [Source?], changes: [Edit]) {

@@ -3,7 +3,7 @@ import sim
 import system { FakeDisk, OpenFile }
 import tasks
 import ./checker
-import ./header { Fanout }
+import ./header { Fanout, Keep }
 
 with Fs, Disk, FileInfo, FileControl = FakeDisk.new()
 
@@ -96,8 +96,8 @@ test "a timeline can be as long as an Int allows, and no longer" {
 }
 
 // Creates a timeline in which clip number n is the first `length` samples of recording n.
-fn create_numbered(fanout: Fanout, count: Size, length: Length) {
-  store.create("t", fanout)
+fn create_numbered(fanout: Fanout, count: Size, length: Length, keep: Keep = 100) {
+  store.create("t", fanout, keep)
   _ = apply("t", List.filled_by(count, n => :insert(n * length, Clip {
     recording: n,
     start: 0,
@@ -120,7 +120,7 @@ test "every possible cut of a tree of four levels" {
 }
 
 test "a slow reader keeps its timeline while edits that would reuse its pages wait" {
-  create_numbered(4, 24, 2)
+  create_numbered(4, 24, 2, keep: each(0, 1))
   before = all_clips("t")
   tasks.each_index(2, role => if role == 0 {
     var file = store.open_to_read("t"), found = List<Clip>()
@@ -179,12 +179,13 @@ test "a lookup reads the two headers and one page on each level" {
 }
 
 test "an edit counts its pages whichever copy of the header it first rewrites" {
-  create_numbered(4, 1, 10)
-  is_spare_torn = each(false, true)
-  if is_spare_torn { Fs.files["t"][4096 + 30] ^= 1 }
+  create_numbered(4, 1, 10, keep: 0)
+  torn: Int? = each(none, some(0), some(1))
+  if torn is some(number) { Fs.files["t"][number * 4096 + 30] ^= 1 }
 
   // It then writes a leaf, a free list and both headers.
-  expect measured(:cut(0, 1)).pages == PagesTouched { read: 3, written: 5 }
+  expect measured(:cut(0, 1)).pages
+    == PagesTouched { read: 3, written: if torn == 0 { 6 } else { 5 } }
 }
 
 // An edit opens and rewrites up to four nodes on each level: the two ends of a cut, and a neighbor
@@ -195,7 +196,7 @@ fn is_few(pages: PagesTouched, levels: Int) -> Bool {
 }
 
 test "a cut of any size, and the edits that reuse its space, touch few pages" (seed: u64) {
-  create_numbered(4, 3000, 2)
+  create_numbered(4, 3000, 2, keep: 0)
   levels = checker.check("t").levels
   var rng = random.new(seed), length = 6000
   while length > 0 {
@@ -212,7 +213,7 @@ test "a cut of any size, and the edits that reuse its space, touch few pages" (s
 }
 
 test "the space that a cut frees is used again" {
-  create_numbered(4, 500, 1)
+  create_numbered(4, 500, 1, keep: 0)
   size = Fs.files["t"].size
   for _ in 0..20 {
     _ = apply("t", [:cut(0, 500)])
@@ -224,7 +225,8 @@ test "the space that a cut frees is used again" {
 }
 
 test "small edits don't make the file grow" {
-  create_numbered(4, 500, 1)
+  keep = each(0, 1, 30)
+  create_numbered(4, 500, 1, keep)
   var sizes = List<Size>()
   for round in 0..100 {
     _ = apply("t", [:cut(250, 1)])
@@ -232,7 +234,7 @@ test "small edits don't make the file grow" {
     sizes.push(Fs.files["t"].size)
   }
 
-  expect sizes[99] == sizes[2]
+  expect sizes[99] == sizes[2 + keep]
 }
 
 // The memory that a batch asks for, if it inserts clips, and then undoes and redoes the last often.

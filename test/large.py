@@ -1,5 +1,6 @@
 #!/usr/bin/env python3
-# Runs the built program on a million clips, and counts the pages that single edits touch.
+# Runs the built program on a million clips with no history, and counts the pages that
+# single edits touch.
 import os
 import random
 import subprocess
@@ -31,7 +32,7 @@ def expect_plays(position, original):
 
 total = CLIPS * LENGTH
 rng = random.Random(1)
-run("create", "ep")
+run("create", "ep", "--keep", 0)
 fill()
 size = os.path.getsize("ep")
 assert run("check", "ep").stdout.startswith(f"ok samples {total} clips {CLIPS} levels 3 ")

@@ -23,7 +23,7 @@ expect 0 'recording 1 sample 1000' at ep 1500
 expect 1 '' at ep 48500
 expect 0 'samples 47700 edits 3' cut ep 900 800
 expect 0 'recording 1 sample 1200' at ep 900
-expect 0 'ok samples 47700 clips 2 levels 1 pages 1 free 3' check ep
+expect 0 'ok samples 47700 clips 2 levels 1 pages 1 free 3 history 9' check ep
 
 printf 'cut 0 48' | expect 2 '' apply ep
 printf 'begin\ncut 0 48\n' | expect 2 '' apply ep

@@ -1,0 +1,44 @@
+// The steps that can be undone and redone, which are kept on two stacks.
+//
+// The versions of a timeline share every page that they can. A page that the current one doesn't
+// use is held by just one step: the nearest that needs it. So a step is only ever dropped along
+// with all those beyond it.
+import ./draft { Draft }
+import ./header { Header, History, Steps }
+import ./page { Stack, Step }
+import ./stacks
+import ./tree { Tree }
+
+// Completes a draft in which the saved tree has been edited, as one step.
+pub fn add_step(edit next: Draft, edited: Tree, edits: Size) -> Header {
+  saved = next.file.header
+  keep = saved.history.keep
+  if keep == 0 {
+    root = tree.save(edit next, edited)
+    return next.seal(root, saved.history, edits)
+  }
+
+  replaced = next.withhold()
+  var undo = make_room(edit next)
+  root = tree.save(edit next, edited)
+  (held, other) = next.add_list_pair(replaced, next.added())
+  undo.near.push(Step { root: saved.root, held, other })
+  next.seal(root, History { keep, undo: stacks.save(edit next, undo) }, edits)
+}
+
+// Drops the steps that a new one displaces, and returns the rest.
+fn make_room(edit next: Draft) -> Stack {
+  saved = next.file.header.history
+  drop_all(edit next, saved.redo)
+  var undo = stacks.open(edit next, saved.undo)
+  if undo.count() == saved.keep {
+    oldest = stacks.pop_farthest(edit next, edit undo)
+    next.release(:bundle(oldest.held))
+  }
+
+  undo
+}
+
+fn drop_all(edit next: Draft, steps: Steps?) {
+  if steps is some(stack) { next.release(:bundle(stack.link)) }
+}
