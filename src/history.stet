@@ -5,9 +5,14 @@
 // with all those beyond it.
 import ./draft { Draft }
 import ./header { Header, History, Steps }
+import ./node
 import ./page { Stack, Step }
 import ./stacks
 import ./tree { Tree }
+
+pub type Direction = undo | redo
+
+pub data NoStep { direction: Direction }
 
 // Completes a draft in which the saved tree has been edited, as one step.
 pub fn add_step(edit next: Draft, edited: Tree, edits: Size) -> Header {
@@ -41,4 +46,32 @@ fn make_room(edit next: Draft) -> Stack {
 
 fn drop_all(edit next: Draft, steps: Steps?) {
   if steps is some(stack) { next.release(:bundle(stack.link)) }
+}
+
+// Redoing is undoing with the two stacks swapped.
+pub fn facing(kept: History, direction: Direction) -> History {
+  match direction {
+    :undo => kept
+    :redo => History { ..kept, undo: kept.redo, redo: kept.undo }
+  }
+}
+
+// Completes a new draft by taking the nearest step in a direction, and keeping the way back.
+pub fn take_step(edit next: Draft, direction: Direction) -> Header {
+  saved = next.file.header
+  kept = facing(saved.history, direction)
+  if kept.undo is none { fail NoStep { direction } }
+
+  var ahead = stacks.open(edit next, kept.undo), behind = stacks.open(edit next, kept.redo)
+  step = stacks.pop_nearest(edit next, edit ahead)
+
+  // A sound timeline isn't swapped for one in which nothing could be played.
+  if step.root is some(top) {
+    _ = node.read(edit next.file, top.child.link, top.height, top.child.samples)
+  }
+
+  behind.near.push(Step { root: saved.root, held: step.other, other: step.held })
+  undo = stacks.save(edit next, ahead)
+  redo = stacks.save(edit next, behind)
+  next.seal(step.root, facing(History { ..kept, undo, redo }, direction), saved.edits + 1)
 }

@@ -7,6 +7,7 @@ import ./checker
 import ./clips { Clip, Length, Recording, Samples }
 import ./draft { PagesTouched }
 import ./header { Fanout, Keep, step_count }
+import ./history
 import ./page
 import ./script { Script }
 import ./store
@@ -27,8 +28,8 @@ claim never uses files except [
   io.sync_parent,
 ]
 
-// Every commit is one that `apply` has proved safe.
-claim never uses store.Store.commit except [timeline.apply]
+// Every commit is one that these have proved safe.
+claim never uses store.Store.commit except [timeline.apply, timeline.take_step]
 
 // Commands take turns: a file is locked before it's read, and locked exclusively before it's
 // written. Only closing it gives the lock up.
@@ -60,6 +61,10 @@ type Command =
   // make the inserts and cuts on standard input, one to a line, and save all of them or none.
   // After a first line of `begin`, none is saved unless the last line is `end`
   | apply(file: cli.File)
+  // take back the latest insert, cut or apply that's in effect
+  | undo(file: cli.File)
+  // bring back the one that was most recently undone
+  | redo(file: cli.File)
   // print the recording and the sample that play at a position
   | at(file: cli.File, position: Samples)
   // print each clip's position, recording, start and length
@@ -88,6 +93,9 @@ data ClipOutOfRange {}
 data RefusedLine { number: Int, reason: timeline.Refusal }
 
 fn run(options: Options) {
+  // An edit is only acknowledged once it's durable.
+  claim before acknowledge(_, _) { store.Store.commit returned _ }
+
   match options.command {
     :create(file, settings) => store.create(file.path(), settings.fanout, settings.keep)
     :insert(file, position, recording, start, length) => {
@@ -96,6 +104,8 @@ fn run(options: Options) {
     }
     :cut(file, position, length) => save_edits(file.path(), [:cut(position, length)], options.stats)
     :apply(file) => apply_script(file.path(), options.stats)
+    :undo(file) => acknowledge(timeline.take_step(file.path(), :undo), options.stats)
+    :redo(file) => acknowledge(timeline.take_step(file.path(), :redo), options.stats)
     :at(file, position) => {
       (source, pages) = timeline.source_at(file.path(), position)
       Console.print("recording {source.recording} sample {source.sample}")
@@ -112,7 +122,10 @@ fn save_edits(path: Path, changes: [Edit], shows_stats: Bool) {
   // An edit is only acknowledged once it's durable.
   claim before Console.print(_) { store.Store.commit returned _ }
 
-  saved = timeline.apply(path, changes)
+  acknowledge(timeline.apply(path, changes), shows_stats)
+}
+
+fn acknowledge(saved: timeline.Saved, shows_stats: Bool) {
   Console.print("samples {saved.samples} edits {saved.edits}")
   if shows_stats { print_stats(saved.pages) }
 }
@@ -171,6 +184,7 @@ fn main() -> u8 {
       timeline.Refusal(reason) => io.report(refused, "timeline: {reason}")
       timeline.Refused(e) => io.report(refused, "timeline: {e.reason}")
       RefusedLine(e) => io.report(refused, "timeline: line {e.number}: {e.reason}")
+      history.NoStep(e) => io.report(refused, "timeline: nothing to {e.direction.name}")
       script.BadLine(e) => io.report(unusable, "timeline: {e}")
       streams.LineTooLong(e) => io.report(unusable, "timeline: {e}")
       ClipOutOfRange(_) =>

@@ -285,6 +285,8 @@ test "--stats counts the pages, with the two headers" {
   with_episode(() => {
     expect run_command("--stats at ep 0").stderr == "pages read 3 written 0\n"
     expect run_command("--stats cut ep 0 1").stderr == "pages read 4 written 8\n"
+    expect run_command("--stats undo ep").stderr == "pages read 5 written 6\n"
+    expect run_command("--stats redo ep").stderr == "pages read 6 written 5\n"
   })
 }
 
@@ -311,5 +313,36 @@ test "each command that saves edits is one step, up to the limit" {
     _ = output("apply new")
     expect output("history new") == "undo {min(keep, 3)} redo 0 keep {keep}\n"
     expect output("check new").ends_with(" history 0\n") == (keep == 0)
+  })
+}
+
+test "undo and redo go a command at a time, as far as the limit" {
+  with_episode(() => {
+    expect output("create new --keep 2") == ""
+    expect output("insert new 0 1 0 96000") == "samples 96000 edits 1\n"
+    expect output("cut new 900 95000") == "samples 1000 edits 2\n"
+    expect run_command("apply new", input: "begin\ncut 0 100\ninsert 400 3 0 50\nend\n")
+      == CommandResult { stdout: "samples 950 edits 4\n" }
+    expect output("undo new") == "samples 1000 edits 5\n"
+    expect output("undo new") == "samples 96000 edits 6\n"
+    expect output("list new") == "0 1 0 96000\n"
+    expect run_command("undo new") == failure(1, "nothing to undo")
+    expect output("redo new") == "samples 1000 edits 7\n"
+    expect output("history new") == "undo 1 redo 1 keep 2\n"
+  })
+}
+
+test "only a new step drops what could be redone, and a refusal writes nothing" {
+  with_episode(() => {
+    expect output("undo ep") == "samples 0 edits 2\n"
+    before = read_file_bytes("ep")
+    expect run_command("undo ep") == failure(1, "nothing to undo")
+    expect run_command("cut ep 0 1").exit_code == 1
+    _ = output("apply ep")
+    expect output("history ep") == "undo 0 redo 1 keep 100\n"
+    expect read_file_bytes("ep") == before
+
+    _ = output("insert ep 0 2 0 5")
+    expect run_command("redo ep") == failure(1, "nothing to redo")
   })
 }

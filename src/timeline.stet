@@ -3,7 +3,7 @@ import io
 import ./clips { Clip, Length, Samples, Source, max_samples }
 import ./draft { Draft, PagesTouched }
 import ./header { Header }
-import ./history
+import ./history { Direction }
 import ./image { Image, header_of, was_read }
 import ./node { Subtree }
 import ./safety { is_intact, is_safe }
@@ -117,6 +117,17 @@ pub fn apply(path: Path, changes: [Edit]) -> Saved {
 
   var next = Draft(store.open_to_edit(path))
   sealed = prepare(edit next, changes)
+  commit(next, sealed)
+}
+
+// Undoes or redoes one step. That's durable when it returns.
+pub fn take_step(path: Path, direction: Direction) -> Saved {
+  var next = Draft(store.open_to_edit(path))
+  sealed = history.take_step(edit next, direction)
+  commit(next, sealed)
+}
+
+fn commit(take next: Draft, sealed: Header) -> Saved {
   Saved { edits: sealed.edits, samples: sealed.samples(), pages: next.commit(sealed) }
 }
 

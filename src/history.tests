@@ -1,0 +1,48 @@
+import random
+import system { FakeDisk }
+import ./checker
+import ./model { Model, Request, perform }
+import ./store
+
+with Fs, Disk, FileInfo, FileControl = FakeDisk.new()
+
+test "random commands agree with a list of every version's clips" (seed: u64) {
+  set_time_limit(120s)
+  var rng = random.new(seed)
+  var expected = Model { keep: [0, 1, 3, 30, 100][rng.below(5)] }
+  store.create("t", 4, expected.keep)
+  for _ in 0..40 {
+    (headers, before) = (copy Fs.files["t"][..2 * 4096], copy expected)
+    request = expected.random_request(edit rng)
+    if not expected.perform(request) {
+      expect perform("t", request) fails NoStep { .. }
+      continue
+    }
+
+    expect perform("t", request).edits == expected.edits
+    expect expected.is_in("t")
+    report = checker.check("t")
+    expect 2 + report.tree_pages + report.free_pages + report.history_pages
+      == Fs.files["t"].size / 4096
+
+    // A crash just before the new header would have left every step whole, even a dropped one.
+    Fs.files["crashed"] = headers + Fs.files["t"][2 * 4096..]
+    expect before.is_in("crashed")
+    expect checker.check("crashed") succeeds
+  }
+
+  expected.expect_every_version("t")
+}
+
+test "a long history is gone through both ways, after any number of its steps were dropped" {
+  var rng = random.new(1), expected = Model { keep: each(25, 26, 60) }
+  store.create("t", 4, expected.keep)
+  for _ in 0..expected.keep + each(0, 1, 24, 25, 26) {
+    request = Request.apply([expected.random_edit(edit rng)])
+    _ = perform("t", request)
+    _ = expected.perform(request)
+  }
+
+  expected.expect_every_version("t")
+  expect checker.check("t") succeeds
+}

@@ -1,0 +1,93 @@
+// A timeline and its history as plain lists, which other tests compare the engine with.
+import random
+import ./clips { Clip }
+import ./header { Keep, step_count }
+import ./store
+import ./timeline { Edit, Saved }
+
+pub type Request = apply(List<Edit>) | undo | redo
+
+pub fn perform(path: Path, request: Request) -> Saved {
+  match request {
+    :apply(changes) => timeline.apply(path, changes)
+    :undo => timeline.take_step(path, :undo)
+    :redo => timeline.take_step(path, :redo)
+  }
+}
+
+pub data Model {
+  keep: Keep,
+  versions: List<List<Clip>> = [[]],  // from the oldest to the newest
+  current: Size = 0,
+  edits: Int = 0,
+}
+
+// Returns false if there's no such step.
+pub fn Model.perform(edit self, request: Request) -> Bool {
+  match request {
+    :apply(changes) => {
+      var edited = copy @versions[@current]
+      for change in changes {
+        match change {
+          :insert(position, clip) => clips.insert(edit edited, position, clip)
+          :cut(position, length) => clips.cut(edit edited, position, position + length)
+        }
+      }
+
+      @versions = copy (@versions[..@current + 1] + [edited]).last_items(@keep + 1)
+      @current = @versions.size - 1
+    }
+    :undo if @current > 0 => @current -= 1
+    :redo if @current + 1 < @versions.size => @current += 1
+    :undo | :redo => return false
+  }
+
+  @edits += if request is :apply(changes) { changes.size } else { 1 }
+  true
+}
+
+// Whether a file has these clips, and the same counts.
+pub fn Model.is_in(self, path: Path) -> Bool {
+  saved = store.open_to_read(path).header
+  saved.edits == @edits
+    and saved.history.keep == @keep
+    and step_count(saved.history.undo) == @current
+    and step_count(saved.history.redo) == @versions.size - 1 - @current
+    and timeline.all_clips(path) == @versions[@current]
+}
+
+// Undoes every step in a file, and then redoes them all.
+pub fn Model.expect_every_version(take self, path: Path) {
+  for request in [Request.undo, Request.redo] {
+    while @perform(request) {
+      _ = perform(path, request)
+      expect @is_in(path)
+    }
+  }
+}
+
+pub fn Model.random_edit(self, edit rng: random.Rng) -> Edit {
+  length = @versions[@current].sum(clip => clip.length)
+  if length == 0 or rng.below(3) > 0 {
+    return :insert(rng.below(length + 1), random_clip(edit rng))
+  }
+
+  if rng.below(8) == 0 { return :cut(0, length) }
+  position = rng.below(length)
+  :cut(position, 1 + rng.below(length - position))
+}
+
+fn random_clip(edit rng: random.Rng) -> Clip {
+  Clip { recording: rng.below(1000), start: rng.below(1000), length: 1 + rng.below(4) }
+}
+
+pub fn Model.random_request(self, edit rng: random.Rng) -> Request {
+  match rng.below(20) {
+    0..=4 => :undo
+    5..=7 => :redo
+    8..=10 => :apply(
+      [@random_edit(edit rng)] + List.filled_by(30, at => Edit.insert(at, random_clip(edit rng)))
+    )
+    else => :apply([@random_edit(edit rng)])
+  }
+}
