@@ -75,3 +75,11 @@ pub fn take_step(edit next: Draft, direction: Direction) -> Header {
   redo = stacks.save(edit next, behind)
   next.seal(step.root, facing(History { ..kept, undo, redo }, direction), saved.edits + 1)
 }
+
+// Completes a new draft by dropping every step.
+pub fn forget(edit next: Draft) -> Header {
+  saved = next.file.header
+  drop_all(edit next, saved.history.undo)
+  drop_all(edit next, saved.history.redo)
+  next.seal(saved.root, History { keep: saved.history.keep }, saved.edits + 1)
+}

@@ -29,7 +29,7 @@ claim never uses files except [
 ]
 
 // Every commit is one that these have proved safe.
-claim never uses store.Store.commit except [timeline.apply, timeline.take_step]
+claim never uses store.Store.commit except [timeline.apply, timeline.take_step, timeline.forget]
 
 // Commands take turns: a file is locked before it's read, and locked exclusively before it's
 // written. Only closing it gives the lock up.
@@ -65,6 +65,8 @@ type Command =
   | undo(file: cli.File)
   // bring back the one that was most recently undone
   | redo(file: cli.File)
+  // drop all that could be undone or redone
+  | forget(file: cli.File)
   // print the recording and the sample that play at a position
   | at(file: cli.File, position: Samples)
   // print each clip's position, recording, start and length
@@ -106,6 +108,7 @@ fn run(options: Options) {
     :apply(file) => apply_script(file.path(), options.stats)
     :undo(file) => acknowledge(timeline.take_step(file.path(), :undo), options.stats)
     :redo(file) => acknowledge(timeline.take_step(file.path(), :redo), options.stats)
+    :forget(file) => acknowledge(timeline.forget(file.path()), options.stats)
     :at(file, position) => {
       (source, pages) = timeline.source_at(file.path(), position)
       Console.print("recording {source.recording} sample {source.sample}")

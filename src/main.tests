@@ -346,3 +346,24 @@ test "only a new step drops what could be redone, and a refusal writes nothing" 
     expect run_command("redo ep") == failure(1, "nothing to redo")
   })
 }
+
+test "forget drops the steps both ways, and counts as an edit even if there are none" {
+  with_episode(() => {
+    _ = output("cut ep 0 1")
+    _ = output("undo ep")
+    expect output("forget ep") == "samples 100 edits 4\n"
+    expect output("history ep") == "undo 0 redo 0 keep 100\n"
+    expect output("check ep").ends_with(" history 0\n")
+    expect output("list ep") == "0 1 0 100\n"
+
+    _ = output("create new --keep 7")
+    expect output("forget new") == "samples 0 edits 1\n"
+    expect output("history new") == "undo 0 redo 0 keep 7\n"
+  })
+}
+
+test "undo, redo and forget aren't lines for apply" {
+  with_episode(() => {
+    expect run_command("apply ep", input: each("undo\n", "redo\n", "forget\n")).exit_code == 2
+  })
+}

@@ -5,13 +5,14 @@ import ./header { Keep, step_count }
 import ./store
 import ./timeline { Edit, Saved }
 
-pub type Request = apply(List<Edit>) | undo | redo
+pub type Request = apply(List<Edit>) | undo | redo | forget
 
 pub fn perform(path: Path, request: Request) -> Saved {
   match request {
     :apply(changes) => timeline.apply(path, changes)
     :undo => timeline.take_step(path, :undo)
     :redo => timeline.take_step(path, :redo)
+    :forget => timeline.forget(path)
   }
 }
 
@@ -40,6 +41,7 @@ pub fn Model.perform(edit self, request: Request) -> Bool {
     :undo if @current > 0 => @current -= 1
     :redo if @current + 1 < @versions.size => @current += 1
     :undo | :redo => return false
+    :forget => (@versions, @current) = ([@versions[@current]], 0)
   }
 
   @edits += if request is :apply(changes) { changes.size } else { 1 }
@@ -88,6 +90,7 @@ pub fn Model.random_request(self, edit rng: random.Rng) -> Request {
     8..=10 => :apply(
       [@random_edit(edit rng)] + List.filled_by(30, at => Edit.insert(at, random_clip(edit rng)))
     )
+    11 => :forget
     else => :apply([@random_edit(edit rng)])
   }
 }

@@ -127,6 +127,13 @@ pub fn take_step(path: Path, direction: Direction) -> Saved {
   commit(next, sealed)
 }
 
+// Drops every step, and leaves the timeline as it is. That's durable when it returns.
+pub fn forget(path: Path) -> Saved {
+  var next = Draft(store.open_to_edit(path))
+  sealed = history.forget(edit next)
+  commit(next, sealed)
+}
+
 fn commit(take next: Draft, sealed: Header) -> Saved {
   Saved { edits: sealed.edits, samples: sealed.samples(), pages: next.commit(sealed) }
 }
