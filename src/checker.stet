@@ -1,10 +1,12 @@
 // Checks a whole file. `node.read` checks each node against its parent, and this adds the rules
 // that need a view of every page.
 import io
+import ./clips { Length }
 import ./free_space
-import ./header { header_pages }
-import ./node { Subtree }
-import ./page { Free, Link, PageNumber }
+import ./header { Steps, header_pages }
+import ./node { Node, Subtree }
+import ./page { Free, Height, Link, PageNumber, Root, Step }
+import ./stacks
 import ./store { Damage, Store }
 
 pub data Report {
@@ -17,6 +19,18 @@ pub data Report {
 }
 
 type Checker { file: Store, is_seen: List<Bool>, report: Report = Report {} }
+
+// A node's place in a tree, with all that it has to satisfy there.
+data Place { link: Link, height: Height, samples: Length, min_rows: Int }
+
+fn Place.new(tree: Subtree, min_rows: Int) -> Place {
+  :stored(link) = tree.body else panic("only an edit loads nodes")
+  Place { link, height: tree.height, samples: tree.samples, min_rows }
+}
+
+fn Place.of_root(root: Root) -> Place {
+  Place(Subtree.of_root(root), if root.height == 0 { 1 } else { 2 })
+}
 
 // Fails with the first damage that it finds. It changes nothing.
 pub fn check(path: Path) -> Report {
@@ -34,16 +48,12 @@ pub fn check(path: Path) -> Report {
   if saved.root is some(root) {
     checker.report.samples = root.child.samples
     checker.report.levels = root.height + 1
-    checker.visit_tree(Subtree.of_root(root), if root.height == 0 { 1 } else { 2 })
+    checker.visit_tree(Place.of_root(root))
   }
 
-  if saved.free_list is some(top) { checker.report.free_pages = checker.visit_bundle(top) }
-  for stack in [saved.history.undo, saved.history.redo] {
-    if stack is some(steps) {
-      checker.report.history_pages += checker.visit_bundle(steps.link)
-    }
-  }
-
+  if saved.free_list is some(top) { checker.visit_free_space(top) }
+  if saved.history.undo is some(steps) { checker.visit_stack(steps) }
+  if saved.history.redo is some(steps) { checker.visit_stack(steps) }
   for number in header_pages..saved.page_count {
     if not checker.is_seen[number] { fail Damage.at_page(number, :lost) }
   }
@@ -51,34 +61,117 @@ pub fn check(path: Path) -> Report {
   checker.report
 }
 
-fn Checker.visit_tree(edit self, tree: Subtree, min_rows: Int) {
-  :stored(link) = tree.body else panic("only an edit loads nodes")
-  @mark_seen(link.page)
-  contents = node.read(edit @file, link, tree.height, tree.samples)
-  if contents.rows() < min_rows { fail Damage.at_page(link.page, :underfull) }
-
+fn Checker.visit_tree(edit self, place: Place) {
+  @mark_seen(place.link.page)
+  contents = @read_node(place)
   @report.tree_pages += 1
-  match contents {
-    :leaf(rows) => @report.clips += rows.size
-    :branch(children) => for child in children { @visit_tree(child, @file.header.fanout / 2) }
-  }
+  if contents is :leaf(rows) { @report.clips += rows.size }
+  for child in @places_in(contents) { @visit_tree(child) }
 }
 
-// Returns the number of pages. A list may be a long chain, so this doesn't recurse.
-fn Checker.visit_bundle(edit self, top: Link) -> Int {
-  var pending: List<Free> = [:bundle(top)], count = 0
+fn Checker.read_node(edit self, place: Place) -> Node {
+  contents = node.read(edit @file, place.link, place.height, place.samples)
+  if contents.rows() < place.min_rows { fail Damage.at_page(place.link.page, :underfull) }
+  contents
+}
+
+fn Checker.places_in(self, contents: Node) -> List<Place> {
+  :branch(children) = contents else return []
+  children.map(child => Place(child, @file.header.fanout / 2))
+}
+
+fn Checker.visit_free_space(edit self, top: Link) {
+  @each_page(top, (edit checker, number) => {
+    checker.mark_seen(number)
+    checker.report.free_pages += 1
+  })
+}
+
+// Visits a bundle's pages. A list may be a long chain, so this doesn't recurse.
+fn Checker.each_page(edit self, top: Link, visit: fn(edit Checker, PageNumber) fails Damage) {
+  var pending: List<Free> = [:bundle(top)]
   while pending.pop() is some(entry) {
-    count += 1
     match entry {
-      :single(number) => @mark_seen(number)
+      :single(number) => visit(edit self, number)
       :bundle(link) => {
-        @mark_seen(link.page)
+        visit(edit self, link.page)
         pending.append(free_space.open_bundle(edit @file, link))
       }
     }
   }
+}
 
-  count
+fn Checker.visit_stack(edit self, saved: Steps) {
+  @mark_held(saved.link.page)
+  stack = stacks.read(edit @file, saved)
+  var steps = copy stack.far
+  for run in stack.runs {
+    @mark_held(run.page)
+    steps.append(stacks.read_run(edit @file, run))
+  }
+
+  steps.extend(stack.near)
+  var from = @file.header.root
+  for step in reverse steps {
+    @visit_step(from, step)
+    from = step.root
+  }
+}
+
+// Checks a step from a version that has been checked. That version and the list that's held must
+// have the same pages as the step's own version and its other list.
+fn Checker.visit_step(edit self, from: Root?, step: Step) {
+  var before = Set<PageNumber>(), after = Set<PageNumber>()
+  @each_page(step.held, (edit checker, number) => {
+    checker.mark_held(number)
+    before.add(number)
+  })
+
+  @each_page(step.other, (edit _, number) => add_once(edit after, number))
+  @compare_trees(from, step.root, edit before, edit after)
+  for number in after {
+    if not before.has(number) { fail Damage.at_page(number, :not_held) }
+  }
+
+  for number in before {
+    if not after.has(number) { fail Damage.at_page(number, :lost) }
+  }
+}
+
+// Adds each tree's pages to its set, and checks those of the second. It goes down both a level at
+// a time, so it can leave out the subtrees that they share without reading them.
+fn Checker.compare_trees(
+  edit self,
+  from: Root?,
+  to: Root?,
+  edit before: Set<PageNumber>,
+  edit after: Set<PageNumber>,
+) {
+  var leaving = Set<Place>(), arriving = List<Place>()
+  for height in reverse 0..=max(from?.height else 0, to?.height else 0) {
+    if from is some(root) and root.height == height { leaving.add(Place.of_root(root)) }
+    if to is some(root) and root.height == height { arriving.push(Place.of_root(root)) }
+    for place in replace(edit arriving, []) {
+      if leaving.swap_remove(place) { continue }
+      add_once(edit after, place.link.page)
+      arriving.append(@places_in(@read_node(place)))
+    }
+
+    for place in replace(edit leaving, Set()) {
+      before.add(place.link.page)
+      if height > 0 { leaving.extend(@places_in(@read_node(place))) }
+    }
+  }
+}
+
+fn add_once(edit pages: Set<PageNumber>, number: PageNumber) {
+  if pages.has(number) { fail Damage.at_page(number, :used_twice) }
+  pages.add(number)
+}
+
+fn Checker.mark_held(edit self, number: PageNumber) {
+  @mark_seen(number)
+  @report.history_pages += 1
 }
 
 fn Checker.mark_seen(edit self, number: PageNumber) {

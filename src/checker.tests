@@ -1,13 +1,13 @@
 // These tests build files by hand, with valid checksums, as only a bug in the engine could.
 import system { FakeDisk }
 import ./clips { Clip, Length }
-import ./header { Fanout, Header }
-import ./page { Child, Height, Link, Page, Root }
+import ./header { Fanout, Header, History }
+import ./page { Child, Height, Link, Page, Stack, Root }
 import ./store { NewPage }
 
 with Fs, Disk, FileInfo, FileControl = FakeDisk.new()
 
-type Builder { pages: List<NewPage> = [], free_list: Link? = none }
+type Builder { pages: List<NewPage> = [], free_list: Link? = none, history: History = History {} }
 
 fn Builder.add(edit self, contents: Page) -> Link {
   new = NewPage { number: 2 + @pages.size, bytes: page.encode(contents) }
@@ -33,7 +33,15 @@ fn Builder.check(
   fanout: Fanout = 4,
 ) -> Report {
   root = Root { height, child: @branch(height, children) }
-  saved = Header { fanout, edits: 1, page_count: 2 + @pages.size, root, free_list: @free_list }
+  saved = Header {
+    fanout,
+    edits: 1,
+    page_count: 2 + @pages.size,
+    root,
+    free_list: @free_list,
+    history: @history,
+  }
+
   store.create("t", fanout)
   _ = store.open_to_edit("t").commit(@pages, saved)
   check("t")
@@ -139,4 +147,67 @@ test "a leaf or a branch with one row too many is found" {
   (in_leaf, in_root, number) = each((5, 4, 2), (4, 5, 7))
   leaves = List.filled_by(in_root, _ => file.leaf(in_leaf))
   expect file.check(leaves) fails Damage.at_page(number, :overfull)
+}
+
+// Saves a timeline whose root is over `children`, with one step, and checks it. The step holds
+// `gained`, and its other list has `lost` and that root.
+fn Builder.check_step(
+  edit self,
+  children: List<Child>,
+  to: Root,
+  gained: [Child],
+  lost: [Child],
+) -> Report {
+  first = 2 + @pages.size
+  held = @add(:free_list(singles(gained) + [:single(first + 1)]))
+  other = @add(:free_list(singles(lost) + [:single(first), :single(first + 3)]))
+  steps = Steps { link: @add(:stack(Stack { near: [Step { root: to, held, other }] })), count: 1 }
+  @history = each(History { undo: steps }, History { redo: steps })
+  @check(children)
+}
+
+fn singles(nodes: [Child]) -> List<Free> { nodes.map(child => :single(child.link.page)) }
+
+test "a step's own pages count as history, and those that it shares don't" {
+  var file = Builder {}
+  (both, now, then) = (file.leaf(2), file.leaf(2), file.leaf(3))
+  to = Root { height: 1, child: file.branch(1, [both, then]) }
+  expect file.check_step([both, now], to, [to.child, then], [now])
+    == Report { samples: 4, clips: 4, levels: 2, tree_pages: 3, history_pages: 5 }
+}
+
+test "a step's tree is held to every rule, even in a page that it shares" {
+  var file = Builder {}
+  (both, now, then) = (file.leaf(2), file.leaf(2), file.leaf(1))
+  (children, number, fault) = each(
+    ([both, then], 4, store.Fault.underfull),
+    ([both, Child { ..then, samples: 2 }], 4, store.Fault.wrong_total),
+    ([Child { ..both, samples: 3 }, then], 2, store.Fault.wrong_total),
+    ([Child { ..both, link: Link { page: 2, checksum: 0 } }, then], 2, store.Fault.checksum),
+    ([both, both], 2, store.Fault.not_held),
+  )
+  to = Root { height: 1, child: file.branch(1, copy children[..]) }
+  expect file.check_step([both, now], to, [to.child, then], [now]) fails Damage.at_page(
+    number, fault,
+  )
+}
+
+test "a page that a step needs is found if it's free" {
+  var file = Builder {}
+  (both, now, then) = (file.leaf(2), file.leaf(2), file.leaf(3))
+  file.free_list = file.add(:free_list(singles([then])))
+  to = Root { height: 1, child: file.branch(1, [both, then]) }
+  expect file.check_step([both, now], to, [to.child], [now]) fails Damage.at_page(4, :not_held)
+}
+
+test "a page that would be lost or used twice once a step was taken is found" {
+  var file = Builder {}
+  (both, now) = (file.leaf(2), file.leaf(2))
+  to = Root { height: 0, child: both }
+  match each(0, 1, 2) {
+    0 => expect file.check_step([both, now], to, [], []) fails Damage.at_page(3, :lost)
+    1 => expect file.check_step([both, now], to, [], [now]).history_pages == 3
+    else =>
+      expect file.check_step([both, now], to, [], [now, both]) fails Damage.at_page(2, :used_twice)
+  }
 }

@@ -367,3 +367,24 @@ test "undo, redo and forget aren't lines for apply" {
     expect run_command("apply ep", input: each("undo\n", "redo\n", "forget\n")).exit_code == 2
   })
 }
+
+test "damage in a page that only the history needs stops just the commands that read it" {
+  with_episode(() => {
+    _ = output("cut ep 0 1")
+
+    // Page 2 has the leaf from before the cut, and 9 has the stack. The others are steps' lists.
+    number = each(2, 3, 4, 7, 8, 9)
+    flip_bit(number * 4096 + 16)
+    damage = failure(3, "the file is damaged: page {number} doesn't match its checksum")
+    expect run_command("check ep") == damage
+    expect output("at ep 0") == "recording 1 sample 1\n"
+    expect output("list ep") == "0 1 1 99\n"
+    expect output("info ep") == "samples 99 edits 2\n"
+    expect output("history ep") == "undo 2 redo 0 keep 100\n"
+
+    before = read_file_bytes("ep")
+    if number == 9 { expect run_command("cut ep 0 1") == damage }
+    if number is 2 | 9 { expect run_command("undo ep") == damage }
+    expect read_file_bytes("ep") == before
+  })
+}

@@ -26,6 +26,7 @@ pub table Fault | message: LogLine {
   wrong_count   | "doesn't have the number of steps that's recorded for it"
   underfull     | "has too few entries"
   used_twice    | "is used twice"
+  not_held      | "is needed for a step, but isn't kept for it"
   lost          | "is neither in the tree nor free"
 }
 
