@@ -13,16 +13,26 @@ fn output(arguments: Str, input: Str = "") -> Text {
 
 // `ep` has a tree of three levels with 160 samples. Its free space has single pages, and a branch
 // that was cut and is still unopened.
-fn with_episode(scene: fn()) {
+fn with_episode(scene: fn(), keep: Int = 0) {
   scenarios.run(main.main, autostart: false, () => {
-    _ = output("create ep --fanout 4")
+    _ = output("create ep --fanout 4 --keep {keep}")
     _ = output("apply ep", List.filled_by(26, n => "insert {n * 10} {n} 0 10\n").join(""))
     _ = output("cut ep 35 100")
     scene()
   })
 }
 
-const reads: List<Text> = ["list ep", "info ep", "check ep"]
+// The same timeline, with as many steps as it can keep. The last of them may have been undone.
+fn with_history(is_undone: Bool, scene: fn()) {
+  with_episode(() => {
+    _ = output("apply ep", "insert 0 97 0 1\ncut 150 1\n")
+    if is_undone { _ = output("undo ep") }
+    scene()
+  }, keep: 2)
+}
+
+// `check` compares every page of every step with its checksum.
+const reads: List<Text> = ["list ep", "info ep", "history ep", "check ep"]
 
 table Change  | arguments: Str | input: Str = "" {
   split_clip  | "insert ep 155 99 0 5"
@@ -36,6 +46,17 @@ test "whatever fails, an edit is wholly present or absent" {
   set_time_limit(120s)
   change = each(Change.all)
   with_episode(() => check_all_or_nothing(change.arguments, input: change.input, reads: reads))
+}
+
+test "whatever fails, the timeline and its history change together" {
+  set_time_limit(120s)
+  command = each("undo ep", "redo ep", "forget ep", "cut ep 5 150")
+  with_history(true, () => check_all_or_nothing(command, reads: reads))
+}
+
+test "whatever fails, the oldest step is kept until the edit that drops it is saved" {
+  set_time_limit(120s)
+  with_history(false, () => check_all_or_nothing("cut ep 5 150", reads: reads))
 }
 
 test "whatever fails, a new file is whole or absent" {
@@ -81,6 +102,11 @@ test "two commands at once act as if one ran after the other" {
   first = each(Command.all)
   second = each(Command.insert, Command.cut, Command.list)
   with_episode(() => check_concurrent(first.arguments, second.arguments, reads: reads))
+}
+
+test "an undo and another command at once act as if one ran after the other" {
+  other = each("undo ep", "redo ep", "forget ep", "cut ep 5 100", "history ep", "check ep")
+  with_history(true, () => check_concurrent("undo ep", other, reads: reads))
 }
 
 test "of several cuts at once, only as many succeed as there's room for" {

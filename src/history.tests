@@ -1,3 +1,4 @@
+import io
 import random
 import system { FakeDisk }
 import ./checker
@@ -45,4 +46,38 @@ test "a long history is gone through both ways, after any number of its steps we
 
   expected.expect_every_version("t")
   expect checker.check("t") succeeds
+}
+
+test "every kept step survives any mix of failing commands and power cuts" (seed: u64) {
+  set_time_limit(120s)
+  var rng = random.new(seed), expected = Model { keep: 3 }
+  Fs.garbles_torn_writes = true
+  store.create("t", 4, expected.keep)
+  for _ in 0..30 {
+    request = expected.random_request(edit rng)
+    var changed = copy expected
+    if not changed.perform(request) { continue }
+
+    after = rng.below(30)
+    if rng.below(2) == 0 { Fs.failing_changes = [after] } else { Disk.power_loss_after = after }
+    is_made = try_to_perform(request)
+    Fs.failing_changes = []
+    Disk.restart(rng.below(100))
+    if is_made else changed.is_in("t") { expected = changed }
+
+    expect expected.is_in("t")
+    expect checker.check("t") succeeds
+    Fs.files["copy"] = Fs.files["t"]
+    expected.expect_every_version("copy")
+  }
+}
+
+// Returns whether the edit was made, or none if that's in doubt.
+fn try_to_perform(request: Request) -> Bool? {
+  _ = perform("t", request) catch e {
+    expect e is io.Error(_) | store.InDoubt(_)
+    return if e is io.Error(_) { false } else { none }
+  }
+
+  true
 }

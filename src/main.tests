@@ -2,6 +2,7 @@
 import server/scenarios {
   CommandResult, read_file, read_file_bytes, run_command, set_disk_fault, write_file,
 }
+import ./page { pack }
 
 with scenarios
 
@@ -386,5 +387,25 @@ test "damage in a page that only the history needs stops just the commands that 
     if number == 9 { expect run_command("cut ep 0 1") == damage }
     if number is 2 | 9 { expect run_command("undo ep") == damage }
     expect read_file_bytes("ep") == before
+  })
+}
+
+// What the program with no history wrote for `create old` and `insert old 0 1 0 100`.
+fn first_version_file() -> List<u8> {
+  leaf = pack([0, 1, 1, 0, 100])
+  var top = pack([0x656e_696c_656d_6974, 1, 170, 1, 3, 2, page.checksum(leaf), 0, 100])
+  top.store_le32(4092, page.checksum(top[..4092]))
+  top + top + leaf
+}
+
+test "a file of the first version opens, and once it has a step, neither header is of that version" {
+  with_episode(() => {
+    write_file("old", first_version_file())
+    expect output("history old") == "undo 0 redo 0 keep 100\n"
+    expect output("check old") == "ok samples 100 clips 1 levels 1 pages 1 free 0 history 0\n"
+    expect output("cut old 0 10") == "samples 90 edits 2\n"
+    bytes = read_file_bytes("old") else panic("the file was made")
+    expect bytes[8] == 2 and bytes[4096 + 8] == 2
+    expect output("undo old") == "samples 100 edits 3\n"
   })
 }

@@ -6,6 +6,7 @@ import subprocess
 import time
 
 PROGRAM = os.environ["PROGRAM"]
+KEEP = 5
 
 
 def output(*arguments):
@@ -28,11 +29,25 @@ def random_edit(samples, recording):
     return ["insert", "ep", at, recording, 0, length], samples[:at] + inserted + samples[at:]
 
 
+# Returns a command's arguments, and the versions that it should leave, with the current one's index.
+def random_command(versions, current, recording):
+    chance = rng.random()
+    if chance < 0.2 and current > 0:
+        return ["undo", "ep"], versions, current - 1
+    if chance < 0.6 and current + 1 < len(versions):
+        return ["redo", "ep"], versions, current + 1
+    if chance > 0.97:
+        return ["forget", "ep"], [versions[current]], 0
+    arguments, edited = random_edit(versions[current], recording)
+    kept = versions[: current + 1][-KEEP:]
+    return arguments, kept + [edited], len(kept)
+
+
 rng = random.Random(1)
-output("create", "ep", "--fanout", "4")
-samples, edits, patience = [], 0, 0.002
-for recording in range(400):
-    arguments, edited = random_edit(samples, recording)
+output("create", "ep", "--fanout", "4", "--keep", str(KEEP))
+versions, current, edits, patience = [[]], 0, 0, 0.002
+for recording in range(600):
+    arguments, *edited = random_command(versions, current, recording)
     process = subprocess.Popen([PROGRAM, *map(str, arguments)], stdout=subprocess.PIPE)
     time.sleep(rng.uniform(0, patience))
     process.kill()
@@ -42,8 +57,9 @@ for recording in range(400):
     # On a disk of any speed, this keeps the kills close to the moment of the commit.
     patience *= 0.9 if is_acknowledged else 1.05
     if is_acknowledged or output("info", "ep").endswith(f" edits {edits + 1}\n"):
-        samples, edits = edited, edits + 1
-    assert played() == samples, arguments
-    assert output("check", "ep").startswith(f"ok samples {len(samples)} ")
+        (versions, current), edits = edited, edits + 1
+    assert played() == versions[current], arguments
+    assert output("history", "ep") == f"undo {current} redo {len(versions) - 1 - current} keep {KEEP}\n"
+    assert output("check", "ep").startswith(f"ok samples {len(versions[current])} ")
 
-assert 0 < edits < 400, "some edits should have been saved, and some killed first"
+assert 0 < edits < 600, "some edits should have been saved, and some killed first"
