@@ -4,6 +4,7 @@ import system { FakeDisk, OpenFile }
 import tasks
 import ./checker
 import ./header { Fanout, Keep }
+import ./model as plain { Request, perform }
 
 with Fs, Disk, FileInfo, FileControl = FakeDisk.new()
 
@@ -164,9 +165,11 @@ Meter is Disk {
 }
 
 // Makes an edit, and expects it to report just the pages that the disk saw.
-fn measured(change: Edit) -> Saved {
+fn measured(change: Edit) -> Saved { measured_request(:apply([change])) }
+
+fn measured_request(request: Request) -> Saved {
   var meter = Meter {}
-  saved = with Disk = edit meter { apply("t", [change]) }
+  saved = with Disk = edit meter { perform("t", request) }
   expect saved.pages == meter.pages
   saved
 }
@@ -209,6 +212,77 @@ test "a cut of any size, and the edits that reuse its space, touch few pages" (s
 
   for count in 0..50 {
     expect is_few(measured(:insert(rng.below(count + 1), one_sample(count))).pages, levels)
+  }
+}
+
+// With a history, an edit also writes two lists, a stack and perhaps a run, and reads a stack and
+// perhaps a run. To place any page, it may open one of a dropped step's lists.
+fn expect_few_with_history(request: Request, levels: Int) {
+  pages = measured_request(request).pages
+  expect is_few(PagesTouched { read: pages.read - 6, written: pages.written - 4 }, levels)
+}
+
+test "a huge step takes few pages to undo, redo, drop and reuse" {
+  create_numbered(4, 3000, 2, keep: 2)
+  levels = checker.check("t").levels
+  requests: List<Request> = [:undo, :redo, :apply([:cut(1, 5998)]), :undo, :redo]
+  for request in requests[..each(1..=5)] { expect_few_with_history(request, levels) }
+  if each(false, true) { expect_few_with_history(:forget, levels) }
+  for count in 0..50 {
+    expect_few_with_history(:apply([:insert(0, one_sample(count))]), levels)
+  }
+
+  expect checker.check("t") succeeds
+}
+
+test "1000 steps of a tree of one level take few pages to keep, drop and reuse" {
+  set_time_limit(120s)
+  create_numbered(4, 1, 5000, keep: 1000)
+  trim = Request.apply([:cut(0, 1)])
+  for _ in 0..1030 { expect_few_with_history(trim, 1) }
+  for _ in 0..1000 { expect_few_with_history(:undo, 1) }
+  size = Fs.files["t"].size
+  for _ in 0..900 { expect_few_with_history(trim, 1) }
+  expect_few_with_history(:forget, 1)
+  for _ in 0..200 { expect_few_with_history(trim, 1) }
+  expect Fs.files["t"].size == size
+  expect checker.check("t") succeeds
+}
+
+test "a step takes space, and reads in a check, only for what it changed" {
+  create_numbered(4, 3000, 2)
+  _ = forget("t")
+  for step in 0..100 { _ = apply("t", [:cut(step * 50, 1)]) }
+  for _ in 0..each(0, 50, 100) { _ = take_step("t", :undo) }
+
+  var meter = Meter {}
+  report = with Disk = edit meter { checker.check("t") }
+  expect report.history_pages <= 100 * (report.levels + 3)
+  expect meter.pages.read <= 2 + report.tree_pages + report.free_pages + 2 * report.history_pages
+}
+
+test "the file only grows when little of it is free, through any mix of commands" (seed: u64) {
+  set_time_limit(120s)
+  var rng = random.new(seed)
+  create_numbered(4, 24, 1, keep: 1 + rng.below(30))
+  _ = forget("t")  // So every version has 24 clips.
+  for round in 0..100 {
+    (headers, size) = (copy Fs.files["t"][..2 * 4096], Fs.files["t"].size)
+    at = rng.below(24)
+    request: Request = match rng.below(20) {
+      0 => :forget
+      1..=6 => :undo
+      7..=10 => :redo
+      else => :apply([:cut(at, 1), :insert(at, one_sample(round))])
+    }
+
+    saved = perform("t", request) catch history.NoStep(_) { continue }
+
+    // Each page that was free has to have been opened or reused first.
+    if Fs.files["t"].size > size {
+      Fs.files["before"] = headers + Fs.files["t"][2 * 4096..]
+      expect checker.check("before").free_pages <= saved.pages.read + saved.pages.written
+    }
   }
 }
 

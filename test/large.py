@@ -1,5 +1,5 @@
 #!/usr/bin/env python3
-# Runs the built program on a million clips with no history, and counts the pages that
+# Runs the built program on a million clips, with a history and without, and counts the pages that
 # single edits touch.
 import os
 import random
@@ -54,4 +54,34 @@ assert run("check", "ep").stdout.startswith("ok samples 2000002 ")
 touching(8, 6, "cut", "ep", 0, 2_000_002)
 fill()
 assert os.path.getsize("ep") < size * 1.02, "the space that was cut should have been reused"
+assert run("check", "ep").stdout.startswith(f"ok samples {total} ")
+
+# With a history, the batch and the cut are each one step.
+os.remove("ep")
+run("create", "ep", "--keep", 1000)
+fill()
+clips = run("list", "ep").stdout
+assert touching(6, 6, "undo", "ep") == f"samples 0 edits {CLIPS + 1}\n"
+touching(6, 6, "redo", "ep")
+touching(16, 16, "cut", "ep", 1_000_001, total - 2_000_002)
+touching(6, 6, "undo", "ep")
+assert run("list", "ep").stdout == clips
+
+for _ in range(999):
+    touching(10, 14, "insert", "ep", rng.randrange(total), CLIPS, 0, 3)
+for _ in range(999):
+    touching(8, 8, "undo", "ep")
+assert run("history", "ep").stdout == "undo 1 redo 999 keep 1000\n"
+assert run("list", "ep").stdout == clips
+*_, pages, _, free, _, history = run("check", "ep").stdout.split()
+assert (2 + int(pages) + int(free) + int(history)) * 4096 == os.path.getsize("ep")
+
+# This drops 1000 undone steps, and the last of them is the batch.
+touching(8, 8, "undo", "ep")
+touching(8, 10, "insert", "ep", 0, 0, 0, 1)
+touching(8, 10, "cut", "ep", 0, 1)
+touching(8, 6, "forget", "ep")
+size = os.path.getsize("ep")
+fill()
+assert os.path.getsize("ep") == size, "the space of the dropped steps should have been reused"
 assert run("check", "ep").stdout.startswith(f"ok samples {total} ")
