@@ -124,8 +124,30 @@ fn Draft.add_free_list(edit self) -> Link? {
 
 // Adds two lists. Each has these entries, and the other list's own pages.
 pub fn Draft.add_list_pair(edit self, first: [Free], second: [Free]) -> (Link, Link) {
+  claim if succeeds { (old @pages).is_prefix_of(@pages) }
+  claim every census: Census {
+    if succeeds and was_read(census.image) { @grew_from(old self, census) }
+  }
+
+  claim every census: Census {
+    if succeeds and has_pages(census.image, @pages) {
+      lists = census.of_new(@pages) - census.of_new(old @pages)
+      below = census.deeper(@pages.size)
+      is_kept(census.of_entries(first) + lists, below.of_entries([:bundle(result.0)]))
+        and is_kept(census.of_entries(second) + lists, below.of_entries([:bundle(result.1)]))
+    }
+  }
+
   var first_pages = List<PageNumber>(), second_pages = List<PageNumber>()
   loop {
+    invariant every census: Census {
+      taken = census.of_numbers(first_pages) + census.of_numbers(second_pages)
+      if was_read(census.image) {
+        is_kept((old self).holds(census), @holds(census) + taken)
+          and is_kept((old self).offers(census), @offers(census) + taken)
+      }
+    }
+
     if not can_list(first_pages.size, first.size + second_pages.size) {
       first_pages.push(@space.allocate(edit @file))
     } else if not can_list(second_pages.size, second.size + first_pages.size) {
@@ -135,15 +157,28 @@ pub fn Draft.add_list_pair(edit self, first: [Free], second: [Free]) -> (Link, L
     }
   }
 
-  first_top = @put_list(first_pages, first + singles(second_pages))
-  second_top = @put_list(second_pages, second + singles(first_pages))
+  first_top = @put_list(first_pages, with_singles(first, second_pages))
+  second_top = @put_list(second_pages, with_singles(second, first_pages))
+  proof usage.further([:bundle(first_top)], first_pages.size, @pages.size)
+  proof usage.further([:bundle(second_top)], second_pages.size, @pages.size)
   (first_top, second_top)
 }
 
-fn singles(numbers: [PageNumber]) -> List<Free> { numbers.map(number => :single(number)) }
+fn with_singles(entries: [Free], numbers: [PageNumber]) -> List<Free> {
+  claim result.size == entries.size + numbers.size
+  claim every census: Census {
+    census.of_entries(result) == census.of_entries(entries) + census.of_numbers(numbers)
+  }
+
+  entries + numbers.map(number => Free.single(number))
+}
 
 // The entries that would free the pages which have been added so far.
-pub fn Draft.added(self) -> List<Free> { @pages.map(new => :single(new.number)) }
+pub fn Draft.added(self) -> List<Free> {
+  claim every census: Census { census.of_entries(result) == census.of_new(@pages) }
+
+  @pages.map(new => :single(new.number))
+}
 
 fn can_list(pages: Size, entries: Int) -> Bool {
   pages > 0 and entries <= pages * (max_rows - 1) + 1
@@ -152,6 +187,21 @@ fn can_list(pages: Size, entries: Int) -> Bool {
 // Puts a list on these pages, and returns the top one. Each of the others is the first entry of the
 // page above it.
 fn Draft.put_list(edit self, numbers: [PageNumber], entries: [Free]) -> Link {
+  proved require entries.size > 0 and can_list(numbers.size, entries.size)
+  claim @pages.size == old @pages.size + numbers.size and (old @pages).is_prefix_of(@pages)
+  claim every census: Census {
+    census.of_new(@pages) == census.of_new(old @pages) + census.of_numbers(numbers)
+  }
+
+  claim every census: Census {
+    if has_pages(census.image, @pages) {
+      is_kept(
+        census.of_entries(entries) + census.of_numbers(numbers),
+        census.deeper(numbers.size).of_entries([:bundle(result)]),
+      )
+    }
+  }
+
   var top: Link? = none, saved: Size = 0
   for done, number in numbers {
     invariant (top is none) == (done == 0)

@@ -16,6 +16,8 @@ pub data NoStep { direction: Direction }
 
 // Completes a draft in which the saved tree has been edited, as one step.
 pub fn add_step(edit next: Draft, edited: Tree, edits: Size) -> Header {
+  proved require next.space.is_unopened()
+
   saved = next.file.header
   keep = saved.history.keep
   if keep == 0 {

@@ -54,7 +54,8 @@ pub type Page =
 // A node's kind is its height, which is 0 for a leaf.
 const free_list_kind = -1
 const stack_kind = -2
-const step_width = 8  // in words
+const steps_at = 4  // in words
+const step_width = 8
 const single_tag = 0
 const bundle_tag = 1
 
@@ -162,10 +163,60 @@ pub fn encode(page: Page) -> List<u8> {
 }
 
 fn encode_stack(stack: Stack) -> List<u8> {
+  claim result.size == page_size and decode(result) == Page.stack(stack)
+
+  steps = stack.far + stack.near
   var words: List<Int> = [stack_kind, stack.far.size, stack.near.size, stack.runs.size]
-  for step in stack.far + stack.near { words.extend(step_words(step)) }
-  for link in stack.runs { words.extend([link.page, link.checksum]) }
-  pack(words)
+  for done, step in steps {
+    invariant words.size == steps_at + step_width * done and has_counts(words, stack)
+    invariant every i in 0..done { has_step(words, steps_at + step_width * i, steps[i]) }
+
+    words.extend(step_words(step))
+  }
+
+  spec runs_at = words.size
+  for done, link in stack.runs {
+    invariant words.size == runs_at + 2 * done and has_counts(words, stack)
+    invariant every i in 0..steps.size { has_step(words, steps_at + step_width * i, steps[i]) }
+    invariant every i in 0..done { has_link(words, runs_at + 2 * i, stack.runs[i]) }
+
+    words.extend([link.page, link.checksum])
+  }
+
+  bytes = pack(words)
+  prove has_stack(unpack(bytes), stack)
+  bytes
+}
+
+spec fn has_stack(words: [Int], stack: Stack) -> Bool {
+  steps = stack.far + stack.near
+  runs_at = steps_at + step_width * steps.size
+  has_counts(words, stack)
+    and runs_at + 2 * stack.runs.size <= words.size
+    and (every i in 0..steps.size { has_step(words, steps_at + step_width * i, steps[i]) })
+    and every i in 0..stack.runs.size { has_link(words, runs_at + 2 * i, stack.runs[i]) }
+}
+
+spec fn has_counts(words: [Int], stack: Stack) -> Bool {
+  words.size >= steps_at
+    and words[0] == stack_kind
+    and words[1] == stack.far.size
+    and words[2] == stack.near.size
+    and words[3] == stack.runs.size
+}
+
+spec fn has_link(words: [Int], at: Int, link: Link) -> Bool {
+  0 <= at <= words.size - 2 and words[at] == link.page and words[at + 1] == link.checksum
+}
+
+spec fn has_step(words: [Int], at: Int, step: Step) -> Bool {
+  0 <= at <= words.size - step_width
+    and has_link(words, at, step.held)
+    and has_link(words, at + 2, step.other)
+    and words[at + 6] == (step.root?.child.samples else 0)
+    and if step.root is some(top) {
+      has_link(words, at + 4, top.child.link) and words[at + 7] == top.height
+    }
 }
 
 // An empty timeline is one with no samples.
@@ -210,17 +261,32 @@ fn decode_free(number: Int, checksum: Int, tag: Int) -> Free? {
 }
 
 fn decode_stack(words: [Int]) -> Stack? {
+  claim every stack: Stack {
+    if has_stack(words, stack) { result == stack }
+  }
+
   [_, far, near, run_count, ..] = words else return none
-  if not (0 <= far <= max_rows and 0 <= near <= max_rows and 0 <= run_count <= max_rows) {
+  if not (0 <= far <= words.size and 0 <= near <= words.size and 0 <= run_count <= words.size) {
     return none
   }
 
-  runs_at = 4 + step_width * (far + near)
+  runs_at = steps_at + step_width * (far + near)
   if words.size < runs_at + 2 * run_count { return none }
 
   var steps = List<Step>(), runs = List<Link>()
-  for row in 0..far + near { steps.push(try decode_step(words, 4 + step_width * row)) }
+  for row in 0..far + near {
+    invariant every stack: Stack {
+      if has_stack(words, stack) { steps == (stack.far + stack.near)[..row] }
+    }
+
+    steps.push(try decode_step(words, steps_at + step_width * row))
+  }
+
   for row in 0..run_count {
+    invariant every stack: Stack {
+      if has_stack(words, stack) { runs == stack.runs[..row] }
+    }
+
     runs.push(try Link.from_numbers(words[runs_at + 2 * row], words[runs_at + 2 * row + 1]))
   }
 
@@ -228,7 +294,11 @@ fn decode_stack(words: [Int]) -> Stack? {
 }
 
 fn decode_step(words: [Int], at: Size) -> Step? {
-  if at + step_width > words.size { return none }
+  require at + step_width <= words.size
+  claim every step: Step {
+    if has_step(words, at, step) { result == step }
+  }
+
   held = try Link.from_numbers(words[at], words[at + 1])
   other = try Link.from_numbers(words[at + 2], words[at + 3])
   if words[at + 6] == 0 { return Step { root: none, held, other } }

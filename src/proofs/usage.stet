@@ -132,3 +132,12 @@ pub proof fn list_page_added(link: Link, below: [Free], batch: [Free], done: Int
     looking_deeper(batch, done)
   }
 }
+
+pub proof fn further(entries: [Free], levels: Int, more: Int) {
+  require levels <= more
+  claim every census: Census {
+    is_kept(census.deeper(levels).of_entries(entries), census.deeper(more).of_entries(entries))
+  } by {
+    deeper_is_same(census.deeper(levels), census.deeper(more).depth, entries)
+  }
+}
