@@ -6,6 +6,7 @@ import ./page { Child, Height, Link, Root }
 import ./sound
 import ./store { Damage, Store }
 import ./usage { Census, entry_for, is_kept }
+import ./versions { clips_at, clips_below, clips_in }
 
 pub type Node = leaf(List<Clip>) | branch(List<Subtree>)
 
@@ -87,6 +88,10 @@ pub fn read(edit file: Store, link: Link, height: Height, samples: Length) -> No
     }
   }
 
+  claim every image: Image {
+    if succeeds and was_read(image) { clips_in(image, result) == clips_at(image, height, link) }
+  }
+
   claim if succeeds {
     file.pages_read == old file.pages_read + 1 and io.File.read_exact.calls.size == 1
   }
@@ -105,6 +110,7 @@ pub fn read(edit file: Store, link: Link, height: Height, samples: Length) -> No
     :branch(found, children) if found == height and height > 0 => {
       subtrees = children.map(child => Subtree.stored(height - 1, child))
       proof sound.stored_children(height - 1, children, subtrees)
+      proof versions.stored_children(height - 1, children, subtrees)
       proof usage.branch_opened(link, height, children, subtrees)
       :branch(subtrees)
     }
@@ -157,6 +163,10 @@ pub fn Subtree.source_at(self, edit file: Store, position: Samples) -> Source {
 // Adds all of the subtree's clips to `found`, in order.
 pub fn Subtree.collect_clips(self, edit file: Store, edit found: List<Clip>) {
   claim every image: Image {
+    if succeeds and was_read(image) { found == old found + clips_below(image, self) }
+  }
+
+  claim every image: Image {
     if succeeds and was_read(image) {
       sound.of_clips(found) == sound.of_clips(old found) + sound.of_subtree(image, self)
     }
@@ -175,6 +185,12 @@ pub fn Subtree.collect_clips(self, edit file: Store, edit found: List<Clip>) {
         }
       }
 
+      invariant every image: Image {
+        if was_read(image) {
+          found == old found + children[..index].flat_map(done => clips_below(image, done))
+        }
+      }
+
       child.collect_clips(edit file, edit found)
     }
   }
@@ -189,6 +205,10 @@ fn Subtree.node(self, edit file: Store) -> Node {
     if succeeds and was_read(image) {
       sound.of_node(image, result) == sound.of_subtree(image, self)
     }
+  }
+
+  claim every image: Image {
+    if succeeds and was_read(image) { clips_in(image, result) == clips_below(image, self) }
   }
 
   match @body {

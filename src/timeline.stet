@@ -11,6 +11,7 @@ import ./sound
 import ./store { Store }
 import ./tree { Tree }
 import ./usage { Census, is_kept }
+import ./versions
 
 pub type Edit = insert(position: Samples, clip: Clip) | cut(position: Samples, length: Length)
 
@@ -248,6 +249,10 @@ pub fn source_at(path: Path, position: Samples) -> (Source, PagesTouched) {
 pub fn all_clips(path: Path) -> List<Clip> {
   claim every image: Image {
     if succeeds and was_read(image) { sound.of_clips(result) == sound.of_file(image) }
+  }
+
+  claim every image: Image {
+    if succeeds and was_read(image) { result == versions.clips_of(image, header_of(image)?.root) }
   }
 
   var file = store.open_to_read(path), found = List<Clip>()

@@ -4,7 +4,7 @@
 // the free list. A leaf is then a single page, and a branch is a bundle.
 part proofs/usage
 
-import ./header { Header, header_pages }
+import ./header { Header, Steps, header_pages }
 import ./image { Image, page_at }
 import ./node { Node, Subtree }
 import ./page { Child, Free, Height, Link, Page, PageNumber, Root, Stack, Step }
@@ -108,6 +108,24 @@ pub spec fn Census.of_tree(self, tree: Subtree?) -> Int {
   if tree is some(root) { @of_subtree(root) } else { 0 }
 }
 
+pub spec fn Census.of_stack(self, stack: Stack) -> Int {
+  claim result >= 0 and result == @of_entries(stack_entries(stack))
+
+  @of_steps(stack.far) + @of_runs(stack.runs) + @of_steps(stack.near)
+}
+
+pub spec fn Census.of_steps(self, steps: [Step]) -> Int {
+  claim result >= 0 and result == @of_entries(step_entries(steps))
+
+  steps.sum(step => @of_entry(:bundle(step.held)))
+}
+
+pub spec fn Census.of_runs(self, runs: [Link]) -> Int {
+  claim result >= 0 and result == @of_entries(run_entries(runs))
+
+  runs.sum(run => @of_entry(:bundle(run)))
+}
+
 pub spec fn Census.of_new(self, pages: [NewPage]) -> Int {
   pages.count(new => new.number == @number)
 }
@@ -126,4 +144,8 @@ pub spec fn tree_entries(root: Root?) -> List<Free> {
 
 pub spec fn free_entries(top: Link?) -> List<Free> {
   if top is some(link) { [:bundle(link)] } else { [] }
+}
+
+pub spec fn history_entries(saved: Steps?) -> List<Free> {
+  if saved is some(steps) { [:bundle(steps.link)] } else { [] }
 }

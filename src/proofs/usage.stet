@@ -141,3 +141,16 @@ pub proof fn further(entries: [Free], levels: Int, more: Int) {
     deeper_is_same(census.deeper(levels), census.deeper(more).depth, entries)
   }
 }
+
+// A stack's new page counts for itself and for its steps, one level further down.
+pub proof fn stack_closed(link: Link, stack: Stack, levels: Int) {
+  require levels >= 0
+  claim every census: Census {
+    if page_at(census.image, link) == Page.stack(stack) {
+      census.deeper(levels + 1).of_entries([:bundle(link)])
+        == census.of_page_number(link.page) + census.deeper(levels).of_stack(stack)
+    }
+  }
+
+  bundle_closed(link, :stack(stack), levels + 1)
+}
