@@ -42,7 +42,7 @@ pub fn Draft.release(edit self, entry: Free) { @space.release(entry) }
 
 // Takes back all that has been freed, to keep it for a step. No page may have been added yet.
 pub fn Draft.withhold(edit self) -> List<Free> {
-  proved require @space.is_unopened()
+  proved require @space.is_unused(@file.header)
 
   @space.withhold()
 }

@@ -7,13 +7,13 @@ import ./header { Header }
 import ./image { was_read }
 import ./page { Free, Height, Link, PageNumber, Step }
 import ./store { Damage, Store }
-import ./usage { Census, is_kept, once_if }
+import ./usage { Census, free_entries, is_kept, once_if }
 
 pub type FreeSpace {
   // What was already free under the saved header, so this commit may write over it.
   reusable: List<Free>,
   // What this commit frees. A crash would bring back the saved header, which still needs these.
-  released: List<Free> = [],
+  pub readonly released: List<Free> = [],
   pub readonly page_count: PageNumber,
 }
   // A free page is only reached by opening a bundle, which releases that bundle's own page.
@@ -21,8 +21,9 @@ pub type FreeSpace {
 
 pub spec fn FreeSpace.listed(self) -> List<Free> { @reusable + @released }
 
-pub spec fn FreeSpace.is_unopened(self) -> Bool {
-  every entry in @reusable { entry is :bundle(_) }
+// Whether nothing has been allocated since this header was read.
+pub spec fn FreeSpace.is_unused(self, saved: Header) -> Bool {
+  @reusable == free_entries(saved.free_list) and @page_count == saved.page_count
 }
 
 // How many times a page is free. Every page past the end of the file is.
@@ -72,6 +73,7 @@ pub fn open_bundle(edit file: Store, link: Link) -> List<Free> {
 fn held_by(steps: [Step]) -> List<Free> { steps.map(step => :bundle(step.held)) }
 
 pub fn FreeSpace.release(edit self, entry: Free) {
+  claim @released.size > 0
   claim every census: Census {
     @holds(census) == (old self).holds(census) + census.of_entry(entry)
   }
@@ -81,7 +83,7 @@ pub fn FreeSpace.release(edit self, entry: Free) {
 
 // Takes back all that has been released, before any page is allocated.
 pub fn FreeSpace.withhold(edit self) -> List<Free> {
-  proved require @is_unopened()
+  proved require every entry in @reusable { entry is :bundle(_) }
 
   replace(edit @released, [])
 }

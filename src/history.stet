@@ -4,41 +4,160 @@
 // use is held by just one step: the nearest that needs it. So a step is only ever dropped along
 // with all those beyond it.
 import ./draft { Draft }
-import ./header { Header, History, Steps }
-import ./node
-import ./page { Stack, Step }
+import ./header { Header, History, Steps, step_count }
+import ./image { Image, has_pages, was_read }
+import ./node { Subtree }
+import ./page { Free, Root, Stack, Step }
+import ./safety { Commit, Move, NewStep, is_edited, is_intact, is_safe, performs }
+import ./sound
 import ./stacks
 import ./tree { Tree }
+import ./usage { Census, history_entries, is_kept, stack_entries, tree_entries }
+import ./versions { Action, steps_at, steps_in }
 
 pub type Direction = undo | redo
+
+pub spec fn Direction.action(self) -> Action {
+  if self is :undo { :undo } else { :redo }
+}
 
 pub data NoStep { direction: Direction }
 
 // Completes a draft in which the saved tree has been edited, as one step.
 pub fn add_step(edit next: Draft, edited: Tree, edits: Size) -> Header {
-  proved require next.space.is_unopened()
+  proved require next.pages.is_empty() and next.space.is_unused(next.file.header)
+  claim if succeeds {
+    result.edits == edits and result.fanout == next.file.header.fanout
+  }
 
-  saved = next.file.header
-  keep = saved.history.keep
-  if keep == 0 {
-    root = tree.save(edit next, edited)
-    return next.seal(root, saved.history, edits)
+  claim every image: Image {
+    saved = next.file.header
+    if succeeds
+        and was_read(image)
+        and is_intact(image, saved)
+        and is_edited(image, saved, edited, old next.space.released) {
+      is_safe(image, saved, next.pages, result, sound.of_tree(image, edited))
+        and performs(image, saved, next.pages, result, :new_step)
+    }
+  }
+
+  if next.file.header.history.keep == 0 {
+    seal_without_steps(edit next, edited, edits)
+  } else {
+    seal_with_step(edit next, edited, edits)
+  }
+}
+
+fn seal_without_steps(edit next: Draft, edited: Tree, edits: Size) -> Header {
+  spec saved = old next.file.header
+  proved require next.pages.is_empty() and next.space.is_unused(saved) and saved.history.keep == 0
+  claim every image: Image {
+    if succeeds
+        and was_read(image)
+        and is_intact(image, saved)
+        and is_edited(image, saved, edited, old next.space.released) {
+      is_safe(image, saved, next.pages, result, sound.of_tree(image, edited))
+        and performs(image, saved, next.pages, result, :new_step)
+    }
+  }
+
+  spec replaced = next.space.released
+  root = tree.save(edit next, edited)
+  spec built = next.pages
+  sealed = next.seal(root, History { keep: 0 }, edits)
+
+  spec commit = Commit {
+    saved,
+    tree: edited,
+    kept: [],
+    free: next.space.listed(),
+    pages: next.pages,
+    next: sealed,
+  }
+
+  proof safety.tree_laid_out(commit, built)
+  prove every image: Image {
+    if was_read(image) and is_intact(image, saved) and is_edited(image, saved, edited, replaced) {
+      commit.is_right(image, sound.of_tree(image, edited), :new_step)
+    }
+  } by {
+    safety.stepless_is_right(image, commit, :new_step)
+  }
+
+  sealed
+}
+
+fn seal_with_step(edit next: Draft, edited: Tree, edits: Size) -> Header {
+  spec saved = old next.file.header
+  proved require next.pages.is_empty() and next.space.is_unused(saved) and saved.history.keep > 0
+  claim every image: Image {
+    if succeeds
+        and was_read(image)
+        and is_intact(image, saved)
+        and is_edited(image, saved, edited, old next.space.released) {
+      is_safe(image, saved, next.pages, result, sound.of_tree(image, edited))
+        and performs(image, saved, next.pages, result, :new_step)
+    }
   }
 
   replaced = next.withhold()
-  var undo = make_room(edit next)
-  root = tree.save(edit next, edited)
-  (held, other) = next.add_list_pair(replaced, next.added())
-  undo.near.push(Step { root: saved.root, held, other })
-  next.seal(root, History { keep, undo: stacks.save(edit next, undo) }, edits)
+  older = make_room(edit next)
+  (root, step) = save_tree(edit next, edited, replaced)
+  spec new = NewStep { step, replaced, built: next.pages, older }
+  undo = stacks.save_with(edit next, older, step)
+  spec built = next.pages
+  sealed = next.seal(root, History { keep: next.file.header.history.keep, undo }, edits)
+
+  spec kept = new.replaced + stack_entries(new.older)
+  spec commit = Commit {
+    saved,
+    tree: edited,
+    kept,
+    free: next.space.listed(),
+    pages: next.pages,
+    next: sealed,
+  }
+
+  proof safety.new_step_laid_out(commit, built, new)
+  prove every image: Image {
+    if was_read(image) and is_intact(image, saved) and is_edited(image, saved, edited, replaced) {
+      commit.is_right(image, sound.of_tree(image, edited), :new_step)
+    }
+  } by {
+    safety.new_step_is_right(image, commit, new)
+  }
+
+  sealed
 }
 
 // Drops the steps that a new one displaces, and returns the rest.
 fn make_room(edit next: Draft) -> Stack {
-  saved = next.file.header.history
-  drop_all(edit next, saved.redo)
-  var undo = stacks.open(edit next, saved.undo)
-  if undo.count() == saved.keep {
+  spec saved = old next.file.header
+  claim if succeeds {
+    result.count() == min(step_count(saved.history.undo), saved.history.keep - 1)
+  }
+
+  claim every image: Image {
+    if succeeds and was_read(image) {
+      steps_in(image, result) == safety.remaining_steps(image, saved)
+    }
+  }
+
+  claim every census: Census {
+    if succeeds and was_read(census.image) {
+      is_kept(
+        (old next).holds(census)
+          + census.of_entries(history_entries(saved.history.undo))
+          + census.of_entries(history_entries(saved.history.redo)),
+        next.holds(census) + census.of_stack(result),
+      )
+    }
+  }
+
+  kept = next.file.header.history
+  drop_all(edit next, kept.redo)
+  var undo = stacks.open(edit next, kept.undo)
+  if undo.count() == kept.keep {
     oldest = stacks.pop_farthest(edit next, edit undo)
     next.release(:bundle(oldest.held))
   }
@@ -47,11 +166,45 @@ fn make_room(edit next: Draft) -> Stack {
 }
 
 fn drop_all(edit next: Draft, steps: Steps?) {
+  claim every census: Census {
+    next.holds(census) == (old next).holds(census) + census.of_entries(history_entries(steps))
+  }
+
   if steps is some(stack) { next.release(:bundle(stack.link)) }
 }
 
+// Adds an edited tree's pages to the draft, and returns its root and the step that undoes it.
+fn save_tree(edit next: Draft, edited: Tree, replaced: [Free]) -> (Root?, Step) {
+  proved require next.pages.is_empty()
+  claim if succeeds { result.1.root == next.file.header.root }
+  claim every image: Image {
+    if succeeds and has_pages(image, next.pages) {
+      sound.of_root(image, result.0) == sound.of_tree(image, edited)
+    }
+  }
+
+  claim every census: Census {
+    if succeeds and was_read(census.image) { next.grew_from(old next, census) }
+  }
+
+  claim every census: Census {
+    if succeeds and has_pages(census.image, next.pages) {
+      safety.is_way_back(census, next.pages, edited, result.0, replaced, result.1)
+    }
+  }
+
+  root = tree.save(edit next, edited)
+  spec tree_pages = next.pages
+  (held, other) = next.add_list_pair(replaced, next.added())
+  proof safety.has_first_pages(tree_pages, next.pages)
+  proof usage.further(tree_entries(root), edited?.height else 0, 62 + next.pages.size)
+  proof usage.further([:bundle(held)], next.pages.size, 62 + next.pages.size)
+  proof usage.further([:bundle(other)], next.pages.size, 62 + next.pages.size)
+  (root, Step { root: next.file.header.root, held, other })
+}
+
 // Redoing is undoing with the two stacks swapped.
-pub fn facing(kept: History, direction: Direction) -> History {
+fn facing(kept: History, direction: Direction) -> History {
   match direction {
     :undo => kept
     :redo => History { ..kept, undo: kept.redo, redo: kept.undo }
@@ -60,11 +213,87 @@ pub fn facing(kept: History, direction: Direction) -> History {
 
 // Completes a new draft by taking the nearest step in a direction, and keeping the way back.
 pub fn take_step(edit next: Draft, direction: Direction) -> Header {
+  spec was = old next.file.header
+  proved require next.is_new()
+  claim if succeeds {
+    result.edits == was.edits + 1 and result.fanout == was.fanout
+  }
+
+  claim (fails NoStep(_))
+    == ((if direction is :undo { was.history.undo } else { was.history.redo }) is none)
+  claim every image: Image {
+    if succeeds and was_read(image) and is_intact(image, was) {
+      is_safe(image, was, next.pages, result, sound.of_root(image, result.root))
+        and performs(image, was, next.pages, result, direction.action())
+    }
+  }
+
   saved = next.file.header
   kept = facing(saved.history, direction)
   if kept.undo is none { fail NoStep { direction } }
 
-  var ahead = stacks.open(edit next, kept.undo), behind = stacks.open(edit next, kept.redo)
+  (step, ahead, behind) = open_stacks(edit next, kept)
+  spec move = Move { action: direction.action(), step, ahead, behind }
+  way_back = Step { root: saved.root, held: step.other, other: step.held }
+  (undo, redo) = save_stacks(edit next, ahead, behind, way_back)
+  spec built = next.pages
+  sealed = next.seal(step.root, facing(History { ..kept, undo, redo }, direction), saved.edits + 1)
+
+  spec entries = move.entries(saved.root, step.held)
+  spec commit = Commit {
+    saved,
+    tree: none,
+    kept: entries,
+    free: next.space.listed(),
+    pages: next.pages,
+    next: sealed,
+  }
+
+  prove move.from(saved) == kept.undo and move.onto(saved) == kept.redo
+  prove move.from(sealed) == undo and move.onto(sealed) == redo
+  proof safety.move_entries(move, saved.root, step.held)
+  proof safety.move_laid_out(commit, built, move)
+  prove every image: Image {
+    if was_read(image) and is_intact(image, saved) {
+      commit.is_right(image, sound.of_root(image, step.root), move.action)
+    }
+  } by {
+    prove commit.accounts_for_all(image)
+    prove commit.makes(image, move)
+    safety.move_is_right(image, commit, move)
+  }
+
+  sealed
+}
+
+// Returns the nearest step to undo, those beyond it, and those to redo.
+fn open_stacks(edit next: Draft, kept: History) -> (Step, Stack, Stack) {
+  claim if succeeds {
+    result.1.count() == step_count(kept.undo) - 1 and result.2.count() == step_count(kept.redo)
+  }
+
+  claim every image: Image {
+    if succeeds and was_read(image) {
+      steps_at(image, kept.undo) == steps_in(image, result.1) + [result.0]
+        and steps_at(image, kept.redo) == steps_in(image, result.2)
+    }
+  }
+
+  claim every census: Census {
+    if succeeds and was_read(census.image) {
+      is_kept(
+        (old next).holds(census)
+          + census.of_entries(history_entries(kept.undo))
+          + census.of_entries(history_entries(kept.redo)),
+        next.holds(census)
+          + census.of_entries([:bundle(result.0.held)])
+          + census.of_stack(result.1)
+          + census.of_stack(result.2),
+      )
+    }
+  }
+
+  var ahead = stacks.open(edit next, kept.undo)
   step = stacks.pop_nearest(edit next, edit ahead)
 
   // A sound timeline isn't swapped for one in which nothing could be played.
@@ -72,16 +301,98 @@ pub fn take_step(edit next: Draft, direction: Direction) -> Header {
     _ = node.read(edit next.file, top.child.link, top.height, top.child.samples)
   }
 
-  behind.near.push(Step { root: saved.root, held: step.other, other: step.held })
+  (step, ahead, stacks.open(edit next, kept.redo))
+}
+
+fn save_stacks(
+  edit next: Draft,
+  take ahead: Stack,
+  take behind: Stack,
+  way_back: Step,
+) -> (Steps?, Steps?) {
+  proved require next.pages.is_empty()
+  claim if succeeds {
+    step_count(result.0) == (old ahead).count() and step_count(result.1) == (old behind).count() + 1
+  }
+
+  claim every image: Image {
+    if succeeds and has_pages(image, next.pages) {
+      steps_at(image, result.0) == steps_in(image, old ahead)
+        and steps_at(image, result.1) == steps_in(image, old behind) + [way_back]
+    }
+  }
+
+  claim every census: Census {
+    if succeeds and was_read(census.image) { next.grew_from(old next, census) }
+  }
+
+  claim every census: Census {
+    if succeeds and has_pages(census.image, next.pages) {
+      is_kept(
+        census.of_stack(old ahead)
+          + census.of_stack(old behind)
+          + census.of_entries([:bundle(way_back.held)])
+          + census.of_new(next.pages),
+        census.deeper(2).of_entries(history_entries(result.0))
+          + census.deeper(2).of_entries(history_entries(result.1)),
+      )
+    }
+  }
+
   undo = stacks.save(edit next, ahead)
-  redo = stacks.save(edit next, behind)
-  next.seal(step.root, facing(History { ..kept, undo, redo }, direction), saved.edits + 1)
+  spec first = next.pages
+  redo = stacks.save_with(edit next, behind, way_back)
+  proof safety.has_first_pages(first, next.pages)
+  (undo, redo)
 }
 
 // Completes a new draft by dropping every step.
 pub fn forget(edit next: Draft) -> Header {
+  spec was = old next.file.header
+  proved require next.is_new()
+  claim if succeeds {
+    result.edits == was.edits + 1 and result.fanout == was.fanout
+  }
+
+  claim every image: Image {
+    if succeeds and was_read(image) and is_intact(image, was) {
+      is_safe(image, was, next.pages, result, sound.of_root(image, was.root))
+        and performs(image, was, next.pages, result, :forget)
+    }
+  }
+
   saved = next.file.header
   drop_all(edit next, saved.history.undo)
   drop_all(edit next, saved.history.redo)
-  next.seal(saved.root, History { keep: saved.history.keep }, saved.edits + 1)
+  sealed = next.seal(saved.root, History { keep: saved.history.keep }, saved.edits + 1)
+
+  spec stored: Tree = if saved.root is some(top) { Subtree.of_root(top) } else { none }
+  spec commit = Commit {
+    saved,
+    tree: stored,
+    kept: [],
+    free: next.space.listed(),
+    pages: next.pages,
+    next: sealed,
+  }
+
+  prove every census: Census {
+    census.of_tree(stored) == census.of_entries(tree_entries(saved.root))
+  }
+
+  prove every image: Image {
+    sound.of_tree(image, stored) == sound.of_root(image, saved.root)
+  }
+
+  proof usage.looking_deeper(tree_entries(saved.root), stored?.height else 0)
+  proof safety.tree_laid_out(commit, [])
+  prove every image: Image {
+    if was_read(image) and is_intact(image, saved) {
+      commit.is_right(image, sound.of_tree(image, stored), :forget)
+    }
+  } by {
+    safety.stepless_is_right(image, commit, :forget)
+  }
+
+  sealed
 }

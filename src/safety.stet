@@ -1,20 +1,59 @@
 // What makes a file intact, and a commit safe. Only claims use this.
-part proofs/safety
+part proofs/safety, proofs/steps, proofs/commits
 
 import ./clips { Source }
-import ./header { Header, header_pages }
+import ./header { Header, Steps, header_pages, step_count }
 import ./image { Image, block, has_pages, header_of, page_at }
 import ./node { Subtree }
-import ./page { Child, Free, PageNumber, page_size }
+import ./page { Child, Free, Link, PageNumber, Root, Stack, Step, page_size }
 import ./sound
 import ./store { NewPage }
-import ./usage { Census, Kind, entries_on, entry_for, free_entries, once_if, tally, tree_entries }
+import ./usage {
+  Census, Kind, entries_on, entry_for, free_entries, history_entries, is_kept, once_if,
+  stack_entries, tally, tree_entries,
+}
+import ./versions {
+  Action, clips_after, clips_at, clips_of, stack_at, steps_at, steps_in, steps_on, versions_of,
+}
 
-// Under this header, every sample can be played, so every total is right. And every page has
-// exactly one use: as a header, in the tree, in the free list or past the end.
+// Under this header, every sample of every version can be played, so every total is right. And
+// every page has exactly one use: as a header, in the tree, in the history, in the free list or
+// past the end.
 pub spec fn is_intact(image: Image, saved: Header) -> Bool {
   is_playable(sound.of_root(image, saved.root))
-    and any limit: Limit { uses_each_page_once(image, saved, limit) }
+    and any limit: Limit { is_whole(image, saved, limit) }
+}
+
+pub spec fn is_whole(image: Image, saved: Header, limit: Limit) -> Bool {
+  uses_each_page_once(image, saved, limit)
+    and has_steps(image, limit, saved.root, saved.history.undo)
+    and has_steps(image, limit, saved.root, saved.history.redo)
+}
+
+// A stack has as many steps as the header says, and they can be taken one after another.
+pub spec fn has_steps(image: Image, limit: Limit, from: Root?, saved: Steps?) -> Bool {
+  steps_at(image, saved).size == step_count(saved)
+    and is_chain(image, limit, from, steps_at(image, saved))
+}
+
+pub spec fn is_chain(image: Image, limit: Limit, from: Root?, steps: [Step]) -> Bool {
+  step = steps.last() else return true
+  is_step(image, limit, from, step) and is_chain(image, limit, step.root, steps[..steps.size - 1])
+}
+
+pub spec fn is_step(image: Image, limit: Limit, from: Root?, step: Step) -> Bool {
+  opaque
+
+  is_playable(sound.of_root(image, step.root)) and every number: PageNumber {
+    is_exchange(Census { image, number, depth: limit.depth }, from, step)
+  }
+}
+
+// Taking a step swaps one tree and list for another, and the two pairs have just the same pages.
+pub spec fn is_exchange(census: Census, from: Root?, step: Step) -> Bool {
+  here = census.of_entries(tree_entries(from)) + census.of_entries([:bundle(step.held)])
+  there = census.of_entries(tree_entries(step.root)) + census.of_entries([:bundle(step.other)])
+  here == there and here <= 1
 }
 
 pub spec fn is_playable(samples: [Source?]) -> Bool {
@@ -31,7 +70,7 @@ pub spec fn uses_each_page_once(image: Image, saved: Header, limit: Limit) -> Bo
 
 pub spec fn uses(census: Census, saved: Header) -> Int {
   once_if(census.number < header_pages)
-    + census.of_entries(tree_entries(saved.root))
+    + census.of_versions(saved)
     + census.of_entries(free_entries(saved.free_list))
     + once_if(census.number >= saved.page_count)
 }
@@ -72,6 +111,7 @@ pub spec fn spares_saved(before: Image, saved: Header, pages: [NewPage]) -> Bool
     if may_become(before, after, saved, pages) {
       is_intact(after, saved)
         and sound.of_root(after, saved.root) == sound.of_root(before, saved.root)
+        and versions_of(after, saved) == versions_of(before, saved)
     }
   }
 }
@@ -89,6 +129,21 @@ pub spec fn leads_to(
       is_intact(after, next)
         and sound.of_root(after, next.root) == samples
         and header.is_proper(next)
+    }
+  }
+}
+
+// Once all of its pages are written, the next header has the versions that this action leaves.
+pub spec fn performs(
+  before: Image,
+  saved: Header,
+  pages: [NewPage],
+  next: Header,
+  action: Action,
+) -> Bool {
+  next.history.keep == saved.history.keep and every after: Image {
+    if may_become(before, after, saved, pages) and has_pages(after, pages) {
+      versions_of(after, next).follows(versions_of(before, saved), action, saved.history.keep)
     }
   }
 }

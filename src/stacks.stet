@@ -125,7 +125,37 @@ pub fn pop_farthest(edit next: Draft, edit stack: Stack) -> Step {
   if stack.far.is_empty() { stack.near.remove(0) } else { stack.far.remove(0) }
 }
 
-// Adds a stack's pages to the draft. It may have had one step pushed since it was opened.
+// Saves a stack with one more step, which becomes its nearest.
+pub fn save_with(edit next: Draft, take stack: Stack, step: Step) -> Steps? {
+  claim if succeeds { (old next.pages).is_prefix_of(next.pages) }
+  claim if succeeds { step_count(result) == (old stack).count() + 1 }
+  claim every image: Image {
+    if succeeds and has_pages(image, next.pages) {
+      steps_at(image, result) == steps_in(image, old stack) + [step]
+    }
+  }
+
+  claim every census: Census {
+    if succeeds and was_read(census.image) { next.grew_from(old next, census) }
+  }
+
+  claim every census: Census {
+    if succeeds and has_pages(census.image, next.pages) {
+      is_kept(
+        census.of_stack(old stack)
+          + census.of_entries([:bundle(step.held)])
+          + census.of_new(next.pages)
+          - census.of_new(old next.pages),
+        census.deeper(2).of_entries(history_entries(result)),
+      )
+    }
+  }
+
+  stack.near.push(step)
+  save(edit next, stack)
+}
+
+// Adds a stack's pages to the draft.
 pub fn save(edit next: Draft, take stack: Stack) -> Steps? {
   claim if succeeds { (old next.pages).is_prefix_of(next.pages) }
   claim if succeeds { step_count(result) == (old stack).count() }

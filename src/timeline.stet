@@ -6,7 +6,7 @@ import ./header { Header }
 import ./history { Direction }
 import ./image { Image, header_of, was_read }
 import ./node { Subtree }
-import ./safety { is_intact, is_safe }
+import ./safety { is_intact, is_safe, performs }
 import ./sound
 import ./store { Store }
 import ./tree { Tree }
@@ -93,13 +93,15 @@ pub fn apply(path: Path, changes: [Edit]) -> Saved {
   }
 
   // The commit leaves alone every page that the saved header needs, and its own header leads to
-  // what a plain list of samples would have after the same edits.
+  // what a plain list of samples would have after the same edits. The clips that it replaces become
+  // the nearest version to undo.
   claim before Store.commit(file, pages, sealed) {
     every image: Image {
       if was_read(image) {
         header_of(image) == file.header
           and if is_intact(image, file.header) {
             is_safe(image, file.header, pages, sealed, after_edits(sound.of_file(image), changes))
+              and performs(image, file.header, pages, sealed, :new_step)
           }
       }
     }
@@ -123,6 +125,43 @@ pub fn apply(path: Path, changes: [Edit]) -> Saved {
 
 // Undoes or redoes one step. That's durable when it returns.
 pub fn take_step(path: Path, direction: Direction) -> Saved {
+  claim if succeeds { Store.commit returned _ }
+  claim if fails history.NoStep(_) or fails store.Damage(_) {
+    io.File.write_at never called and io.File.resize never called
+  }
+
+  // It's only refused if the header has no such step.
+  claim every image: Image {
+    if fails history.NoStep(_) and was_read(image) {
+      header_of(image) is some(saved)
+        and (if direction is :undo { saved.history.undo } else { saved.history.redo }) is none
+    }
+  }
+
+  // The commit leaves every version alone. It brings back the very clips of the nearest one, and
+  // keeps the current ones as the nearest the other way.
+  claim before Store.commit(file, pages, sealed) {
+    every image: Image {
+      if was_read(image) {
+        header_of(image) == file.header
+          and if is_intact(image, file.header) {
+            is_safe(image, file.header, pages, sealed, sound.of_root(image, sealed.root))
+              and performs(image, file.header, pages, sealed, direction.action())
+          }
+      }
+    }
+  }
+
+  claim before Store.commit(file, _, sealed) {
+    sealed.edits == file.header.edits + 1 and sealed.fanout == file.header.fanout
+  }
+
+  claim if succeeds {
+    any Store.commit(_, _, sealed) returned _ {
+      result.edits == sealed.edits and result.samples == sealed.samples()
+    }
+  }
+
   var next = Draft(store.open_to_edit(path))
   sealed = history.take_step(edit next, direction)
   commit(next, sealed)
@@ -130,6 +169,33 @@ pub fn take_step(path: Path, direction: Direction) -> Saved {
 
 // Drops every step, and leaves the timeline as it is. That's durable when it returns.
 pub fn forget(path: Path) -> Saved {
+  claim if succeeds { Store.commit returned _ }
+  claim if fails store.Damage(_) {
+    io.File.write_at never called and io.File.resize never called
+  }
+
+  claim before Store.commit(file, pages, sealed) {
+    every image: Image {
+      if was_read(image) {
+        header_of(image) == file.header
+          and if is_intact(image, file.header) {
+            is_safe(image, file.header, pages, sealed, sound.of_file(image))
+              and performs(image, file.header, pages, sealed, :forget)
+          }
+      }
+    }
+  }
+
+  claim before Store.commit(file, _, sealed) {
+    sealed.edits == file.header.edits + 1 and sealed.fanout == file.header.fanout
+  }
+
+  claim if succeeds {
+    any Store.commit(_, _, sealed) returned _ {
+      result.edits == sealed.edits and result.samples == sealed.samples()
+    }
+  }
+
   var next = Draft(store.open_to_edit(path))
   sealed = history.forget(edit next)
   commit(next, sealed)
@@ -151,7 +217,7 @@ fn prepare(edit next: Draft, changes: [Edit]) -> Header {
         next.pages,
         result,
         after_edits(sound.of_root(image, saved.root), changes),
-      )
+      ) and performs(image, saved, next.pages, result, :new_step)
     }
   }
 
@@ -163,8 +229,8 @@ fn prepare(edit next: Draft, changes: [Edit]) -> Header {
 
   edited = make_edits(edit next, saved_tree(next.file), changes)
   prove every image: Image {
-    if is_intact(image, saved) {
-      safety.is_playable(after_edits(sound.of_root(image, saved.root), changes))
+    if was_read(image) and is_intact(image, saved) {
+      safety.is_edited(image, saved, edited, next.space.released)
     }
   } by {
     edits_are_playable(sound.of_root(image, saved.root), changes)

@@ -108,6 +108,13 @@ pub spec fn Census.of_tree(self, tree: Subtree?) -> Int {
   if tree is some(root) { @of_subtree(root) } else { 0 }
 }
 
+// The pages of the tree and of the history.
+pub spec fn Census.of_versions(self, saved: Header) -> Int {
+  @of_entries(tree_entries(saved.root))
+    + @of_entries(history_entries(saved.history.undo))
+    + @of_entries(history_entries(saved.history.redo))
+}
+
 pub spec fn Census.of_stack(self, stack: Stack) -> Int {
   claim result >= 0 and result == @of_entries(stack_entries(stack))
 

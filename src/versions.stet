@@ -10,6 +10,21 @@ import ./page { Child, Height, Link, Root, Stack, Step }
 // Each version's clips, with their boundaries. The nearest to the current one is last in its list.
 pub spec data Versions { undo: List<List<Clip>>, current: List<Clip>, redo: List<List<Clip>> }
 
+pub spec type Action = new_step | undo | redo | forget
+
+// Whether these are the versions that an action leaves, in a file that keeps this many steps.
+pub spec fn Versions.follows(self, was: Versions, action: Action, keep: Int) -> Bool {
+  match action {
+    :new_step => {
+      all = was.undo + [was.current]
+      @undo == all[(all.size - keep).clamp(0, all.size)..] and @redo.is_empty()
+    }
+    :undo => @undo + [@current] == was.undo and @redo == was.redo + [was.current]
+    :redo => @redo + [@current] == was.redo and @undo == was.undo + [was.current]
+    :forget => @current == was.current and @undo.is_empty() and @redo.is_empty()
+  }
+}
+
 pub spec fn versions_of(image: Image, saved: Header) -> Versions {
   Versions {
     undo: clips_after(image, steps_at(image, saved.history.undo)),

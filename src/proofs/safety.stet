@@ -119,6 +119,71 @@ proof fn same_entries(before: Image, after: Image, number: Int, depth: Int, entr
   }
 }
 
+proof fn same_clips(before: Image, after: Image, depth: Int, height: Int, link: Link) {
+  require height >= 0, keeps_pages(before, after, depth, entry_for(height, link))
+  decreases height
+  claim clips_at(after, height, link) == clips_at(before, height, link)
+
+  entry = entry_for(height, link)
+  prove tally(before, link.page, depth, :bundles, entry)
+      + tally(before, link.page, depth, :singles, entry)
+    > 0
+  prove page_at(after, link) == page_at(before, link)
+  if height > 0 and page_at(before, link) is some(:branch(level, children)) and level == height {
+    prove every i in 0..children.size {
+      clips_at(after, height - 1, children[i].link)
+        == clips_at(before, height - 1, children[i].link)
+    } by {
+      same_clips(before, after, depth - 1, height - 1, children[i].link)
+    }
+
+    flat_map_same(
+      children,
+      below => clips_at(after, height - 1, below.link),
+      children,
+      below => clips_at(before, height - 1, below.link),
+    )
+  }
+}
+
+// A file before and after some of its pages have changed.
+spec data Change { before: Image, after: Image, limit: Limit }
+
+spec fn Change.was(self, number: Int) -> Census {
+  Census { image: @before, number, depth: @limit.depth }
+}
+
+spec fn Change.now(self, number: Int) -> Census {
+  Census { image: @after, number, depth: @limit.depth }
+}
+
+spec fn Change.skips(self, number: Int) -> Bool { block(@after, number) == block(@before, number) }
+
+// Whether no page at or below these entries has changed.
+spec fn Change.spares(self, entries: [Free]) -> Bool {
+  every number: PageNumber { @skips(number) or @was(number).of_entries(entries) == 0 }
+}
+
+proof fn same_counts(change: Change, entries: [Free]) {
+  require change.spares(entries)
+  claim every number: PageNumber {
+    change.now(number).of_entries(entries) == change.was(number).of_entries(entries)
+  } by {
+    same_entries(change.before, change.after, number, change.limit.depth, entries)
+  }
+}
+
+proof fn same_root(change: Change, root: Root?) {
+  require change.spares(tree_entries(root))
+  claim sound.of_root(change.after, root) == sound.of_root(change.before, root)
+  claim clips_of(change.after, root) == clips_of(change.before, root)
+
+  if root is some(top) {
+    same_stored(change.before, change.after, change.limit.depth, top.height, top.child)
+    same_clips(change.before, change.after, change.limit.depth, top.height, top.child.link)
+  }
+}
+
 // Every new page was either offered by the saved free list or past the end.
 pub spec fn takes_free_pages(census: Census, saved: Header, pages: [NewPage]) -> Bool {
   census.of_new(pages)
@@ -126,38 +191,59 @@ pub spec fn takes_free_pages(census: Census, saved: Header, pages: [NewPage]) ->
       + once_if(census.number >= saved.page_count)
 }
 
-proof fn saved_survives(
-  before: Image,
-  after: Image,
-  limit: Limit,
-  saved: Header,
-  pages: [NewPage],
-) {
-  require uses_each_page_once(before, saved, limit), may_become(before, after, saved, pages)
-  require every number: PageNumber {
-    takes_free_pages(Census { image: before, number, depth: limit.depth }, saved, pages)
-  }
+proof fn versions_are_spared(change: Change, saved: Header, pages: [NewPage]) {
+  require uses_each_page_once(change.before, saved, change.limit)
+  require may_become(change.before, change.after, saved, pages)
+  require every number: PageNumber { takes_free_pages(change.was(number), saved, pages) }
+  claim change.spares(tree_entries(saved.root))
+  claim change.spares(history_entries(saved.history.undo))
+  claim change.spares(history_entries(saved.history.redo))
+  claim keeps_entries(
+    change.before,
+    change.after,
+    change.limit.depth,
+    free_entries(saved.free_list),
+  )
 
-  claim uses_each_page_once(after, saved, limit)
-  claim sound.of_root(after, saved.root) == sound.of_root(before, saved.root)
-
-  depth = limit.depth
   prove every number: PageNumber {
-    block(after, number) == block(before, number)
-      or (Census { image: before, number, depth }.of_entries(tree_entries(saved.root)) == 0
-        and Census { image: before, number, depth }.of_kind(:bundles, free_entries(saved.free_list))
-          == 0)
+    change.skips(number)
+      or change.was(number).of_versions(saved)
+          + change.was(number).of_kind(:bundles, free_entries(saved.free_list))
+        == 0
+  } by {
+    prove uses(change.was(number), saved) == 1
+    prove takes_free_pages(change.was(number), saved, pages)
   }
-
-  prove keeps_entries(before, after, depth, free_entries(saved.free_list))
-  prove every number: PageNumber { uses(Census { image: after, number, depth }, saved) == 1 } by {
-    same_entries(before, after, number, depth, tree_entries(saved.root))
-  }
-
-  if saved.root is some(top) { same_stored(before, after, depth, top.height, top.child) }
 }
 
-pub proof fn commit_spares_saved(before: Image, saved: Header, pages: [NewPage]) {
+proof fn saved_survives(change: Change, saved: Header, pages: [NewPage]) {
+  require is_whole(change.before, saved, change.limit)
+  require may_become(change.before, change.after, saved, pages)
+  require every number: PageNumber { takes_free_pages(change.was(number), saved, pages) }
+  claim is_whole(change.after, saved, change.limit)
+  claim sound.of_root(change.after, saved.root) == sound.of_root(change.before, saved.root)
+  claim versions_of(change.after, saved) == versions_of(change.before, saved)
+
+  versions_are_spared(change, saved, pages)
+  same_root(change, saved.root)
+  steps_survive(change, saved.root, saved.history.undo)
+  steps_survive(change, saved.root, saved.history.redo)
+  same_counts(change, tree_entries(saved.root))
+  same_counts(change, history_entries(saved.history.undo))
+  same_counts(change, history_entries(saved.history.redo))
+  prove every number: PageNumber { uses(change.now(number), saved) == 1 } by {
+    prove uses(change.was(number), saved) == 1
+    same_entries(
+      change.before,
+      change.after,
+      number,
+      change.limit.depth,
+      free_entries(saved.free_list),
+    )
+  }
+}
+
+proof fn commit_spares_saved(before: Image, saved: Header, pages: [NewPage]) {
   require is_intact(before, saved)
   require every census: Census {
     if census.image == before and uses(census, saved) == 1 {
@@ -169,191 +255,24 @@ pub proof fn commit_spares_saved(before: Image, saved: Header, pages: [NewPage])
   claim are_apart(pages) and spares_saved(before, saved, pages)
 
   prove every limit: Limit {
-    if uses_each_page_once(before, saved, limit) { spares_saved(before, saved, pages) }
+    if is_whole(before, saved, limit) { spares_saved(before, saved, pages) }
   } by {
     prove every after: Image {
       if may_become(before, after, saved, pages) {
         is_intact(after, saved)
           and sound.of_root(after, saved.root) == sound.of_root(before, saved.root)
+          and versions_of(after, saved) == versions_of(before, saved)
       }
     } by {
-      saved_survives(before, after, limit, saved, pages)
+      saved_survives(Change { before, after, limit }, saved, pages)
     }
   }
 }
 
 pub proof fn empty_is_intact(empty: Header) {
   require empty.root is none, empty.free_list is none, empty.page_count == header_pages
+  require empty.history.undo is none, empty.history.redo is none
   claim every image: Image { is_intact(image, empty) } by {
-    prove uses_each_page_once(image, empty, Limit { depth: 0 })
-  }
-}
-
-// The page has one use in a finished draft, whose tree and free entries are still in memory. If it
-// was past the saved header's last page, it's not needed to reach anything that's stored.
-pub spec fn is_accounted(
-  census: Census,
-  saved: Header,
-  tree: Subtree?,
-  entries: [Free],
-  pages: [NewPage],
-  next: Header,
-) -> Bool {
-  once_if(census.number < header_pages)
-        + census.of_tree(tree)
-        + census.of_entries(entries)
-        + census.of_new(pages)
-        + once_if(census.number >= next.page_count)
-      == 1
-    and (census.number < saved.page_count
-      or census.of_tree(tree) + census.of_kind(:bundles, entries) == 0)
-}
-
-// How much further down a commit can put a page: below the tallest tree, or all of its new pages.
-spec fn added_depth(pages: [NewPage]) -> Int { 62 + pages.size }
-
-// The next header leads to that tree, those entries and the new pages, and to nothing else.
-pub spec fn is_laid_out(
-  census: Census,
-  tree: Subtree?,
-  entries: [Free],
-  pages: [NewPage],
-  next: Header,
-) -> Bool {
-  usage.is_kept(
-    census.of_tree(tree) + census.of_entries(entries) + census.of_new(pages),
-    census.deeper(added_depth(pages)).of_entries(tree_entries(next.root))
-      + census.deeper(added_depth(pages)).of_entries(free_entries(next.free_list)),
-  )
-}
-
-proof fn next_is_intact(
-  before: Image,
-  after: Image,
-  limit: Limit,
-  saved: Header,
-  tree: Subtree?,
-  entries: [Free],
-  pages: [NewPage],
-  next: Header,
-) {
-  require may_become(before, after, saved, pages)
-  require every number: PageNumber {
-    is_accounted(
-      Census { image: before, number, depth: limit.depth },
-      saved,
-      tree,
-      entries,
-      pages,
-      next,
-    )
-  }
-
-  require every number: PageNumber {
-    is_laid_out(Census { image: after, number, depth: limit.depth }, tree, entries, pages, next)
-  }
-
-  claim uses_each_page_once(after, next, Limit { depth: limit.depth + added_depth(pages) })
-  claim sound.of_tree(after, tree) == sound.of_tree(before, tree)
-  claim header.is_proper(next)
-
-  depth = limit.depth
-  prove every number: PageNumber {
-    block(after, number) == block(before, number)
-      or Census { image: before, number, depth }.of_tree(tree)
-          + Census { image: before, number, depth }.of_kind(:bundles, entries)
-        == 0
-  } by {
-    prove is_accounted(Census { image: before, number, depth }, saved, tree, entries, pages, next)
-  }
-
-  prove keeps_entries(before, after, depth, entries)
-  if tree is some(root) { prove keeps_subtree(before, after, depth, root) }
-
-  prove every number: PageNumber {
-    uses(Census { image: after, number, depth: depth + added_depth(pages) }, next) == 1
-  } by {
-    same_entries(before, after, number, depth, entries)
-    if tree is some(root) { same_subtree(before, after, number, depth, root) }
-    prove is_laid_out(Census { image: after, number, depth }, tree, entries, pages, next)
-  }
-}
-
-pub proof fn commit_leads_to(
-  before: Image,
-  saved: Header,
-  tree: Subtree?,
-  entries: [Free],
-  pages: [NewPage],
-  next: Header,
-) {
-  require is_intact(before, saved), is_playable(sound.of_tree(before, tree))
-  require every census: Census {
-    if census.image == before and uses(census, saved) == 1 {
-      is_accounted(census, saved, tree, entries, pages, next)
-    }
-  }
-
-  require every census: Census {
-    if has_pages(census.image, pages) { is_laid_out(census, tree, entries, pages, next) }
-  }
-
-  require every after: Image {
-    if has_pages(after, pages) {
-      sound.of_root(after, next.root) == sound.of_tree(after, tree)
-    }
-  }
-
-  claim leads_to(before, saved, pages, next, sound.of_tree(before, tree))
-
-  prove every limit: Limit {
-    if uses_each_page_once(before, saved, limit) {
-      leads_to(before, saved, pages, next, sound.of_tree(before, tree))
-    }
-  } by {
-    prove every after: Image {
-      if may_become(before, after, saved, pages) and has_pages(after, pages) {
-        is_intact(after, next)
-          and sound.of_root(after, next.root) == sound.of_tree(before, tree)
-          and header.is_proper(next)
-      }
-    } by {
-      next_is_intact(before, after, limit, saved, tree, entries, pages, next)
-    }
-  }
-}
-
-// A finished draft is laid out as it should be if its tree and its free list each are.
-pub proof fn both_laid_out(
-  tree: Subtree?,
-  tree_pages: [NewPage],
-  entries: [Free],
-  pages: [NewPage],
-  next: Header,
-) {
-  require tree_pages.is_prefix_of(pages)
-  claim every image: Image {
-    if has_pages(image, pages) { has_pages(image, tree_pages) }
-  }
-
-  claim every census: Census {
-    if usage.is_kept(
-      census.of_tree(tree) + census.of_new(tree_pages),
-      census.deeper(tree?.height else 0).of_entries(tree_entries(next.root)),
-    )
-        and usage.is_kept(
-          census.of_entries(entries) + census.of_new(pages) - census.of_new(tree_pages),
-          census.deeper(pages.size - tree_pages.size).of_entries(free_entries(next.free_list)),
-        ) {
-      is_laid_out(census, tree, entries, pages, next)
-    }
-  } by {
-    depth = census.depth + added_depth(pages)
-    usage.deeper_is_same(census.deeper(tree?.height else 0), depth, tree_entries(next.root))
-    usage.deeper_is_same(
-      census.deeper(pages.size - tree_pages.size),
-      depth,
-      free_entries(next.free_list),
-    )
+    prove is_whole(image, empty, Limit { depth: 0 })
   }
 }
