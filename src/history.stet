@@ -194,9 +194,7 @@ fn save_tree(edit next: Draft, edited: Tree, replaced: [Free]) -> (Root?, Step) 
   }
 
   root = tree.save(edit next, edited)
-  spec tree_pages = next.pages
   (held, other) = next.add_list_pair(replaced, next.added())
-  proof safety.has_first_pages(tree_pages, next.pages)
   proof usage.further(tree_entries(root), edited?.height else 0, 62 + next.pages.size)
   proof usage.further([:bundle(held)], next.pages.size, 62 + next.pages.size)
   proof usage.further([:bundle(other)], next.pages.size, 62 + next.pages.size)
@@ -340,9 +338,7 @@ fn save_stacks(
   }
 
   undo = stacks.save(edit next, ahead)
-  spec first = next.pages
   redo = stacks.save_with(edit next, behind, way_back)
-  proof safety.has_first_pages(first, next.pages)
   (undo, redo)
 }
 

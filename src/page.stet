@@ -283,10 +283,6 @@ fn decode_stack(words: [Int]) -> Stack? {
   }
 
   for row in 0..run_count {
-    invariant every stack: Stack {
-      if has_stack(words, stack) { runs == stack.runs[..row] }
-    }
-
     runs.push(try Link.from_numbers(words[runs_at + 2 * row], words[runs_at + 2 * row + 1]))
   }
 

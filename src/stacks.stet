@@ -181,12 +181,9 @@ pub fn save(edit next: Draft, take stack: Stack) -> Steps? {
   count = stack.count()
   if count == 0 { return none }
   spill(edit next, edit stack)
-  spec (saved, spilled) = (stack, next.pages)
+  spec saved = stack
   link = next.add(:stack(stack))
   proof usage.stack_closed(link, saved, 1)
-  prove every image: Image {
-    if has_pages(image, next.pages) { has_pages(image, spilled) }
-  }
 
   Steps { link, count }
 }

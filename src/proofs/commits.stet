@@ -55,7 +55,7 @@ pub spec fn Commit.is_laid_out(self) -> Bool {
   }
 }
 
-pub proof fn has_first_pages(first: [NewPage], pages: [NewPage]) {
+proof fn has_first_pages(first: [NewPage], pages: [NewPage]) {
   require first.is_prefix_of(pages)
   claim every image: Image {
     if has_pages(image, pages) { has_pages(image, first) }
@@ -99,7 +99,6 @@ proof fn both_laid_out(commit: Commit, built: [NewPage]) {
   prove every census: Census {
     if has_pages(census.image, commit.pages) { commit.lays_out(census) }
   } by {
-    prove has_pages(census.image, built)
     lower = census.deeper(added_depth(built))
     usage.deeper_is_same(lower, census.depth + levels, tree_entries(next.root))
     usage.deeper_is_same(lower, census.depth + levels, history_entries(next.history.undo))
@@ -328,9 +327,6 @@ proof fn commit_is_right(before: Image, commit: Commit, samples: [Source?], acti
       if may_become(before, after, saved, pages) and has_pages(after, pages) {
         Change { before, after, limit }.achieves(commit, samples, action) and is_intact(after, next)
       }
-    } by {
-      prove Change { before, after, limit }.completes(commit)
-      prove Change { before, after, limit }.achieves(commit, samples, action)
     }
   }
 }
@@ -373,10 +369,7 @@ proof fn all_accounted(change: Change, commit: Commit) {
   claim every number: PageNumber { commit.accounts_for(change.was(number)) }
   claim change.spares(tree_entries(commit.saved.root))
 
-  prove every number: PageNumber { commit.accounts_for(change.was(number)) } by {
-    prove uses(change.was(number), commit.saved) == 1
-  }
-
+  // The commit takes only free pages, so it writes over none of the saved tree's.
   versions_are_spared(change, commit.saved, commit.pages)
 }
 
@@ -455,7 +448,6 @@ proof fn new_step_is_step(change: Change, commit: Commit, new: NewStep) {
 
   all_accounted(change, commit)
   next_uses_each_page_once(change, commit)
-  spares_both(change, new.replaced, stack_entries(new.older))
   same_root(change, commit.saved.root)
   same_counts(change, tree_entries(commit.saved.root))
   same_counts(change, new.replaced)
@@ -470,12 +462,7 @@ proof fn new_step_is_step(change: Change, commit: Commit, new: NewStep) {
   } by {
     (was, now) = (change.was(number), change.now(number))
     prove uses(was, commit.saved) == 1
-    prove was.of_entries(tree_entries(commit.saved.root))
-      == was.of_tree(commit.tree) + was.of_entries(new.replaced)
     prove now.of_new(new.built) <= now.of_new(commit.pages)
-    prove commit.has(now) <= 1
-    prove now.of_tree(commit.tree) + now.of_entries(new.replaced) + now.of_new(new.built) <= 1
-    prove is_way_back(now, new.built, commit.tree, commit.next.root, new.replaced, new.step)
     usage.deeper_is_same(now, limit.depth, tree_entries(commit.saved.root))
   }
 
@@ -576,15 +563,8 @@ proof fn move_uses_each_page_once(change: Change, commit: Commit, move: Move) {
   claim change.spares(tree_entries(commit.saved.root)) and change.spares([:bundle(move.step.held)])
 
   exchanged = commit.exchanged(move)
-  all_accounted(change, commit)
   prove every number: PageNumber {
     change.was(number).of_entries(exchanged.kept) == change.was(number).of_entries(commit.kept)
-  } by {
-    prove is_exchange(change.was(number), commit.saved.root, move.step)
-  }
-
-  prove every number: PageNumber { exchanged.accounts_for(change.was(number)) } by {
-    prove commit.accounts_for(change.was(number))
   }
 
   next_uses_each_page_once(change, exchanged)
@@ -593,8 +573,6 @@ proof fn move_uses_each_page_once(change: Change, commit: Commit, move: Move) {
     stack_entries(move.ahead) + stack_entries(move.behind),
     tree_entries(commit.saved.root) + [:bundle(move.step.held)],
   )
-  spares_both(change, stack_entries(move.ahead), stack_entries(move.behind))
-  spares_both(change, tree_entries(commit.saved.root), [:bundle(move.step.held)])
 }
 
 proof fn move_achieves(change: Change, commit: Commit, move: Move) {
@@ -609,9 +587,6 @@ proof fn move_achieves(change: Change, commit: Commit, move: Move) {
   beyond = steps_in(change.before, move.ahead)
   prove has_steps(change.before, limit, from, move.from(commit.saved))
   prove has_steps(change.before, limit, from, move.onto(commit.saved))
-  prove (beyond + [step])[..beyond.size] == beyond
-  prove is_step(change.before, limit, from, step)
-    and is_chain(change.before, limit, step.root, beyond)
   move_uses_each_page_once(change, commit, move)
   step_survives(change, from, step)
   same_root(change, from)
@@ -621,9 +596,6 @@ proof fn move_achieves(change: Change, commit: Commit, move: Move) {
   stack_survives(change, step.root, move.ahead)
   chain_deeper(after, limit, deeper, step.root, beyond)
   stack_pushed(change, deeper, step.root, move.behind, reversed(step, from), move.onto(commit.next))
-  prove has_steps(after, deeper, step.root, move.from(commit.next))
-  prove clips_after(after, steps_at(after, move.from(commit.next))) + [clips_of(after, step.root)]
-    == clips_after(change.before, steps_at(change.before, move.from(commit.saved)))
 }
 
 pub proof fn move_is_right(before: Image, commit: Commit, move: Move) {

@@ -128,7 +128,6 @@ proof fn same_clips(before: Image, after: Image, depth: Int, height: Int, link: 
   prove tally(before, link.page, depth, :bundles, entry)
       + tally(before, link.page, depth, :singles, entry)
     > 0
-  prove page_at(after, link) == page_at(before, link)
   if height > 0 and page_at(before, link) is some(:branch(level, children)) and level == height {
     prove every i in 0..children.size {
       clips_at(after, height - 1, children[i].link)
@@ -136,13 +135,6 @@ proof fn same_clips(before: Image, after: Image, depth: Int, height: Int, link: 
     } by {
       same_clips(before, after, depth - 1, height - 1, children[i].link)
     }
-
-    flat_map_same(
-      children,
-      below => clips_at(after, height - 1, below.link),
-      children,
-      below => clips_at(before, height - 1, below.link),
-    )
   }
 }
 
@@ -210,9 +202,6 @@ proof fn versions_are_spared(change: Change, saved: Header, pages: [NewPage]) {
       or change.was(number).of_versions(saved)
           + change.was(number).of_kind(:bundles, free_entries(saved.free_list))
         == 0
-  } by {
-    prove uses(change.was(number), saved) == 1
-    prove takes_free_pages(change.was(number), saved, pages)
   }
 }
 
@@ -232,7 +221,6 @@ proof fn saved_survives(change: Change, saved: Header, pages: [NewPage]) {
   same_counts(change, history_entries(saved.history.undo))
   same_counts(change, history_entries(saved.history.redo))
   prove every number: PageNumber { uses(change.now(number), saved) == 1 } by {
-    prove uses(change.was(number), saved) == 1
     same_entries(
       change.before,
       change.after,

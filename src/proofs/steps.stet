@@ -7,16 +7,11 @@ proof fn step_survives(change: Change, from: Root?, step: Step) {
   require change.spares(tree_entries(from)), change.spares([:bundle(step.held)])
   claim is_step(change.after, change.limit, from, step) and change.spares(tree_entries(step.root))
 
-  prove every number: PageNumber { is_exchange(change.was(number), from, step) }
-
   same_root(change, step.root)
   same_counts(change, tree_entries(from))
   same_counts(change, tree_entries(step.root))
   same_counts(change, [:bundle(step.held)])
   same_counts(change, [:bundle(step.other)])
-  prove every number: PageNumber { is_exchange(change.now(number), from, step) } by {
-    prove is_exchange(change.was(number), from, step)
-  }
 }
 
 spec fn Change.spares_steps(self, steps: [Step]) -> Bool {
@@ -30,7 +25,6 @@ proof fn chain_survives(change: Change, from: Root?, steps: [Step]) {
   claim clips_after(change.after, steps) == clips_after(change.before, steps)
 
   if steps.last() is some(step) {
-    prove steps == steps[..steps.size - 1] + [step]
     step_survives(change, from, step)
     same_root(change, step.root)
     chain_survives(change, step.root, steps[..steps.size - 1])
@@ -43,7 +37,6 @@ proof fn stack_page_survives(change: Change, link: Link) {
   claim change.spares(stack_entries(stack_at(change.before, link)))
 
   prove change.was(link.page).of_entries([:bundle(link)]) > 0
-  prove page_at(change.after, link) == page_at(change.before, link)
 
   if page_at(change.before, link) is some(:stack(stack)) {
     prove every number: PageNumber {
@@ -84,10 +77,6 @@ proof fn stack_survives(change: Change, from: Root?, stack: Stack) {
   claim steps_in(change.after, stack) == steps and is_chain(change.after, change.limit, from, steps)
   claim clips_after(change.after, steps) == clips_after(change.before, steps)
 
-  prove every number: PageNumber {
-    change.skips(number) or change.was(number).of_stack(stack) == 0
-  }
-
   runs_survive(change, stack.runs)
   chain_survives(change, from, steps)
 }
@@ -113,7 +102,6 @@ proof fn step_deeper(image: Image, limit: Limit, deeper: Limit, from: Root?, ste
     is_exchange(Census { image, number, depth: deeper.depth }, from, step)
   } by {
     census = Census { image, number, depth: limit.depth }
-    prove is_exchange(census, from, step)
     usage.deeper_is_same(census, deeper.depth, tree_entries(from))
     usage.deeper_is_same(census, deeper.depth, tree_entries(step.root))
     usage.deeper_is_same(census, deeper.depth, [:bundle(step.held)])
@@ -138,7 +126,6 @@ proof fn chain_shortened(image: Image, limit: Limit, from: Root?, steps: [Step],
 
   if dropped < steps.size {
     chain_shortened(image, limit, steps[steps.size - 1].root, steps[..steps.size - 1], dropped)
-    prove steps[dropped..][..steps.size - dropped - 1] == steps[..steps.size - 1][dropped..]
   }
 }
 
@@ -167,7 +154,6 @@ proof fn stack_pushed(
   stack_survives(change, step.root, stack)
   same_root(change, step.root)
   chain_deeper(change.after, change.limit, deeper, step.root, steps)
-  prove (steps + [step])[..steps.size] == steps
 }
 
 // The way back from a step's version, which is a step too.

@@ -151,6 +151,4 @@ pub proof fn stack_closed(link: Link, stack: Stack, levels: Int) {
         == census.of_page_number(link.page) + census.deeper(levels).of_stack(stack)
     }
   }
-
-  bundle_closed(link, :stack(stack), levels + 1)
 }

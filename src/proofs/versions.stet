@@ -6,12 +6,5 @@ pub proof fn stored_children(height: Height, children: [Child], subtrees: [Subtr
   claim every image: Image {
     subtrees.flat_map(tree => clips_below(image, tree))
       == children.flat_map(child => clips_at(image, height, child.link))
-  } by {
-    flat_map_same(
-      subtrees,
-      tree => clips_below(image, tree),
-      children,
-      child => clips_at(image, height, child.link),
-    )
   }
 }
