@@ -1,7 +1,12 @@
 # Notes
 
 ## Open questions about the spec
-None.
+- **May an edit that mends the spare header take a sixth sync too?** It takes five, and trusts the
+  main copy that it read. Say that the main copy's last sync had failed, and the spare was then
+  damaged. If the mending edit fails after it has reused a page, and the power is then cut, the
+  older main copy comes back, and the file is reported as damaged. That breaks rules 9 and 11. The
+  version with no history has the same gap. Ruling it out means rewriting both copies, and you
+  allowed that only for mending the main one.
 
 ## Rules that must always hold
 1. Any position plays exactly the recording and sample that my edits put there, even on the first
@@ -45,7 +50,8 @@ None.
   one that isn't a whole edit too, such as `cut 0`. No edit is refused as past the end or too long
   until the input is known to be complete.
 - The file never shrinks, except to drop what an unfinished edit added. Freed pages are reused
-  before it grows, from the next command on, though a branch that was cut takes one command more.
+  before it grows, from the next command on, though a branch that was cut, or a list or stack of
+  dropped steps, takes one command more.
 - Each edit syncs the folder that holds the file, following any link. It can't if the user may not
   read that folder, or names the file as /dev/fd/N. An edit through /proc/self/fd/N is refused.
 - One unreadable copy of the header isn't damage, since a power cut can leave that. The other copy
@@ -56,6 +62,7 @@ None.
 - An `apply` whose edits cancel out is still a step.
 - `undo` and `redo` read only the top page of the tree that they bring back, so damage further down
   is found later. `history` reads only the header, and `forget` reads no step.
+- `forget` doesn't cure a damaged list or stack of steps. That becomes damage in free space.
 - The version that had no history refuses any file that this one has created or edited, with exit
   code 3, even if it has no steps.
 - An earlier version could leave an edit that gave exit code 2 in the spare header. The next edit

@@ -2,7 +2,8 @@
 
 A crash-safe storage engine for an audio episode's timeline. It keeps the clips, which are
 references to stretches of recordings, in one file, as a balanced tree of 4 KiB pages whose branches
-count the samples beneath them. Cutting five million clips out of eight million touches 21 pages.
+count the samples beneath them. Cutting five million clips out of eight million touches 29 pages,
+and can be undone.
 
 ## Running it
 `stet release -o out/timeline` builds it. With that on your PATH:
@@ -25,7 +26,7 @@ count the samples beneath them. Cutting five million clips out of eight million 
     $ timeline info ep
     samples 48150 edits 5
     $ timeline check ep
-    ok samples 48150 clips 4 levels 1 pages 1 free 3
+    ok samples 48150 clips 4 levels 1 pages 1 free 3 history 12
 
 Positions count samples from 0, and a recording is a number that you choose. `--stats` says how many
 pages an edit or a lookup touched. An edit is acknowledged by its line of output, and is durable by
@@ -41,10 +42,31 @@ If it dies before its `end`, the input is incomplete, and nothing changes. Witho
 edit that lacks its newline is incomplete too, but **a batch that stops early at a line's end can't
 be noticed**, and the lines that arrived are saved.
 
+Each saved `insert`, `cut` or `apply` is one *step*, which you can take back, even after a restart:
+
+    $ timeline cut ep 150 40000
+    samples 8150 edits 8
+    $ timeline undo ep                     # the same clips as before the cut
+    samples 48150 edits 9
+    $ timeline history ep                  # the steps each way, and the limit
+    undo 5 redo 1 keep 100
+    $ timeline redo ep
+    samples 8150 edits 10
+    $ timeline undo ep
+    samples 48150 edits 11
+    $ timeline forget ep                   # drops every step, and frees its space
+    samples 48150 edits 12
+
+A new step drops all that could be redone, and the oldest step if the file is at its limit. That's
+100 unless you give `create` a `--keep N`, from 0 to 1000. `undo`, `redo` and `forget` each count as
+an edit. In `check`'s line, `history` is the number of pages that are held only for steps. A file
+from the version that had no history opens with no steps and a limit of 100. After its next edit,
+that version refuses it.
+
 | Exit code | Meaning |
 |-|-|
 | 0 | Done |
-| 1 | Refused: it's past the end, or the timeline would be too long. Nothing changed |
+| 1 | Refused: it's past the end, the timeline would be too long, or there's nothing to undo or redo. Nothing changed |
 | 2 | A bad argument or line, incomplete input, or the file can't be read or written. No edit was made |
 | 3 | The file is damaged, or isn't a timeline. Nothing changed |
 | 4 | The disk failed after an edit's pages were synced. As after a kill, it may have been made |
@@ -55,8 +77,8 @@ the next acknowledged edit, so check the count of edits on that one's line too.
 The file has two copies of its header, and either is enough. If one can't be read, `check` says so
 on standard error, with its usual output and exit code, and the next edit rewrites it.
 
-Damage in free space stops the edits that reach it, with exit code 3, though the timeline is whole.
-To go on, copy its clips into a new file:
+Damage in free space or in the history stops the edits that reach it, with exit code 3, though the
+timeline is whole. To go on, copy its clips into a new file:
 
     $ timeline create new
     $ { echo begin; timeline list ep && echo end; } | sed '/^[0-9]/s/^/insert /' | timeline apply new
@@ -70,14 +92,21 @@ If `list` fails, there's no `end`, and nothing is saved. The new file counts one
 - **A commit** (src/store.stet) first makes sure that the file's name is durable, and that both
   copies of the header have the last commit. It then writes those pages, the spare copy and the main
   copy, and syncs after each of the three. There's no log to replay.
-- **Free space** (src/free_space.stet) has one entry for a dropped subtree, which is opened a page
-  at a time as later edits need room.
+- **A step** (src/history.stet) has the root of a neighboring version, and two lists: the pages that
+  only that version uses, and those that only this one does. Taking the step swaps them, and
+  dropping it frees the first. Neither reads a list.
+- **The history** (src/stacks.stet) is a stack of steps each way. A stack has its two ends on one
+  page, with links to the steps between them.
+- **Free space** (src/free_space.stet) has one entry for a dropped subtree, step or stack, which is
+  opened a page at a time as later edits need room.
 - **Each link** (src/page.stet) has the checksum of the page that it leads to.
 
 ## What's proved, and what's only tested
 The proofs are about the bytes of the file, for a tree of any height. They read it as a plain list
-with one item for each sample (src/sound.stet). A file is *intact* if every sample can be reached,
-every total is right, and every page is either in use or free, exactly once (src/safety.stet).
+with one item for each sample (src/sound.stet). The history is read as a list of clips for each
+version (src/versions.stet). A file is *intact* if every sample of every version can be reached,
+every total is right, each step's lists match its trees, and every page is in the tree, in the
+history or free, exactly once (src/safety.stet).
 
 Proved:
 - **Lookups.** If a lookup or a listing gives an answer, it's what the file has at those positions.
@@ -86,9 +115,16 @@ Proved:
 - **Edits.** On an intact file, the pages and header that an edit commits hold just what a plain
   list of samples would after the same inserts and cuts. With them the file is intact again, and a
   new file is intact too. So totals stay right, and no page is used twice or lost.
-- **The saved timeline is left alone.** On an intact file, each new page has a place of its own.
-  Whatever bytes end up in those places, the saved header still leads to the same samples, and the
-  file is still intact under it.
+- **Undo and redo are exact.** On an intact file, a new step keeps the clips from before it, with
+  their boundaries, as the nearest version to undo. It drops only what could be redone and what's
+  past the limit. `undo` and `redo` commit just the clips of the nearest version, and keep the
+  current ones as the nearest the other way. `forget` keeps only the current ones. Each of the three
+  leaves the file intact and the limit alone, and adds one to the count of edits. A listing has just
+  the current version's clips.
+- **The saved timeline and its steps are left alone.** On an intact file, each new page of any
+  commit has a place of its own. Whatever bytes end up in those places, the saved header still leads
+  to the same clips in every version, even one that the commit drops, and the file is still intact
+  under it.
 - **What a commit writes.** It writes each new page in its place and the two headers in theirs, and
   nothing else. It only trims what's past the saved header's last page. Pages and headers read back
   as they were written. Nothing but a commit changes a file that exists.
@@ -98,7 +134,8 @@ Proved:
 - **A failed commit.** If it says that no edit was made, it has written only its pages and the saved
   header. It only says that the edit may have been made once its pages have been synced.
 - **Refusals.** An edit is only refused if it reaches past the end of the file's timeline, as the
-  edits before it in a batch leave that, or makes it too long.
+  edits before it in a batch leave that, or makes it too long. `undo` and `redo` are only refused
+  if the header has no such step.
 - **Locks.** A file is locked before it's read, locked exclusively before a commit writes to it, and
   never unlocked before it's closed.
 
@@ -109,30 +146,38 @@ Where the proofs stop:
   refuse as damaged.
 - They don't model a crash. They show that the saved header and the new one each lead to the right
   timeline, and the order of the writes. That a restart then finds one of those two is only tested,
-  and so is an edit's choice of which copy to rewrite first, to settle an interrupted commit.
+  and so is an edit's choice of which copies to rewrite first, to settle an interrupted commit.
 - They use the program's own checksum and decoders to say what a page or a header holds. Tests pin
   those to the file format. Damage that leaves a page's 32-bit checksum the same may not be noticed.
 - They begin after the command line and the input are parsed, and end before the output is worded.
 
 Checked at run time, on every read of a tree's page: its checksum, its height, its number of
 entries, and that they add up to the total that its parent has for it. `check` does that for the
-whole tree, and also checks that nodes are at least half full and that every page is either in use
-or free, exactly once.
+tree of every version. It also checks that nodes are at least half full, that each step's lists
+match its trees, and that every page is in the tree, in the history or free, exactly once.
 
 Only tested:
-- That an edit is wholly present or absent after a crash, kept once acknowledged, and absent if its
-  exit code says that no edit was made. Tests simulate kills, power cuts, torn writes and failing
-  disks at each file operation, and kill the built program at random moments. They also cut the
-  power after an edit of a file that was just copied or moved, or is reached through a link.
+- That an edit is wholly present or absent after a crash, along with its change to the history, kept
+  once acknowledged, and absent if its exit code says that no edit was made. Tests simulate kills,
+  power cuts, torn writes and failing disks at each file operation, and kill the built program at
+  random moments. They also cut the power after an edit of a file that was just copied or moved, or
+  is reached through a link.
 - That this still holds with either copy of the header damaged. Tests fail three edits in a row at
-  each write and sync, and mix failures, power cuts and damage at random. NOTES.md has one case that
-  isn't survived, in which the main copy is damaged twice.
+  each write and sync, and mix failures, power cuts and damage at random. They also damage the main copy
+  twice, among failing edits. NOTES.md has one case that isn't survived, in which the spare is
+  damaged after the main copy's sync has failed.
 - That a batch which is cut short changes nothing. Random batches are cut at every byte.
 - That valid edits and lookups succeed. They're compared with a plain list of samples, on random
-  edits and on every possible cut of a small tree.
+  edits and on every possible cut of a small tree. Random mixes with `undo`, `redo` and `forget` are
+  compared with a list of every version's clips.
 - That the tree stays balanced, that the pages an edit touches grow only with the greatest height
   that the tree has had, and that freed space is reused. The counts that `--stats` gives are
   compared with what a simulated disk sees, and the built program is run on a million clips.
+- That this holds however large or many the steps are, up to a batch of a million inserts and 1000
+  steps dropped at once. And that a step takes space, and reads in `check`, only for what it changed.
+- That damage in the history doesn't stop `at`, `list` or `info`.
+- That a file from the version with no history opens, and that its first step leaves it no header of
+  that version.
 - That each edit in a batch takes memory for each level, and not for each clip.
 - That `check` finds each kind of damage.
 - That commands which run at once act as if one ran after the other, including a slow reader that
