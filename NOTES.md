@@ -1,12 +1,7 @@
 # Notes
 
 ## Open questions about the spec
-- **May an edit that mends the spare header take a sixth sync too?** It takes five, and trusts the
-  main copy that it read. Say that the main copy's last sync had failed, and the spare was then
-  damaged. If the mending edit fails after it has reused a page, and the power is then cut, the
-  older main copy comes back, and the file is reported as damaged. That breaks rules 9 and 11. The
-  version with no history has the same gap. Ruling it out means rewriting both copies, and you
-  allowed that only for mending the main one.
+None.
 
 ## Rules that must always hold
 1. Any position plays exactly the recording and sample that my edits put there, even on the first
@@ -15,8 +10,8 @@
 3. An edit that was acknowledged is never lost, and one that was interrupted is wholly there or
    wholly absent. That covers `undo`, `redo` and `forget`, and the history along with the timeline.
 4. Every total in the tree is the number of samples beneath it.
-5. An edit touches only a few pages for each level of the tree at its tallest, however much it cuts,
-   and however large or many the steps that it keeps, restores or drops.
+5. An edit touches only a few pages for each level of the tree at its tallest, however much it cuts
+   or moves, and however large or many the steps that it keeps, restores or drops.
 6. No page is used twice or lost, so the space that only dropped steps needed is used again.
 7. A damaged file is reported, and is never played as if it were sound.
 8. Wherever a batch that opens with `begin` is cut short, it changes nothing unless its `end`
@@ -26,6 +21,8 @@
 10. Undo gives back exactly the clips that I had before that step, with the same boundaries, and
     redo exactly those that I had after it.
 11. Nothing that a kept step needs is ever written over, even by an edit that fails or is killed.
+12. A move loses no sample and repeats none. The stretch keeps its own order, and so does everything
+    else.
 
 ## Other rules
 - A recording is a whole number.
@@ -36,8 +33,13 @@
 - Damage in free space stops the edits that reach it, with exit code 3.
 - A position on a boundary belongs to the clip that begins there. Nothing plays at the timeline's
   length, but a clip can be inserted there.
-- An insert or a cut has at least one sample. A cut past the end is refused, and not shortened.
-- Clips are never joined, even if a cut brings two halves of one back together.
+- An insert, a cut or a move has at least one sample. A cut or a move past the end is refused, and
+  not shortened.
+- A move's TO is a position from before the move, and may be the timeline's length. One inside the
+  stretch, or at either of its ends, is refused as "onto itself", unless the move is also past the
+  end. In `apply`, that's found along with the other refusals, once the input is complete.
+- A move splits a clip only where either end of the stretch, or TO, falls inside it.
+- Clips are never joined, even if a cut or a move brings two halves of one back together.
 - A timeline's length, and a clip's start plus its length, are at most 2^63 - 1.
 - Only `create` makes a file, and it never replaces one. Its `--fanout` sets the most entries in a
   node. The default of 170 fills a page, and a smaller one makes a tall tree from few clips.
@@ -57,7 +59,8 @@
 - One unreadable copy of the header isn't damage, since a power cut can leave that. The other copy
   is used, and the next edit rewrites both. Until then `check` says so on standard error, even if it
   goes on to find a damaged page. It doesn't if the file is too short for an edit to open.
-- An edit syncs five times. One that mends the main header, or finishes mending it, syncs six times.
+- An edit syncs five times. One that mends either copy of the header, or finishes mending it, may
+  sync six times.
 - With `--keep 0`, no step is kept. The limit counts the steps both ways, and can't be changed later.
 - An `apply` whose edits cancel out is still a step.
 - `undo` and `redo` read only the top page of the tree that they bring back, so damage further down
