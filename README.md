@@ -163,9 +163,8 @@ Only tested:
   random moments. They also cut the power after an edit of a file that was just copied or moved, or
   is reached through a link.
 - That this still holds with either copy of the header damaged. Tests fail three edits in a row at
-  each write and sync, and mix failures, power cuts and damage at random. They also damage the main copy
-  twice, among failing edits. NOTES.md has one case that isn't survived, in which the spare is
-  damaged after the main copy's sync has failed.
+  each write and sync, and mix failures, power cuts and damage at random. They also damage each copy
+  after the other's sync has failed, and then fail the edits that mend it, and cut the power.
 - That a batch which is cut short changes nothing. Random batches are cut at every byte.
 - That valid edits and lookups succeed. They're compared with a plain list of samples, on random
   edits and on every possible cut of a small tree. Random mixes with `undo`, `redo` and `forget` are

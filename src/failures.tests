@@ -125,10 +125,41 @@ test "an edit that fails to mend the main copy, and then a power cut, lose nothi
   history.expect_kept()
 }
 
+// The main copy's sync fails, so the disk has an older header there than the one that's read. Then
+// the spare is damaged.
+fn History.with_stale_main_and_no_spare() -> History {
+  var history = History(2)
+  Fs.syncs_before_failure = 4
+  history.answers.push(history.try_edit())
+  Fs.syncs_before_failure = none
+  expect history.answers[2] is :in_doubt
+  damage_if_other_is_readable("t", 1)
+  history
+}
+
+test "answers stay true if the spare is damaged after the main copy's sync has failed" {
+  set_time_limit(120s)
+  var history = History.with_stale_main_and_no_spare()
+
+  // Any of these may stop with only one copy mended.
+  for _ in 0..each(1..=3) { history.add(:failing_edit(each(0..=most_changes))) }
+  history.expect_kept()
+  if each(false, true) { Disk.drop_cache() } else { Disk.restart(0) }
+  history.expect_kept()
+}
+
+test "an edit that fails to mend the spare, and then a power cut, lose nothing" {
+  set_time_limit(120s)
+  var history = History.with_stale_main_and_no_spare()
+  if each(false, true) { history.add(:failing_edit(each(0..=most_changes))) }
+  history.add(:edit_with_power_cut(each(0..=most_changes), u8(each(0..4))))
+  history.expect_kept()
+}
+
 test "`most_changes` is enough for an edit that has to mend the header and trim the file" {
   var history = History(2)
   history.add(:failing_edit(5))
-  damage_if_other_is_readable("t", 0)
+  damage_if_other_is_readable("t", each(0, 1))
   history.add(:failing_edit(most_changes))
   expect history.answers[2..] == [:not_made, :acknowledged]
 }

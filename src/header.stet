@@ -32,7 +32,7 @@ pub data Header {
   free_list: Link? = none,
   history: History = History {},
   mark: Bool = false,       // This only tells a header from its twin.
-  mend_mark: Bool = false,  // This only tells it from the main copy that was mended from it.
+  mend_mark: Bool = false,  // This only tells it from a copy that was mended from it.
 } where page_count >= header_pages
 
 const magic = 0x656e_696c_656d_6974  // "timeline"
@@ -58,7 +58,7 @@ pub fn Header.twin(self) -> Header {
   Header { ..self, mark: not @mark }
 }
 
-// Another such header, for a main copy that's mended from this one.
+// Another such header, for a copy that's mended from this one.
 pub fn Header.mended(self) -> Header {
   claim result != self and result != @twin() and result.is_like(self)
 

@@ -53,12 +53,19 @@ type Suspect =
   | spare  // They differ, and the spare is only written once the main copy is durable.
   // The main copy is unreadable, so nothing vouches for the spare. It's given a header that keeps
   // both suspect until the spare has been rewritten too.
-  | both(mended: Header)
+  | main_then_spare(mended: Header)
+  // The same, the other way round. The unreadable copy goes first, as a write could tear the other.
+  | spare_then_main(mended: Header)
 
-fn find_suspect(main: Header?, spare: Header?) -> Suspect {
-  readable = spare else return :spare
-  if main is none or main == readable.mended() { return :both(readable.mended()) }
-  if main == readable { :main } else { :spare }
+// `current` is the main copy, or the spare if that's unreadable.
+fn find_suspect(current: Header, main: Header?, spare: Header?) -> Suspect {
+  if main is none { return :main_then_spare(current.mended()) }
+  if spare == current.mended() { return :main_then_spare(current) }
+
+  // Both marks differ, which tells a spare that's being mended from a main copy that is.
+  mended_spare = current.mended().twin()
+  if spare is none or spare == mended_spare { return :spare_then_main(mended_spare) }
+  if spare == current { :main } else { :spare }
 }
 
 // An open file, which is locked until this is dropped.
@@ -70,7 +77,9 @@ pub type Store {
   pub readonly has_unreadable_copy: Bool,
   pub readonly pages_read: Int = header_pages,
 }
-  claim if @suspect is :both(mended) { mended.is_like(@header) }
+  claim if @suspect is :main_then_spare(mended) | :spare_then_main(mended) {
+    mended.is_like(@header)
+  }
 
 // Makes a file with an empty timeline. It appears whole, and never replaces another.
 pub fn create(path: Path, fanout: Fanout, keep: Keep = header.default_keep) {
@@ -115,7 +124,8 @@ fn read_header(path: Path, take file: io.File) -> Store {
 
   if file.size() < current.page_count * page_size { fail Damage.cut_short }
   has_unreadable_copy = main is none or spare is none
-  Store { path, file, header: current, suspect: find_suspect(main, spare), has_unreadable_copy }
+  suspect = find_suspect(current, main, spare)
+  Store { path, file, header: current, suspect, has_unreadable_copy }
 }
 
 // Fails unless the number is of one of the pages after the headers.
@@ -146,15 +156,15 @@ pub fn Store.commit(take self, pages: [NewPage], next: Header) -> Int {
   // headers.
   require next.edits > @header.edits
 
-  spec settled = (old self).settled_header()
+  spec settled = (old self).settled_copies()
 
   // It writes nothing but the new pages, each in its own place, and the two copies of the header.
   // Until the pages have been synced, those only get the saved header. The main copy only gets the
   // new one once the spare has it.
   claim before io.File.write_at(_, at, bytes) {
     (any new in pages { at == new.number * page_size and bytes == new.bytes })
-      or (at == main_copy * page_size and bytes == header.encode(settled))
-      or (at == spare_copy * page_size and bytes == header.encode(settled.twin()))
+      or (at == main_copy * page_size and bytes == header.encode(settled.main))
+      or (at == spare_copy * page_size and bytes == header.encode(settled.spare))
       or (bytes == header.encode(next)
         and Store.write_pages(pages: pages) returned _
         and (at == spare_copy * page_size
@@ -200,16 +210,23 @@ pub fn Store.commit(take self, pages: [NewPage], next: Header) -> Int {
   recovered + pages.size + header_pages
 }
 
-spec fn is_settled(saved: Header, suspect: Suspect) -> Bool {
-  (suspect is :spare or write_header(place: main_copy, contents: saved) returned _)
-    and (suspect is :main or write_header(place: spare_copy, contents: saved.twin()) returned _)
+data Copies { main: Header, spare: Header }
+
+spec fn is_settled(saved: Copies, suspect: Suspect) -> Bool {
+  (suspect is :spare or write_header(place: main_copy, contents: saved.main) returned _)
+    and (suspect is :main or write_header(place: spare_copy, contents: saved.spare) returned _)
 }
 
-// What the main copy has, once the file has been recovered.
-fn Store.settled_header(self) -> Header {
-  claim result.is_like(@header)
+// What recovery writes to each copy, if it's suspect. The one that's written last has to look
+// suspect until it's durable, so the two are only equal if that's the main copy.
+fn Store.settled_copies(self) -> Copies {
+  claim result.main.is_like(@header) and result.spare.is_like(@header)
 
-  if @suspect is :both(mended) { mended } else { @header }
+  match @suspect {
+    :main | :spare => Copies { main: @header, spare: @header.twin() }
+    :main_then_spare(mended) => Copies { main: mended, spare: mended.twin() }
+    :spare_then_main(mended) => Copies { main: mended, spare: mended }
+  }
 }
 
 // Settles what an earlier run may have left undone, and returns the number of pages written.
@@ -222,16 +239,16 @@ fn Store.recover(self) -> Int {
 
   // Free pages are about to be reused, so neither copy may be left with a header that needs them:
   // the one before the last commit, or that of an unfinished one. A sync alone wouldn't do, after
-  // one that failed. The spare gets a twin, since it mustn't equal the main copy until it's
-  // durable.
-  settled = @settled_header()
-  if @suspect is not :spare { write_header(@file, main_copy, settled) }
-  if @suspect is not :main { write_header(@file, spare_copy, settled.twin()) }
+  // one that failed.
+  settled = @settled_copies()
+  if @suspect is :spare_then_main(_) { write_header(@file, spare_copy, settled.spare) }
+  if @suspect is not :spare { write_header(@file, main_copy, settled.main) }
+  if @suspect is :spare | :main_then_spare(_) { write_header(@file, spare_copy, settled.spare) }
 
   // A block that was added by a commit whose sync failed can't be trusted, even if it's rewritten.
   size = @header.page_count * page_size
   if @file.size() > size { @file.resize(size) }
-  if @suspect is :both(_) { 2 } else { 1 }
+  if @suspect is :main | :spare { 1 } else { 2 }
 }
 
 fn Store.write_pages(self, pages: [NewPage]) {

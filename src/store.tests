@@ -99,15 +99,28 @@ test "either copy of the header is enough, and the next commit mends the other" 
   expect saved_edits() fails Damage.no_header
 }
 
-test "a commit takes a sixth sync only to mend the main copy" {
+fn expect_syncs_in_commit(count: Int) {
+  Fs.syncs_before_failure = count
+  commit_next()
+  expect Fs.syncs_before_failure == 0
+}
+
+test "a commit takes a sixth sync only to mend a copy of the header" {
   create_with_edits(2)
-  (damaged, syncs) = each((main_copy, 6), (spare_copy, 5))
+  damaged = each(main_copy, spare_copy)
   Fs.files["t"][damaged * page_size + 30] ^= 1
-  for allowed in [syncs, 5] {
-    Fs.syncs_before_failure = allowed
-    commit_next()
-    expect Fs.syncs_before_failure == 0
-  }
+  expect_syncs_in_commit(6)
+  expect_syncs_in_commit(5)
+}
+
+test "a mend takes six syncs again if its first header's sync failed, and five if its second's did" {
+  create_with_edits(2)
+  damaged = each(main_copy, spare_copy)
+  Fs.files["t"][damaged * page_size + 30] ^= 1
+  (working, needed) = each((1, 6), (2, 5))
+  Fs.syncs_before_failure = working
+  expect commit_next() fails io.Error { .. }
+  expect_syncs_in_commit(needed)
 }
 
 test "a spare that an earlier version wrote without its pages is passed over, and then replaced" {

@@ -188,7 +188,7 @@ test "an edit counts its pages whichever copy of the header it first rewrites" {
 
   // It then writes a leaf, a free list and both headers.
   expect measured(:cut(0, 1)).pages
-    == PagesTouched { read: 3, written: if torn == 0 { 6 } else { 5 } }
+    == PagesTouched { read: 3, written: if torn is none { 5 } else { 6 } }
 }
 
 // An edit opens and rewrites up to four nodes on each level: the two ends of a cut, and a neighbor
