@@ -126,6 +126,16 @@ pub fn cut(edit clips: List<Clip>, from: Samples, to: Samples) {
   clips.extend(later[end..])
 }
 
+// Removes and returns all that plays from the position on.
+pub fn split_off(edit clips: List<Clip>, position: Samples) -> List<Clip> {
+  proved require position <= duration(clips)
+  claim duration(clips) == position and duration(result) == duration(old clips) - position
+  claim every at: Int { heard(clips + result, at) == heard(old clips, at) }
+
+  index = split_at(edit clips, position)
+  clips.split_off(index)
+}
+
 // A joined list plays its first part, and then its second.
 pub proof fn heard_in_parts(front: [Clip], back: [Clip], at: Int) {
   claim heard(front + back, at)

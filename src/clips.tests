@@ -28,6 +28,13 @@ test "a cut splits, trims or removes clips" {
   expect clips.is_empty()
 }
 
+test "splitting off the end of a list only splits a clip that the position is inside" {
+  var clips = two_clips()
+  expect split_off(edit clips, 10) == [clip(2, 0, 5)]
+  expect split_off(edit clips, 4) == [clip(1, 104, 6)]
+  expect clips == [clip(1, 100, 4)]
+}
+
 test "a clip has at least one sample, and each has a number" {
   expect Clip.from_numbers(0, max_samples - 1, 1) is not none
   expect Clip.from_numbers(0, max_samples, 1) is none

@@ -32,6 +32,7 @@ pub fn Model.perform(edit self, request: Request) -> Bool {
         match change {
           :insert(position, clip) => clips.insert(edit edited, position, clip)
           :cut(position, length) => clips.cut(edit edited, position, position + length)
+          :move(position, length, to) => edited = moved_by_hand(edited, position, length, to)
         }
       }
 
@@ -46,6 +47,21 @@ pub fn Model.perform(edit self, request: Request) -> Bool {
 
   @edits += if request is :apply(changes) { changes.size } else { 1 }
   true
+}
+
+// Lists a stretch's clips, cuts it, and inserts each of them again at the new place.
+pub fn moved_by_hand(listed: [Clip], position: Int, length: Int, to: Int) -> List<Clip> {
+  var stretch = copy listed, rest = copy listed
+  clips.cut(edit stretch, position + length, listed.sum(clip => clip.length))
+  clips.cut(edit stretch, 0, position)
+  clips.cut(edit rest, position, position + length)
+  var place = if to < position { to } else { to - length }
+  for clip in stretch {
+    clips.insert(edit rest, place, clip)
+    place += clip.length
+  }
+
+  rest
 }
 
 // Whether a file has these clips, and the same counts.
@@ -70,6 +86,7 @@ pub fn Model.expect_every_version(take self, path: Path) {
 
 pub fn Model.random_edit(self, edit rng: random.Rng) -> Edit {
   length = @versions[@current].sum(clip => clip.length)
+  if length > 1 and rng.below(4) == 0 { return random_move(edit rng, length) }
   if length == 0 or rng.below(3) > 0 {
     return :insert(rng.below(length + 1), random_clip(edit rng))
   }
@@ -77,6 +94,14 @@ pub fn Model.random_edit(self, edit rng: random.Rng) -> Edit {
   if rng.below(8) == 0 { return :cut(0, length) }
   position = rng.below(length)
   :cut(position, 1 + rng.below(length - position))
+}
+
+// Any move that a timeline of at least two samples allows.
+pub fn random_move(edit rng: random.Rng, length: Int) -> Edit {
+  count = 1 + rng.below(if rng.below(2) == 0 { min(length - 1, 5) } else { length - 1 })
+  position = rng.below(length - count + 1)
+  place = rng.below(length - count)
+  :move(position, count, if place < position { place } else { place + count + 1 })
 }
 
 fn random_clip(edit rng: random.Rng) -> Clip {

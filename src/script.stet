@@ -25,7 +25,7 @@ pub type Script {
 pub data BadLine { number: Int, fault: Fault }
 
 pub table Fault | message: LogLine {
-  not_an_edit   | "expected `insert POSITION RECORDING START LENGTH` or `cut POSITION LENGTH`, with numbers in range"
+  not_an_edit   | "expected `insert POSITION RECORDING START LENGTH`, `cut POSITION LENGTH` or `move POSITION LENGTH TO`, with numbers in range"
   no_newline    | "the input is incomplete, since this line has no newline after it"
   late_begin    | "`begin` can only be the first line that isn't blank"
   stray_end     | "this `end` has no `begin`"
@@ -80,6 +80,11 @@ fn parse_edit(words: [[u8]]) -> Edit? {
     )
     ["cut", position, length] =>
       :cut(try Samples.of(try position.to_int()), try Length.of(try length.to_int()))
+    ["move", position, length, to] => :move(
+      try Samples.of(try position.to_int()),
+      try Length.of(try length.to_int()),
+      try Samples.of(try to.to_int()),
+    )
     else => none
   }
 }

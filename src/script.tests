@@ -3,6 +3,7 @@ test "any edit reads back from its line" (change: Edit) {
   script.add_line(match change {
     :insert(position, clip) => "insert {position} {clip.recording} {clip.start} {clip.length}\n"
     :cut(position, length) => " cut\t{position}  {length} \n"
+    :move(position, length, to) => "move {position} {length} {to}\n"
   })
 
   expect script.edits == [change]
@@ -13,6 +14,12 @@ test "a line that isn't an edit is refused, by its number" {
   script.add_line("\n")
   line = each("cut 1", "cut 1 2 3", "cut -1 2", "cut 1 0", "cut 1 x", "trim 1 2", "insert 0 1 2 0")
   expect script.add_line("{line}\n") fails BadLine { number: 2, fault: :not_an_edit }
+}
+
+test "a move's line needs three numbers, and a length of at least one" {
+  var script = Script {}
+  numbers = each("1 2", "1 2 5 6", "-1 2 5", "1 0 5", "1 2 -1", "1 2 x", "1 2 9223372036854775808")
+  expect script.add_line("move {numbers}\n") fails BadLine { number: 1, fault: :not_an_edit }
 }
 
 fn read_all(lines: [Text]) -> Script {

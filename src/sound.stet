@@ -86,3 +86,19 @@ pub spec fn with_clip(samples: [Source?], position: Int, clip: Clip) -> List<Sou
 pub spec fn without(samples: [Source?], from: Int, to: Int) -> List<Source?> {
   samples[..from.clamp(0, samples.size)] + samples[to.clamp(0, samples.size)..]
 }
+
+// The samples from `from` up to `middle` have changed places with those from there up to `to`.
+pub spec fn swapped(samples: [Source?], from: Int, middle: Int, to: Int) -> List<Source?> {
+  if not (0 <= from <= middle <= to <= samples.size) { return samples }
+  samples[..from] + samples[middle..to] + samples[from..middle] + samples[to..]
+}
+
+// The stretch is taken out, and put just before the sample that was at `to`.
+pub spec fn with_moved(samples: [Source?], position: Int, length: Int, to: Int) -> List<Source?> {
+  end = position + length
+  if not (0 <= position <= end <= samples.size) { return samples }
+  rest = without(samples, position, end)
+  place = if to <= position { to } else { to - length }
+  if not (0 <= place <= rest.size) { return samples }
+  rest[..place] + samples[position..end] + rest[place..]
+}

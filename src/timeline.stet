@@ -13,15 +13,19 @@ import ./tree { Tree }
 import ./usage { Census, is_kept }
 import ./versions
 
-pub type Edit = insert(position: Samples, clip: Clip) | cut(position: Samples, length: Length)
+pub type Edit =
+  | insert(position: Samples, clip: Clip)
+  | cut(position: Samples, length: Length)
+  | move(position: Samples, length: Length, to: Samples)  // `to` is a position before the move.
 
-pub type Refusal = past_end(length: Samples) | too_long
+pub type Refusal = past_end(length: Samples) | too_long | onto_itself
 
 pub Refusal is Shown {
   fn text(self) -> LogLine {
     match self {
       :past_end(length) => "that's past the end of the timeline, whose length is {length}"
       :too_long => "the timeline would be longer than {max_samples} samples"
+      :onto_itself => "a stretch can't be moved onto itself"
     }
   }
 }
@@ -33,15 +37,28 @@ pub data Saved { edits: Size, samples: Samples, pages: PagesTouched }
 
 // Returns the reason that an edit can't be made to a timeline of this length, if there's one.
 fn refusal(change: Edit, length: Samples) -> Refusal? {
-  // An edit is refused only if it reaches past the end, or leaves too many samples to number.
-  claim (result is none) == (reach(change) <= length and length + growth(change) <= max_samples)
+  claim (result is none) == fits(change, length)
+  claim (result is some(:past_end(_))) == (reach(change) > length)
+  claim (result is some(:onto_itself)) == (reach(change) <= length and is_onto_itself(change))
 
   match change {
     :insert(position, _) if position > length => :past_end(length)
     :insert(_, clip) if clip.length > max_samples - length => :too_long
     :cut(position, count) if count > length - position => :past_end(length)
+    :move(position, count, to) if count > length - position or to > length => :past_end(length)
+    :move(position, count, to) if position <= to <= position + count => :onto_itself
     else => none
   }
+}
+
+// An edit is refused only if it reaches past the end, leaves too many samples to number, or moves a
+// stretch onto itself.
+spec fn fits(change: Edit, length: Int) -> Bool {
+  reach(change) <= length and length + growth(change) <= max_samples and not is_onto_itself(change)
+}
+
+spec fn is_onto_itself(change: Edit) -> Bool {
+  change is :move(position, length, to) and 0 <= to - position <= length
 }
 
 // How long a timeline has to be for an edit to land in it.
@@ -49,6 +66,7 @@ spec fn reach(change: Edit) -> Int {
   match change {
     :insert(position, _) => position
     :cut(position, length) => position + length
+    :move(position, length, to) => max(position + length, to)
   }
 }
 
@@ -56,6 +74,7 @@ spec fn growth(change: Edit) -> Int {
   match change {
     :insert(_, clip) => clip.length
     :cut(_, length) => -length
+    :move(_, _, _) => 0
   }
 }
 
@@ -63,8 +82,7 @@ spec fn growth(change: Edit) -> Int {
 // of this length.
 spec fn is_out_of_range(changes: [Edit], index: Size, length: Int) -> Bool {
   change = changes.get(index) else return false
-  so_far = length + changes[..index].sum(earlier => growth(earlier))
-  reach(change) > so_far or so_far + growth(change) > max_samples
+  not fits(change, length + changes[..index].sum(earlier => growth(earlier)))
 }
 
 // What a plain list of samples is like after these edits.
@@ -74,6 +92,7 @@ pub spec fn after_edits(samples: [Source?], changes: [Edit]) -> List<Source?> {
   match last {
     :insert(position, clip) => sound.with_clip(earlier, position, clip)
     :cut(position, length) => sound.without(earlier, position, position + length)
+    :move(position, length, to) => sound.with_moved(earlier, position, length, to)
   }
 }
 
@@ -275,6 +294,7 @@ fn make_edits(edit next: Draft, take start: Tree, changes: [Edit]) -> Tree {
     current = match change {
       :insert(position, clip) => tree.insert(edit next, current, position, clip)
       :cut(position, length) => tree.cut(edit next, current, position, position + length)
+      :move(position, length, to) => tree.move(edit next, current, position, length, to)
     }
   }
 

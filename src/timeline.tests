@@ -4,7 +4,7 @@ import system { FakeDisk, OpenFile }
 import tasks
 import ./checker
 import ./header { Fanout, Keep }
-import ./model as plain { Request, perform }
+import ./model as plain { Request, moved_by_hand, perform, random_move }
 
 with Fs, Disk, FileInfo, FileControl = FakeDisk.new()
 
@@ -20,6 +20,11 @@ fn Model.apply(edit self, change: Edit) {
       })
     }
     :cut(position, length) => @samples = @samples[..position] + @samples[position + length..]
+    :move(position, length, to) => {
+      stretch = copy @samples[position..position + length]
+      @samples = @samples[..to] + stretch + @samples[to..]
+      @apply(:cut(if to < position { position + length } else { position }, length))
+    }
   }
 }
 
@@ -32,6 +37,7 @@ fn played(path: Path) -> List<Source> {
 
 // Clips are short, so that edits often land on a boundary.
 fn random_edit(edit rng: random.Rng, length: Size) -> Edit {
+  if length > 1 and rng.below(5) == 0 { return random_move(edit rng, length) }
   if length > 0 and rng.below(4) == 0 {
     position = rng.below(length)
     longest = if rng.below(10) == 0 { length - position } else { min(length - position, 5) }
@@ -118,6 +124,48 @@ test "every possible cut of a tree of four levels" {
     expect played("t") == whole[..from] + whole[to..]
     expect checker.check("t") succeeds
   }
+}
+
+test "every possible move in a tall tree gives the clips that one by hand does" {
+  set_time_limit(120s)
+  (count, length, levels) = each((12, 2, 3), (24, 1, 4))
+  create_numbered(4, count, length)
+  expect checker.check("t").levels == levels
+  (saved, whole) = (copy Fs.files["t"], all_clips("t"))
+  from = each(0..24)
+  for end in from + 1..=24 {
+    for to in 0..=24 {
+      if from <= to <= end { continue }
+      Fs.files["t"] = saved
+      _ = apply("t", [:move(from, end - from, to)])
+      expect all_clips("t") == moved_by_hand(whole, from, end - from, to)
+      expect checker.check("t") succeeds
+    }
+  }
+}
+
+test "a move past the end is refused as that, even if it's also onto itself" {
+  create_numbered(4, 2, 2)
+  before = copy Fs.files["t"]
+  (position, length, to) = (each(0..=5), each(1..=5), each(0..=5))
+  changes: List<Edit> = [:move(position, length, to)]
+  if position + length > 4 or to > 4 {
+    expect apply("t", changes) fails Refused { index: 0, reason: :past_end(4) }
+  } else if to >= position and to <= position + length {
+    expect apply("t", changes) fails Refused { index: 0, reason: :onto_itself }
+  } else {
+    expect apply("t", changes).samples == 4
+    return
+  }
+
+  expect Fs.files["t"] == before
+}
+
+test "a stretch can be moved in the longest timeline" {
+  create_numbered(4, 1, max_samples)
+  _ = apply("t", [:move(0, max_samples - 1, max_samples), :move(2, max_samples - 2, 0)])
+  expect all_clips("t").map(clip => clip.start) == [1, max_samples - 1, 0]
+  expect apply("t", [:move(max_samples, max_samples, 0)]) fails Refused { reason: :past_end(_), .. }
 }
 
 test "a slow reader keeps its timeline while edits that would reuse its pages wait" {

@@ -1,6 +1,6 @@
 // Edits of the counted tree. An edit loads the nodes on its path, changes them in memory, and
 // rebalances on its way back up. Saving then writes each loaded node to a new page.
-import ./clips { Clip, Samples, duration }
+import ./clips { Clip, Length, Samples, duration }
 import ./draft { Draft }
 import ./free_space
 import ./image { Image, has_pages, was_read }
@@ -172,6 +172,176 @@ fn cut_below(edit next: Draft, take tree: Subtree, from: Samples, to: Samples) -
       Subtree.loaded(height, :branch(kept))
     }
   }
+}
+
+// Puts the `count` samples that begin at `position` just before the sample that's now at `to`.
+pub fn move(
+  edit next: Draft,
+  take tree: Tree,
+  position: Samples,
+  count: Length,
+  to: Samples,
+) -> Tree {
+  proved require position + count <= length(tree) and to <= length(tree)
+  proved require to < position or position + count < to
+  claim if succeeds { length(result) == length(old tree) }
+  claim every image: Image {
+    if succeeds and was_read(image) {
+      sound.of_tree(image, result)
+        == sound.with_moved(sound.of_tree(image, old tree), position, count, to)
+    }
+  }
+
+  claim every census: Census {
+    if succeeds and was_read(census.image) {
+      is_kept(
+        (old next).holds(census) + census.of_tree(old tree),
+        next.holds(census) + census.of_tree(result),
+      )
+    }
+  }
+
+  root = try tree
+
+  // The stretch changes places with the samples that it passes.
+  end = position + count
+  (first, middle, last) = if to < position { (to, position, end) } else { (position, end, to) }
+  fit_root(edit next, swap_stretches(edit next, root, first, middle, last))
+}
+
+// Swaps the samples from `from` up to `middle` with those from there up to `to`, by splitting the
+// tree at those three places and joining the parts in their new order. The subtrees between them
+// move unread. The result may have any number of rows from one up, which is for `fit_root` to mend.
+fn swap_stretches(
+  edit next: Draft,
+  take tree: Subtree,
+  from: Samples,
+  middle: Samples,
+  to: Samples,
+) -> Subtree {
+  proved require from < middle < to <= tree.samples
+  claim if succeeds {
+    result.samples == old tree.samples and result.height == old tree.height
+  }
+
+  claim every image: Image {
+    if succeeds and was_read(image) {
+      sound.of_subtree(image, result)
+        == sound.swapped(sound.of_subtree(image, old tree), from, middle, to)
+    }
+  }
+
+  claim every census: Census {
+    if succeeds and was_read(census.image) {
+      is_kept(
+        (old next).holds(census) + census.of_subtree(old tree),
+        next.holds(census) + census.of_subtree(result),
+      )
+    }
+  }
+
+  if to < tree.samples {
+    (rest, later) = split(edit next, tree, to)
+    swapped = swap_stretches(edit next, rest, from, middle, to)
+    join(edit next, swapped, later)
+  } else if from > 0 {
+    (earlier, rest) = split(edit next, tree, from)
+    swapped = swap_stretches(edit next, rest, 0, middle - from, to - from)
+    join(edit next, earlier, swapped)
+  } else {
+    (first, second) = split(edit next, tree, middle)
+    join(edit next, second, first)
+  }
+}
+
+// Returns what's before a position, and the rest. Both are as tall as the tree, so either may have
+// as few as one row, which is for its parent or `join` to mend.
+fn split(edit next: Draft, take tree: Subtree, position: Samples) -> (Subtree, Subtree) {
+  proved require 0 < position < tree.samples
+  claim if succeeds {
+    result.0.samples == position and result.1.samples == old tree.samples - position
+  }
+
+  claim if succeeds {
+    result.0.height == old tree.height and result.1.height == old tree.height
+  }
+
+  claim every image: Image {
+    if succeeds and was_read(image) {
+      sound.of_subtree(image, result.0) + sound.of_subtree(image, result.1)
+        == sound.of_subtree(image, old tree)
+    }
+  }
+
+  claim every census: Census {
+    if succeeds and was_read(census.image) {
+      is_kept(
+        (old next).holds(census) + census.of_subtree(old tree),
+        next.holds(census) + census.of_subtree(result.0) + census.of_subtree(result.1),
+      )
+    }
+  }
+
+  height = tree.height
+  match take open(edit next, tree) {
+    :leaf(rows) => {
+      var earlier = rows
+      later = clips.split_off(edit earlier, position)
+      proof sound.clips_join(earlier, later)
+      (Subtree.loaded(height, :leaf(earlier)), Subtree.loaded(height, :leaf(later)))
+    }
+    :branch(children) => {
+      var earlier = children
+      var later = split_children(edit next, edit earlier, position)
+      rebalance(edit next, edit earlier)
+      rebalance(edit next, edit later)
+      (Subtree.loaded(height, :branch(earlier)), Subtree.loaded(height, :branch(later)))
+    }
+  }
+}
+
+// Removes and returns all that plays from the position on. Only a child that it's inside is opened.
+fn split_children(
+  edit next: Draft,
+  edit children: List<Subtree>,
+  position: Samples,
+) -> List<Subtree> {
+  spec height = old children.first()?.height else 0
+  proved require position < total(children) and all_of_height(children, height)
+  claim if succeeds {
+    total(children) == position and total(result) == total(old children) - position
+  }
+
+  claim if succeeds {
+    all_of_height(children, height) and all_of_height(result, height)
+  }
+
+  claim every image: Image {
+    if succeeds and was_read(image) {
+      sound.of_children(image, children) + sound.of_children(image, result)
+        == sound.of_children(image, old children)
+    }
+  }
+
+  claim every census: Census {
+    if succeeds and was_read(census.image) {
+      is_kept(
+        (old next).holds(census) + census.of_children(old children),
+        next.holds(census) + census.of_children(children) + census.of_children(result),
+      )
+    }
+  }
+
+  (index, start) = find_child(children, position)
+  proof sound.around_child(children, index)
+  var later = children.split_off(index)
+  if start < position {
+    (front, back) = split(edit next, later.remove(0), position - start)
+    children.push(front)
+    later.insert(0, back)
+  }
+
+  later
 }
 
 // Frees a subtree's pages without reading any. A loaded node's page was freed when it was opened.
