@@ -42,7 +42,7 @@ If it dies before its `end`, the input is incomplete, and nothing changes. Witho
 edit that lacks its newline is incomplete too, but **a batch that stops early at a line's end can't
 be noticed**, and the lines that arrived are saved.
 
-Each saved `insert`, `cut` or `apply` is one *step*, which you can take back, even after a restart:
+Each saved `insert`, `cut`, `move` or `apply` is one *step*, which you can take back, even after a restart:
 
     $ timeline cut ep 150 40000
     samples 8150 edits 8
@@ -63,10 +63,29 @@ an edit. In `check`'s line, `history` is the number of pages that are held only 
 from the version that had no history opens with no steps and a limit of 100. After its next edit,
 that version refuses it.
 
+To reorder segments, `move FILE POSITION LENGTH TO` moves the LENGTH samples that begin at POSITION:
+
+    $ timeline create talk
+    $ printf 'insert 0 1 0 1000\ninsert 1000 2 0 500\ninsert 1500 3 100 300\n' | timeline apply talk
+    samples 1800 edits 3
+    $ timeline move talk 900 700 200       # at 900, for 700, to just before what's now at 200
+    samples 1800 edits 4
+    $ timeline list talk
+    0 1 0 200
+    200 1 900 100
+    300 2 0 500
+    800 3 100 100
+    900 1 200 700
+    1600 3 200 200
+
+TO is a position in the timeline as it is before the move, and the timeline's length puts the
+stretch last. It can't be inside the stretch, or at either of its ends. `move POSITION LENGTH TO` is
+also a line for `apply`. A move counts as one edit, and touches few pages however much it moves.
+
 | Exit code | Meaning |
 |-|-|
 | 0 | Done |
-| 1 | Refused: it's past the end, the timeline would be too long, or there's nothing to undo or redo. Nothing changed |
+| 1 | Refused: it's past the end, the timeline would be too long, a move is onto itself, or there's nothing to undo or redo. Nothing changed |
 | 2 | A bad argument or line, incomplete input, or the file can't be read or written. No edit was made |
 | 3 | The file is damaged, or isn't a timeline. Nothing changed |
 | 4 | The disk failed after an edit's pages were synced. As after a kill, it may have been made |
@@ -88,7 +107,8 @@ If `list` fails, there's no `end`, and nothing is saved. The new file counts one
 
 ## How it works
 - **Edits** (src/tree.stet) copy the nodes on their path to unused pages. A cut opens only the nodes
-  at its two ends and their neighbors, and drops the subtrees between them unread.
+  at its two ends and their neighbors, and drops the subtrees between them unread. A move splits the
+  tree in three places and joins the parts in their new order, so it too leaves the rest unread.
 - **A commit** (src/store.stet) first makes sure that the file's name is durable, and that both
   copies of the header have the last commit. It then writes those pages, the spare copy and the main
   copy, and syncs after each of the three. There's no log to replay.

@@ -58,10 +58,12 @@ type Command =
   | insert(file: cli.File, position: Samples, recording: Recording, start: Samples, length: Length)
   // remove LENGTH samples, and close the gap
   | cut(file: cli.File, position: Samples, length: Length)
-  // make the inserts and cuts on standard input, one to a line, and save all of them or none.
+  // put LENGTH samples just before the one that's now at TO, or last if TO is the timeline's length
+  | move(file: cli.File, position: Samples, length: Length, to: Samples)
+  // make the inserts, cuts and moves on standard input, one to a line, and save all or none.
   // After a first line of `begin`, none is saved unless the last line is `end`
   | apply(file: cli.File)
-  // take back the latest insert, cut or apply that's in effect
+  // take back the latest insert, cut, move or apply that's in effect
   | undo(file: cli.File)
   // bring back the one that was most recently undone
   | redo(file: cli.File)
@@ -105,6 +107,8 @@ fn run(options: Options) {
       save_edits(file.path(), [:insert(position, clip)], options.stats)
     }
     :cut(file, position, length) => save_edits(file.path(), [:cut(position, length)], options.stats)
+    :move(file, position, length, to) =>
+      save_edits(file.path(), [:move(position, length, to)], options.stats)
     :apply(file) => apply_script(file.path(), options.stats)
     :undo(file) => acknowledge(timeline.take_step(file.path(), :undo), options.stats)
     :redo(file) => acknowledge(timeline.take_step(file.path(), :redo), options.stats)

@@ -49,6 +49,60 @@ test "a cut closes the gap, and may take everything" {
   })
 }
 
+test "a move is one edit and one step, by itself or in a batch" {
+  with_episode(() => {
+    expect output("create new") == ""
+    inserts = "insert 0 1 0 1000\ninsert 1000 2 0 500\ninsert 1500 3 100 300\n"
+    expect run_command("apply new", input: inserts).stdout == "samples 1800 edits 3\n"
+    expect output("move new 900 700 200") == "samples 1800 edits 4\n"
+    expect output("history new") == "undo 2 redo 0 keep 100\n"
+    expect run_command("move new 300 500 800") == failure(1, "a stretch can't be moved onto itself")
+    expect run_command("apply new", input: "begin\nmove 0 300 1800\ncut 0 100\nend\n")
+      == CommandResult { stdout: "samples 1700 edits 6\n" }
+    expect output("list new")
+      == "0 2 100 400\n400 3 100 100\n500 1 200 700\n1200 3 200 200\n1400 1 0 200\n1600 1 900 100\n"
+    expect output("undo new") == "samples 1800 edits 7\n"
+    expect output("list new")
+      == "0 1 0 200\n200 1 900 100\n300 2 0 500\n800 3 100 100\n900 1 200 700\n1600 3 200 200\n"
+    expect output("undo new") == "samples 1800 edits 8\n"
+    expect output("list new") == "0 1 0 1000\n1000 2 0 500\n1500 3 100 300\n"
+  })
+}
+
+test "moving a stretch back doesn't join the clips that were split" {
+  with_episode(() => {
+    _ = output("move ep 10 20 70")
+    expect output("list ep") == "0 1 0 10\n10 1 30 40\n50 1 10 20\n70 1 70 30\n"
+    _ = output("move ep 50 20 10")
+    expect output("list ep") == "0 1 0 10\n10 1 10 20\n30 1 30 40\n70 1 70 30\n"
+  })
+}
+
+test "a move past the end, onto itself or with a bad number changes nothing" {
+  with_episode(() => {
+    before = read_file_bytes("ep")
+    for numbers in ["90 11 0", "0 10 101", "90 11 95", "100 1 0"] {
+      expect run_command("move ep {numbers}") == run_command("cut ep 90 11")
+    }
+
+    for numbers in ["10 20 10", "10 20 15", "10 20 30", "0 100 0", "0 100 100"] {
+      expect run_command("move ep {numbers}") == failure(1, "a stretch can't be moved onto itself")
+    }
+
+    for numbers in ["10 0 50", "10 0 10", "-1 5 50", "10 5 -1", "10 5 x", "10 5", "10 5 50 1"] {
+      expect run_command("move ep {numbers}").exit_code == 2
+      expect run_command("apply ep", input: "move {numbers}\n").exit_code == 2
+    }
+
+    expect run_command("apply ep", input: "move 0 10 100\n\nmove 5 10 15\n")
+      == failure(1, "line 3: a stretch can't be moved onto itself")
+    expect run_command("apply ep", input: "cut 0 1\nmove 0 10 100\n")
+      == failure(1, "line 2: that's past the end of the timeline, whose length is 99")
+    expect_incomplete(each("begin\nmove 5 10 15\n", "move 0 5 10"))
+    expect read_file_bytes("ep") == before
+  })
+}
+
 test "apply makes its edits in order, each on the result of the last" {
   with_episode(() => {
     expect run_command("apply ep", input: "insert 100 2 0 50\n\ncut 90 20\r\ninsert 0 3 7 1\n")
@@ -190,7 +244,10 @@ test "a damaged page is reported by every command that needs it" {
     var bytes = read_file_bytes("ep") else panic("the file was made")
     bytes[2 * 4096 + 16] ^= 1
     write_file("ep", bytes)
-    for command in ["check ep", "at ep 0", "list ep", "insert ep 0 2 0 1", "cut ep 0 1"] {
+    commands = [
+      "check ep", "at ep 0", "list ep", "insert ep 0 2 0 1", "cut ep 0 1", "move ep 0 1 2",
+    ]
+    for command in commands {
       expect run_command(command)
         == failure(3, "the file is damaged: page 2 doesn't match its checksum")
     }
@@ -288,6 +345,7 @@ test "--stats counts the pages, with the two headers" {
     expect run_command("--stats cut ep 0 1").stderr == "pages read 4 written 8\n"
     expect run_command("--stats undo ep").stderr == "pages read 5 written 6\n"
     expect run_command("--stats redo ep").stderr == "pages read 6 written 5\n"
+    expect run_command("--stats move ep 0 1 50").stderr == "pages read 5 written 8\n"
   })
 }
 
