@@ -39,6 +39,7 @@ table Change  | arguments: Str | input: Str = "" {
   cut_in_clip | "cut ep 3 4"
   cut_most    | "cut ep 5 150"
   cut_all     | "cut ep 0 160"
+  move_most   | "move ep 5 100 155"
   batch       | "apply ep"     | "cut 20 30\ninsert 1 98 0 1\ninsert 77 99 0 1\n"
 }
 
@@ -94,6 +95,7 @@ test "whatever fails, acknowledged edits are kept, and those said to have failed
 table Command | arguments: Str {
   insert      | "insert ep 7 99 0 5"
   cut         | "cut ep 5 100"
+  move        | "move ep 55 100 5"
   list        | "list ep"
   check       | "check ep"
 }

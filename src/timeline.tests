@@ -263,6 +263,22 @@ test "a cut of any size, and the edits that reuse its space, touch few pages" (s
   }
 }
 
+// On each level, a move opens up to three nodes, and a neighbor for each of their six parts. It
+// rewrites those parts and neighbors.
+test "a move of any size touches few pages, and a step keeps only those" (seed: u64) {
+  set_time_limit(120s)
+  var rng = random.new(seed)
+  create_numbered(4 + rng.below(4), 3000, 2)
+  var report = checker.check("t")
+  for _ in 0..10 {
+    (pages, before) = (measured(random_move(edit rng, 6000)).pages, report)
+    report = checker.check("t")
+    levels = max(before.levels, report.levels)
+    expect pages.read <= 6 + 9 * levels and pages.written <= 9 + 12 * levels
+    expect report.history_pages - before.history_pages <= 4 + 9 * levels
+  }
+}
+
 // With a history, an edit also writes two lists, a stack and perhaps a run, and reads a stack and
 // perhaps a run. To place any page, it may open one of a dropped step's lists.
 fn expect_few_with_history(request: Request, levels: Int) {
@@ -392,5 +408,16 @@ test "an edit in a batch takes memory for each level, and not for each clip" (se
 
     bytes = sim.bytes_allocated(() => { current = make_edits(edit next, current.take(), [change]) })
     expect bytes <= 4096 * (height + 1)
+  }
+}
+
+test "a move in a batch takes memory for each level, and not for each clip" (seed: u64) {
+  store.create("t", 4)
+  var next = Draft(store.open_to_edit("t")), rng = random.new(seed)
+  var current = make_edits(edit next, none, List.filled_by(4000, n => :insert(n, one_sample(n))))
+  for _ in 0..100 {
+    (change, levels) = (random_move(edit rng, 4000), (current?.height else 0) + 1)
+    bytes = sim.bytes_allocated(() => { current = make_edits(edit next, current.take(), [change]) })
+    expect bytes <= 3 * 4096 * levels  // It splits the tree three times.
   }
 }

@@ -24,6 +24,11 @@ def random_edit(samples, recording):
     if len(samples) > 200 and rng.random() < 0.3:
         at = rng.randint(0, len(samples) - length)
         return ["cut", "ep", at, length], samples[:at] + samples[at + length :]
+    if len(samples) > 2 and rng.random() < 0.3:
+        first, middle, last = sorted(rng.sample(range(len(samples) + 1), 3))
+        numbers = rng.choice([(first, middle - first, last), (middle, last - middle, first)])
+        swapped = samples[middle:last] + samples[first:middle]
+        return ["move", "ep", *numbers], samples[:first] + swapped + samples[last:]
     at = rng.randint(0, len(samples))
     inserted = [(recording, sample) for sample in range(length)]
     return ["insert", "ep", at, recording, 0, length], samples[:at] + inserted + samples[at:]

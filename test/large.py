@@ -67,6 +67,22 @@ touching(16, 16, "cut", "ep", 1_000_001, total - 2_000_002)
 touching(6, 6, "undo", "ep")
 assert run("list", "ep").stdout == clips
 
+# Each move takes a third of the clips past another third, and splits three.
+third = CLIPS // 3 * LENGTH
+for _ in range(5):
+    first, middle, last = (n * third + rng.randrange(1, LENGTH) for n in range(3))
+    touching(30, 30, "move", "ep", first, middle - first, last)
+    seam = first + last - middle
+    expect_plays(first - 1, first - 1)
+    expect_plays(first, middle)
+    expect_plays(seam - 1, last - 1)
+    expect_plays(seam, first)
+    expect_plays(last - 1, middle - 1)
+    expect_plays(last, last)
+    assert run("check", "ep").stdout.startswith(f"ok samples {total} clips {CLIPS + 3} levels 3 ")
+    touching(8, 8, "undo", "ep")
+assert run("list", "ep").stdout == clips
+
 for _ in range(999):
     touching(10, 14, "insert", "ep", rng.randrange(total), CLIPS, 0, 3)
 for _ in range(999):
