@@ -133,8 +133,10 @@ Proved:
   It never comes from a page of the tree that has the wrong checksum, height or total. A lookup is
   only refused past the end, and reads at most the two headers and one page on each level.
 - **Edits.** On an intact file, the pages and header that an edit commits hold just what a plain
-  list of samples would after the same inserts and cuts. With them the file is intact again, and a
-  new file is intact too. So totals stay right, and no page is used twice or lost.
+  list of samples would after the same inserts, cuts and moves. With them the file is intact again,
+  and a new file is intact too. So totals stay right, and no page is used twice or lost.
+- **Moves.** In that list, a move loses no sample and repeats none. The stretch keeps its own order,
+  and so does everything else. It ends up just before the sample that was at TO, or last.
 - **Undo and redo are exact.** On an intact file, a new step keeps the clips from before it, with
   their boundaries, as the nearest version to undo. It drops only what could be redone and what's
   past the limit. `undo` and `redo` commit just the clips of the nearest version, and keep the
@@ -154,8 +156,8 @@ Proved:
 - **A failed commit.** If it says that no edit was made, it has written only its pages and the saved
   header. It only says that the edit may have been made once its pages have been synced.
 - **Refusals.** An edit is only refused if it reaches past the end of the file's timeline, as the
-  edits before it in a batch leave that, or makes it too long. `undo` and `redo` are only refused
-  if the header has no such step.
+  edits before it in a batch leave that, makes it too long, or moves a stretch onto itself. `undo`
+  and `redo` are only refused if the header has no such step.
 - **Locks.** A file is locked before it's read, locked exclusively before a commit writes to it, and
   never unlocked before it's closed.
 
@@ -166,7 +168,8 @@ Where the proofs stop:
   refuse as damaged.
 - They don't model a crash. They show that the saved header and the new one each lead to the right
   timeline, and the order of the writes. That a restart then finds one of those two is only tested,
-  and so is an edit's choice of which copies to rewrite first, to settle an interrupted commit.
+  and so is an edit's choice of which copies to rewrite first, and in which order, to settle an
+  interrupted commit.
 - They use the program's own checksum and decoders to say what a page or a header holds. Tests pin
   those to the file format. Damage that leaves a page's 32-bit checksum the same may not be noticed.
 - They begin after the command line and the input are parsed, and end before the output is worded.
@@ -189,6 +192,8 @@ Only tested:
 - That valid edits and lookups succeed. They're compared with a plain list of samples, on random
   edits and on every possible cut of a small tree. Random mixes with `undo`, `redo` and `forget` are
   compared with a list of every version's clips.
+- That a move splits just the clips that a cut and inserts by hand would, and joins none. It's
+  compared with those on random moves, and on every possible move in two small trees.
 - That the tree stays balanced, that the pages an edit touches grow only with the greatest height
   that the tree has had, and that freed space is reused. The counts that `--stats` gives are
   compared with what a simulated disk sees, and the built program is run on a million clips.

@@ -123,3 +123,19 @@ pub proof fn insert_in_child(
     around_child(now, index)
   }
 }
+
+// A move loses no sample and repeats none. The stretch is still in one piece and in order, and so
+// is everything else once the stretch is taken out.
+pub proof fn move_keeps_samples(samples: [Source?], position: Int, length: Int, to: Int) {
+  require 0 <= position < position + length <= samples.size
+  require 0 <= to < position or position + length < to <= samples.size
+
+  spec moved = with_moved(samples, position, length, to)
+  spec end = if to < position { to + length } else { to }
+  claim is_permutation(moved, samples)
+  claim moved[end - length..end] == samples[position..position + length]
+  claim without(moved, end - length, end) == without(samples, position, position + length)
+
+  // What follows the stretch is the sample that was at `to`, or nothing if it went last.
+  claim moved.get(end) == samples.get(to)
+}
