@@ -1,7 +1,11 @@
 # Notes
 
 ## Open questions about the spec
-None.
+- **Must the file survive this too?** The spare's sync fails, the main copy is damaged, and the sync
+  that mends it fails as well. The system then drops just the spare from its cache, so the next edit
+  trusts the main copy, and a power cut tears that edit's write of the spare. Neither copy can then
+  be read, which breaks rule 9. Earlier versions have the same gap. It was found in a model of the
+  header writes, and hasn't been reproduced, as the tests only drop the whole cache.
 
 ## Rules that must always hold
 1. Any position plays exactly the recording and sample that my edits put there, even on the first

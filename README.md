@@ -42,7 +42,8 @@ If it dies before its `end`, the input is incomplete, and nothing changes. Witho
 edit that lacks its newline is incomplete too, but **a batch that stops early at a line's end can't
 be noticed**, and the lines that arrived are saved.
 
-Each saved `insert`, `cut`, `move` or `apply` is one *step*, which you can take back, even after a restart:
+Each saved `insert`, `cut`, `move` or `apply` is one *step*, which you can take back, even after a
+restart:
 
     $ timeline cut ep 150 40000
     samples 8150 edits 8
@@ -187,7 +188,8 @@ Only tested:
   is reached through a link.
 - That this still holds with either copy of the header damaged. Tests fail three edits in a row at
   each write and sync, and mix failures, power cuts and damage at random. They also damage each copy
-  after the other's sync has failed, and then fail the edits that mend it, and cut the power.
+  after the other's sync has failed, and then fail the edits that mend it, and cut the power. They
+  never drop just one copy from the system's cache, and NOTES.md has a case in which that matters.
 - That a batch which is cut short changes nothing. Random batches are cut at every byte.
 - That valid edits and lookups succeed. They're compared with a plain list of samples, on random
   edits and on every possible cut of a small tree. Random mixes with `undo`, `redo` and `forget` are
