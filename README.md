@@ -127,50 +127,52 @@ The proofs are about the bytes of the file, for a tree of any height. They read 
 with one item for each sample (src/sound.stet). The history is read as a list of clips for each
 version (src/versions.stet). A file is *intact* if every sample of every version can be reached,
 every total is right, each step's lists match its trees, and every page is in the tree, in the
-history or free, exactly once (src/safety.stet).
+history or free, exactly once (src/safety.stet). A *commit* saves an edit: it writes some new pages,
+and then replaces the old header with a new one.
 
 Proved:
 - **Lookups.** If a lookup or a listing gives an answer, it's what the file has at those positions.
-  It never comes from a page of the tree that has the wrong checksum, height or total. A lookup is
-  only refused past the end, and reads at most the two headers and one page on each level.
+  It never comes from a page of the tree that has the wrong checksum, height or total. A listing has
+  just the current version's clips. A lookup is only refused past the end, and reads at most the two
+  headers and one page on each level.
 - **Edits.** On an intact file, the pages and header that an edit commits hold just what a plain
   list of samples would after the same inserts, cuts and moves. With them the file is intact again,
   and a new file is intact too. So totals stay right, and no page is used twice or lost.
 - **Moves.** In that list, a move loses no sample and repeats none. The stretch keeps its own order,
   and so does everything else. It ends up just before the sample that was at TO, or last.
-- **Undo and redo are exact.** On an intact file, a new step keeps the clips from before it, with
-  their boundaries, as the nearest version to undo. It drops only what could be redone and what's
-  past the limit. `undo` and `redo` commit just the clips of the nearest version, and keep the
-  current ones as the nearest the other way. `forget` keeps only the current ones. Each of the three
-  leaves the file intact and the limit alone, and adds one to the count of edits. A listing has just
-  the current version's clips.
-- **The saved timeline and its steps are left alone.** On an intact file, each new page of any
-  commit has a place of its own. Whatever bytes end up in those places, the saved header still leads
-  to the same clips in every version, even one that the commit drops, and the file is still intact
-  under it.
-- **What a commit writes.** It writes each new page in its place and the two headers in theirs, and
-  nothing else. It only trims what's past the saved header's last page. Pages and headers read back
-  as they were written. Nothing but a commit changes a file that exists.
-- **Its order.** Neither copy of the new header is written until the new pages have been written and
-  synced, and the main copy only once the spare has been too. An edit is acknowledged only after
-  both have been synced. An edit that's refused, or that meets damage, writes nothing.
-- **A failed commit.** If it says that no edit was made, it has written only its pages and the saved
-  header. It only says that the edit may have been made once its pages have been synced.
-- **Refusals.** An edit is only refused if it reaches past the end of the file's timeline, as the
-  edits before it in a batch leave that, makes it too long, or moves a stretch onto itself. `undo`
-  and `redo` are only refused if the header has no such step.
+- **Undo and redo are exact.** On an intact file, `undo` brings back the very clips from before the
+  step, with their boundaries, and `redo` those from after it. A new step drops only what could be
+  redone and what's past the limit. `forget` drops every step, and changes no clip. `undo`, `redo`
+  and `forget` each leave the file intact, keep its limit and count as one edit.
+- **An unfinished commit's pages do no harm.** On an intact file, each new page has a place of its
+  own. Whatever bytes end up in those places, the old header still leads to an intact file, with the
+  same clips in every version, even one that the commit drops.
+- **What a commit writes.** It writes its new pages and the two copies of the header, each in its
+  place, and nothing else. It only trims what's past the old header's last page. The bytes of a page
+  or a header decode to what was put in them. Nothing but a commit changes a file that exists.
+- **Its order.** The new pages are written and synced, then the spare copy of the new header, and
+  then the main copy. Only then is the edit acknowledged. An edit that's refused, or that reports
+  damage, writes nothing.
+- **A failed commit.** If it says that no edit was made, it hasn't written the new header. It only
+  says that the edit may have been made once its pages have been synced.
+- **Refusals.** An edit is only refused if it reaches past the end, makes the timeline too long, or
+  moves a stretch onto itself. In a batch, that's judged after the edits before it. `undo` and `redo`
+  are only refused if the header has no such step.
 - **Locks.** A file is locked before it's read, locked exclusively before a commit writes to it, and
   never unlocked before it's closed.
 
 Where the proofs stop:
-- They suppose that nothing else changes the file while a command has it locked.
+- They suppose that nothing else changes the file while a command has it locked. They're about the
+  file that the command opened, so if that's renamed while an edit waits, the edit may go with it.
+- They say which samples play after an insert, a cut or a move, but not where its clips are split.
 - They don't say that a command succeeds. One that wrongly reported damage, or panicked, would keep
   them all. So would an edit that saved a node with too many entries, which later commands would
   refuse as damaged.
-- They don't model a crash. They show that the saved header and the new one each lead to the right
+- They don't model a crash. They show that the old header and the new one each lead to the right
   timeline, and the order of the writes. That a restart then finds one of those two is only tested,
-  and so is an edit's choice of which copies to rewrite first, and in which order, to settle an
-  interrupted commit.
+  and so is the way that the next edit mends the header.
+- They don't say that an answer is up to date. If the disk loses a write of the header that it
+  reported as synced, the version before that edit can come back with no warning.
 - They use the program's own checksum and decoders to say what a page or a header holds. Tests pin
   those to the file format. Damage that leaves a page's 32-bit checksum the same may not be noticed.
 - They begin after the command line and the input are parsed, and end before the output is worded.
@@ -190,6 +192,8 @@ Only tested:
   each write and sync, and mix failures, power cuts and damage at random. They also damage each copy
   after the other's sync has failed, and then fail the edits that mend it, and cut the power. They
   never drop just one copy from the system's cache, and NOTES.md has a case in which that matters.
+  Damage here means wrong bytes. A read error on either copy stops the command, which is the bug in
+  REVIEWS.md.
 - That a batch which is cut short changes nothing. Random batches are cut at every byte.
 - That valid edits and lookups succeed. They're compared with a plain list of samples, on random
   edits and on every possible cut of a small tree. Random mixes with `undo`, `redo` and `forget` are
