@@ -467,3 +467,45 @@ test "a file of the first version opens, and once it has a step, neither header 
     expect output("undo old") == "samples 100 edits 3\n"
   })
 }
+
+const lookups: List<Text> = ["at ep 0", "list ep", "info ep", "history ep"]
+
+const edit_commands: List<Text> = [
+  "insert ep 0 7 0 5", "cut ep 0 1", "move ep 0 1 2", "apply ep", "undo ep", "redo ep", "forget ep",
+]
+
+fn episode_bytes() -> List<u8> { read_file_bytes("ep") else panic("the file was made") }
+
+// Gives `ep` these bytes, which each command has to refuse with exit code 3, and leave alone.
+fn expect_refused(bytes: [u8], commands: [Text], message: Str) {
+  write_file("ep", bytes)
+  for command in commands {
+    expect run_command(command, input: "insert 0 7 0 5\n") == failure(3, message)
+    expect episode_bytes() == bytes
+  }
+}
+
+fn expect_no_timeline(bytes: [u8]) {
+  message = "the file isn't a timeline that this version can read"
+  expect_refused(bytes, edit_commands + lookups + ["check ep"], message)
+}
+
+test "an archive with a timeline at byte 4096 is refused, and left alone" {
+  with_episode(() => {
+    empty = header.encode(header.Header { fanout: 100, history: header.History { keep: 47 } })
+    inside = each(empty + empty, episode_bytes())
+    expect_no_timeline(concat(["n".repeat(4096), inside, "audio"]))
+  })
+}
+
+test "a header's first words don't make a file a timeline, or a clip a header" {
+  with_episode(() => {
+    _ = output("create new")
+    _ = output("insert new 0 7308895159547947380 2 1000")
+    expect output("cut new 0 10") == "samples 990 edits 2\n"
+    write_file("ep", read_file_bytes("new") else panic("the file was made"))
+    if each(false, true) { flip_bit(0) }
+    expect output("list ep") == "0 7308895159547947380 12 990\n"
+    expect_no_timeline("timeline")
+  })
+}
