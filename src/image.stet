@@ -15,6 +15,8 @@ pub spec fn was_read(image: Image) -> Bool {
   every io.File.read_exact(_, at, size) returned got {
     if got is some(bytes) {
       0 <= at <= at + size <= image.size and bytes == image[at..at + size]
+    } else {
+      image.size < at + size
     }
   }
 }
@@ -37,6 +39,15 @@ pub spec fn page_at(image: Image, link: Link) -> Page? {
 // The header that's in effect: the main copy, on page 0, or the spare if that one is torn.
 pub spec fn header_of(image: Image) -> Header? {
   header.decode(try block(image, 0)) else header.decode(try block(image, 1))
+}
+
+pub spec fn has_header(image: Image, number: Int) -> Bool {
+  block(image, number) is some(bytes) and header.decode(bytes) is not none
+}
+
+// Whether this is some other file, with a timeline inside that begins one page in.
+pub spec fn is_archive(image: Image) -> Bool {
+  not has_header(image, 0) and has_header(image, 1) and has_header(image, 2)
 }
 
 // Whether each of these pages has reached its place.

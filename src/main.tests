@@ -509,3 +509,31 @@ test "a header's first words don't make a file a timeline, or a clip a header" {
     expect_no_timeline("timeline")
   })
 }
+
+// The pattern over and over, or zeros if it's empty.
+fn filler(size: Size, pattern: [u8]) -> List<u8> {
+  List.filled_by(size, at => if pattern.is_empty() { 0 } else { pattern[at % pattern.size] })
+}
+
+test "a timeline that follows anything else in a file is never opened" (pattern: List<u8>) {
+  with_episode(() => {
+    _ = output("create new")
+    inside = read_file_bytes(each("new", "ep")) else panic("the file was made")
+    after = filler(each(0, 5000), pattern)
+    for offset in [1, 512, 4095, 4096, 4097, 8192] {
+      expect_no_timeline(filler(offset, pattern) + inside + after)
+    }
+  })
+}
+
+test "a timeline opens whatever has replaced its first page" (pattern: List<u8>) {
+  with_episode(() => {
+    _ = output("create new")
+    bytes = read_file_bytes(each("new", "ep")) else panic("the file was made")
+    write_file("sound", bytes)
+    write_file("ep", filler(4096, pattern) + bytes[4096..])
+    expect output("list ep") == output("list sound")
+    expect output("insert ep 0 7 0 5") == output("insert sound 0 7 0 5")
+    expect output("check ep") == output("check sound")
+  })
+}

@@ -7,7 +7,7 @@
 import file_details
 import io
 import ./header { Fanout, Header, History, Keep, header_pages }
-import ./image { Image, header_of, page_at, was_read }
+import ./image { Image, header_of, is_archive, page_at, was_read }
 import ./page { Link, Page, PageNumber, page_size }
 import ./safety
 
@@ -111,7 +111,7 @@ pub fn open_to_edit(path: Path) -> Store {
 
 fn read_header(path: Path, take file: io.File) -> Store {
   claim every image: Image {
-    if succeeds and was_read(image) { header_of(image) == result.header }
+    if succeeds and was_read(image) { header_of(image) == result.header and not is_archive(image) }
   }
 
   main_bytes = file.read_exact(main_copy * page_size, page_size) else fail Damage.not_a_timeline
