@@ -97,6 +97,13 @@ the next acknowledged edit, so check the count of edits on that one's line too.
 The file has two copies of its header, and either is enough. If one can't be read, `check` says so
 on standard error, with its usual output and exit code, and the next edit rewrites it.
 
+A file isn't a timeline if it doesn't begin with a readable header, and a timeline with both headers
+begins at its byte 4096, as one can in a tar file. Every command that opens it says so, gives 3 and
+changes nothing. A real timeline whose first 4096 bytes are zeros or noise still opens. **The rule
+needs both of the inner headers to be readable.** If the second is damaged or cut off, the archive
+looks like a timeline that has lost its main copy, and an edit can destroy it. A file that *begins*
+with a timeline is one too, and an edit drops whatever follows its last page.
+
 Damage in free space or in the history stops the edits that reach it, with exit code 3, though the
 timeline is whole. To go on, copy its clips into a new file:
 
@@ -134,7 +141,7 @@ Proved:
 - **Lookups.** If a lookup or a listing gives an answer, it's what the file has at those positions.
   It never comes from a page of the tree that has the wrong checksum, height or total. A listing has
   just the current version's clips. A lookup is only refused past the end, and reads at most the two
-  headers and one page on each level.
+  headers and one page on each level, and one more if the main copy is unreadable.
 - **Edits.** On an intact file, the pages and header that an edit commits hold just what a plain
   list of samples would after the same inserts, cuts and moves. With them the file is intact again,
   and a new file is intact too. So totals stay right, and no page is used twice or lost.
@@ -158,6 +165,8 @@ Proved:
 - **Refusals.** An edit is only refused if it reaches past the end, makes the timeline too long, or
   moves a stretch onto itself. In a batch, that's judged after the edits before it. `undo` and `redo`
   are only refused if the header has no such step.
+- **Archives.** No command opens a file that has no readable header at its start, and has one at
+  both byte 4096 and byte 8192.
 - **Locks.** A file is locked before it's read, locked exclusively before a commit writes to it, and
   never unlocked before it's closed.
 
@@ -209,6 +218,7 @@ Only tested:
 - That a file from the version with no history opens, and that its first step leaves it no header of
   that version.
 - That each edit in a batch takes memory for each level, and not for each clip.
+- That a timeline opens whatever has replaced its first page.
 - That `check` finds each kind of damage.
 - That commands which run at once act as if one ran after the other, including a slow reader that
   several edits wait for.

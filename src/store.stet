@@ -75,7 +75,7 @@ pub type Store {
   pub readonly header: Header,
   suspect: Suspect,
   pub readonly has_unreadable_copy: Bool,
-  pub readonly pages_read: Int = header_pages,
+  pub readonly pages_read: Int,
 }
   claim if @suspect is :main_then_spare(mended) | :spare_then_main(mended) {
     mended.is_like(@header)
@@ -122,10 +122,19 @@ fn read_header(path: Path, take file: io.File) -> Store {
     fail if is_ours { Damage.no_header } else { Damage.not_a_timeline }
   }
 
+  // What passes for the spare may be the main copy of a timeline inside an archive. Then its own
+  // spare comes next, where a real timeline never has a header.
+  var pages_read = header_pages
+  if main is none {
+    following = file.read_exact(header_pages * page_size, page_size)
+    pages_read += 1
+    if following is some(bytes) and header.decode(bytes) is not none { fail Damage.not_a_timeline }
+  }
+
   if file.size() < current.page_count * page_size { fail Damage.cut_short }
   has_unreadable_copy = main is none or spare is none
   suspect = find_suspect(current, main, spare)
-  Store { path, file, header: current, suspect, has_unreadable_copy }
+  Store { path, file, header: current, suspect, has_unreadable_copy, pages_read }
 }
 
 // Fails unless the number is of one of the pages after the headers.

@@ -4,7 +4,7 @@ import ./clips { Clip, Length, Samples, Source, max_samples }
 import ./draft { Draft, PagesTouched }
 import ./header { Header }
 import ./history { Direction }
-import ./image { Image, header_of, was_read }
+import ./image { Image, has_header, header_of, was_read }
 import ./node { Subtree }
 import ./safety { is_intact, is_safe, performs }
 import ./sound
@@ -317,10 +317,11 @@ pub fn source_at(path: Path, position: Samples) -> (Source, PagesTouched) {
 
   claim if succeeds { result.1.read == io.File.read_exact.calls.size }
 
-  // It reads the two headers, and one page on each level.
+  // It reads the two headers, a third page if the main copy is unreadable, and one on each level.
   claim every image: Image {
     if succeeds and was_read(image) {
-      result.1.read <= 2 + (header_of(image)?.root?.height else 0) + 1
+      to_open = if has_header(image, 0) { 2 } else { 3 }
+      result.1.read <= to_open + (header_of(image)?.root?.height else 0) + 1
     }
   }
 

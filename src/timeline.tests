@@ -235,8 +235,10 @@ test "an edit counts its pages whichever copy of the header it first rewrites" {
   if torn is some(number) { Fs.files["t"][number * 4096 + 30] ^= 1 }
 
   // It then writes a leaf, a free list and both headers.
-  expect measured(:cut(0, 1)).pages
-    == PagesTouched { read: 3, written: if torn is none { 5 } else { 6 } }
+  expect measured(:cut(0, 1)).pages == PagesTouched {
+    read: if torn == 0 { 4 } else { 3 },
+    written: if torn is none { 5 } else { 6 },
+  }
 }
 
 // An edit opens and rewrites up to four nodes on each level: the two ends of a cut, and a neighbor
