@@ -1,0 +1,139 @@
+// These tests follow each copy of the header through the system's cache and onto the disk, which
+// FakeDisk only does for a whole file.
+import io
+import system { FakeDisk, OpenFile }
+import ./checker
+import ./clips { Clip }
+import ./header
+import ./page { page_size }
+import ./store
+import ./timeline
+
+with Fs, Disk, FileInfo, FileControl = FakeDisk.new()
+
+type Place = Int where 0 <= it <= 1
+
+const main_copy = 0
+const spare_copy = 1
+const noise: List<u8> = List.filled(page_size, u8('x'))
+
+// A copy that isn't dirty can still differ from the disk's, if its sync failed.
+data HeaderCopy { cached: List<u8>, on_disk: List<u8>, is_dirty: Bool = false }
+
+fn HeaderCopy.new(bytes: [u8]) -> HeaderCopy { HeaderCopy { cached: bytes, on_disk: bytes } }
+
+// What becomes of a write that hadn't reached the disk.
+type Fate = saved | lost | torn
+
+fn HeaderCopy.flush(edit self, fate: Fate) {
+  if @is_dirty and fate is :saved { @on_disk = @cached }
+  if @is_dirty and fate is :torn { @on_disk = noise }
+  @is_dirty = false
+}
+
+fn HeaderCopy.evict(edit self) {
+  if not @is_dirty { @cached = @on_disk }
+}
+
+// How an edit ends. Its syncs are counted from 1.
+type Ending = finishes | killed_at(sync: Int) | fails_at(sync: Int, Fate)
+
+// A file with one clip, of 1000 samples at first. Each edit cuts from its start.
+data Machine {
+  copies: List<HeaderCopy>,
+  pages: List<u8>,
+  allowed: List<Int> = [1000],  // the lengths that the edits' answers leave possible
+  ending: Ending = :finishes,
+  syncs: Int = 0,  // by the latest edit
+}
+
+Machine is Disk {
+  fn write_at(edit self, file: OpenFile, at: Int, bytes: [u8]) -> Disk.write_at {
+    if edit @copies.get(at / page_size) is some(written) {
+      (written.cached, written.is_dirty) = (copy bytes, true)
+    }
+
+    Disk.write_at(file, at, bytes)
+  }
+
+  fn sync_yielding(edit self, file: OpenFile, _whole: Bool) -> Disk.sync_yielding {
+    @syncs += 1
+    is_file = Disk.stat_file(file) is :ok(stat) and stat.kind is :file
+    match @ending {
+      :killed_at(sync) if sync == @syncs => :failed(:other)
+      :fails_at(sync, fate) if sync == @syncs => {
+        if is_file { @flush(fate) }
+        :failed(:other)
+      }
+      else => {
+        if is_file { @flush(:saved) }
+        :done
+      }
+    }
+  }
+
+  forward open, open_like, open_to_change, open_above, save_target, draft, draft_in_turn, draft_like
+  forward create_to_replace, publish, copy_range, read_at, read_at_yielding, sync, resize
+  forward reserve, truncate_and_reopen, size, stat_file, lock, is_locked, sync_parent, unlink
+  forward keep_open, free_space, close, real_path
+}
+
+fn Machine.flush(edit self, fate: Fate) {
+  for edit each_copy in @copies { each_copy.flush(fate) }
+}
+
+fn Machine.new(keep: header.Keep) -> Machine {
+  store.create("t", 4, keep)
+  _ = timeline.apply("t", [:insert(0, Clip { recording: 1, start: 0, length: 1000 })])
+  saved = HeaderCopy(Fs.files["t"][..page_size])
+  Machine { copies: [saved, saved], pages: Fs.files["t"][2 * page_size..] }
+}
+
+// Gives the file the bytes that a command would read.
+fn Machine.mount(self) {
+  Fs.files["t"] = concat([@copies[0].cached, @copies[1].cached, @pages])
+}
+
+fn Machine.cut(edit self, length: clips.Length, ending: Ending) {
+  @mount()
+  (@ending, @syncs) = (ending, 0)
+  {
+    saved = with Disk = edit self { timeline.apply("t", [:cut(0, length)]) }
+    @allowed = [saved.samples]
+  } catch e {
+    expect e is io.Error(_) | store.InDoubt(_)
+    expect ending is :killed_at(sync) | :fails_at(sync, _) and sync == @syncs
+    if e is store.InDoubt(_) {
+      offered = header.decode(@copies[spare_copy].cached) else panic("the spare was written")
+      @allowed.push(offered.samples())
+    }
+  }
+
+  @pages = Fs.files["t"][2 * page_size..]
+}
+
+fn Machine.cut_power(edit self, main: Fate, spare: Fate) {
+  @copies[main_copy].flush(main)
+  @copies[spare_copy].flush(spare)
+  for edit each_copy in @copies { each_copy.evict() }
+}
+
+fn Machine.is_sound(self) -> Bool {
+  @mount()
+  report = checker.check("t") catch _ { return false }
+  @allowed.has(report.samples)
+}
+
+test "the file survives an interrupted mend, the earlier spare's return and a torn write" {
+  var machine = Machine(100)
+  machine.cut(10, :fails_at(4, :lost))
+  machine.copies[main_copy] = HeaderCopy(noise)
+  sync = each(2, 3)
+  machine.cut(20, each(Ending.fails_at(sync, :lost), Ending.killed_at(sync)))
+  machine.copies[spare_copy].evict()
+
+  machine.cut(30, :killed_at(each(2, 3)))
+  machine.cut_power(each(Fate.lost, Fate.torn), :torn)
+  machine.mount()
+  expect timeline.all_clips("t") is [clip] and (clip.start, clip.length) is (0, 1000) | (10, 990)
+}
