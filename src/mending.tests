@@ -15,6 +15,7 @@ type Place = Int where 0 <= it <= 1
 
 const main_copy = 0
 const spare_copy = 1
+const most_syncs = 7
 const noise: List<u8> = List.filled(page_size, u8('x'))
 
 // A copy that isn't dirty can still differ from the disk's, if its sync failed.
@@ -43,6 +44,7 @@ data Machine {
   copies: List<HeaderCopy>,
   pages: List<u8>,
   allowed: List<Int> = [1000],  // the lengths that the edits' answers leave possible
+  is_mending: Bool = false,     // whether an edit has met damage, and none has finished since
   ending: Ending = :finishes,
   syncs: Int = 0,  // by the latest edit
 }
@@ -97,9 +99,11 @@ fn Machine.mount(self) {
 fn Machine.cut(edit self, length: clips.Length, ending: Ending) {
   @mount()
   (@ending, @syncs) = (ending, 0)
+  if @copies.any(each_copy => each_copy.cached == noise) { @is_mending = true }
   {
     saved = with Disk = edit self { timeline.apply("t", [:cut(0, length)]) }
-    @allowed = [saved.samples]
+    expect if @is_mending { @syncs <= most_syncs } else { @syncs == 5 }
+    (@allowed, @is_mending) = ([saved.samples], false)
   } catch e {
     expect e is io.Error(_) | store.InDoubt(_)
     expect ending is :killed_at(sync) | :fails_at(sync, _) and sync == @syncs
@@ -136,4 +140,79 @@ test "the file survives an interrupted mend, the earlier spare's return and a to
   machine.cut_power(each(Fate.lost, Fate.torn), :torn)
   machine.mount()
   expect timeline.all_clips("t") is [clip] and (clip.start, clip.length) is (0, 1000) | (10, 990)
+}
+
+type Event =
+  | cut(Ending)
+  | write_back(Place)
+  | evict(Place)
+  | garble(Place)
+  | power_cut(main: Fate, spare: Fate)
+
+fn all_events() -> List<Event> {
+  var endings: List<Ending> = [:finishes]
+  for sync in 1..=most_syncs {
+    endings.push(:killed_at(sync))
+    endings.append(Fate.all.map(fate => :fails_at(sync, fate)))
+  }
+
+  var events = endings.map(ending => Event.cut(ending))
+  for place in 0..2 {
+    events.extend([:write_back(place), :evict(place), :garble(place)])
+  }
+
+  for main in Fate.all {
+    events.append(Fate.all.map(spare => :power_cut(main, spare)))
+  }
+
+  events
+}
+
+// No program could survive losing both copies, so one is only damaged while the other is safe.
+fn Machine.undergo(edit self, event: Event) {
+  match event {
+    :cut(ending) => @cut(1, ending)
+    :write_back(place) => @copies[place].flush(:saved)
+    :evict(place) => @copies[place].evict()
+    :garble(place) => if @copies[1 - place].on_disk != noise and not @copies[1 - place].is_dirty {
+      @copies[place] = HeaderCopy(noise)
+    }
+    :power_cut(main, spare) => @cut_power(main, spare)
+  }
+}
+
+// The words that tell headers apart: the number of edits, and the two that recovery keeps.
+const telling_words = [3, 11, 12]
+
+// Those grow without end, so two machines count as the same if each word's values are in the same
+// order.
+fn Machine.shape(self) -> List<Bool> {
+  headers = @copies.flat_map(each_copy => [each_copy.cached, each_copy.on_disk])
+  var shape = headers.map(bytes => bytes == noise) + @copies.map(each_copy => each_copy.is_dirty)
+  shape.push(@is_mending)
+  for word in telling_words {
+    values = headers.map(bytes => bytes.load_le64(8 * word))
+    for value in values { shape.append(values.map(other => other < value)) }
+  }
+
+  shape
+}
+
+test "no order of failed edits, damage, evictions and power cuts loses an acknowledged edit" {
+  set_time_limit(120s)
+  var pending = Deque<(Machine, List<Event>)>(), seen = Set<List<Bool>>()
+  pending.push_back((Machine(0), []))  // With no history, pages are reused at once.
+  while pending.pop_front() is some((machine, past)) {
+    for event in all_events() {
+      var next = copy machine
+      next.undergo(event)
+      events = past + [event]
+      if not next.is_sound() { panic("the file isn't sound after {events}") }
+      if seen.has(next.shape()) { continue }
+      seen.add(next.shape())
+      pending.push_back((next, events))
+    }
+  }
+
+  expect seen.size > 100
 }
