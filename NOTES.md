@@ -1,11 +1,7 @@
 # Notes
 
 ## Open questions about the spec
-- **Must the file survive this too?** The spare's sync fails, the main copy is damaged, and the sync
-  that mends it fails as well. The system then drops just the spare from its cache, so the next edit
-  trusts the main copy, and a power cut tears that edit's write of the spare. Neither copy can then
-  be read, which breaks rule 9. Earlier versions have the same gap. It was found in a model of the
-  header writes, and hasn't been reproduced, as the tests only drop the whole cache.
+None.
 
 ## Rules that must always hold
 1. Any position plays exactly the recording and sample that my edits put there, even on the first
@@ -21,7 +17,7 @@
 8. Wherever a batch that opens with `begin` is cut short, it changes nothing unless its `end`
    arrived.
 9. An edit that I was told wasn't made never appears, and one that was acknowledged is never lost,
-   even if either copy of the header is damaged later.
+   even if either copy of the header is damaged later, and even if its mending is interrupted.
 10. Undo gives back exactly the clips that I had before that step, with the same boundaries, and
     redo exactly those that I had after it.
 11. Nothing that a kept step needs is ever written over, even by an edit that fails or is killed.
@@ -65,6 +61,9 @@
   goes on to find a damaged page. It doesn't if the file is too short for an edit to open.
 - An edit syncs five times. One that mends either copy of the header, or finishes mending it, may
   sync six times.
+- A mend that an earlier version left unfinished is finished by the next edit. That version didn't
+  count its mends, so the copies may be rewritten in the other order, which only matters if the power
+  fails just then.
 - With `--keep 0`, no step is kept. The limit counts the steps both ways, and can't be changed later.
 - An `apply` whose edits cancel out is still a step.
 - `undo` and `redo` read only the top page of the tree that they bring back, so damage further down

@@ -120,6 +120,8 @@ If `list` fails, there's no `end`, and nothing is saved. The new file counts one
 - **A commit** (src/store.stet) first makes sure that the file's name is durable, and that both
   copies of the header have the last commit. It then writes those pages, the spare copy and the main
   copy, and syncs after each of the three. There's no log to replay.
+- **A mend** rewrites the unreadable copy of the header, and then the other. Headers count the mends,
+  so if one is interrupted, the next edit knows which copy to write first.
 - **A step** (src/history.stet) has the root of a neighboring version, and two lists: the pages that
   only that version uses, and those that only this one does. Taking the step swaps them, and
   dropping it frees the first. Neither reads a list.
@@ -199,8 +201,8 @@ Only tested:
   is reached through a link.
 - That this still holds with either copy of the header damaged. Tests fail three edits in a row at
   each write and sync, and mix failures, power cuts and damage at random. They also damage each copy
-  after the other's sync has failed, and then fail the edits that mend it, and cut the power. They
-  never drop just one copy from the system's cache, and NOTES.md has a case in which that matters.
+  after the other's sync has failed, and then fail the edits that mend it, and cut the power. One
+  searches the states that the two copies can reach, when either may also leave the system's cache.
   Damage here means wrong bytes. A read error on either copy stops the command, which is the bug in
   REVIEWS.md.
 - That a batch which is cut short changes nothing. Random batches are cut at every byte.

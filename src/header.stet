@@ -31,8 +31,8 @@ pub data Header {
   root: Root? = none,  // An empty timeline has no tree.
   free_list: Link? = none,
   history: History = History {},
-  mark: Bool = false,       // This only tells a header from its twin.
-  mend_mark: Bool = false,  // This only tells it from a copy that was mended from it.
+  mark: Bool = false,  // This only tells a header from its twin.
+  mends: Size = 0,     // how many times a copy of the header has been mended
 } where page_count >= header_pages
 
 const magic = 0x656e_696c_656d_6974  // "timeline"
@@ -46,9 +46,9 @@ const checksum_at = page_size - 4
 
 pub fn Header.samples(self) -> Samples { @root?.child.samples else 0 }
 
-// Whether two headers differ in nothing but their marks.
+// Whether two headers differ only in what recovery keeps in them.
 pub spec fn Header.is_like(self, other: Header) -> Bool {
-  Header { ..self, mark: other.mark, mend_mark: other.mend_mark } == other
+  Header { ..self, mark: other.mark, mends: other.mends } == other
 }
 
 // A header that leads to the same timeline, but isn't equal to this one.
@@ -60,9 +60,9 @@ pub fn Header.twin(self) -> Header {
 
 // Another such header, for a copy that's mended from this one.
 pub fn Header.mended(self) -> Header {
-  claim result != self and result != @twin() and result.is_like(self)
+  claim result.mends > @mends and result.is_like(self)
 
-  Header { ..self, mend_mark: not @mend_mark }
+  Header { ..self, mends: Size.of(@mends + 1) else panic("no file is mended 2^56 times") }
 }
 
 // Whether this looks like a header that this version reads, even a damaged one.
@@ -84,7 +84,7 @@ pub fn encode(header: Header) -> List<u8> {
   words.extend([header.root?.height else 0, header.samples()])
   words.extend(link_words(header.free_list))
   words.push(if header.mark { 1 } else { 0 })
-  words.push(if header.mend_mark { 1 } else { 0 })
+  words.push(header.mends)
   words.push(header.history.keep)
   words.extend(steps_words(header.history.undo))
   words.extend(steps_words(header.history.redo))
@@ -110,7 +110,7 @@ pub fn decode(bytes: [u8]) -> Header? {
 
   words = page.unpack(bytes)
   [_, format, fanout, edits, count, root, root_sum, height, samples, ..] = words else return none
-  [free, free_sum, mark, mend_mark, ..] = words[9..] else return none
+  [free, free_sum, mark, mends, ..] = words[9..] else return none
   page_count = try PageNumber.of(count)
   if page_count < header_pages { return none }
 
@@ -122,7 +122,7 @@ pub fn decode(bytes: [u8]) -> Header? {
 
   if free != 0 { header.free_list = try Link.from_numbers(free, free_sum) }
   header.mark = mark != 0
-  header.mend_mark = mend_mark != 0
+  header.mends = try Size.of(mends)
   if format != first_version { header.history = try decode_history(words[history_at..]) }
   header
 }

@@ -54,6 +54,7 @@ test "words that mean nothing are refused, even with the right checksum" {
   expect decode(with_word(4, 1)) is none             // no room for the headers
   expect decode(with_word(7, 63)) is none            // too tall
   expect decode(with_word(8, 0)) is none             // a tree with no samples
+  expect decode(with_word(12, -1)) is none           // a count of mends out of range
   expect decode(with_word(13, 1001)) is none         // a limit out of range
   expect decode(with_word(13, 6)) is none            // more steps than the limit
 }

@@ -51,8 +51,8 @@ pub data NewPage { number: PageNumber, bytes: List<u8> }
 type Suspect =
   | main   // They're equal, and the main copy only gets what the spare already has durably.
   | spare  // They differ, and the spare is only written once the main copy is durable.
-  // The main copy is unreadable, so nothing vouches for the spare. It's given a header that keeps
-  // both suspect until the spare has been rewritten too.
+  // The main copy is unreadable, so nothing vouches for the spare. It's given a header with one
+  // more mend, which keeps both suspect until the spare has been rewritten too.
   | main_then_spare(mended: Header)
   // The same, the other way round. The unreadable copy goes first, as a write could tear the other.
   | spare_then_main(mended: Header)
@@ -60,12 +60,16 @@ type Suspect =
 // `current` is the main copy, or the spare if that's unreadable.
 fn find_suspect(current: Header, main: Header?, spare: Header?) -> Suspect {
   if main is none { return :main_then_spare(current.mended()) }
-  if spare == current.mended() { return :main_then_spare(current) }
+  other = spare else return :spare_then_main(current.mended())
 
-  // Both marks differ, which tells a spare that's being mended from a main copy that is.
-  mended_spare = current.mended().twin()
-  if spare is none or spare == mended_spare { return :spare_then_main(mended_spare) }
-  if spare == current { :main } else { :spare }
+  // The copy with more mends is being mended. The other may be any earlier header, since it goes
+  // back to what the disk has if its sync failed and the system drops it from the cache.
+  if current.mends > other.mends { return :main_then_spare(current) }
+  if other.mends > current.mends {
+    return :spare_then_main(Header { ..current, mends: other.mends })
+  }
+
+  if other == current { :main } else { :spare }
 }
 
 // An open file, which is locked until this is dropped.
@@ -158,14 +162,16 @@ pub fn Store.read(edit self, link: Link) -> Page {
   page.decode(bytes) else fail Damage.at_page(link.page, :malformed)
 }
 
-// Makes `next` the file's header, durably, and returns the number of pages written. The current
-// header mustn't lead to any of `pages`. After any failure but InDoubt, neither copy has `next`.
+// Makes `next` the file's header, durably, with the file's own count of mends, and returns the
+// number of pages written. The current header mustn't lead to any of `pages`. After any failure but
+// InDoubt, neither copy has `next`.
 pub fn Store.commit(take self, pages: [NewPage], next: Header) -> Int {
   // Recovery tells the two copies apart by comparing them, so no two commits may have equal
   // headers.
   require next.edits > @header.edits
 
   spec settled = (old self).settled_copies()
+  spec committed = Header { ..next, mends: settled.main.mends }
 
   // It writes nothing but the new pages, each in its own place, and the two copies of the header.
   // Until the pages have been synced, those only get the saved header. The main copy only gets the
@@ -174,11 +180,11 @@ pub fn Store.commit(take self, pages: [NewPage], next: Header) -> Int {
     (any new in pages { at == new.number * page_size and bytes == new.bytes })
       or (at == main_copy * page_size and bytes == header.encode(settled.main))
       or (at == spare_copy * page_size and bytes == header.encode(settled.spare))
-      or (bytes == header.encode(next)
+      or (bytes == header.encode(committed)
         and Store.write_pages(pages: pages) returned _
         and (at == spare_copy * page_size
           or (at == main_copy * page_size
-            and write_header(place: spare_copy, contents: next) returned _)))
+            and write_header(place: spare_copy, contents: committed) returned _)))
   }
 
   // So with this, a failure that isn't reported as InDoubt offered no new header to the disk.
@@ -200,18 +206,22 @@ pub fn Store.commit(take self, pages: [NewPage], next: Header) -> Int {
     size == old @header.page_count * page_size and Store.write_pages never called
   }
 
-  claim if succeeds { write_header(place: spare_copy, contents: next) returned _ }
   claim if succeeds {
-    last write_header(_, place, written) returned _ and place == main_copy and written == next
+    write_header(place: spare_copy, contents: committed) returned _
+  }
+
+  claim if succeeds {
+    last write_header(_, place, written) returned _ and place == main_copy and written == committed
   }
 
   claim if succeeds { result == io.File.write_at.calls.size }
 
   recovered = @recover()
   @write_pages(pages)
+  contents = Header { ..next, mends: @settled_copies().main.mends }
   {
-    write_header(@file, spare_copy, next)
-    write_header(@file, main_copy, next)
+    write_header(@file, spare_copy, contents)
+    write_header(@file, main_copy, contents)
   } catch cause {
     fail InDoubt { cause }
   }

@@ -136,6 +136,23 @@ test "a spare that an earlier version wrote without its pages is passed over, an
   expect saved_edits() == 1
 }
 
+test "a mend that an earlier version left unfinished is finished, whichever copy it had marked" {
+  create_with_edits(1)
+  saved = open_to_read("t").header
+  marked = each(main_copy, spare_copy)
+  copies = [main_copy, spare_copy].map(place => Header {
+    ..saved,
+    mends: if place == marked { 1 } else { 0 },
+  })
+
+  Fs.files["t"] =
+    copies.flat_map(contents => header.encode(contents)) + Fs.files["t"][2 * page_size..]
+  expect saved_edits() == 1
+  expect_syncs_in_commit(6)
+  expect_syncs_in_commit(5)
+  expect saved_edits() == 3
+}
+
 test "a changed page, a short file and someone else's file are refused" {
   create_with_edits(1)
   Fs.files["t"][2 * page_size + 30] ^= 1
