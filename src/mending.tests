@@ -46,10 +46,19 @@ data Machine {
   allowed: List<Int> = [1000],  // the lengths that the edits' answers leave possible
   is_mending: Bool = false,     // whether an edit has met damage, and none has finished since
   ending: Ending = :finishes,
-  syncs: Int = 0,  // by the latest edit
+  failing_read: Place? = none,  // the copy that the latest edit couldn't read
+  syncs: Int = 0,               // by the latest edit
 }
 
 Machine is Disk {
+  fn read_at(edit self, file: OpenFile, at: Int, edit into: [u8]) -> Disk.read_at {
+    if @failing_read == at / page_size {
+      :failed(:other)
+    } else {
+      Disk.read_at(file, at, edit into)
+    }
+  }
+
   fn write_at(edit self, file: OpenFile, at: Int, bytes: [u8]) -> Disk.write_at {
     if edit @copies.get(at / page_size) is some(written) {
       (written.cached, written.is_dirty) = (copy bytes, true)
@@ -75,7 +84,7 @@ Machine is Disk {
   }
 
   forward open, open_like, open_to_change, open_above, save_target, draft, draft_in_turn, draft_like
-  forward create_to_replace, publish, copy_range, read_at, read_at_yielding, sync, resize
+  forward create_to_replace, publish, copy_range, read_at_yielding, sync, resize
   forward reserve, truncate_and_reopen, size, stat_file, lock, is_locked, sync_parent, unlink
   forward keep_open, free_space, close, real_path
 }
@@ -96,10 +105,11 @@ fn Machine.mount(self) {
   Fs.files["t"] = concat([@copies[0].cached, @copies[1].cached, @pages])
 }
 
-fn Machine.cut(edit self, length: clips.Length, ending: Ending) {
+fn Machine.cut(edit self, length: clips.Length, ending: Ending, failing_read: Place? = none) {
   @mount()
-  (@ending, @syncs) = (ending, 0)
-  if @copies.any(each_copy => each_copy.cached == noise) { @is_mending = true }
+  (@ending, @failing_read, @syncs) = (ending, failing_read, 0)
+  is_garbled = @copies.any(each_copy => each_copy.cached == noise)
+  if is_garbled or failing_read is not none { @is_mending = true }
   {
     saved = with Disk = edit self { timeline.apply("t", [:cut(0, length)]) }
     expect if @is_mending { @syncs <= most_syncs } else { @syncs == 5 }
@@ -144,12 +154,17 @@ test "the file survives an interrupted mend, the earlier spare's return and a to
 
 type Event =
   | cut(Ending)
+  // The copy's bytes are unharmed, and can be read again later.
+  | cut_with_read_error(Place, Ending)
   | write_back(Place)
   | evict(Place)
   | garble(Place)
   | power_cut(main: Fate, spare: Fate)
 
-fn all_events() -> List<Event> {
+// Which copies can be damaged: either by garbling, or one by both garbling and read errors.
+type Weakness = either | one(Place)
+
+fn all_events(weakness: Weakness) -> List<Event> {
   var endings: List<Ending> = [:finishes]
   for sync in 1..=most_syncs {
     endings.push(:killed_at(sync))
@@ -158,7 +173,11 @@ fn all_events() -> List<Event> {
 
   var events = endings.map(ending => Event.cut(ending))
   for place in 0..2 {
-    events.extend([:write_back(place), :evict(place), :garble(place)])
+    events.extend([:write_back(place), :evict(place)])
+    if weakness is :either or weakness == :one(place) { events.push(:garble(place)) }
+    if weakness == :one(place) {
+      events.append(endings.map(ending => :cut_with_read_error(place, ending)))
+    }
   }
 
   for main in Fate.all {
@@ -169,14 +188,17 @@ fn all_events() -> List<Event> {
 }
 
 // No program could survive losing both copies, so one is only damaged while the other is safe.
+fn Machine.can_lose(self, place: Place) -> Bool {
+  @copies[1 - place].on_disk != noise and not @copies[1 - place].is_dirty
+}
+
 fn Machine.undergo(edit self, event: Event) {
   match event {
     :cut(ending) => @cut(1, ending)
+    :cut_with_read_error(place, ending) => if @can_lose(place) { @cut(1, ending, place) }
     :write_back(place) => @copies[place].flush(:saved)
     :evict(place) => @copies[place].evict()
-    :garble(place) => if @copies[1 - place].on_disk != noise and not @copies[1 - place].is_dirty {
-      @copies[place] = HeaderCopy(noise)
-    }
+    :garble(place) => if @can_lose(place) { @copies[place] = HeaderCopy(noise) }
     :power_cut(main, spare) => @cut_power(main, spare)
   }
 }
@@ -200,10 +222,11 @@ fn Machine.shape(self) -> List<Bool> {
 
 test "no order of failed edits, damage, evictions and power cuts loses an acknowledged edit" {
   set_time_limit(120s)
+  choices = all_events(each(Weakness.either, Weakness.one(main_copy), Weakness.one(spare_copy)))
   var pending = Deque<(Machine, List<Event>)>(), seen = Set<List<Bool>>()
   pending.push_back((Machine(0), []))  // With no history, pages are reused at once.
   while pending.pop_front() is some((machine, past)) {
-    for event in all_events() {
+    for event in choices {
       var next = copy machine
       next.undergo(event)
       events = past + [event]
