@@ -1,7 +1,12 @@
 # Notes
 
 ## Open questions about the spec
-None.
+- **Must the file survive faults in both copies of the header during one unfinished mend?** One copy
+  gives a read error that later goes away, three syncs fail, the system drops each copy from its
+  cache in turn, and the other copy is damaged too. The next edit can then take the wrong copy for
+  the one that's being mended, and a power cut during its first write leaves neither. The copies'
+  bytes can't tell which was written last, so it would take a clock. The ticket only asks for one
+  copy, so I left it. It was found in a model of the header's writes.
 
 ## Rules that must always hold
 1. Any position plays exactly the recording and sample that my edits put there, even on the first
@@ -17,7 +22,8 @@ None.
 8. Wherever a batch that opens with `begin` is cut short, it changes nothing unless its `end`
    arrived.
 9. An edit that I was told wasn't made never appears, and one that was acknowledged is never lost,
-   even if either copy of the header is damaged later, and even if its mending is interrupted.
+   even if either copy of the header is garbled or gives read errors later, and even if its mending
+   is interrupted.
 10. Undo gives back exactly the clips that I had before that step, with the same boundaries, and
     redo exactly those that I had after it.
 11. Nothing that a kept step needs is ever written over, even by an edit that fails or is killed.
@@ -59,6 +65,8 @@ None.
 - One unreadable copy of the header isn't damage, since a power cut can leave that. The other copy
   is used, and the next edit rewrites both. Until then `check` says so on standard error, even if it
   goes on to find a damaged page. It doesn't if the file is too short for an edit to open.
+- If the main copy is unreadable, every command needs the page at byte 8192, to tell a timeline from
+  an archive. So a read error there gives 2, but it's no fault if the file ends first.
 - An edit syncs five times. One that mends either copy of the header, or finishes mending it, may
   sync six times.
 - A mend that an earlier version left unfinished is finished by the next edit. That version didn't

@@ -94,8 +94,9 @@ also a line for `apply`. A move counts as one edit, and touches few pages howeve
 After a kill or exit code 4, `info` says whether the edit is there now. That only becomes final with
 the next acknowledged edit, so check the count of edits on that one's line too.
 
-The file has two copies of its header, and either is enough. If one can't be read, `check` says so
-on standard error, with its usual output and exit code, and the next edit rewrites it.
+The file has two copies of its header, and either is enough. If one is garbled or gives a read
+error, `check` says so on standard error, with its usual output and exit code, and the next edit
+rewrites it. A read error gives 2 if neither copy can be used, or on another page that's needed.
 
 A file isn't a timeline if it doesn't begin with a readable header, and a timeline with both headers
 begins at its byte 4096, as one can in a tar file. Every command that opens it says so, gives 3 and
@@ -175,6 +176,7 @@ Proved:
 Where the proofs stop:
 - They suppose that nothing else changes the file while a command has it locked. They're about the
   file that the command opened, so if that's renamed while an edit waits, the edit may go with it.
+  They take a copy of the header that gave a read error to be garbled.
 - They say which samples play after an insert, a cut or a move, but not where its clips are split.
 - They don't say that a command succeeds. One that wrongly reported damage, or panicked, would keep
   them all. So would an edit that saved a node with too many entries, which later commands would
@@ -203,8 +205,10 @@ Only tested:
   each write and sync, and mix failures, power cuts and damage at random. They also damage each copy
   after the other's sync has failed, and then fail the edits that mend it, and cut the power. One
   searches the states that the two copies can reach, when either may also leave the system's cache.
-  Damage here means wrong bytes. A read error on either copy stops the command, which is the bug in
-  REVIEWS.md.
+  There either copy may be garbled, or one may be garbled and give read errors that come and go.
+  NOTES.md has a case that needs faults in both.
+- That a read error on one copy of the header has the same effect as garbling it, and that one on
+  another page stops just the commands that read it.
 - That a batch which is cut short changes nothing. Random batches are cut at every byte.
 - That valid edits and lookups succeed. They're compared with a plain list of samples, on random
   edits and on every possible cut of a small tree. Random mixes with `undo`, `redo` and `forget` are

@@ -9,16 +9,17 @@ import ./store { NewPage }
 
 pub type Image = List<u8>
 
-// Every read so far has given what the image has there. A command opens only one file, and main
-// claims that it has done all of its reading before it writes.
+// Every read so far has given what the image has there, and a copy of the header whose read failed
+// counts as garbled. A command opens only one file, and main claims that it has done all of its
+// reading before it writes.
 pub spec fn was_read(image: Image) -> Bool {
-  every io.File.read_exact(_, at, size) returned got {
+  (every io.File.read_exact(_, at, size) returned got {
     if got is some(bytes) {
       0 <= at <= at + size <= image.size and bytes == image[at..at + size]
     } else {
       image.size < at + size
     }
-  }
+  }) and every io.File.read_exact(_, at, _) failed _ { not has_header(image, at / page_size) }
 }
 
 // The bytes of a page, if the file is that long.

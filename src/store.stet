@@ -118,13 +118,22 @@ fn read_header(path: Path, take file: io.File) -> Store {
     if succeeds and was_read(image) { header_of(image) == result.header and not is_archive(image) }
   }
 
-  main_bytes = file.read_exact(main_copy * page_size, page_size) else fail Damage.not_a_timeline
-  spare_bytes = file.read_exact(spare_copy * page_size, page_size) else fail Damage.not_a_timeline
+  var read_error: io.Error? = none
+  main_bytes = read_copy(file, main_copy, edit read_error)
+  spare_bytes = read_copy(file, spare_copy, edit read_error)
   (main, spare) = (header.decode(main_bytes), header.decode(spare_bytes))
   current = (main else spare) else {
+    if read_error is some(cause) { fail cause }
     is_ours = header.is_recognized(main_bytes) or header.is_recognized(spare_bytes)
-    fail if is_ours { Damage.no_header } else { Damage.not_a_timeline }
+    fail if is_ours and not spare_bytes.is_empty() {
+      Damage.no_header
+    } else {
+      Damage.not_a_timeline
+    }
   }
+
+  size = file.size()
+  if size < header_pages * page_size { fail Damage.not_a_timeline }
 
   // What passes for the spare may be the main copy of a timeline inside an archive. Then its own
   // spare comes next, where a real timeline never has a header.
@@ -135,10 +144,21 @@ fn read_header(path: Path, take file: io.File) -> Store {
     if following is some(bytes) and header.decode(bytes) is not none { fail Damage.not_a_timeline }
   }
 
-  if file.size() < current.page_count * page_size { fail Damage.cut_short }
+  if size < current.page_count * page_size { fail Damage.cut_short }
   has_unreadable_copy = main is none or spare is none
   suspect = find_suspect(current, main, spare)
   Store { path, file, header: current, suspect, has_unreadable_copy, pages_read }
+}
+
+// Returns the bytes of one copy of the header. There are none if the file ends first, or if the
+// read fails, which sets `error`.
+fn read_copy(file: io.File, place: PageNumber, edit error: io.Error?) -> List<u8> {
+  bytes = file.read_exact(place * page_size, page_size) catch cause {
+    error = cause
+    none
+  }
+
+  bytes else []
 }
 
 // Fails unless the number is of one of the pages after the headers.

@@ -172,6 +172,15 @@ test "a file that has lost even a byte of its last page is refused before any is
   expect open_to_edit("t") fails Damage.cut_short
 }
 
+test "a file that's too short for both headers isn't a timeline, even if its first is sound" {
+  create_with_edits(0)
+  if each(false, true) { Fs.files["t"][30] ^= 1 }
+  size = each(page_size - 1, page_size, 2 * page_size - 1)
+  Fs.files["t"].truncate(size)
+  expect open_to_read("t") fails Damage.not_a_timeline
+  expect open_to_edit("t") fails Damage.not_a_timeline
+}
+
 test "a file is known for a damaged timeline by either copy of its header" {
   create_with_edits(1)
   wiped = each(main_copy, spare_copy)

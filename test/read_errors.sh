@@ -15,7 +15,9 @@ expect() {
   shift 3
   cp original ep
   code=0
-  printed=$(strace -f -o trace -P "$PWD/ep" -e inject=pread64:error=EIO:when="$reads" "$PROGRAM" "$@" 2>&1) || code=$?
+  fault="pread64,preadv2:error=EIO:when=$reads"  # Which call it uses depends on how it was built.
+  printed=$(strace -f -o trace -P "$PWD/ep" -e inject="$fault" "$PROGRAM" "$@" 2>&1) || code=$?
+  grep -q INJECTED trace || printed="no read failed"
   if [ "$code $printed" != "$expected" ]; then
     echo "$*, with read $reads failing: expected '$expected', but got '$code $printed'"
     exit 1
