@@ -537,3 +537,23 @@ test "a timeline opens whatever has replaced its first page" (pattern: List<u8>)
     expect output("check ep") == output("check sound")
   })
 }
+
+const cut_short = "the file is damaged: it's shorter than its header says"
+
+test "a file that lost its last byte gives up its clips, but can't be edited" {
+  with_episode(() => {
+    bytes = episode_bytes()
+    expect_refused(bytes[..bytes.size - 1], edit_commands + ["check ep"], cut_short)
+    expect output("list ep") == "0 1 0 100\n"
+    expect output("at ep 99") == "recording 1 sample 99\n"
+    expect run_command("at ep 100").exit_code == 1
+    expect output("info ep") == "samples 100 edits 1\n"
+    expect output("apply ep") == "samples 100 edits 1\n"
+    expect output("history ep") == "undo 1 redo 0 keep 100\n"
+
+    // Page 2 has the clip.
+    expect_refused(bytes[..3 * 4096 - 1], ["list ep", "at ep 0"], cut_short)
+    expect output("info ep") == "samples 100 edits 1\n"
+    expect_no_timeline(bytes[..2 * 4096 - 1])
+  })
+}
