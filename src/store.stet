@@ -108,6 +108,11 @@ pub fn open_to_read(path: Path) -> Store {
 }
 
 pub fn open_to_edit(path: Path) -> Store {
+  // A file that's shorter than its header says is never opened for an edit.
+  claim if succeeds {
+    any io.File.size(_) returned size { size >= result.header.page_count * page_size }
+  }
+
   file = io.open_to_write(path, create: false)
   file.lock()
   read_header(path, file)

@@ -109,3 +109,31 @@ test "a read error is as garbling in one copy of the header, and stops what need
     }
   }
 }
+
+test "a short file answers the lookups whose pages it still has, and refuses all else" (
+  seed: u64,
+  garbled: [Bool; 2],
+) {
+  (sound, commands) = random_file(seed)
+  bytes = with_garbled(sound, [0, 1].filter(place => garbled[place]))
+  for command in commands {
+    // What a sound file's command reads is all that it needs.
+    var needed = Sectors {}, sectors = Sectors {}
+    _ = needed.run(command, sound)
+    if_whole = sectors.run(command, bytes)
+    for pages in 0..bytes.size / page_size {
+      has_needed = needed.asked.all(number => number < pages)
+      expected: Outcome = if pages < header_pages {
+        :damaged(:not_a_timeline)
+      } else if garbled == [true, true] or (has_needed and command is not :check | :change(_)) {
+        if_whole
+      } else {
+        :damaged(:cut_short)
+      }
+
+      for part in [0, page_size - 1] {
+        expect sectors.run(command, bytes[..pages * page_size + part]) == expected
+      }
+    }
+  }
+}
