@@ -29,6 +29,9 @@
 11. Nothing that a kept step needs is ever written over, even by an edit that fails or is killed.
 12. A move loses no sample and repeats none. The stretch keeps its own order, and so does everything
     else.
+13. A file that isn't a timeline is never written to, within the limit that README.md gives.
+14. A file that's shorter than its header says gives the right answer or exit code 3, and is never
+    written to.
 
 ## Other rules
 - A recording is a whole number.
@@ -50,8 +53,8 @@
 - Only `create` makes a file, and it never replaces one. Its `--fanout` sets the most entries in a
   node. The default of 170 fills a page, and a smaller one makes a tall tree from few clips.
 - `apply` skips blank lines. They count in line numbers, as `begin` and `end` do. With no edits, it
-  prints what `info` does. It holds its input and the pages that it changes in memory, as `list`
-  does the clips.
+  prints what `info` does, even of a short file. It holds its input and the pages that it changes in
+  memory, as `list` does the clips.
 - `begin` anywhere but first, `end` with no `begin`, and anything but blank lines after `end` are
   bad lines. `apply` stops at the first bad line, without reading on to see if the input is complete.
 - A last line with no newline makes the input incomplete, unless it's blank or `end`. That goes for

@@ -105,8 +105,12 @@ needs both of the inner headers to be readable.** If the second is damaged or cu
 looks like a timeline that has lost its main copy, and an edit can destroy it. A file that *begins*
 with a timeline is one too, and an edit drops whatever follows its last page.
 
+In a file that's shorter than its header says, `at`, `list`, `info` and `history` answer as usual,
+unless they need a page that's wholly or partly missing. Then they give 3, with no answer. `check`
+and every edit give 3, and so does any command if the file is too short for both headers.
+
 Damage in free space or in the history stops the edits that reach it, with exit code 3, though the
-timeline is whole. To go on, copy its clips into a new file:
+timeline is whole. To go on after that, or from a short file, copy its clips into a new file:
 
     $ timeline create new
     $ { echo begin; timeline list ep && echo end; } | sed '/^[0-9]/s/^/insert /' | timeline apply new
@@ -170,6 +174,8 @@ Proved:
   are only refused if the header has no such step.
 - **Archives.** No command opens a file that has no readable header at its start, and has one at
   both byte 4096 and byte 8192.
+- **Short files.** A file that's shorter than its header says is never opened for an edit. What's
+  proved of lookups holds for it too.
 - **Locks.** A file is locked before it's read, locked exclusively before a commit writes to it, and
   never unlocked before it's closed.
 
@@ -224,6 +230,8 @@ Only tested:
 - That a file from the version with no history opens, and that its first step leaves it no header of
   that version.
 - That each edit in a batch takes memory for each level, and not for each clip.
+- That a short file answers each lookup whose pages it still has, and that `check` refuses it. Random
+  files are cut short at every page.
 - That a timeline opens whatever has replaced its first page.
 - That `check` finds each kind of damage.
 - That commands which run at once act as if one ran after the other, including a slow reader that

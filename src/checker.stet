@@ -37,6 +37,7 @@ pub fn check(path: Path) -> Report {
   claim never uses io.File.write_at
 
   file = store.open_to_read(path)
+  file.check_size()
 
   // This isn't damage, and it's said at once, so that damage elsewhere doesn't hide it.
   if file.has_unreadable_copy {

@@ -101,6 +101,7 @@ pub fn create(path: Path, fanout: Fanout, keep: Keep = header.default_keep) {
   io.save_new(path, bytes + bytes)
 }
 
+// The file may be shorter than its header says. Then reading a page that it lacks fails.
 pub fn open_to_read(path: Path) -> Store {
   file = io.open(path)
   file.lock(shared: true)
@@ -115,7 +116,9 @@ pub fn open_to_edit(path: Path) -> Store {
 
   file = io.open_to_write(path, create: false)
   file.lock()
-  read_header(path, file)
+  opened = read_header(path, file)
+  opened.check_size()
+  opened
 }
 
 fn read_header(path: Path, take file: io.File) -> Store {
@@ -137,8 +140,7 @@ fn read_header(path: Path, take file: io.File) -> Store {
     }
   }
 
-  size = file.size()
-  if size < header_pages * page_size { fail Damage.not_a_timeline }
+  if file.size() < header_pages * page_size { fail Damage.not_a_timeline }
 
   // What passes for the spare may be the main copy of a timeline inside an archive. Then its own
   // spare comes next, where a real timeline never has a header.
@@ -149,7 +151,6 @@ fn read_header(path: Path, take file: io.File) -> Store {
     if following is some(bytes) and header.decode(bytes) is not none { fail Damage.not_a_timeline }
   }
 
-  if size < current.page_count * page_size { fail Damage.cut_short }
   has_unreadable_copy = main is none or spare is none
   suspect = find_suspect(current, main, spare)
   Store { path, file, header: current, suspect, has_unreadable_copy, pages_read }
@@ -164,6 +165,11 @@ fn read_copy(file: io.File, place: PageNumber, edit error: io.Error?) -> List<u8
   }
 
   bytes else []
+}
+
+// Fails if the file is shorter than its header says.
+pub fn Store.check_size(self) {
+  if @file.size() < @header.page_count * page_size { fail Damage.cut_short }
 }
 
 // Fails unless the number is of one of the pages after the headers.

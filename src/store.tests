@@ -165,10 +165,10 @@ test "a changed page, a short file and someone else's file are refused" {
   expect commit_next() fails Damage.not_a_timeline
 }
 
-test "a file that has lost even a byte of its last page is refused before any is read" {
+test "a file that has lost even a byte of its last page can't be opened for an edit" {
   create_with_edits(2)
   Fs.files["t"].truncate(4 * page_size - 1)
-  expect open_to_read("t") fails Damage.cut_short
+  expect open_to_read("t").check_size() fails Damage.cut_short
   expect open_to_edit("t") fails Damage.cut_short
 }
 
