@@ -32,6 +32,8 @@
 13. A file that isn't a timeline is never written to, within the limit that README.md gives.
 14. A file that's shorter than its header says gives the right answer or exit code 3, and is never
     written to.
+15. A backup that's taken as README.md shows is sound, and has every edit that was acknowledged
+    before it began.
 
 ## Other rules
 - A recording is a whole number.

@@ -118,6 +118,20 @@ timeline is whole. To go on after that, or from a short file, copy its clips int
 
 If `list` fails, there's no `end`, and nothing is saved. The new file counts one edit for each clip.
 
+## Backups
+Copy the file while you hold the lock that the commands use:
+
+    $ flock -s ep cp ep backup     # takes a backup
+    $ flock ep cp backup ep        # restores it
+
+The backup is sound, and has every edit that was acknowledged before it began. **Don't make a plain
+copy, in either direction, while commands run.** It can mix pages from before and after an edit, and
+nothing warns you: the backup is then damaged, or a restore ruins the file.
+
+`cp` doesn't make its copy durable, so run `sync` before you count on either to survive a power cut.
+And `flock` makes an empty `ep` if there's none, which `cp` would put over your backup, so give each
+backup a new name.
+
 ## How it works
 - **Edits** (src/tree.stet) copy the nodes on their path to unused pages. A cut opens only the nodes
   at its two ends and their neighbors, and drops the subtrees between them unread. A move splits the
@@ -236,4 +250,5 @@ Only tested:
 - That `check` finds each kind of damage.
 - That commands which run at once act as if one ran after the other, including a slow reader that
   several edits wait for.
+- That the two commands for backups are safe during edits. A script runs them on 200,000 clips.
 - The command line, the output and the exit codes.
