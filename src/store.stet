@@ -51,8 +51,8 @@ pub data NewPage { number: PageNumber, bytes: List<u8> }
 type Suspect =
   | main   // They're equal, and the main copy only gets what the spare already has durably.
   | spare  // They differ, and the spare is only written once the main copy is durable.
-  // The main copy is unreadable, so nothing vouches for the spare. It's given a header with one
-  // more mend, which keeps both suspect until the spare has been rewritten too.
+  // The main copy is unreadable, or is being mended, so nothing vouches for the spare. It's given a
+  // header with more mends, which keeps both suspect until the spare has been rewritten too.
   | main_then_spare(mended: Header)
   // The same, the other way round. The unreadable copy goes first, as a write could tear the other.
   | spare_then_main(mended: Header)
@@ -132,14 +132,12 @@ fn read_header(path: Path, take file: io.File) -> Store {
   (main, spare) = (header.decode(main_bytes), header.decode(spare_bytes))
   current = (main else spare) else {
     if read_error is some(cause) { fail cause }
+    if spare_bytes.is_empty() { fail Damage.not_a_timeline }
     is_ours = header.is_recognized(main_bytes) or header.is_recognized(spare_bytes)
-    fail if is_ours and not spare_bytes.is_empty() {
-      Damage.no_header
-    } else {
-      Damage.not_a_timeline
-    }
+    fail if is_ours { Damage.no_header } else { Damage.not_a_timeline }
   }
 
+  // Either copy is enough, but only in a file that has room for both.
   if file.size() < header_pages * page_size { fail Damage.not_a_timeline }
 
   // What passes for the spare may be the main copy of a timeline inside an archive. Then its own
