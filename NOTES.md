@@ -1,13 +1,5 @@
 # Notes
 
-## Open questions about the spec
-- **Must the file survive faults in both copies of the header during one unfinished mend?** One copy
-  gives a read error that later goes away, three syncs fail, the system drops each copy from its
-  cache in turn, and the other copy is damaged too. The next edit can then take the wrong copy for
-  the one that's being mended, and a power cut during its first write leaves neither. The copies'
-  bytes can't tell which was written last, so it would take a clock. The ticket only asks for one
-  copy, so I left it. It was found in a model of the header's writes.
-
 ## Rules that must always hold
 1. Any position plays exactly the recording and sample that my edits put there, even on the first
    or last sample of a clip.
@@ -67,6 +59,8 @@
   dropped steps, takes one command more.
 - Each edit syncs the folder that holds the file, following any link. It can't if the user may not
   read that folder, or names the file as /dev/fd/N. An edit through /proc/self/fd/N is refused.
+- In a folder with mode 1777, a file that has a second hard link, or that belongs to another user,
+  can't be edited. The edit gives exit code 2.
 - One unreadable copy of the header isn't damage, since a power cut can leave that. The other copy
   is used, and the next edit rewrites both. Until then `check` says so on standard error, even if it
   goes on to find a damaged page. It doesn't if the file is too short for an edit to open.

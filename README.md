@@ -40,7 +40,9 @@ If a program feeds `apply`, have it put its lines between `begin` and `end`:
 
 If it dies before its `end`, the input is incomplete, and nothing changes. Without `begin`, a last
 edit that lacks its newline is incomplete too, but **a batch that stops early at a line's end can't
-be noticed**, and the lines that arrived are saved.
+be noticed**, and the lines that arrived are saved. A feeder that dies before it sends anything, even
+its `begin`, looks like an empty batch. Then `apply` changes nothing, prints what `info` does and
+gives 0.
 
 Each saved `insert`, `cut`, `move` or `apply` is one *step*, which you can take back, even after a
 restart:
@@ -97,6 +99,8 @@ the next acknowledged edit, so check the count of edits on that one's line too.
 The file has two copies of its header, and either is enough. If one is garbled or gives a read
 error, `check` says so on standard error, with its usual output and exit code, and the next edit
 rewrites it. A read error gives 2 if neither copy can be used, or on another page that's needed.
+**The promise covers faults in one copy of the header until its mend finishes.** If the other copy
+has a fault too before then, the file may be lost.
 
 A file isn't a timeline if it doesn't begin with a readable header, and a timeline with both headers
 begins at its byte 4096, as one can in a tar file. Every command that opens it says so, gives 3 and
@@ -108,6 +112,8 @@ with a timeline is one too, and an edit drops whatever follows its last page.
 In a file that's shorter than its header says, `at`, `list`, `info` and `history` answer as usual,
 unless they need a page that's wholly or partly missing. Then they give 3, with no answer. `check`
 and every edit give 3, and so does any command if the file is too short for both headers.
+
+One damaged leaf of the tree stops `list` altogether, though `at` still works elsewhere.
 
 Damage in free space or in the history stops the edits that reach it, with exit code 3, though the
 timeline is whole. To go on after that, or from a short file, copy its clips into a new file:
@@ -226,7 +232,6 @@ Only tested:
   after the other's sync has failed, and then fail the edits that mend it, and cut the power. One
   searches the states that the two copies can reach, when either may also leave the system's cache.
   There either copy may be garbled, or one may be garbled and give read errors that come and go.
-  NOTES.md has a case that needs faults in both.
 - That a read error on one copy of the header has the same effect as garbling it, and that one on
   another page stops just the commands that read it.
 - That a batch which is cut short changes nothing. Random batches are cut at every byte.
