@@ -28,7 +28,7 @@ and can be undone.
     $ timeline check ep
     ok samples 48150 clips 4 levels 1 pages 1 free 3 history 12
 
-Positions count samples from 0, and a recording is a number that you choose. `--stats` says how many
+Positions count samples from 0, and a recording is a whole number that you choose. `--stats` says how many
 pages an edit or a lookup touched. An edit is acknowledged by its line of output, and is durable by
 then. Several commands may run at once. An edit waits until it has the file to itself, and there's
 no queue, so readers that keep overlapping can hold it up for as long as they do.
