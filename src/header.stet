@@ -31,7 +31,9 @@ pub data Header {
   root: Root? = none,  // An empty timeline has no tree.
   free_list: Link? = none,
   history: History = History {},
-  mark: Bool = false,  // This only tells a header from its twin.
+  // The last two say nothing about the timeline. They're how one edit's recovery tells the next
+  // which copy of the header is in doubt, as recovery.stet explains.
+  mark: Bool = false,  // A header and its twin differ only in this.
   mends: Size = 0,     // how many times a copy of the header has been mended
 } where page_count >= header_pages
 
@@ -51,7 +53,8 @@ pub spec fn Header.is_like(self, other: Header) -> Bool {
   Header { ..self, mark: other.mark, mends: other.mends } == other
 }
 
-// A header that leads to the same timeline, but isn't equal to this one.
+// A header that leads to the same timeline, but isn't equal to this one. Recovery writes it to the
+// spare, since equal copies would tell the next edit that the spare is already durable.
 pub fn Header.twin(self) -> Header {
   claim result != self and Header { ..result, mark: @mark } == self
 

@@ -1,18 +1,20 @@
 // The file of pages, and the order of writes that makes a commit all or nothing.
 //
-// No commit writes over a page that either copy of the header leads to. It writes its new pages,
-// then the spare copy and then the main copy, and syncs after each of the three. A reader uses the
-// main copy. If that's torn or damaged, the spare has a commit in full, and no earlier one than the
-// last that was acknowledged.
+// A commit first syncs the file's folder, so that its name is durable. It then rewrites each copy
+// of the header that an earlier run may have left in doubt, and mends one that's unreadable, as
+// recovery.stet decides. After that it writes its new pages, then the spare copy and then the main
+// copy, and syncs after each of the three.
+//
+// No commit writes over a page that either copy leads to. A reader uses the main copy. If that's
+// torn or damaged, the spare has a commit in full, and no earlier one than the last that was
+// acknowledged.
 import file_details
 import io
 import ./header { Fanout, Header, History, Keep, header_pages }
 import ./image { Image, header_of, is_archive, page_at, was_read }
 import ./page { Link, Page, PageNumber, page_size }
+import ./recovery { Rewrite, main_copy, spare_copy }
 import ./safety
-
-const main_copy = 0
-const spare_copy = 1
 
 pub type Damage = not_a_timeline | no_header | cut_short | at_page(number: Int, fault: Fault)
 
@@ -46,44 +48,16 @@ pub data InDoubt { cause: io.Error }
 
 pub data NewPage { number: PageNumber, bytes: List<u8> }
 
-// The copy of the header that may be torn, or only in the system's cache, after a run died or
-// failed writing it.
-type Suspect =
-  | main   // They're equal, and the main copy only gets what the spare already has durably.
-  | spare  // They differ, and the spare is only written once the main copy is durable.
-  // The main copy is unreadable, or is being mended, so nothing vouches for the spare. It's given a
-  // header with more mends, which keeps both suspect until the spare has been rewritten too.
-  | main_then_spare(mended: Header)
-  // The same, the other way round. The unreadable copy goes first, as a write could tear the other.
-  | spare_then_main(mended: Header)
-
-// `current` is the main copy, or the spare if that's unreadable.
-fn find_suspect(current: Header, main: Header?, spare: Header?) -> Suspect {
-  if main is none { return :main_then_spare(current.mended()) }
-  other = spare else return :spare_then_main(current.mended())
-
-  // The copy with more mends is being mended. The other may be any earlier header, since it goes
-  // back to what the disk has if its sync failed and the system drops it from the cache.
-  if current.mends > other.mends { return :main_then_spare(current) }
-  if other.mends > current.mends {
-    return :spare_then_main(Header { ..current, mends: other.mends })
-  }
-
-  if other == current { :main } else { :spare }
-}
-
 // An open file, which is locked until this is dropped.
 pub type Store {
   path: Path,
   file: io.File,
   pub readonly header: Header,
-  suspect: Suspect,
+  rewrites: List<Rewrite>,  // what a commit has to write to the header's copies first
   pub readonly has_unreadable_copy: Bool,
   pub readonly pages_read: Int,
 }
-  claim if @suspect is :main_then_spare(mended) | :spare_then_main(mended) {
-    mended.is_like(@header)
-  }
+  claim recovery.keeps_timeline(@rewrites, @header)
 
 // Makes a file with an empty timeline. It appears whole, and never replaces another.
 pub fn create(path: Path, fanout: Fanout, keep: Keep = header.default_keep) {
@@ -150,8 +124,8 @@ fn read_header(path: Path, take file: io.File) -> Store {
   }
 
   has_unreadable_copy = main is none or spare is none
-  suspect = find_suspect(current, main, spare)
-  Store { path, file, header: current, suspect, has_unreadable_copy, pages_read }
+  rewrites = recovery.plan(current, main, spare)
+  Store { path, file, header: current, rewrites, has_unreadable_copy, pages_read }
 }
 
 // Returns the bytes of one copy of the header. There are none if the file ends first, or if the
@@ -199,16 +173,17 @@ pub fn Store.commit(take self, pages: [NewPage], next: Header) -> Int {
   // headers.
   require next.edits > @header.edits
 
-  spec settled = (old self).settled_copies()
-  spec committed = Header { ..next, mends: settled.main.mends }
+  spec rewrites = old @rewrites
+  spec committed = Header { ..next, mends: recovery.mends_after(rewrites) }
 
   // It writes nothing but the new pages, each in its own place, and the two copies of the header.
   // Until the pages have been synced, those only get the saved header. The main copy only gets the
   // new one once the spare has it.
   claim before io.File.write_at(_, at, bytes) {
     (any new in pages { at == new.number * page_size and bytes == new.bytes })
-      or (at == main_copy * page_size and bytes == header.encode(settled.main))
-      or (at == spare_copy * page_size and bytes == header.encode(settled.spare))
+      or (any write in rewrites {
+        at == write.place * page_size and bytes == header.encode(write.contents)
+      })
       or (bytes == header.encode(committed)
         and Store.write_pages(pages: pages) returned _
         and (at == spare_copy * page_size
@@ -224,8 +199,8 @@ pub fn Store.commit(take self, pages: [NewPage], next: Header) -> Int {
 
   // Each copy that may not have the saved header durably gets it before any page is reused or
   // trimmed.
-  claim before Store.write_pages(_, _) { is_settled(settled, old @suspect) }
-  claim before io.File.resize(_, _) { is_settled(settled, old @suspect) }
+  claim before Store.write_pages(_, _) { are_written(rewrites) }
+  claim before io.File.resize(_, _) { are_written(rewrites) }
 
   // Whatever has happened to the file, its folder is synced before any edit is written.
   claim before io.File.write_at(_, _, _) { io.sync_parent returned _ }
@@ -245,9 +220,9 @@ pub fn Store.commit(take self, pages: [NewPage], next: Header) -> Int {
 
   claim if succeeds { result == io.File.write_at.calls.size }
 
-  recovered = @recover()
+  @recover()
   @write_pages(pages)
-  contents = Header { ..next, mends: @settled_copies().main.mends }
+  contents = Header { ..next, mends: recovery.mends_after(@rewrites) }
   {
     write_header(@file, spare_copy, contents)
     write_header(@file, main_copy, contents)
@@ -255,48 +230,30 @@ pub fn Store.commit(take self, pages: [NewPage], next: Header) -> Int {
     fail InDoubt { cause }
   }
 
-  recovered + pages.size + header_pages
+  @rewrites.size + pages.size + header_pages
 }
 
-data Copies { main: Header, spare: Header }
-
-spec fn is_settled(saved: Copies, suspect: Suspect) -> Bool {
-  (suspect is :spare or write_header(place: main_copy, contents: saved.main) returned _)
-    and (suspect is :main or write_header(place: spare_copy, contents: saved.spare) returned _)
-}
-
-// What recovery writes to each copy, if it's suspect. The one that's written last has to look
-// suspect until it's durable, so the two are only equal if that's the main copy.
-fn Store.settled_copies(self) -> Copies {
-  claim result.main.is_like(@header) and result.spare.is_like(@header)
-
-  match @suspect {
-    :main | :spare => Copies { main: @header, spare: @header.twin() }
-    :main_then_spare(mended) => Copies { main: mended, spare: mended.twin() }
-    :spare_then_main(mended) => Copies { main: mended, spare: mended }
+spec fn are_written(rewrites: [Rewrite]) -> Bool {
+  every write in rewrites {
+    write_header(place: write.place, contents: write.contents) returned _
   }
 }
 
-// Settles what an earlier run may have left undone, and returns the number of pages written.
-fn Store.recover(self) -> Int {
-  claim if succeeds { result == io.File.write_at.calls.size }
+// Settles what an earlier run may have left undone.
+fn Store.recover(self) {
+  claim if succeeds {
+    are_written(@rewrites) and io.File.write_at.calls.size == @rewrites.size
+  }
 
   // An edit only lasts as long as the file's name. `create` may have been killed before that was
   // durable, and a copy or a move doesn't make it so.
   io.sync_parent(file_details.resolve_link(@path))
 
-  // Free pages are about to be reused, so neither copy may be left with a header that needs them:
-  // the one before the last commit, or that of an unfinished one. A sync alone wouldn't do, after
-  // one that failed.
-  settled = @settled_copies()
-  if @suspect is :spare_then_main(_) { write_header(@file, spare_copy, settled.spare) }
-  if @suspect is not :spare { write_header(@file, main_copy, settled.main) }
-  if @suspect is :spare | :main_then_spare(_) { write_header(@file, spare_copy, settled.spare) }
+  for write in @rewrites { write_header(@file, write.place, write.contents) }
 
   // A block that was added by a commit whose sync failed can't be trusted, even if it's rewritten.
   size = @header.page_count * page_size
   if @file.size() > size { @file.resize(size) }
-  if @suspect is :main | :spare { 1 } else { 2 }
 }
 
 fn Store.write_pages(self, pages: [NewPage]) {
