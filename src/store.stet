@@ -95,48 +95,61 @@ pub fn open_to_edit(path: Path) -> Store {
   opened
 }
 
+// Reads both copies of the header, and works out what they need before the next commit.
 fn read_header(path: Path, take file: io.File) -> Store {
   claim every image: Image {
     if succeeds and was_read(image) { header_of(image) == result.header and not is_archive(image) }
   }
 
-  var read_error: io.Error? = none
-  main_bytes = read_copy(file, main_copy, edit read_error)
-  spare_bytes = read_copy(file, spare_copy, edit read_error)
-  (main, spare) = (header.decode(main_bytes), header.decode(spare_bytes))
-  current = (main else spare) else {
-    if read_error is some(cause) { fail cause }
-    if spare_bytes.is_empty() { fail Damage.not_a_timeline }
-    is_ours = header.is_recognized(main_bytes) or header.is_recognized(spare_bytes)
-    fail if is_ours { Damage.no_header } else { Damage.not_a_timeline }
+  (first, second) = (read_copy(file, main_copy), read_copy(file, spare_copy))
+  (main, spare) = (first.header(), second.header())
+
+  // Either copy is enough. Without one, the two together say why the file can't be opened.
+  current = (main else spare) else match (first, second) {
+    (_, :read_error(cause)) | (:read_error(cause), _) => fail cause
+    (_, :past_end) => fail Damage.not_a_timeline
+    (:garbled, _) | (_, :garbled) => fail Damage.no_header
+    else => fail Damage.not_a_timeline
   }
 
-  // Either copy is enough, but only in a file that has room for both.
+  // Even an empty timeline has room for both.
   if file.size() < header_pages * page_size { fail Damage.not_a_timeline }
+  if main is none and has_third_header(file) { fail Damage.not_a_timeline }
 
-  // What passes for the spare may be the main copy of a timeline inside an archive. Then its own
-  // spare comes next, where a real timeline never has a header.
-  var pages_read = header_pages
-  if main is none {
-    following = file.read_exact(header_pages * page_size, page_size)
-    pages_read += 1
-    if following is some(bytes) and header.decode(bytes) is not none { fail Damage.not_a_timeline }
+  Store {
+    path,
+    file,
+    header: current,
+    rewrites: recovery.plan(current, main, spare),
+    has_unreadable_copy: main is none or spare is none,
+    pages_read: if main is none { header_pages + 1 } else { header_pages },
   }
-
-  has_unreadable_copy = main is none or spare is none
-  rewrites = recovery.plan(current, main, spare)
-  Store { path, file, header: current, rewrites, has_unreadable_copy, pages_read }
 }
 
-// Returns the bytes of one copy of the header. There are none if the file ends first, or if the
-// read fails, which sets `error`.
-fn read_copy(file: io.File, place: PageNumber, edit error: io.Error?) -> List<u8> {
-  bytes = file.read_exact(place * page_size, page_size) catch cause {
-    error = cause
-    none
-  }
+// What was found in the place of one copy of the header.
+type Reading =
+  | sound(Header)
+  | garbled  // It begins as a header does, but is torn or damaged.
+  | unrecognized
+  | past_end  // The file ends first.
+  | read_error(io.Error)
 
-  bytes else []
+fn Reading.header(self) -> Header? {
+  if self is :sound(found) { found } else { none }
+}
+
+fn read_copy(file: io.File, place: PageNumber) -> Reading {
+  read = file.read_exact(place * page_size, page_size) catch cause { return :read_error(cause) }
+  bytes = read else return :past_end
+  if header.decode(bytes) is some(found) { return :sound(found) }
+  if header.is_recognized(bytes) { :garbled } else { :unrecognized }
+}
+
+// Whether the page after the two copies holds a header, which it never does in a real timeline. It
+// does in an archive that has a timeline one page in, whose main copy would pass for the spare.
+fn has_third_header(file: io.File) -> Bool {
+  bytes = file.read_exact(header_pages * page_size, page_size) else return false
+  header.decode(bytes) is not none
 }
 
 // Fails if the file is shorter than its header says.
