@@ -8,7 +8,7 @@ import ./header { Header, History, Steps, step_count }
 import ./image { Image, has_pages, was_read }
 import ./node { Subtree }
 import ./page { Free, Root, Stack, Step }
-import ./safety { Commit, Move, NewStep, is_edited, is_intact, is_safe, performs }
+import ./safety { Commit, TakenStep, NewStep, is_edited, is_intact, is_safe, performs }
 import ./sound
 import ./stacks
 import ./tree { Tree }
@@ -154,10 +154,10 @@ fn make_room(edit next: Draft) -> Stack {
     }
   }
 
-  kept = next.file.header.history
-  drop_all(edit next, kept.redo)
-  var undo = stacks.open(edit next, kept.undo)
-  if undo.count() == kept.keep {
+  history = next.file.header.history
+  drop_all(edit next, history.redo)
+  var undo = stacks.open(edit next, history.undo)
+  if undo.count() == history.keep {
     oldest = stacks.pop_farthest(edit next, edit undo)
     next.release(:bundle(oldest.held))
   }
@@ -201,11 +201,20 @@ fn save_tree(edit next: Draft, edited: Tree, replaced: [Free]) -> (Root?, Step) 
   (root, Step { root: next.file.header.root, held, other })
 }
 
-// Redoing is undoing with the two stacks swapped.
-fn facing(kept: History, direction: Direction) -> History {
+// Returns the stack that a step in this direction is taken from, and the one that gets the way
+// back.
+fn stacks_for(history: History, direction: Direction) -> (Steps?, Steps?) {
   match direction {
-    :undo => kept
-    :redo => History { ..kept, undo: kept.redo, redo: kept.undo }
+    :undo => (history.undo, history.redo)
+    :redo => (history.redo, history.undo)
+  }
+}
+
+// Puts those two stacks back in their places.
+fn with_stacks(history: History, direction: Direction, from: Steps?, onto: Steps?) -> History {
+  match direction {
+    :undo => History { ..history, undo: from, redo: onto }
+    :redo => History { ..history, redo: from, undo: onto }
   }
 }
 
@@ -227,17 +236,18 @@ pub fn take_step(edit next: Draft, direction: Direction) -> Header {
   }
 
   saved = next.file.header
-  kept = facing(saved.history, direction)
-  if kept.undo is none { fail NoStep { direction } }
+  (from, onto) = stacks_for(saved.history, direction)
+  if from is none { fail NoStep { direction } }
 
-  (step, ahead, behind) = open_stacks(edit next, kept)
-  spec move = Move { action: direction.action(), step, ahead, behind }
+  (step, ahead, behind) = open_stacks(edit next, from, onto)
+  spec taken = TakenStep { action: direction.action(), step, ahead, behind }
   way_back = Step { root: saved.root, held: step.other, other: step.held }
-  (undo, redo) = save_stacks(edit next, ahead, behind, way_back)
+  (shorter, longer) = save_stacks(edit next, ahead, behind, way_back)
   spec built = next.pages
-  sealed = next.seal(step.root, facing(History { ..kept, undo, redo }, direction), saved.edits + 1)
+  history = with_stacks(saved.history, direction, shorter, longer)
+  sealed = next.seal(step.root, history, saved.edits + 1)
 
-  spec entries = move.entries(saved.root, step.held)
+  spec entries = taken.entries(saved.root, step.held)
   spec commit = Commit {
     saved,
     tree: none,
@@ -247,33 +257,33 @@ pub fn take_step(edit next: Draft, direction: Direction) -> Header {
     next: sealed,
   }
 
-  prove move.from(saved) == kept.undo and move.onto(saved) == kept.redo
-  prove move.from(sealed) == undo and move.onto(sealed) == redo
-  proof safety.move_entries(move, saved.root, step.held)
-  proof safety.move_laid_out(commit, built, move)
+  prove taken.from(saved) == from and taken.onto(saved) == onto
+  prove taken.from(sealed) == shorter and taken.onto(sealed) == longer
+  proof safety.taken_step_entries(taken, saved.root, step.held)
+  proof safety.taken_step_laid_out(commit, built, taken)
   prove every image: Image {
     if was_read(image) and is_intact(image, saved) {
-      commit.is_right(image, sound.of_root(image, step.root), move.action)
+      commit.is_right(image, sound.of_root(image, step.root), taken.action)
     }
   } by {
     prove commit.accounts_for_all(image)
-    prove commit.makes(image, move)
-    safety.move_is_right(image, commit, move)
+    prove commit.takes(image, taken)
+    safety.taken_step_is_right(image, commit, taken)
   }
 
   sealed
 }
 
-// Returns the nearest step to undo, those beyond it, and those to redo.
-fn open_stacks(edit next: Draft, kept: History) -> (Step, Stack, Stack) {
+// Returns the nearest step of `from`, those beyond it, and those of `onto`.
+fn open_stacks(edit next: Draft, from: Steps?, onto: Steps?) -> (Step, Stack, Stack) {
   claim if succeeds {
-    result.1.count() == step_count(kept.undo) - 1 and result.2.count() == step_count(kept.redo)
+    result.1.count() == step_count(from) - 1 and result.2.count() == step_count(onto)
   }
 
   claim every image: Image {
     if succeeds and was_read(image) {
-      steps_at(image, kept.undo) == steps_in(image, result.1) + [result.0]
-        and steps_at(image, kept.redo) == steps_in(image, result.2)
+      steps_at(image, from) == steps_in(image, result.1) + [result.0]
+        and steps_at(image, onto) == steps_in(image, result.2)
     }
   }
 
@@ -281,8 +291,8 @@ fn open_stacks(edit next: Draft, kept: History) -> (Step, Stack, Stack) {
     if succeeds and was_read(census.image) {
       is_kept(
         (old next).holds(census)
-          + census.of_entries(history_entries(kept.undo))
-          + census.of_entries(history_entries(kept.redo)),
+          + census.of_entries(history_entries(from))
+          + census.of_entries(history_entries(onto)),
         next.holds(census)
           + census.of_entries([:bundle(result.0.held)])
           + census.of_stack(result.1)
@@ -291,7 +301,7 @@ fn open_stacks(edit next: Draft, kept: History) -> (Step, Stack, Stack) {
     }
   }
 
-  var ahead = stacks.open(edit next, kept.undo)
+  var ahead = stacks.open(edit next, from)
   step = stacks.pop_nearest(edit next, edit ahead)
 
   // A sound timeline isn't swapped for one in which nothing could be played.
@@ -299,9 +309,10 @@ fn open_stacks(edit next: Draft, kept: History) -> (Step, Stack, Stack) {
     _ = node.read(edit next.file, top.child.link, top.height, top.child.samples)
   }
 
-  (step, ahead, stacks.open(edit next, kept.redo))
+  (step, ahead, stacks.open(edit next, onto))
 }
 
+// Saves what's left of the stack that a step was taken from, and the other one with the way back.
 fn save_stacks(
   edit next: Draft,
   take ahead: Stack,
@@ -337,9 +348,9 @@ fn save_stacks(
     }
   }
 
-  undo = stacks.save(edit next, ahead)
-  redo = stacks.save_with(edit next, behind, way_back)
-  (undo, redo)
+  shorter = stacks.save(edit next, ahead)
+  longer = stacks.save_with(edit next, behind, way_back)
+  (shorter, longer)
 }
 
 // Completes a new draft by dropping every step.

@@ -377,17 +377,18 @@ test "small edits don't make the file grow" {
   expect sizes[99] == sizes[2 + keep]
 }
 
-// The memory that a batch asks for, if it inserts clips, and then undoes and redoes the last often.
-fn bytes_for_undoing(path: Path, clip_count: Size) -> Int {
+// The memory that a batch asks for, if it inserts clips, and then often cuts the last and
+// inserts it again.
+fn bytes_for_reinserting(path: Path, clip_count: Size) -> Int {
   var changes = List.filled_by(clip_count, n => Edit.insert(0, one_sample(n)))
   for _ in 0..1000 { changes.extend([:cut(0, 1), :insert(0, one_sample(0))]) }
   store.create(path, 4)
   sim.bytes_allocated(() => { _ = apply(path, changes) })
 }
 
-test "undoing the insert that added a level costs about as much as undoing another" {
+test "cutting and reinserting the clip that added a level costs about as much as another does" {
   // Clip number 3,281 adds the eighth level.
-  expect bytes_for_undoing("at_edge", 3281) < 2 * bytes_for_undoing("past_edge", 3283)
+  expect bytes_for_reinserting("at_edge", 3281) < 2 * bytes_for_reinserting("past_edge", 3283)
   expect checker.check("at_edge").levels == 8
   _ = apply("at_edge", [:cut(0, 1)])
   expect checker.check("at_edge").levels == 7

@@ -187,31 +187,31 @@ pub spec fn NewStep.is_on(self, census: Census, pages: [NewPage], saved: Steps?)
   )
 }
 
-pub proof fn move_laid_out(commit: Commit, built: [NewPage], move: Move) {
-  require commit.adds_free_list(built), commit.tree is none, commit.next.root == move.step.root
+pub proof fn taken_step_laid_out(commit: Commit, built: [NewPage], taken: TakenStep) {
+  require commit.adds_free_list(built), commit.tree is none, commit.next.root == taken.step.root
   require every census: Census {
     if has_pages(census.image, built) {
       is_kept(
-        census.of_stack(move.ahead)
-          + census.of_stack(move.behind)
-          + census.of_entries([:bundle(move.step.other)])
+        census.of_stack(taken.ahead)
+          + census.of_stack(taken.behind)
+          + census.of_entries([:bundle(taken.step.other)])
           + census.of_new(built),
-        census.deeper(2).of_entries(history_entries(move.from(commit.next)))
-          + census.deeper(2).of_entries(history_entries(move.onto(commit.next))),
+        census.deeper(2).of_entries(history_entries(taken.from(commit.next)))
+          + census.deeper(2).of_entries(history_entries(taken.onto(commit.next))),
       )
     }
   }
 
-  claim commit.exchanged(move).is_laid_out()
+  claim commit.exchanged(taken).is_laid_out()
   claim every image: Image {
     if has_pages(image, commit.pages) { has_pages(image, built) }
   }
 
-  move_entries(move, move.step.root, move.step.other)
+  taken_step_entries(taken, taken.step.root, taken.step.other)
   prove every census: Census {
     if has_pages(census.image, built) {
       is_kept(
-        commit.exchanged(move).keeps(census) + census.of_new(built),
+        commit.exchanged(taken).keeps(census) + census.of_new(built),
         census.deeper(added_depth(built)).of_versions(commit.next),
       )
     }
@@ -222,14 +222,14 @@ pub proof fn move_laid_out(commit: Commit, built: [NewPage], move: Move) {
     usage.deeper_is_same(census.deeper(2), depth, history_entries(commit.next.history.redo))
   }
 
-  both_laid_out(commit.exchanged(move), built)
+  both_laid_out(commit.exchanged(taken), built)
 }
 
-pub proof fn move_entries(move: Move, root: Root?, list: Link) {
+pub proof fn taken_step_entries(taken: TakenStep, root: Root?, list: Link) {
   claim every census: Census {
-    census.of_entries(move.entries(root, list))
-      == census.of_stack(move.ahead)
-        + census.of_stack(move.behind)
+    census.of_entries(taken.entries(root, list))
+      == census.of_stack(taken.ahead)
+        + census.of_stack(taken.behind)
         + census.of_entries(tree_entries(root))
         + census.of_entries([:bundle(list)])
   }
@@ -513,56 +513,56 @@ proof fn oldest_is_dropped(image: Image, saved: Header, now: versions.Versions) 
 }
 
 // A step that's undone or redone, with the steps beyond it and those that lead the other way.
-pub spec data Move { action: Action, step: Step, ahead: Stack, behind: Stack }
+pub spec data TakenStep { action: Action, step: Step, ahead: Stack, behind: Stack }
 
-pub spec fn Move.from(self, saved: Header) -> Steps? {
+pub spec fn TakenStep.from(self, saved: Header) -> Steps? {
   if @action is :undo { saved.history.undo } else { saved.history.redo }
 }
 
-pub spec fn Move.onto(self, saved: Header) -> Steps? {
+pub spec fn TakenStep.onto(self, saved: Header) -> Steps? {
   if @action is :undo { saved.history.redo } else { saved.history.undo }
 }
 
 // All that's kept, with this tree and this one of the step's lists.
-pub spec fn Move.entries(self, root: Root?, list: Link) -> List<Free> {
+pub spec fn TakenStep.entries(self, root: Root?, list: Link) -> List<Free> {
   stack_entries(@ahead) + stack_entries(@behind) + (tree_entries(root) + [:bundle(list)])
 }
 
-pub spec fn Commit.makes(self, before: Image, move: Move) -> Bool {
-  move.action is :undo | :redo
+pub spec fn Commit.takes(self, before: Image, taken: TakenStep) -> Bool {
+  taken.action is :undo | :redo
     and @tree is none
-    and @kept == move.entries(@saved.root, move.step.held)
-    and @next.root == move.step.root
+    and @kept == taken.entries(@saved.root, taken.step.held)
+    and @next.root == taken.step.root
     and @next.history.keep == @saved.history.keep
-    and steps_at(before, move.from(@saved)) == steps_in(before, move.ahead) + [move.step]
-    and steps_at(before, move.onto(@saved)) == steps_in(before, move.behind)
-    and step_count(move.from(@next)) == step_count(move.from(@saved)) - 1
-    and step_count(move.onto(@next)) == step_count(move.onto(@saved)) + 1
+    and steps_at(before, taken.from(@saved)) == steps_in(before, taken.ahead) + [taken.step]
+    and steps_at(before, taken.onto(@saved)) == steps_in(before, taken.behind)
+    and step_count(taken.from(@next)) == step_count(taken.from(@saved)) - 1
+    and step_count(taken.onto(@next)) == step_count(taken.onto(@saved)) + 1
     and every after: Image {
       if has_pages(after, @pages) {
-        steps_at(after, move.from(@next)) == steps_in(after, move.ahead)
-          and steps_at(after, move.onto(@next))
-            == steps_in(after, move.behind) + [reversed(move.step, @saved.root)]
+        steps_at(after, taken.from(@next)) == steps_in(after, taken.ahead)
+          and steps_at(after, taken.onto(@next))
+            == steps_in(after, taken.behind) + [reversed(taken.step, @saved.root)]
       }
     }
 }
 
 // The same commit, as it's seen from the other end of the step.
-pub spec fn Commit.exchanged(self, move: Move) -> Commit {
-  Commit { ..self, kept: move.entries(move.step.root, move.step.other) }
+pub spec fn Commit.exchanged(self, taken: TakenStep) -> Commit {
+  Commit { ..self, kept: taken.entries(taken.step.root, taken.step.other) }
 }
 
-proof fn move_uses_each_page_once(change: Change, commit: Commit, move: Move) {
+proof fn taken_step_uses_each_page_once(change: Change, commit: Commit, taken: TakenStep) {
   require change.completes(commit), commit.accounts_for_all(change.before)
-  require commit.kept == move.entries(commit.saved.root, move.step.held),
-    commit.exchanged(move).is_laid_out()
-  require is_step(change.before, change.limit, commit.saved.root, move.step)
+  require commit.kept == taken.entries(commit.saved.root, taken.step.held),
+    commit.exchanged(taken).is_laid_out()
+  require is_step(change.before, change.limit, commit.saved.root, taken.step)
   claim uses_each_page_once(change.after, commit.next, commit.deeper(change.limit))
     and header.is_proper(commit.next)
-  claim change.spares(stack_entries(move.ahead)) and change.spares(stack_entries(move.behind))
-  claim change.spares(tree_entries(commit.saved.root)) and change.spares([:bundle(move.step.held)])
+  claim change.spares(stack_entries(taken.ahead)) and change.spares(stack_entries(taken.behind))
+  claim change.spares(tree_entries(commit.saved.root)) and change.spares([:bundle(taken.step.held)])
 
-  exchanged = commit.exchanged(move)
+  exchanged = commit.exchanged(taken)
   prove every number: PageNumber {
     change.was(number).of_entries(exchanged.kept) == change.was(number).of_entries(commit.kept)
   }
@@ -570,49 +570,56 @@ proof fn move_uses_each_page_once(change: Change, commit: Commit, move: Move) {
   next_uses_each_page_once(change, exchanged)
   spares_both(
     change,
-    stack_entries(move.ahead) + stack_entries(move.behind),
-    tree_entries(commit.saved.root) + [:bundle(move.step.held)],
+    stack_entries(taken.ahead) + stack_entries(taken.behind),
+    tree_entries(commit.saved.root) + [:bundle(taken.step.held)],
   )
 }
 
-proof fn move_achieves(change: Change, commit: Commit, move: Move) {
+proof fn taken_step_achieves(change: Change, commit: Commit, taken: TakenStep) {
   require change.completes(commit), is_playable(sound.of_root(change.before, commit.saved.root))
-  require commit.makes(change.before, move),
+  require commit.takes(change.before, taken),
     commit.accounts_for_all(change.before),
-    commit.exchanged(move).is_laid_out()
-  claim change.achieves(commit, sound.of_root(change.before, move.step.root), move.action)
+    commit.exchanged(taken).is_laid_out()
+  claim change.achieves(commit, sound.of_root(change.before, taken.step.root), taken.action)
 
   (after, limit, deeper) = (change.after, change.limit, commit.deeper(change.limit))
-  (from, step) = (commit.saved.root, move.step)
-  beyond = steps_in(change.before, move.ahead)
-  prove has_steps(change.before, limit, from, move.from(commit.saved))
-  prove has_steps(change.before, limit, from, move.onto(commit.saved))
-  move_uses_each_page_once(change, commit, move)
+  (from, step) = (commit.saved.root, taken.step)
+  beyond = steps_in(change.before, taken.ahead)
+  prove has_steps(change.before, limit, from, taken.from(commit.saved))
+  prove has_steps(change.before, limit, from, taken.onto(commit.saved))
+  taken_step_uses_each_page_once(change, commit, taken)
   step_survives(change, from, step)
   same_root(change, from)
   same_root(change, step.root)
   step_deeper(after, limit, deeper, from, step)
   step_reversed(after, deeper, from, step)
-  stack_survives(change, step.root, move.ahead)
+  stack_survives(change, step.root, taken.ahead)
   chain_deeper(after, limit, deeper, step.root, beyond)
-  stack_pushed(change, deeper, step.root, move.behind, reversed(step, from), move.onto(commit.next))
+  stack_pushed(
+    change,
+    deeper,
+    step.root,
+    taken.behind,
+    reversed(step, from),
+    taken.onto(commit.next),
+  )
 }
 
-pub proof fn move_is_right(before: Image, commit: Commit, move: Move) {
-  spec samples = sound.of_root(before, move.step.root)
+pub proof fn taken_step_is_right(before: Image, commit: Commit, taken: TakenStep) {
+  spec samples = sound.of_root(before, taken.step.root)
 
-  require is_intact(before, commit.saved), commit.makes(before, move)
-  require commit.accounts_for_all(before), commit.exchanged(move).is_laid_out()
+  require is_intact(before, commit.saved), commit.takes(before, taken)
+  require commit.accounts_for_all(before), commit.exchanged(taken).is_laid_out()
 
-  claim commit.is_right(before, samples, move.action)
+  claim commit.is_right(before, samples, taken.action)
 
   prove every change: Change {
     if change.before == before and change.completes(commit) {
-      change.achieves(commit, samples, move.action)
+      change.achieves(commit, samples, taken.action)
     }
   } by {
-    move_achieves(change, commit, move)
+    taken_step_achieves(change, commit, taken)
   }
 
-  commit_is_right(before, commit, samples, move.action)
+  commit_is_right(before, commit, samples, taken.action)
 }
