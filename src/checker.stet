@@ -5,7 +5,7 @@ import ./clips { Length }
 import ./free_space
 import ./header { Steps, header_pages }
 import ./node { Node, Subtree }
-import ./page { Free, Height, Link, PageNumber, Root, Step }
+import ./page { Entry, Height, Link, PageNumber, Root, Step }
 import ./stacks
 import ./store { Damage, Store }
 
@@ -90,7 +90,7 @@ fn Checker.visit_free_space(edit self, top: Link) {
 
 // Visits a bundle's pages. A list may be a long chain, so this doesn't recurse.
 fn Checker.each_page(edit self, top: Link, visit: fn(edit Checker, PageNumber) fails Damage) {
-  var pending: List<Free> = [:bundle(top)]
+  var pending: List<Entry> = [:bundle(top)]
   while pending.pop() is some(entry) {
     match entry {
       :single(number) => visit(edit self, number)

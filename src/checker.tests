@@ -106,26 +106,26 @@ test "a link to a header, or past the end, is found" {
 test "the pages below a branch that was cut count as free" {
   var file = Builder {}
   dropped = file.add(:branch(1, [file.leaf(2), file.leaf(2)]))
-  file.free_list = file.add(:free_list([:bundle(dropped)]))
+  file.free_list = file.add(:list([:bundle(dropped)]))
   expect file.check([file.leaf(2), file.leaf(2)]).free_pages == 4
 }
 
 test "a page that's both free and in the tree is found" {
   var file = Builder {}
   leaf = file.leaf(2)
-  file.free_list = file.add(:free_list([:single(leaf.link.page)]))
+  file.free_list = file.add(:list([:single(leaf.link.page)]))
   expect file.check([leaf, file.leaf(2)]) fails Damage.at_page(2, :used_twice)
 }
 
 test "a free page that's a header, or past the end, is found" {
   var file = Builder {}
-  file.free_list = file.add(:free_list([:single(each(0, 1, 6))]))
+  file.free_list = file.add(:list([:single(each(0, 1, 6))]))
   expect file.check([file.leaf(2), file.leaf(2)]) fails Damage.at_page(_, :outside)
 }
 
 test "a leaf that's listed as a bundle is found" {
   var file = Builder {}
-  file.free_list = file.add(:free_list([:bundle(file.leaf(2).link)]))
+  file.free_list = file.add(:list([:bundle(file.leaf(2).link)]))
   expect file.check([file.leaf(2), file.leaf(2)]) fails Damage.at_page(2, :misplaced)
 }
 
@@ -159,14 +159,14 @@ fn Builder.check_step(
   lost: [Child],
 ) -> Report {
   first = 2 + @pages.size
-  held = @add(:free_list(singles(gained) + [:single(first + 1)]))
-  other = @add(:free_list(singles(lost) + [:single(first), :single(first + 3)]))
+  held = @add(:list(singles(gained) + [:single(first + 1)]))
+  other = @add(:list(singles(lost) + [:single(first), :single(first + 3)]))
   steps = Steps { link: @add(:stack(Stack { near: [Step { root: to, held, other }] })), count: 1 }
   @history = each(History { undo: steps }, History { redo: steps })
   @check(children)
 }
 
-fn singles(nodes: [Child]) -> List<Free> { nodes.map(child => :single(child.link.page)) }
+fn singles(nodes: [Child]) -> List<Entry> { nodes.map(child => :single(child.link.page)) }
 
 test "a step's own pages count as history, and those that it shares don't" {
   var file = Builder {}
@@ -195,7 +195,7 @@ test "a step's tree is held to every rule, even in a page that it shares" {
 test "a page that a step needs is found if it's free" {
   var file = Builder {}
   (both, now, then) = (file.leaf(2), file.leaf(2), file.leaf(3))
-  file.free_list = file.add(:free_list(singles([then])))
+  file.free_list = file.add(:list(singles([then])))
   to = Root { height: 1, child: file.branch(1, [both, then]) }
   expect file.check_step([both, now], to, [to.child], [now]) fails Damage.at_page(4, :not_held)
 }

@@ -2,7 +2,7 @@
 import ./free_space { FreeSpace }
 import ./header { Header, History }
 import ./image { Image, has_pages, page_at, was_read }
-import ./page { Free, Link, Page, PageNumber, Root, max_rows }
+import ./page { Entry, Link, Page, PageNumber, Root, max_rows }
 import ./store { NewPage, Store }
 import ./usage { Census, free_entries, is_kept }
 
@@ -37,17 +37,17 @@ pub spec fn Draft.is_new(self) -> Bool { @pages.is_empty() and @space == FreeSpa
 
 pub fn Draft.new(take file: Store) -> Draft { Draft { space: FreeSpace(file.header), file } }
 
-// Frees pages of the saved timeline, for later commits to use.
-pub fn Draft.release(edit self, entry: Free) { @space.release(entry) }
+// Frees pages that the saved header needs, for later commits to use, unless they're withheld.
+pub fn Draft.release(edit self, entry: Entry) { @space.release(entry) }
 
 // Takes back all that has been freed, to keep it for a step. No page may have been added yet.
-pub fn Draft.withhold(edit self) -> List<Free> {
+pub fn Draft.withhold(edit self) -> List<Entry> {
   proved require @space.is_unused(@file.header)
 
   @space.withhold()
 }
 
-// Gives a page a place in the file that the saved timeline doesn't use.
+// Gives a page a place in the file that the saved header doesn't need.
 pub fn Draft.add(edit self, contents: Page) -> Link {
   proved require page.is_proper(contents)
   claim if succeeds { (old @pages).is_prefix_of(@pages) }
@@ -123,7 +123,7 @@ fn Draft.add_free_list(edit self) -> Link? {
 }
 
 // Adds two lists. Each has these entries, and the other list's own pages.
-pub fn Draft.add_list_pair(edit self, first: [Free], second: [Free]) -> (Link, Link) {
+pub fn Draft.add_list_pair(edit self, first: [Entry], second: [Entry]) -> (Link, Link) {
   claim if succeeds { (old @pages).is_prefix_of(@pages) }
   claim every census: Census {
     if succeeds and was_read(census.image) { @grew_from(old self, census) }
@@ -164,17 +164,17 @@ pub fn Draft.add_list_pair(edit self, first: [Free], second: [Free]) -> (Link, L
   (first_top, second_top)
 }
 
-fn with_singles(entries: [Free], numbers: [PageNumber]) -> List<Free> {
+fn with_singles(entries: [Entry], numbers: [PageNumber]) -> List<Entry> {
   claim result.size == entries.size + numbers.size
   claim every census: Census {
     census.of_entries(result) == census.of_entries(entries) + census.of_numbers(numbers)
   }
 
-  entries + numbers.map(number => Free.single(number))
+  entries + numbers.map(number => Entry.single(number))
 }
 
 // The entries that would free the pages which have been added so far.
-pub fn Draft.added(self) -> List<Free> {
+pub fn Draft.added(self) -> List<Entry> {
   claim every census: Census { census.of_entries(result) == census.of_new(@pages) }
 
   @pages.map(new => :single(new.number))
@@ -186,7 +186,7 @@ fn can_list(pages: Size, entries: Int) -> Bool {
 
 // Puts a list on these pages, and returns the top one. Each of the others is the first entry of the
 // page above it.
-fn Draft.put_list(edit self, numbers: [PageNumber], entries: [Free]) -> Link {
+fn Draft.put_list(edit self, numbers: [PageNumber], entries: [Entry]) -> Link {
   proved require entries.size > 0 and can_list(numbers.size, entries.size)
   claim @pages.size == old @pages.size + numbers.size and (old @pages).is_prefix_of(@pages)
   claim every census: Census {
@@ -220,9 +220,9 @@ fn Draft.put_list(edit self, numbers: [PageNumber], entries: [Free]) -> Link {
       }
     }
 
-    below: List<Free> = if top is some(lower) { [:bundle(lower)] } else { [] }
+    below: List<Entry> = if top is some(lower) { [:bundle(lower)] } else { [] }
     batch = entries[saved..].first_items(max_rows - below.size)
-    link = @put(number, :free_list(below + batch))
+    link = @put(number, :list(below + batch))
     proof usage.list_page_added(link, free_entries(top), batch, done)
     proof usage.joined(entries[..saved], batch)
     prove entries[..saved + batch.size] == entries[..saved] + batch

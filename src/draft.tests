@@ -7,9 +7,7 @@ with Fs, Disk, FileInfo, FileControl = FakeDisk.new()
 // Commits this many pages that nothing uses, and frees them.
 fn commit_free_pages(count: Int) {
   var next = Draft(store.open_to_edit("t"))
-  for _ in 0..count {
-    next.release(:single(next.add(:free_list([:single(2)])).page))
-  }
+  for _ in 0..count { next.release(:single(next.add(:list([:single(2)])).page)) }
 
   sealed = next.seal(none, History {}, next.file.header.edits + 1)
   _ = next.commit(sealed)
@@ -34,7 +32,7 @@ test "either list of a pair frees its entries and both lists, where they just fi
   store.create("t", 4)
   var next = Draft(store.open_to_edit("t"))
   (first_size, second_size) = (each(0, 168, 169, 170, 338), each(0, 168, 169, 170, 338))
-  for _ in 0..first_size + second_size { _ = next.add(:free_list([:single(2)])) }
+  for _ in 0..first_size + second_size { _ = next.add(:list([:single(2)])) }
   added = next.added()
   (first, second) = next.add_list_pair(added[..first_size], added[first_size..])
   (top, rest) = each((first, added[first_size..]), (second, added[..first_size]))

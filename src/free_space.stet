@@ -1,25 +1,26 @@
-// Keeps track of the pages that the timeline doesn't use.
+// Keeps track of the pages that neither the timeline nor any kept step needs. A step's lists have
+// the same kind of entries, but its pages only come here when it's dropped.
 //
 // Free space is a stack, whose entries are single pages and bundles. A bundle is a branch that was
 // cut, some steps that were dropped, or a page of a list. It's only opened when its turn comes to
 // be reused, so freeing a subtree or a history takes one entry and no reads, however large it is.
 import ./header { Header }
 import ./image { was_read }
-import ./page { Free, Height, Link, PageNumber, Step }
+import ./page { Entry, Height, Link, PageNumber, Step }
 import ./store { Damage, Store }
 import ./usage { Census, free_entries, is_kept, once_if }
 
 pub type FreeSpace {
   // What was already free under the saved header, so this commit may write over it.
-  reusable: List<Free>,
+  reusable: List<Entry>,
   // What this commit frees. A crash would bring back the saved header, which still needs these.
-  pub readonly released: List<Free> = [],
+  pub readonly released: List<Entry> = [],
   pub readonly page_count: PageNumber,
 }
   // A free page is only reached by opening a bundle, which releases that bundle's own page.
   claim @released.size > 0 or every entry in @reusable { entry is :bundle(_) }
 
-pub spec fn FreeSpace.listed(self) -> List<Free> { @reusable + @released }
+pub spec fn FreeSpace.listed(self) -> List<Entry> { @reusable + @released }
 
 // Whether nothing has been allocated since this header was read.
 pub spec fn FreeSpace.is_unused(self, saved: Header) -> Bool {
@@ -39,17 +40,17 @@ pub spec fn FreeSpace.offers(self, census: Census) -> Int {
 }
 
 pub fn FreeSpace.new(saved: Header) -> FreeSpace {
-  reusable: List<Free> = if saved.free_list is some(link) { [:bundle(link)] } else { [] }
+  reusable: List<Entry> = if saved.free_list is some(link) { [:bundle(link)] } else { [] }
   FreeSpace { reusable, page_count: saved.page_count }
 }
 
 // The entry for a stored subtree, with all of its pages.
-pub fn whole_subtree(height: Height, link: Link) -> Free {
+pub fn whole_subtree(height: Height, link: Link) -> Entry {
   if height == 0 { :single(link.page) } else { :bundle(link) }
 }
 
 // Returns what a bundle holds, apart from its own page.
-pub fn open_bundle(edit file: Store, link: Link) -> List<Free> {
+pub fn open_bundle(edit file: Store, link: Link) -> List<Entry> {
   claim every census: Census {
     if succeeds and was_read(census.image) {
       is_kept(
@@ -62,17 +63,17 @@ pub fn open_bundle(edit file: Store, link: Link) -> List<Free> {
   contents = file.read(link)
   proof usage.bundle_opened(link, contents)
   match take contents {
-    :free_list(entries) => entries
+    :list(entries) => entries
     :branch(height, children) => children.map(child => whole_subtree(height - 1, child.link))
     :stack(stack) =>
-      held_by(stack.far) + stack.runs.map(run => Free.bundle(run)) + held_by(stack.near)
+      held_by(stack.far) + stack.runs.map(run => Entry.bundle(run)) + held_by(stack.near)
     :leaf(_) => fail Damage.at_page(link.page, :misplaced)
   }
 }
 
-fn held_by(steps: [Step]) -> List<Free> { steps.map(step => :bundle(step.held)) }
+fn held_by(steps: [Step]) -> List<Entry> { steps.map(step => :bundle(step.held)) }
 
-pub fn FreeSpace.release(edit self, entry: Free) {
+pub fn FreeSpace.release(edit self, entry: Entry) {
   claim @released.size > 0
   claim every census: Census {
     @holds(census) == (old self).holds(census) + census.of_entry(entry)
@@ -82,7 +83,7 @@ pub fn FreeSpace.release(edit self, entry: Free) {
 }
 
 // Takes back all that has been released, before any page is allocated.
-pub fn FreeSpace.withhold(edit self) -> List<Free> {
+pub fn FreeSpace.withhold(edit self) -> List<Entry> {
   proved require every entry in @reusable { entry is :bundle(_) }
 
   replace(edit @released, [])
@@ -141,4 +142,4 @@ pub fn FreeSpace.allocate(edit self, edit file: Store) -> PageNumber {
 pub fn FreeSpace.entry_count(self) -> Int { @reusable.size + @released.size }
 
 // The stack for the next commit, from the bottom up.
-pub fn FreeSpace.entries(self) -> List<Free> { @reusable + @released }
+pub fn FreeSpace.entries(self) -> List<Entry> { @reusable + @released }

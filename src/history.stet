@@ -7,7 +7,7 @@ import ./draft { Draft }
 import ./header { Header, History, Steps, step_count }
 import ./image { Image, has_pages, was_read }
 import ./node { Subtree }
-import ./page { Free, Root, Stack, Step }
+import ./page { Entry, Root, Stack, Step }
 import ./safety { Commit, TakenStep, NewStep, is_edited, is_intact, is_safe, performs }
 import ./sound
 import ./stacks
@@ -174,7 +174,7 @@ fn drop_all(edit next: Draft, steps: Steps?) {
 }
 
 // Adds an edited tree's pages to the draft, and returns its root and the step that undoes it.
-fn save_tree(edit next: Draft, edited: Tree, replaced: [Free]) -> (Root?, Step) {
+fn save_tree(edit next: Draft, edited: Tree, replaced: [Entry]) -> (Root?, Step) {
   proved require next.pages.is_empty()
   claim if succeeds { result.1.root == next.file.header.root }
   claim every image: Image {

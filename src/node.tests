@@ -49,9 +49,7 @@ test "a page whose samples don't add up to its parent's total is refused" {
   expect fault_in(:leaf(each([clip(3, 6), clip(4, 2)], [huge, huge]))) == :wrong_total
 }
 
-test "a page of the wrong kind is refused" {
-  expect fault_in(:free_list([:single(2)])) == :misplaced
-}
+test "a page of the wrong kind is refused" { expect fault_in(:list([:single(2)])) == :misplaced }
 
 test "a node is read at its own height, and refused at any other" {
   var pages = List<NewPage>()

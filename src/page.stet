@@ -25,15 +25,16 @@ pub data Child { link: Link, samples: Length }
 
 pub data Root { height: Height, child: Child }
 
-// Space that the timeline no longer uses.
-pub type Free =
+// Some pages, as an entry in a list. They're only free if the list is part of free space. The pages
+// in a step's lists are still in use.
+pub type Entry =
   | single(PageNumber)  // one page, whose contents don't matter
   | bundle(Link)        // any page but a leaf, along with all the pages that it leads to
 
 // A way from one version of the timeline to its neighbor, which has this root. Both links are to
-// free lists. `held` has the pages that only the neighbor's tree uses, and `other` has those that
-// only this version's does. Each also has the pages of the other list itself, so freeing `held`
-// frees all that the step needs, without reading any of it.
+// lists. `held` has the pages that only the neighbor's tree uses, and `other` has those that only
+// this version's does. Each also has the pages of the other list itself, so freeing `held` frees
+// all that the step needs, without reading any of it.
 pub data Step { root: Root?, held: Link, other: Link }
 
 // The most steps at either end of a stack. With the links for 1000 steps, they fit in a page.
@@ -48,11 +49,11 @@ pub fn Stack.count(self) -> Int { @far.size + run_size * @runs.size + @near.size
 pub type Page =
   | leaf(clips: List<Clip>)
   | branch(height: Height, children: List<Child>)
-  | free_list(entries: List<Free>)
+  | list(entries: List<Entry>)
   | stack(Stack)
 
 // A node's kind is its height, which is 0 for a leaf.
-const free_list_kind = -1
+const list_kind = -1
 const stack_kind = -2
 const steps_at = 4  // in words
 const step_width = 8
@@ -141,7 +142,7 @@ pub spec fn is_proper(contents: Page) -> Bool {
   match contents {
     :leaf(rows) => rows.size > 0
     :branch(height, children) => height > 0 and children.size > 0
-    :free_list(entries) => entries.size > 0
+    :list(entries) => entries.size > 0
     :stack(_) => true
   }
 }
@@ -154,7 +155,7 @@ pub fn encode(page: Page) -> List<u8> {
     :leaf(leaf) => pack_rows(0, leaf, clip => [clip.recording, clip.start, clip.length])
     :branch(height, children) =>
       pack_rows(height, children, child => [child.link.page, child.link.checksum, child.samples])
-    :free_list(entries) => pack_rows(free_list_kind, entries, entry => match entry {
+    :list(entries) => pack_rows(list_kind, entries, entry => match entry {
       :single(number) => [number, 0, single_tag]
       :bundle(link) => [link.page, link.checksum, bundle_tag]
     })
@@ -240,7 +241,7 @@ fn step_words(step: Step) -> [Int; step_width] {
 pub fn decode(bytes: [u8]) -> Page? {
   words = unpack(bytes)
   match try words.first() {
-    page.free_list_kind => :free_list(try unpack_rows(words, decode_free))
+    page.list_kind => :list(try unpack_rows(words, decode_entry))
     page.stack_kind => :stack(try decode_stack(words))
     0 => :leaf(try unpack_rows(words, Clip.from_numbers))
     height => :branch(try Height.of(height), try unpack_rows(words, decode_child))
@@ -251,7 +252,7 @@ fn decode_child(page: Int, checksum: Int, samples: Int) -> Child? {
   Child { link: try Link.from_numbers(page, checksum), samples: try Length.of(samples) }
 }
 
-fn decode_free(number: Int, checksum: Int, tag: Int) -> Free? {
+fn decode_entry(number: Int, checksum: Int, tag: Int) -> Entry? {
   link = try Link.from_numbers(number, checksum)
   match tag {
     page.single_tag => :single(link.page)

@@ -12,7 +12,7 @@ test "a branch reads back" (height: BranchHeight, rows: Rows<Child>) {
   expect reads_back(:branch(height, rows))
 }
 
-test "a free list reads back" (rows: Rows<Free>) { expect reads_back(:free_list(rows)) }
+test "a list of entries reads back" (rows: Rows<Entry>) { expect reads_back(:list(rows)) }
 
 type Run = List<Step> where it.size <= run_size
 type Runs = List<Link> where it.size <= 1000 / run_size
@@ -36,7 +36,7 @@ test "the layout stays as saved files have it" {
   link = Link { page: 7, checksum: 9 }
   expect encode(:leaf([Clip { recording: 1, start: 2, length: 3 }])) == pack([0, 1, 1, 2, 3])
   expect encode(:branch(2, [Child { link, samples: 5 }])) == pack([2, 1, 7, 9, 5])
-  expect encode(:free_list([:single(4), :bundle(link)])) == pack([-1, 2, 4, 0, 0, 7, 9, 1])
+  expect encode(:list([:single(4), :bundle(link)])) == pack([-1, 2, 4, 0, 0, 7, 9, 1])
   to_empty = Step {
     root: none,
     held: Link { page: 3, checksum: 4 },

@@ -5,7 +5,7 @@ import ./clips { Source }
 import ./header { Header, Steps, header_pages, step_count }
 import ./image { Image, block, has_pages, header_of, page_at }
 import ./node { Subtree }
-import ./page { Child, Free, Link, PageNumber, Root, Stack, Step, page_size }
+import ./page { Child, Entry, Link, PageNumber, Root, Stack, Step, page_size }
 import ./sound
 import ./store { NewPage }
 import ./usage {

@@ -67,4 +67,4 @@ test "a stack with the wrong number of steps is refused" {
   expect fault_in(:stack(stack)) == fault
 }
 
-test "a page of another kind is refused" { expect fault_in(:free_list([:single(2)])) == :misplaced }
+test "a page of another kind is refused" { expect fault_in(:list([:single(2)])) == :misplaced }

@@ -595,7 +595,7 @@ spec fn samples_on(contents: Page) -> Int {
   match contents {
     :leaf(rows) => duration(rows)
     :branch(_, children) => children.sum(child => child.samples)
-    :free_list(_) | :stack(_) => 0
+    :list(_) | :stack(_) => 0
   }
 }
 

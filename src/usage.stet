@@ -7,7 +7,7 @@ part proofs/usage
 import ./header { Header, Steps, header_pages }
 import ./image { Image, page_at }
 import ./node { Node, Subtree }
-import ./page { Child, Free, Height, Link, Page, PageNumber, Root, Stack, Step }
+import ./page { Child, Entry, Height, Link, Page, PageNumber, Root, Stack, Step }
 import ./store { NewPage }
 
 // A count of the uses of page `number`. The links in a damaged file could go round in a circle, so
@@ -26,29 +26,29 @@ pub spec fn once_if(condition: Bool) -> Int {
 // Whether a step left a page with as many uses as it had. Nothing is claimed if it had too many.
 pub spec fn is_kept(before: Int, after: Int) -> Bool { before >= too_many or after == before }
 
-pub spec fn entry_for(height: Int, link: Link) -> Free {
+pub spec fn entry_for(height: Int, link: Link) -> Entry {
   if height == 0 { :single(link.page) } else { :bundle(link) }
 }
 
-pub spec fn entries_on(contents: Page) -> List<Free> {
+pub spec fn entries_on(contents: Page) -> List<Entry> {
   match contents {
     :leaf(_) => []
     :branch(height, children) => children.map(child => entry_for(height - 1, child.link))
-    :free_list(entries) => entries
+    :list(entries) => entries
     :stack(stack) => stack_entries(stack)
   }
 }
 
-pub spec fn stack_entries(stack: Stack) -> List<Free> {
+pub spec fn stack_entries(stack: Stack) -> List<Entry> {
   step_entries(stack.far) + run_entries(stack.runs) + step_entries(stack.near)
 }
 
-pub spec fn step_entries(steps: [Step]) -> List<Free> { steps.map(step => :bundle(step.held)) }
+pub spec fn step_entries(steps: [Step]) -> List<Entry> { steps.map(step => :bundle(step.held)) }
 
-pub spec fn run_entries(runs: [Link]) -> List<Free> { runs.map(run => :bundle(run)) }
+pub spec fn run_entries(runs: [Link]) -> List<Entry> { runs.map(run => :bundle(run)) }
 
 // How often the page is an entry of this kind, at or below `entry`.
-pub spec fn tally(image: Image, number: Int, depth: Int, kind: Kind, entry: Free) -> Int {
+pub spec fn tally(image: Image, number: Int, depth: Int, kind: Kind, entry: Entry) -> Int {
   decreases max(depth, 0)
   claim result >= 0
 
@@ -63,19 +63,19 @@ pub spec fn tally(image: Image, number: Int, depth: Int, kind: Kind, entry: Free
   }
 }
 
-pub spec fn Census.of_kind(self, kind: Kind, entries: [Free]) -> Int {
+pub spec fn Census.of_kind(self, kind: Kind, entries: [Entry]) -> Int {
   claim result >= 0
 
   entries.sum(entry => tally(@image, @number, @depth, kind, entry))
 }
 
-pub spec fn Census.of_entry(self, entry: Free) -> Int {
+pub spec fn Census.of_entry(self, entry: Entry) -> Int {
   claim result >= 0
 
   tally(@image, @number, @depth, :singles, entry) + tally(@image, @number, @depth, :bundles, entry)
 }
 
-pub spec fn Census.of_entries(self, entries: [Free]) -> Int {
+pub spec fn Census.of_entries(self, entries: [Entry]) -> Int {
   claim result == @of_kind(:singles, entries) + @of_kind(:bundles, entries)
 
   entries.sum(entry => @of_entry(entry))
@@ -145,14 +145,14 @@ pub spec fn Census.deeper(self, levels: Int) -> Census {
   Census { ..self, depth: @depth + max(levels, 0) }
 }
 
-pub spec fn tree_entries(root: Root?) -> List<Free> {
+pub spec fn tree_entries(root: Root?) -> List<Entry> {
   if root is some(top) { [entry_for(top.height, top.child.link)] } else { [] }
 }
 
-pub spec fn free_entries(top: Link?) -> List<Free> {
+pub spec fn free_entries(top: Link?) -> List<Entry> {
   if top is some(link) { [:bundle(link)] } else { [] }
 }
 
-pub spec fn history_entries(saved: Steps?) -> List<Free> {
+pub spec fn history_entries(saved: Steps?) -> List<Entry> {
   if saved is some(steps) { [:bundle(steps.link)] } else { [] }
 }

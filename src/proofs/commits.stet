@@ -6,8 +6,8 @@ part of safety
 pub spec data Commit {
   saved: Header,
   tree: Subtree?,
-  kept: List<Free>,
-  free: List<Free>,
+  kept: List<Entry>,
+  free: List<Entry>,
   pages: List<NewPage>,
   next: Header,
 }
@@ -379,7 +379,7 @@ pub spec fn is_way_back(
   pages: [NewPage],
   tree: Subtree?,
   root: Root?,
-  replaced: [Free],
+  replaced: [Entry],
   step: Step,
 ) -> Bool {
   below = census.deeper(62 + pages.size)
@@ -390,7 +390,7 @@ pub spec fn is_way_back(
 }
 
 // A new step, whose tree and lists are on the pages `built`, and the older steps that stay.
-pub spec data NewStep { step: Step, replaced: List<Free>, built: List<NewPage>, older: Stack }
+pub spec data NewStep { step: Step, replaced: List<Entry>, built: List<NewPage>, older: Stack }
 
 // The steps that stay when there's a new one.
 pub spec fn remaining_steps(image: Image, saved: Header) -> List<Step> {
@@ -426,7 +426,7 @@ pub spec fn Commit.adds(self, before: Image, new: NewStep) -> Bool {
 }
 
 // Each page of the saved tree is either still in this one, or is one of those that were replaced.
-pub spec fn is_edited(before: Image, saved: Header, tree: Subtree?, replaced: [Free]) -> Bool {
+pub spec fn is_edited(before: Image, saved: Header, tree: Subtree?, replaced: [Entry]) -> Bool {
   is_playable(sound.of_tree(before, tree)) and every census: Census {
     if census.image == before and uses(census, saved) == 1 {
       census.of_entries(tree_entries(saved.root))
@@ -435,7 +435,7 @@ pub spec fn is_edited(before: Image, saved: Header, tree: Subtree?, replaced: [F
   }
 }
 
-proof fn spares_both(change: Change, front: [Free], back: [Free]) {
+proof fn spares_both(change: Change, front: [Entry], back: [Entry]) {
   require change.spares(front + back)
   claim change.spares(front) and change.spares(back)
 }
@@ -524,7 +524,7 @@ pub spec fn TakenStep.onto(self, saved: Header) -> Steps? {
 }
 
 // All that's kept, with this tree and this one of the step's lists.
-pub spec fn TakenStep.entries(self, root: Root?, list: Link) -> List<Free> {
+pub spec fn TakenStep.entries(self, root: Root?, list: Link) -> List<Entry> {
   stack_entries(@ahead) + stack_entries(@behind) + (tree_entries(root) + [:bundle(list)])
 }
 

@@ -3,7 +3,7 @@
 part of safety
 
 // Whether no page that differs between two images is a bundle at or below this entry.
-spec fn keeps_bundles(before: Image, after: Image, depth: Int, entry: Free) -> Bool {
+spec fn keeps_bundles(before: Image, after: Image, depth: Int, entry: Entry) -> Bool {
   every number: PageNumber {
     block(after, number) == block(before, number)
       or tally(before, number, depth, :bundles, entry) == 0
@@ -11,7 +11,7 @@ spec fn keeps_bundles(before: Image, after: Image, depth: Int, entry: Free) -> B
 }
 
 // The same, of any page there.
-spec fn keeps_pages(before: Image, after: Image, depth: Int, entry: Free) -> Bool {
+spec fn keeps_pages(before: Image, after: Image, depth: Int, entry: Entry) -> Bool {
   every number: PageNumber {
     block(after, number) == block(before, number)
       or tally(before, number, depth, :bundles, entry)
@@ -20,7 +20,14 @@ spec fn keeps_pages(before: Image, after: Image, depth: Int, entry: Free) -> Boo
   }
 }
 
-proof fn same_tally(before: Image, after: Image, number: Int, depth: Int, kind: Kind, entry: Free) {
+proof fn same_tally(
+  before: Image,
+  after: Image,
+  number: Int,
+  depth: Int,
+  kind: Kind,
+  entry: Entry,
+) {
   require keeps_bundles(before, after, depth, entry)
   decreases max(depth, 0)
   claim tally(after, number, depth, kind, entry) == tally(before, number, depth, kind, entry)
@@ -98,14 +105,14 @@ proof fn same_subtree(before: Image, after: Image, number: Int, depth: Int, tree
   }
 }
 
-spec fn keeps_entries(before: Image, after: Image, depth: Int, entries: [Free]) -> Bool {
+spec fn keeps_entries(before: Image, after: Image, depth: Int, entries: [Entry]) -> Bool {
   depth >= 0 and every number: PageNumber {
     block(after, number) == block(before, number)
       or Census { image: before, number, depth }.of_kind(:bundles, entries) == 0
   }
 }
 
-proof fn same_entries(before: Image, after: Image, number: Int, depth: Int, entries: [Free]) {
+proof fn same_entries(before: Image, after: Image, number: Int, depth: Int, entries: [Entry]) {
   require keeps_entries(before, after, depth, entries)
   claim Census { image: after, number, depth }.of_entries(entries)
     == Census { image: before, number, depth }.of_entries(entries)
@@ -152,11 +159,11 @@ spec fn Change.now(self, number: Int) -> Census {
 spec fn Change.skips(self, number: Int) -> Bool { block(@after, number) == block(@before, number) }
 
 // Whether no page at or below these entries has changed.
-spec fn Change.spares(self, entries: [Free]) -> Bool {
+spec fn Change.spares(self, entries: [Entry]) -> Bool {
   every number: PageNumber { @skips(number) or @was(number).of_entries(entries) == 0 }
 }
 
-proof fn same_counts(change: Change, entries: [Free]) {
+proof fn same_counts(change: Change, entries: [Entry]) {
   require change.spares(entries)
   claim every number: PageNumber {
     change.now(number).of_entries(entries) == change.was(number).of_entries(entries)

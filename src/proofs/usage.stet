@@ -1,6 +1,13 @@
 part of usage
 
-proof fn tally_deeper(image: Image, number: Int, depth: Int, deeper: Int, kind: Kind, entry: Free) {
+proof fn tally_deeper(
+  image: Image,
+  number: Int,
+  depth: Int,
+  deeper: Int,
+  kind: Kind,
+  entry: Entry,
+) {
   require depth <= deeper
   decreases max(depth, 0)
   claim is_kept(tally(image, number, depth, kind, entry), tally(image, number, deeper, kind, entry))
@@ -19,7 +26,7 @@ proof fn tally_deeper(image: Image, number: Int, depth: Int, deeper: Int, kind: 
 }
 
 // Looking deeper doesn't change a count that has already reached the bottom.
-pub proof fn deeper_is_same(census: Census, depth: Int, entries: [Free]) {
+pub proof fn deeper_is_same(census: Census, depth: Int, entries: [Entry]) {
   require census.depth <= depth
   claim every kind: Kind {
     is_kept(census.of_kind(kind, entries), Census { ..census, depth }.of_kind(kind, entries))
@@ -68,7 +75,7 @@ pub proof fn bundle_opened(link: Link, contents: Page) {
   }
 }
 
-pub proof fn joined(front: [Free], back: [Free]) {
+pub proof fn joined(front: [Entry], back: [Entry]) {
   claim every census: Census {
     census.of_entries(front + back) == census.of_entries(front) + census.of_entries(back)
   }
@@ -79,7 +86,7 @@ pub proof fn joined(front: [Free], back: [Free]) {
   }
 }
 
-pub proof fn alone(entry: Free) {
+pub proof fn alone(entry: Entry) {
   claim every census: Census { census.of_entries([entry]) == census.of_entry(entry) }
 }
 
@@ -98,7 +105,7 @@ pub proof fn branch_opened(link: Link, height: Height, children: [Child], subtre
   }
 }
 
-pub proof fn looking_deeper(entries: [Free], levels: Int) {
+pub proof fn looking_deeper(entries: [Entry], levels: Int) {
   claim every census: Census {
     is_kept(census.of_entries(entries), census.deeper(levels).of_entries(entries))
   } by {
@@ -117,10 +124,10 @@ pub proof fn bundle_closed(link: Link, contents: Page, levels: Int) {
   }
 }
 
-pub proof fn list_page_added(link: Link, below: [Free], batch: [Free], done: Int) {
+pub proof fn list_page_added(link: Link, below: [Entry], batch: [Entry], done: Int) {
   require done >= 0
   claim every census: Census {
-    if page_at(census.image, link) is some(:free_list(entries)) and entries == below + batch {
+    if page_at(census.image, link) is some(:list(entries)) and entries == below + batch {
       is_kept(
         census.of_page_number(link.page)
           + census.deeper(done).of_entries(below)
@@ -133,7 +140,7 @@ pub proof fn list_page_added(link: Link, below: [Free], batch: [Free], done: Int
   }
 }
 
-pub proof fn further(entries: [Free], levels: Int, more: Int) {
+pub proof fn further(entries: [Entry], levels: Int, more: Int) {
   require levels <= more
   claim every census: Census {
     is_kept(census.deeper(levels).of_entries(entries), census.deeper(more).of_entries(entries))
