@@ -12,7 +12,7 @@ import ./safety { Commit, TakenStep, NewStep, is_edited, is_intact, is_safe, per
 import ./sound
 import ./stacks
 import ./tree { Tree }
-import ./usage { Census, history_entries, is_kept, stack_entries, tree_entries }
+import ./usage { Census, history_entries, is_kept, stack_depth, stack_entries, tree_entries }
 import ./versions { Action, steps_at, steps_in }
 
 pub type Direction = undo | redo
@@ -195,9 +195,10 @@ fn save_tree(edit next: Draft, edited: Tree, replaced: [Entry]) -> (Root?, Step)
 
   root = tree.save(edit next, edited)
   (held, other) = next.add_list_pair(replaced, next.added())
-  proof usage.further(tree_entries(root), edited?.height else 0, 62 + next.pages.size)
-  proof usage.further([:bundle(held)], next.pages.size, 62 + next.pages.size)
-  proof usage.further([:bundle(other)], next.pages.size, 62 + next.pages.size)
+  spec depth = usage.tree_or_list_depth(next.pages)
+  proof usage.further(tree_entries(root), edited?.height else 0, depth)
+  proof usage.further([:bundle(held)], next.pages.size, depth)
+  proof usage.further([:bundle(other)], next.pages.size, depth)
   (root, Step { root: next.file.header.root, held, other })
 }
 
@@ -342,8 +343,8 @@ fn save_stacks(
           + census.of_stack(old behind)
           + census.of_entries([:bundle(way_back.held)])
           + census.of_new(next.pages),
-        census.deeper(2).of_entries(history_entries(result.0))
-          + census.deeper(2).of_entries(history_entries(result.1)),
+        census.deeper(stack_depth).of_entries(history_entries(result.0))
+          + census.deeper(stack_depth).of_entries(history_entries(result.1)),
       )
     }
   }

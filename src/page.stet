@@ -13,7 +13,8 @@ pub const page_size = 4096
 pub const max_rows = 170
 
 // Every branch has two children or more, so a taller tree would have too many samples to number.
-pub type Height = Int where 0 <= it <= 62
+pub const max_height = 62
+pub type Height = Int where 0 <= it <= max_height
 
 // The limit is the largest offset that a file can have.
 pub type PageNumber = Int where 0 <= it < 1 << 50

@@ -9,8 +9,8 @@ import ./page { Child, Entry, Link, PageNumber, Root, Stack, Step, page_size }
 import ./sound
 import ./store { NewPage }
 import ./usage {
-  Census, Kind, entries_on, entry_for, free_entries, history_entries, is_kept, once_if,
-  stack_entries, tally, tree_entries,
+  Census, Kind, entries_on, entry_for, free_entries, history_entries, is_kept, once_if, stack_depth,
+  stack_entries, tally, tree_entries, tree_or_list_depth,
 }
 import ./versions {
   Action, clips_after, clips_at, clips_of, stack_at, steps_at, steps_in, steps_on, versions_of,

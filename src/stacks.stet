@@ -5,7 +5,7 @@ import ./header { Steps, step_count }
 import ./image { Image, has_pages, page_at, was_read }
 import ./page { Link, Page, Stack, Step, run_size }
 import ./store { Damage, Store }
-import ./usage { Census, history_entries, is_kept, stack_entries }
+import ./usage { Census, history_entries, is_kept, run_depth, stack_depth, stack_entries }
 import ./versions { stack_at, steps_at, steps_in }
 
 pub fn read(edit file: Store, saved: Steps) -> Stack {
@@ -146,7 +146,7 @@ pub fn save_with(edit next: Draft, take stack: Stack, step: Step) -> Steps? {
           + census.of_entries([:bundle(step.held)])
           + census.of_new(next.pages)
           - census.of_new(old next.pages),
-        census.deeper(2).of_entries(history_entries(result)),
+        census.deeper(stack_depth).of_entries(history_entries(result)),
       )
     }
   }
@@ -173,7 +173,7 @@ pub fn save(edit next: Draft, take stack: Stack) -> Steps? {
     if succeeds and has_pages(census.image, next.pages) {
       is_kept(
         census.of_stack(old stack) + census.of_new(next.pages) - census.of_new(old next.pages),
-        census.deeper(2).of_entries(history_entries(result)),
+        census.deeper(stack_depth).of_entries(history_entries(result)),
       )
     }
   }
@@ -183,7 +183,7 @@ pub fn save(edit next: Draft, take stack: Stack) -> Steps? {
   spill(edit next, edit stack)
   spec saved = stack
   link = next.add(:stack(stack))
-  proof usage.stack_closed(link, saved, 1)
+  proof usage.stack_closed(link, saved, run_depth)
 
   Steps { link, count }
 }
@@ -205,21 +205,21 @@ fn spill(edit next: Draft, edit stack: Stack) {
     if succeeds and has_pages(census.image, next.pages) {
       is_kept(
         census.of_stack(old stack) + census.of_new(next.pages) - census.of_new(old next.pages),
-        census.deeper(1).of_stack(stack),
+        census.deeper(run_depth).of_stack(stack),
       )
     }
   }
 
   if stack.near.size <= run_size {
-    proof usage.looking_deeper(stack_entries(stack), 1)
+    proof usage.looking_deeper(stack_entries(stack), run_depth)
     return
   }
 
   run = Stack { near: stack.near[..run_size] }
   stack.near.remove_range(0, run_size)
-  proof usage.looking_deeper(stack_entries(stack), 1)
+  proof usage.looking_deeper(stack_entries(stack), run_depth)
   spec saved = run
   link = next.add(:stack(run))
-  proof usage.stack_closed(link, saved, 0)
+  proof usage.stack_closed(link, saved, 0)  // A run has no runs below it.
   stack.runs.push(link)
 }

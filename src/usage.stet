@@ -7,7 +7,7 @@ part proofs/usage
 import ./header { Header, Steps, header_pages }
 import ./image { Image, page_at }
 import ./node { Node, Subtree }
-import ./page { Child, Entry, Height, Link, Page, PageNumber, Root, Stack, Step }
+import ./page { Child, Entry, Height, Link, Page, PageNumber, Root, Stack, Step, max_height }
 import ./store { NewPage }
 
 // A count of the uses of page `number`. The links in a damaged file could go round in a circle, so
@@ -144,6 +144,15 @@ pub spec fn Census.of_numbers(self, numbers: [PageNumber]) -> Int {
 pub spec fn Census.deeper(self, levels: Int) -> Census {
   Census { ..self, depth: @depth + max(levels, 0) }
 }
+
+// A commit's new pages put links above what's stored, so a count has to go deeper to reach it. A
+// step in a run is one link below the run, and the run is one below its stack's own page.
+pub const run_depth = 1
+pub const stack_depth = run_depth + 1
+
+// The most links above a page, in a tree or a list that's on these new pages. A tree has one for
+// each level, and a list is a chain, which may take all of the pages.
+pub spec fn tree_or_list_depth(pages: [NewPage]) -> Int { max_height + pages.size }
 
 pub spec fn tree_entries(root: Root?) -> List<Entry> {
   if root is some(top) { [entry_for(top.height, top.child.link)] } else { [] }

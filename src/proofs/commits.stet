@@ -35,9 +35,8 @@ pub spec fn Commit.accounts_for_all(self, before: Image) -> Bool {
   }
 }
 
-// How much further down some new pages can put a page: below the tallest tree, or below a stack, a
-// run and all of them.
-pub spec fn added_depth(pages: [NewPage]) -> Int { 64 + pages.size }
+// How much further down some new pages can put a page: in a tree, or in a list below a stack.
+pub spec fn added_depth(pages: [NewPage]) -> Int { stack_depth + tree_or_list_depth(pages) }
 
 spec fn Commit.deeper(self, limit: Limit) -> Limit {
   Limit { depth: limit.depth + added_depth(@pages) }
@@ -163,14 +162,19 @@ pub proof fn new_step_laid_out(commit: Commit, built: [NewPage], new: NewStep) {
       )
     }
   } by {
-    (lower, depth) = (census.deeper(62 + new.built.size), census.depth + added_depth(built))
+    (lower, depth) =
+      (census.deeper(tree_or_list_depth(new.built)), census.depth + added_depth(built))
     prove is_way_back(census, new.built, commit.tree, commit.next.root, new.replaced, new.step)
     prove new.is_on(lower, built, commit.next.history.undo)
     prove census.of_entries(commit.kept)
       == census.of_entries(new.replaced) + census.of_stack(new.older)
     usage.deeper_is_same(census, lower.depth, stack_entries(new.older))
     usage.deeper_is_same(lower, depth, tree_entries(commit.next.root))
-    usage.deeper_is_same(lower.deeper(2), depth, history_entries(commit.next.history.undo))
+    usage.deeper_is_same(
+      lower.deeper(stack_depth),
+      depth,
+      history_entries(commit.next.history.undo),
+    )
   }
 
   both_laid_out(commit, built)
@@ -183,7 +187,7 @@ pub spec fn NewStep.is_on(self, census: Census, pages: [NewPage], saved: Steps?)
       + census.of_entries([:bundle(@step.held)])
       + census.of_new(pages)
       - census.of_new(@built),
-    census.deeper(2).of_entries(history_entries(saved)),
+    census.deeper(stack_depth).of_entries(history_entries(saved)),
   )
 }
 
@@ -196,8 +200,8 @@ pub proof fn taken_step_laid_out(commit: Commit, built: [NewPage], taken: TakenS
           + census.of_stack(taken.behind)
           + census.of_entries([:bundle(taken.step.other)])
           + census.of_new(built),
-        census.deeper(2).of_entries(history_entries(taken.from(commit.next)))
-          + census.deeper(2).of_entries(history_entries(taken.onto(commit.next))),
+        census.deeper(stack_depth).of_entries(history_entries(taken.from(commit.next)))
+          + census.deeper(stack_depth).of_entries(history_entries(taken.onto(commit.next))),
       )
     }
   }
@@ -218,8 +222,16 @@ pub proof fn taken_step_laid_out(commit: Commit, built: [NewPage], taken: TakenS
   } by {
     depth = census.depth + added_depth(built)
     usage.deeper_is_same(census, depth, tree_entries(commit.next.root))
-    usage.deeper_is_same(census.deeper(2), depth, history_entries(commit.next.history.undo))
-    usage.deeper_is_same(census.deeper(2), depth, history_entries(commit.next.history.redo))
+    usage.deeper_is_same(
+      census.deeper(stack_depth),
+      depth,
+      history_entries(commit.next.history.undo),
+    )
+    usage.deeper_is_same(
+      census.deeper(stack_depth),
+      depth,
+      history_entries(commit.next.history.redo),
+    )
   }
 
   both_laid_out(commit.exchanged(taken), built)
@@ -382,7 +394,7 @@ pub spec fn is_way_back(
   replaced: [Entry],
   step: Step,
 ) -> Bool {
-  below = census.deeper(62 + pages.size)
+  below = census.deeper(tree_or_list_depth(pages))
   total = census.of_tree(tree) + census.of_entries(replaced) + census.of_new(pages)
   total > 1
     or (below.of_entries(tree_entries(root)) + below.of_entries([:bundle(step.held)]) == total
@@ -452,7 +464,7 @@ proof fn new_step_is_step(change: Change, commit: Commit, new: NewStep) {
   same_counts(change, tree_entries(commit.saved.root))
   same_counts(change, new.replaced)
   prove has_pages(change.after, new.built)
-  limit = Limit { depth: change.limit.depth + 62 + new.built.size }
+  limit = Limit { depth: change.limit.depth + tree_or_list_depth(new.built) }
   prove every number: PageNumber {
     is_exchange(
       Census { image: change.after, number, depth: limit.depth },
