@@ -53,6 +53,11 @@ pub spec fn Header.is_like(self, other: Header) -> Bool {
   Header { ..self, mark: other.mark, mends: other.mends } == other
 }
 
+// Whether this header counts so many more edits than the saved one, and has the same fanout.
+pub spec fn Header.adds_edits(self, saved: Header, count: Int) -> Bool {
+  @edits == saved.edits + count and @fanout == saved.fanout
+}
+
 // A header that leads to the same timeline, but isn't equal to this one. Recovery writes it to the
 // spare, since equal copies would tell the next edit that the spare is already durable.
 pub fn Header.twin(self) -> Header {

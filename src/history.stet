@@ -21,6 +21,10 @@ pub spec fn Direction.action(self) -> Action {
   if self is :undo { :undo } else { :redo }
 }
 
+pub spec fn has_no_step(history: History, direction: Direction) -> Bool {
+  (if direction is :undo { history.undo } else { history.redo }) is none
+}
+
 pub data NoStep { direction: Direction }
 
 // Completes a draft in which the saved tree has been edited, as one step.
@@ -223,12 +227,8 @@ fn with_stacks(history: History, direction: Direction, from: Steps?, onto: Steps
 pub fn take_step(edit next: Draft, direction: Direction) -> Header {
   spec was = old next.file.header
   proved require next.is_new()
-  claim if succeeds {
-    result.edits == was.edits + 1 and result.fanout == was.fanout
-  }
-
-  claim (fails NoStep(_))
-    == ((if direction is :undo { was.history.undo } else { was.history.redo }) is none)
+  claim if succeeds { result.adds_edits(was, 1) }
+  claim (fails NoStep(_)) == has_no_step(was.history, direction)
   claim every image: Image {
     if succeeds and was_read(image) and is_intact(image, was) {
       is_safe(image, was, next.pages, result, sound.of_root(image, result.root))
@@ -358,10 +358,7 @@ fn save_stacks(
 pub fn forget(edit next: Draft) -> Header {
   spec was = old next.file.header
   proved require next.is_new()
-  claim if succeeds {
-    result.edits == was.edits + 1 and result.fanout == was.fanout
-  }
-
+  claim if succeeds { result.adds_edits(was, 1) }
   claim every image: Image {
     if succeeds and was_read(image) and is_intact(image, was) {
       is_safe(image, was, next.pages, result, sound.of_root(image, was.root))

@@ -75,6 +75,18 @@ pub spec fn uses(census: Census, saved: Header) -> Int {
     + once_if(census.number >= saved.page_count)
 }
 
+// All that's promised of a commit: it's safe, and leaves the versions that this action should.
+pub spec fn is_right(
+  before: Image,
+  saved: Header,
+  pages: [NewPage],
+  next: Header,
+  samples: [Source?],
+  action: Action,
+) -> Bool {
+  is_safe(before, saved, pages, next, samples) and performs(before, saved, pages, next, action)
+}
+
 // Whether it's safe to commit these pages and `next` over `saved`, to get these samples.
 pub spec fn is_safe(
   before: Image,

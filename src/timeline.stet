@@ -6,12 +6,12 @@ import ./header { Header }
 import ./history { Direction }
 import ./image { Image, has_header, header_of, was_read }
 import ./node { Subtree }
-import ./safety { is_intact, is_safe, performs }
+import ./safety { is_intact, is_right }
 import ./sound
-import ./store { Store }
+import ./store { NewPage, Store }
 import ./tree { Tree }
 import ./usage { Census, is_kept }
-import ./versions
+import ./versions { Action }
 
 pub type Edit =
   | insert(position: Samples, clip: Clip)
@@ -96,13 +96,40 @@ pub spec fn after_edits(samples: [Source?], changes: [Edit]) -> List<Source?> {
   }
 }
 
+// `apply`, `take_step` and `forget` make the same promises, in these words.
+
+// A commit has made the edit durable, and these are the counts that it saved.
+spec fn is_committed(saved: Saved) -> Bool {
+  any Store.commit(_, _, sealed) returned _ {
+    saved.edits == sealed.edits and saved.samples == sealed.samples()
+  }
+}
+
+spec fn wrote_nothing() -> Bool {
+  io.File.write_at never called and io.File.resize never called
+}
+
+// The commit starts from the file's own header. In an intact file, it leaves alone every page that
+// this header needs, and leads to these samples and to the versions that the action should leave.
+spec fn is_right_commit(
+  image: Image,
+  saved: Header,
+  pages: [NewPage],
+  sealed: Header,
+  samples: [Source?],
+  action: Action,
+) -> Bool {
+  if was_read(image) {
+    header_of(image) == saved
+      and if is_intact(image, saved) { is_right(image, saved, pages, sealed, samples, action) }
+  }
+}
+
 // Makes the edits in order, and saves all of them or none. They're durable when it returns.
 pub fn apply(path: Path, changes: [Edit]) -> Saved {
   require not changes.is_empty()
-  claim if succeeds { Store.commit returned _ }
-  claim if fails Refused(_) or fails store.Damage(_) {
-    io.File.write_at never called and io.File.resize never called
-  }
+  claim if succeeds { is_committed(result) }
+  claim if fails Refused(_) or fails store.Damage(_) { wrote_nothing() }
 
   // It only refuses an edit that doesn't fit the file's timeline, and says which.
   claim every image: Image {
@@ -111,29 +138,12 @@ pub fn apply(path: Path, changes: [Edit]) -> Saved {
     }
   }
 
-  // The commit leaves alone every page that the saved header needs, and its own header leads to
-  // what a plain list of samples would have after the same edits. The clips that it replaces become
-  // the nearest version to undo.
+  // It saves what a plain list of samples would have after the same edits, and counts each once.
+  // The clips that it replaces become the nearest version to undo.
   claim before Store.commit(file, pages, sealed) {
-    every image: Image {
-      if was_read(image) {
-        header_of(image) == file.header
-          and if is_intact(image, file.header) {
-            is_safe(image, file.header, pages, sealed, after_edits(sound.of_file(image), changes))
-              and performs(image, file.header, pages, sealed, :new_step)
-          }
-      }
-    }
-  }
-
-  // Each edit is counted once, and it reports what it saved.
-  claim before Store.commit(file, _, sealed) {
-    sealed.edits == file.header.edits + changes.size and sealed.fanout == file.header.fanout
-  }
-
-  claim if succeeds {
-    any Store.commit(_, _, sealed) returned _ {
-      result.edits == sealed.edits and result.samples == sealed.samples()
+    sealed.adds_edits(file.header, changes.size) and every image: Image {
+      samples = after_edits(sound.of_file(image), changes)
+      is_right_commit(image, file.header, pages, sealed, samples, :new_step)
     }
   }
 
@@ -144,40 +154,22 @@ pub fn apply(path: Path, changes: [Edit]) -> Saved {
 
 // Undoes or redoes one step. That's durable when it returns.
 pub fn take_step(path: Path, direction: Direction) -> Saved {
-  claim if succeeds { Store.commit returned _ }
-  claim if fails history.NoStep(_) or fails store.Damage(_) {
-    io.File.write_at never called and io.File.resize never called
-  }
+  claim if succeeds { is_committed(result) }
+  claim if fails history.NoStep(_) or fails store.Damage(_) { wrote_nothing() }
 
   // It's only refused if the header has no such step.
   claim every image: Image {
     if fails history.NoStep(_) and was_read(image) {
-      header_of(image) is some(saved)
-        and (if direction is :undo { saved.history.undo } else { saved.history.redo }) is none
+      header_of(image) is some(saved) and history.has_no_step(saved.history, direction)
     }
   }
 
-  // The commit leaves every version alone. It brings back the very clips of the nearest one, and
-  // keeps the current ones as the nearest the other way.
+  // It brings back the very clips of the nearest version, and keeps the current ones as the nearest
+  // the other way.
   claim before Store.commit(file, pages, sealed) {
-    every image: Image {
-      if was_read(image) {
-        header_of(image) == file.header
-          and if is_intact(image, file.header) {
-            is_safe(image, file.header, pages, sealed, sound.of_root(image, sealed.root))
-              and performs(image, file.header, pages, sealed, direction.action())
-          }
-      }
-    }
-  }
-
-  claim before Store.commit(file, _, sealed) {
-    sealed.edits == file.header.edits + 1 and sealed.fanout == file.header.fanout
-  }
-
-  claim if succeeds {
-    any Store.commit(_, _, sealed) returned _ {
-      result.edits == sealed.edits and result.samples == sealed.samples()
+    sealed.adds_edits(file.header, 1) and every image: Image {
+      samples = sound.of_root(image, sealed.root)
+      is_right_commit(image, file.header, pages, sealed, samples, direction.action())
     }
   }
 
@@ -188,30 +180,11 @@ pub fn take_step(path: Path, direction: Direction) -> Saved {
 
 // Drops every step, and leaves the timeline as it is. That's durable when it returns.
 pub fn forget(path: Path) -> Saved {
-  claim if succeeds { Store.commit returned _ }
-  claim if fails store.Damage(_) {
-    io.File.write_at never called and io.File.resize never called
-  }
-
+  claim if succeeds { is_committed(result) }
+  claim if fails store.Damage(_) { wrote_nothing() }
   claim before Store.commit(file, pages, sealed) {
-    every image: Image {
-      if was_read(image) {
-        header_of(image) == file.header
-          and if is_intact(image, file.header) {
-            is_safe(image, file.header, pages, sealed, sound.of_file(image))
-              and performs(image, file.header, pages, sealed, :forget)
-          }
-      }
-    }
-  }
-
-  claim before Store.commit(file, _, sealed) {
-    sealed.edits == file.header.edits + 1 and sealed.fanout == file.header.fanout
-  }
-
-  claim if succeeds {
-    any Store.commit(_, _, sealed) returned _ {
-      result.edits == sealed.edits and result.samples == sealed.samples()
+    sealed.adds_edits(file.header, 1) and every image: Image {
+      is_right_commit(image, file.header, pages, sealed, sound.of_file(image), :forget)
     }
   }
 
@@ -230,20 +203,12 @@ fn prepare(edit next: Draft, changes: [Edit]) -> Header {
   proved require next.is_new()
   claim every image: Image {
     if succeeds and was_read(image) and is_intact(image, saved) {
-      is_safe(
-        image,
-        saved,
-        next.pages,
-        result,
-        after_edits(sound.of_root(image, saved.root), changes),
-      ) and performs(image, saved, next.pages, result, :new_step)
+      samples = after_edits(sound.of_root(image, saved.root), changes)
+      is_right(image, saved, next.pages, result, samples, :new_step)
     }
   }
 
-  claim if succeeds {
-    result.edits == saved.edits + changes.size and result.fanout == saved.fanout
-  }
-
+  claim if succeeds { result.adds_edits(saved, changes.size) }
   claim if fails Refused(e) { is_out_of_range(changes, e.index, saved.samples()) }
 
   edited = make_edits(edit next, saved_tree(next.file), changes)

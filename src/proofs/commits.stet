@@ -313,8 +313,7 @@ spec fn Change.achieves(self, commit: Commit, samples: [Source?], action: Action
 }
 
 pub spec fn Commit.is_right(self, before: Image, samples: [Source?], action: Action) -> Bool {
-  is_safe(before, @saved, @pages, @next, samples)
-    and performs(before, @saved, @pages, @next, action)
+  is_right(before, @saved, @pages, @next, samples, action)
 }
 
 proof fn commit_is_right(before: Image, commit: Commit, samples: [Source?], action: Action) {
