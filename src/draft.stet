@@ -236,6 +236,10 @@ fn Draft.put_list(edit self, numbers: [PageNumber], entries: [Entry]) -> Link {
 // Completes the draft with its free list, and returns the header that would commit it. `edits` is
 // the number of edits that the file has had, with these.
 pub fn Draft.seal(edit self, root: Root?, history: History, edits: Size) -> Header {
+  claim every census: Census {
+    if succeeds and was_read(census.image) { @grew_from(old self, census) }
+  }
+
   free_list = @add_free_list()
   Header { ..@file.header, edits, root, history, free_list, page_count: @space.page_count }
 }

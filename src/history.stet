@@ -3,14 +3,17 @@
 // The versions of a timeline share every page that they can. A page that the current one doesn't
 // use is held by just one step: the nearest that needs it. So a step is only ever dropped along
 // with all those beyond it.
+part proofs/history
+
 import ./draft { Draft }
 import ./header { Header, History, Steps, step_count }
 import ./image { Image, has_pages, was_read }
 import ./node { Subtree }
 import ./page { Entry, Root, Stack, Step }
-import ./safety { Commit, TakenStep, NewStep, is_edited, is_intact, is_safe, performs }
+import ./safety { Commit, TakenStep, NewStep, is_edited, is_intact, is_right }
 import ./sound
 import ./stacks
+import ./store { NewPage }
 import ./tree { Tree }
 import ./usage { Census, history_entries, is_kept, stack_depth, stack_entries, tree_entries }
 import ./versions { Action, steps_at, steps_in }
@@ -27,6 +30,17 @@ pub spec fn has_no_step(history: History, direction: Direction) -> Bool {
 
 pub data NoStep { direction: Direction }
 
+// Whether committing the draft with this header is a new step, to the edited tree. That's only
+// promised of an intact file, whose tree has given up just the pages of `replaced`.
+pub spec fn is_new_step(next: Draft, sealed: Header, edited: Tree, replaced: [Entry]) -> Bool {
+  saved = next.file.header
+  every image: Image {
+    if was_read(image) and is_intact(image, saved) and is_edited(image, saved, edited, replaced) {
+      is_right(image, saved, next.pages, sealed, sound.of_tree(image, edited), :new_step)
+    }
+  }
+}
+
 // Completes a draft in which the saved tree has been edited, as one step.
 pub fn add_step(edit next: Draft, edited: Tree, edits: Size) -> Header {
   proved require next.pages.is_empty() and next.space.is_unused(next.file.header)
@@ -34,16 +48,7 @@ pub fn add_step(edit next: Draft, edited: Tree, edits: Size) -> Header {
     result.edits == edits and result.fanout == next.file.header.fanout
   }
 
-  claim every image: Image {
-    saved = next.file.header
-    if succeeds
-        and was_read(image)
-        and is_intact(image, saved)
-        and is_edited(image, saved, edited, old next.space.released) {
-      is_safe(image, saved, next.pages, result, sound.of_tree(image, edited))
-        and performs(image, saved, next.pages, result, :new_step)
-    }
-  }
+  claim if succeeds { is_new_step(next, result, edited, old next.space.released) }
 
   if next.file.header.history.keep == 0 {
     seal_without_steps(edit next, edited, edits)
@@ -55,82 +60,33 @@ pub fn add_step(edit next: Draft, edited: Tree, edits: Size) -> Header {
 fn seal_without_steps(edit next: Draft, edited: Tree, edits: Size) -> Header {
   spec saved = old next.file.header
   proved require next.pages.is_empty() and next.space.is_unused(saved) and saved.history.keep == 0
-  claim every image: Image {
-    if succeeds
-        and was_read(image)
-        and is_intact(image, saved)
-        and is_edited(image, saved, edited, old next.space.released) {
-      is_safe(image, saved, next.pages, result, sound.of_tree(image, edited))
-        and performs(image, saved, next.pages, result, :new_step)
-    }
-  }
+  claim if succeeds { is_new_step(next, result, edited, old next.space.released) }
 
-  spec replaced = next.space.released
   root = tree.save(edit next, edited)
   spec built = next.pages
   sealed = next.seal(root, History { keep: 0 }, edits)
-
-  spec commit = Commit {
-    saved,
-    tree: edited,
-    kept: [],
-    free: next.space.listed(),
-    pages: next.pages,
-    next: sealed,
-  }
-
-  proof safety.tree_laid_out(commit, built)
-  prove every image: Image {
-    if was_read(image) and is_intact(image, saved) and is_edited(image, saved, edited, replaced) {
-      commit.is_right(image, sound.of_tree(image, edited), :new_step)
-    }
-  } by {
-    safety.stepless_is_right(image, commit, :new_step)
-  }
-
+  proof stepless_draft_is_right(commit_of(next, sealed, edited, []), built)
   sealed
 }
 
 fn seal_with_step(edit next: Draft, edited: Tree, edits: Size) -> Header {
   spec saved = old next.file.header
   proved require next.pages.is_empty() and next.space.is_unused(saved) and saved.history.keep > 0
-  claim every image: Image {
-    if succeeds
-        and was_read(image)
-        and is_intact(image, saved)
-        and is_edited(image, saved, edited, old next.space.released) {
-      is_safe(image, saved, next.pages, result, sound.of_tree(image, edited))
-        and performs(image, saved, next.pages, result, :new_step)
-    }
-  }
+  claim if succeeds { is_new_step(next, result, edited, old next.space.released) }
 
   replaced = next.withhold()
   older = make_room(edit next)
+  spec opened = next
   (root, step) = save_tree(edit next, edited, replaced)
   spec new = NewStep { step, replaced, built: next.pages, older }
   undo = stacks.save_with(edit next, older, step)
   spec built = next.pages
   sealed = next.seal(root, History { keep: next.file.header.history.keep, undo }, edits)
 
-  spec kept = new.replaced + stack_entries(new.older)
-  spec commit = Commit {
-    saved,
-    tree: edited,
-    kept,
-    free: next.space.listed(),
-    pages: next.pages,
-    next: sealed,
-  }
-
-  proof safety.new_step_laid_out(commit, built, new)
-  prove every image: Image {
-    if was_read(image) and is_intact(image, saved) and is_edited(image, saved, edited, replaced) {
-      commit.is_right(image, sound.of_tree(image, edited), :new_step)
-    }
-  } by {
-    safety.new_step_is_right(image, commit, new)
-  }
-
+  spec commit = commit_of(next, sealed, edited, new.entries())
+  proof stays_accounted(opened, next, commit)
+  prove accounts_for_edited_file(commit, replaced)
+  proof new_step_draft_is_right(commit, built, new)
   sealed
 }
 
@@ -231,8 +187,8 @@ pub fn take_step(edit next: Draft, direction: Direction) -> Header {
   claim (fails NoStep(_)) == has_no_step(was.history, direction)
   claim every image: Image {
     if succeeds and was_read(image) and is_intact(image, was) {
-      is_safe(image, was, next.pages, result, sound.of_root(image, result.root))
-        and performs(image, was, next.pages, result, direction.action())
+      samples = sound.of_root(image, result.root)
+      is_right(image, was, next.pages, result, samples, direction.action())
     }
   }
 
@@ -242,36 +198,17 @@ pub fn take_step(edit next: Draft, direction: Direction) -> Header {
 
   (step, ahead, behind) = open_stacks(edit next, from, onto)
   spec taken = TakenStep { action: direction.action(), step, ahead, behind }
+  spec opened = next
   way_back = Step { root: saved.root, held: step.other, other: step.held }
   (shorter, longer) = save_stacks(edit next, ahead, behind, way_back)
   spec built = next.pages
   history = with_stacks(saved.history, direction, shorter, longer)
   sealed = next.seal(step.root, history, saved.edits + 1)
 
-  spec entries = taken.entries(saved.root, step.held)
-  spec commit = Commit {
-    saved,
-    tree: none,
-    kept: entries,
-    free: next.space.listed(),
-    pages: next.pages,
-    next: sealed,
-  }
-
-  prove taken.from(saved) == from and taken.onto(saved) == onto
-  prove taken.from(sealed) == shorter and taken.onto(sealed) == longer
-  proof safety.taken_step_entries(taken, saved.root, step.held)
-  proof safety.taken_step_laid_out(commit, built, taken)
-  prove every image: Image {
-    if was_read(image) and is_intact(image, saved) {
-      commit.is_right(image, sound.of_root(image, step.root), taken.action)
-    }
-  } by {
-    prove commit.accounts_for_all(image)
-    prove commit.takes(image, taken)
-    safety.taken_step_is_right(image, commit, taken)
-  }
-
+  spec commit = commit_of(next, sealed, none, taken.entries(saved.root, step.held))
+  proof stays_accounted(opened, next, commit)
+  prove accounts_for_file(commit)
+  proof taken_step_draft_is_right(commit, built, taken)
   sealed
 }
 
@@ -361,43 +298,18 @@ pub fn forget(edit next: Draft) -> Header {
   claim if succeeds { result.adds_edits(was, 1) }
   claim every image: Image {
     if succeeds and was_read(image) and is_intact(image, was) {
-      is_safe(image, was, next.pages, result, sound.of_root(image, was.root))
-        and performs(image, was, next.pages, result, :forget)
+      is_right(image, was, next.pages, result, sound.of_root(image, was.root), :forget)
     }
   }
 
   saved = next.file.header
   drop_all(edit next, saved.history.undo)
   drop_all(edit next, saved.history.redo)
+  spec opened = next
   sealed = next.seal(saved.root, History { keep: saved.history.keep }, saved.edits + 1)
 
-  spec stored: Tree = if saved.root is some(top) { Subtree.of_root(top) } else { none }
-  spec commit = Commit {
-    saved,
-    tree: stored,
-    kept: [],
-    free: next.space.listed(),
-    pages: next.pages,
-    next: sealed,
-  }
-
-  prove every census: Census {
-    census.of_tree(stored) == census.of_entries(tree_entries(saved.root))
-  }
-
-  prove every image: Image {
-    sound.of_tree(image, stored) == sound.of_root(image, saved.root)
-  }
-
-  proof usage.looking_deeper(tree_entries(saved.root), stored?.height else 0)
-  proof safety.tree_laid_out(commit, [])
-  prove every image: Image {
-    if was_read(image) and is_intact(image, saved) {
-      commit.is_right(image, sound.of_tree(image, stored), :forget)
-    }
-  } by {
-    safety.stepless_is_right(image, commit, :forget)
-  }
-
+  spec commit = commit_of(next, sealed, stored_tree(saved.root), [])
+  proof stays_accounted(opened, next, commit)
+  proof forget_draft_is_right(commit)
   sealed
 }

@@ -35,6 +35,10 @@ pub spec fn Commit.accounts_for_all(self, before: Image) -> Bool {
   }
 }
 
+pub spec fn Commit.can_start_from(self, before: Image) -> Bool {
+  is_intact(before, @saved) and @accounts_for_all(before)
+}
+
 // How much further down some new pages can put a page: in a tree, or in a list below a stack.
 pub spec fn added_depth(pages: [NewPage]) -> Int { stack_depth + tree_or_list_depth(pages) }
 
@@ -110,18 +114,23 @@ proof fn both_laid_out(commit: Commit, built: [NewPage]) {
   }
 }
 
-pub proof fn tree_laid_out(commit: Commit, built: [NewPage]) {
-  require commit.adds_free_list(built), commit.kept.is_empty()
-  require commit.next.history.undo is none, commit.next.history.redo is none
-  require every census: Census {
-    if has_pages(census.image, built) {
-      is_kept(
-        census.of_tree(commit.tree) + census.of_new(built),
-        census.deeper(commit.tree?.height else 0).of_entries(tree_entries(commit.next.root)),
-      )
+// The pages `built` are those of the tree, and the next header has no steps.
+pub spec fn Commit.builds_only_tree(self, built: [NewPage]) -> Bool {
+  @adds_free_list(built)
+    and @kept.is_empty()
+    and @next.history == header.History { keep: @saved.history.keep }
+    and every census: Census {
+      if has_pages(census.image, built) {
+        is_kept(
+          census.of_tree(@tree) + census.of_new(built),
+          census.deeper(@tree?.height else 0).of_entries(tree_entries(@next.root)),
+        )
+      }
     }
-  }
+}
 
+pub proof fn tree_laid_out(commit: Commit, built: [NewPage]) {
+  require commit.builds_only_tree(built)
   claim commit.is_laid_out()
   claim every image: Image {
     if has_pages(image, commit.pages) { has_pages(image, built) }
@@ -131,19 +140,24 @@ pub proof fn tree_laid_out(commit: Commit, built: [NewPage]) {
   both_laid_out(commit, built)
 }
 
-pub proof fn new_step_laid_out(commit: Commit, built: [NewPage], new: NewStep) {
-  require commit.adds_free_list(built), new.built.is_prefix_of(built)
-  require commit.kept == new.replaced + stack_entries(new.older), commit.next.history.redo is none
-  require every census: Census {
-    if has_pages(census.image, new.built) {
-      is_way_back(census, new.built, commit.tree, commit.next.root, new.replaced, new.step)
+// The pages `built` are those of the tree, of the new step's lists and of its stack.
+pub spec fn Commit.builds_new_step(self, built: [NewPage], new: NewStep) -> Bool {
+  @adds_free_list(built)
+    and new.built.is_prefix_of(built)
+    and @kept == new.entries()
+    and @next.history.redo is none
+    and (every census: Census {
+      if has_pages(census.image, new.built) {
+        is_way_back(census, new.built, @tree, @next.root, new.replaced, new.step)
+      }
+    })
+    and every census: Census {
+      if has_pages(census.image, built) { new.is_on(census, built, @next.history.undo) }
     }
-  }
+}
 
-  require every census: Census {
-    if has_pages(census.image, built) { new.is_on(census, built, commit.next.history.undo) }
-  }
-
+pub proof fn new_step_laid_out(commit: Commit, built: [NewPage], new: NewStep) {
+  require commit.builds_new_step(built, new)
   claim commit.is_laid_out()
   claim every image: Image {
     if has_pages(image, commit.pages) { has_pages(image, built) and has_pages(image, new.built) }
@@ -191,21 +205,27 @@ pub spec fn NewStep.is_on(self, census: Census, pages: [NewPage], saved: Steps?)
   )
 }
 
-pub proof fn taken_step_laid_out(commit: Commit, built: [NewPage], taken: TakenStep) {
-  require commit.adds_free_list(built), commit.tree is none, commit.next.root == taken.step.root
-  require every census: Census {
-    if has_pages(census.image, built) {
-      is_kept(
-        census.of_stack(taken.ahead)
-          + census.of_stack(taken.behind)
-          + census.of_entries([:bundle(taken.step.other)])
-          + census.of_new(built),
-        census.deeper(stack_depth).of_entries(history_entries(taken.from(commit.next)))
-          + census.deeper(stack_depth).of_entries(history_entries(taken.onto(commit.next))),
-      )
+// The pages `built` are those of the two stacks.
+pub spec fn Commit.builds_stacks(self, built: [NewPage], taken: TakenStep) -> Bool {
+  @adds_free_list(built)
+    and @tree is none
+    and @next.root == taken.step.root
+    and every census: Census {
+      if has_pages(census.image, built) {
+        is_kept(
+          census.of_stack(taken.ahead)
+            + census.of_stack(taken.behind)
+            + census.of_entries([:bundle(taken.step.other)])
+            + census.of_new(built),
+          census.deeper(stack_depth).of_entries(history_entries(taken.from(@next)))
+            + census.deeper(stack_depth).of_entries(history_entries(taken.onto(@next))),
+        )
+      }
     }
-  }
+}
 
+pub proof fn taken_step_laid_out(commit: Commit, built: [NewPage], taken: TakenStep) {
+  require commit.builds_stacks(built, taken)
   claim commit.exchanged(taken).is_laid_out()
   claim every image: Image {
     if has_pages(image, commit.pages) { has_pages(image, built) }
@@ -403,6 +423,9 @@ pub spec fn is_way_back(
 // A new step, whose tree and lists are on the pages `built`, and the older steps that stay.
 pub spec data NewStep { step: Step, replaced: List<Entry>, built: List<NewPage>, older: Stack }
 
+// All that's kept beside the new tree.
+pub spec fn NewStep.entries(self) -> List<Entry> { @replaced + stack_entries(@older) }
+
 // The steps that stay when there's a new one.
 pub spec fn remaining_steps(image: Image, saved: Header) -> List<Step> {
   steps = steps_at(image, saved.history.undo)
@@ -414,7 +437,7 @@ pub spec fn remaining_steps(image: Image, saved: Header) -> List<Step> {
 }
 
 pub spec fn Commit.adds(self, before: Image, new: NewStep) -> Bool {
-  @kept == new.replaced + stack_entries(new.older)
+  @kept == new.entries()
     and new.built.is_prefix_of(@pages)
     and new.step.root == @saved.root
     and steps_in(before, new.older) == remaining_steps(before, @saved)
