@@ -9,8 +9,7 @@ import ./node { Subtree }
 import ./safety { is_intact, is_right }
 import ./sound
 import ./store { NewPage, Store }
-import ./tree { Tree }
-import ./usage { Census, is_kept }
+import ./tree { Tree, roots }
 import ./versions { Action }
 
 pub type Edit =
@@ -244,13 +243,8 @@ fn make_edits(edit next: Draft, take start: Tree, changes: [Edit]) -> Tree {
     }
   }
 
-  claim every census: Census {
-    if succeeds and was_read(census.image) {
-      is_kept(
-        (old next).holds(census) + census.of_tree(old start),
-        next.holds(census) + census.of_tree(result),
-      )
-    }
+  claim if succeeds {
+    tree.conserves_pages(old next, roots(old start), next, roots(result))
   }
 
   var current = start

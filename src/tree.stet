@@ -14,6 +14,28 @@ pub type Tree = Subtree?
 
 pub fn length(tree: Tree) -> Samples { tree?.samples else 0 }
 
+// Whether no page was gained or lost as some subtrees became others: the draft and the subtrees
+// have each page as many times between them as they did before. So whatever opens or drops a stored
+// node has to free its page, and no other.
+pub spec fn conserves_pages(was: Draft, given: [Subtree], now: Draft, returned: [Subtree]) -> Bool {
+  every census: Census {
+    if was_read(census.image) {
+      is_kept(
+        was.holds(census) + census.of_children(given),
+        now.holds(census) + census.of_children(returned),
+      )
+    }
+  }
+}
+
+pub spec fn roots(tree: Tree) -> List<Subtree> {
+  if tree is some(root) { [root] } else { [] }
+}
+
+spec fn children_of(contents: Node) -> List<Subtree> {
+  if contents is :branch(children) { children } else { [] }
+}
+
 pub fn insert(edit next: Draft, take tree: Tree, position: Samples, clip: Clip) -> Tree {
   proved require position <= length(tree)
   claim if succeeds { length(result) == length(old tree) + clip.length }
@@ -24,13 +46,8 @@ pub fn insert(edit next: Draft, take tree: Tree, position: Samples, clip: Clip) 
     }
   }
 
-  claim every census: Census {
-    if succeeds and was_read(census.image) {
-      is_kept(
-        (old next).holds(census) + census.of_tree(old tree),
-        next.holds(census) + census.of_tree(result),
-      )
-    }
+  claim if succeeds {
+    conserves_pages(old next, roots(old tree), next, roots(result))
   }
 
   root = tree else return Subtree.loaded(0, :leaf([clip]))
@@ -49,14 +66,7 @@ fn insert_below(edit next: Draft, take tree: Subtree, position: Samples, clip: C
     }
   }
 
-  claim every census: Census {
-    if succeeds and was_read(census.image) {
-      is_kept(
-        (old next).holds(census) + census.of_subtree(old tree),
-        next.holds(census) + census.of_subtree(result),
-      )
-    }
-  }
+  claim if succeeds { conserves_pages(old next, [old tree], next, [result]) }
 
   height = tree.height
   var contents = open(edit next, tree)
@@ -86,13 +96,8 @@ pub fn cut(edit next: Draft, take tree: Tree, from: Samples, to: Samples) -> Tre
     }
   }
 
-  claim every census: Census {
-    if succeeds and was_read(census.image) {
-      is_kept(
-        (old next).holds(census) + census.of_tree(old tree),
-        next.holds(census) + census.of_tree(result),
-      )
-    }
+  claim if succeeds {
+    conserves_pages(old next, roots(old tree), next, roots(result))
   }
 
   root = try tree
@@ -117,14 +122,7 @@ fn cut_below(edit next: Draft, take tree: Subtree, from: Samples, to: Samples) -
     }
   }
 
-  claim every census: Census {
-    if succeeds and was_read(census.image) {
-      is_kept(
-        (old next).holds(census) + census.of_subtree(old tree),
-        next.holds(census) + census.of_subtree(result),
-      )
-    }
-  }
+  claim if succeeds { conserves_pages(old next, [old tree], next, [result]) }
 
   height = tree.height
   match take open(edit next, tree) {
@@ -140,14 +138,7 @@ fn cut_below(edit next: Draft, take tree: Subtree, from: Samples, to: Samples) -
         invariant start == total(all[..index])
         invariant total(kept) == start - (min(start, to) - min(start, from))
         invariant all_of_height(kept, height - 1)
-        invariant every census: Census {
-          if was_read(census.image) {
-            is_kept(
-              (old next).holds(census) + census.of_subtree(old tree),
-              next.holds(census) + census.of_children(kept) + census.of_children(all[index..]),
-            )
-          }
-        }
+        invariant conserves_pages(old next, [old tree], next, kept + all[index..])
 
         invariant every image: Image {
           if was_read(image) {
@@ -192,13 +183,8 @@ pub fn move(
     }
   }
 
-  claim every census: Census {
-    if succeeds and was_read(census.image) {
-      is_kept(
-        (old next).holds(census) + census.of_tree(old tree),
-        next.holds(census) + census.of_tree(result),
-      )
-    }
+  claim if succeeds {
+    conserves_pages(old next, roots(old tree), next, roots(result))
   }
 
   root = try tree
@@ -231,14 +217,7 @@ fn swap_stretches(
     }
   }
 
-  claim every census: Census {
-    if succeeds and was_read(census.image) {
-      is_kept(
-        (old next).holds(census) + census.of_subtree(old tree),
-        next.holds(census) + census.of_subtree(result),
-      )
-    }
-  }
+  claim if succeeds { conserves_pages(old next, [old tree], next, [result]) }
 
   if to < tree.samples {
     (rest, later) = split(edit next, tree, to)
@@ -273,13 +252,8 @@ fn split(edit next: Draft, take tree: Subtree, position: Samples) -> (Subtree, S
     }
   }
 
-  claim every census: Census {
-    if succeeds and was_read(census.image) {
-      is_kept(
-        (old next).holds(census) + census.of_subtree(old tree),
-        next.holds(census) + census.of_subtree(result.0) + census.of_subtree(result.1),
-      )
-    }
+  claim if succeeds {
+    conserves_pages(old next, [old tree], next, [result.0, result.1])
   }
 
   height = tree.height
@@ -323,13 +297,8 @@ fn split_children(
     }
   }
 
-  claim every census: Census {
-    if succeeds and was_read(census.image) {
-      is_kept(
-        (old next).holds(census) + census.of_children(old children),
-        next.holds(census) + census.of_children(children) + census.of_children(result),
-      )
-    }
+  claim if succeeds {
+    conserves_pages(old next, old children, next, children + result)
   }
 
   (index, start) = find_child(children, position)
@@ -346,6 +315,7 @@ fn split_children(
 
 // Frees a subtree's pages without reading any. A loaded node's page was freed when it was opened.
 fn discard(edit next: Draft, tree: Subtree) {
+  // The draft gets every page that the subtree had, even in a damaged file.
   claim every census: Census {
     next.holds(census) == (old next).holds(census) + census.of_subtree(tree)
   }
@@ -369,13 +339,8 @@ fn open(edit next: Draft, take tree: Subtree) -> Node {
     }
   }
 
-  claim every census: Census {
-    if succeeds and was_read(census.image) {
-      is_kept(
-        (old next).holds(census) + census.of_subtree(old tree),
-        next.holds(census) + census.of_node(result),
-      )
-    }
+  claim if succeeds {
+    conserves_pages(old next, [old tree], next, children_of(result))
   }
 
   (height, samples) = (tree.height, tree.samples)
@@ -412,27 +377,13 @@ fn rebalance(edit next: Draft, edit children: List<Subtree>) {
     }
   }
 
-  claim every census: Census {
-    if succeeds and was_read(census.image) {
-      is_kept(
-        (old next).holds(census) + census.of_children(old children),
-        next.holds(census) + census.of_children(children),
-      )
-    }
-  }
+  claim if succeeds { conserves_pages(old next, old children, next, children) }
 
   fanout = next.file.header.fanout
   var index: Size = 0
   while index < children.size {
     invariant all_of_height(children, height)
-    invariant every census: Census {
-      if was_read(census.image) {
-        is_kept(
-          (old next).holds(census) + census.of_children(old children),
-          next.holds(census) + census.of_children(children),
-        )
-      }
-    }
+    invariant conserves_pages(old next, old children, next, children)
 
     // Splits and joins move the borders between children, and never a sample.
     invariant every image: Image {
@@ -472,13 +423,8 @@ fn halve(edit next: Draft, take tree: Subtree) -> (Subtree, Subtree) {
     }
   }
 
-  claim every census: Census {
-    if succeeds and was_read(census.image) {
-      is_kept(
-        (old next).holds(census) + census.of_subtree(old tree),
-        next.holds(census) + census.of_subtree(result.0) + census.of_subtree(result.1),
-      )
-    }
+  claim if succeeds {
+    conserves_pages(old next, [old tree], next, [result.0, result.1])
   }
 
   height = tree.height
@@ -503,13 +449,8 @@ fn join(edit next: Draft, take left: Subtree, take right: Subtree) -> Subtree {
     }
   }
 
-  claim every census: Census {
-    if succeeds and was_read(census.image) {
-      is_kept(
-        (old next).holds(census) + census.of_subtree(old left) + census.of_subtree(old right),
-        next.holds(census) + census.of_subtree(result),
-      )
-    }
+  claim if succeeds {
+    conserves_pages(old next, [old left, old right], next, [result])
   }
 
   height = left.height
@@ -537,14 +478,7 @@ fn fit_root(edit next: Draft, take root: Subtree) -> Subtree {
     }
   }
 
-  claim every census: Census {
-    if succeeds and was_read(census.image) {
-      is_kept(
-        (old next).holds(census) + census.of_subtree(old root),
-        next.holds(census) + census.of_subtree(result),
-      )
-    }
-  }
+  claim if succeeds { conserves_pages(old next, [old root], next, [result]) }
 
   if root.body is :loaded(:branch([_])) {
     // The child is moved out. Naming it in a pattern would copy all that's loaded beneath it.
@@ -574,6 +508,8 @@ pub fn save(edit next: Draft, tree: Tree) -> Root? {
     }
   }
 
+  // Saving gains and loses no page either. The new pages come from those on offer, and the new root
+  // leads to each of them and to the tree's stored pages. The functions below claim the same.
   claim every census: Census {
     if succeeds and was_read(census.image) { next.grew_from(old next, census) }
   }
