@@ -6,7 +6,7 @@ import system
 import ./checker
 import ./clips { Clip, Length, Recording, Samples }
 import ./draft { PagesTouched }
-import ./header { Fanout, Keep, step_count }
+import ./header { Fanout, Keep }
 import ./history
 import ./page
 import ./script { Script }
@@ -97,7 +97,7 @@ data ClipOutOfRange {}
 data RefusedLine { number: Int, reason: timeline.Refusal }
 
 fn run(options: Options) {
-  // An edit is only acknowledged once it's durable.
+  // No command acknowledges an edit until it's durable.
   claim before acknowledge(_, _) { store.Store.commit returned _ }
 
   match options.command {
@@ -126,14 +126,14 @@ fn run(options: Options) {
 }
 
 fn save_edits(path: Path, changes: [Edit], shows_stats: Bool) {
-  // An edit is only acknowledged once it's durable.
+  // These edits print nothing at all on standard output until they're durable.
   claim before Console.print(_) { store.Store.commit returned _ }
 
   acknowledge(timeline.apply(path, changes), shows_stats)
 }
 
 fn acknowledge(saved: timeline.Saved, shows_stats: Bool) {
-  Console.print("samples {saved.samples} edits {saved.edits}")
+  print_counts(saved.samples, saved.edits)
   if shows_stats { print_stats(saved.pages) }
 }
 
@@ -157,15 +157,17 @@ fn read_script() -> Script {
 }
 
 fn print_info(path: Path) {
-  saved = store.open_to_read(path).header
-  Console.print("samples {saved.samples()} edits {saved.edits}")
+  summary = timeline.summary(path)
+  print_counts(summary.samples, summary.edits)
 }
+
+fn print_counts(samples: Samples, edits: Size) { Console.print("samples {samples} edits {edits}") }
 
 fn print_history(path: Path) {
   claim never uses io.File.write_at
 
-  kept = store.open_to_read(path).header.history
-  Console.print("undo {step_count(kept.undo)} redo {step_count(kept.redo)} keep {kept.keep}")
+  summary = timeline.summary(path)
+  Console.print("undo {summary.undo_steps} redo {summary.redo_steps} keep {summary.keep}")
 }
 
 fn print_stats(pages: PagesTouched) { Log.line("pages read {pages.read} written {pages.written}") }

@@ -391,6 +391,22 @@ test "undo and redo go a command at a time, as far as the limit" {
   })
 }
 
+test "a batch with CR LF is one step, and the lookups agree with it before and after `forget`" {
+  with_episode(() => {
+    expect output("create new --fanout 4 --keep 3") == ""
+    input = "insert 0 1 0 300\r\ninsert 300 2 50 100\r\ninsert 400 3 0 50\r\ninsert 100 4 7 50\r\n"
+    expect run_command("apply new", input: input)
+      == CommandResult { stdout: "samples 500 edits 4\n" }
+    expect output("at new 150") == "recording 1 sample 100\n"
+    expect run_command("at new 500")
+      == failure(1, "that's past the end of the timeline, whose length is 500")
+    expect output("history new") == "undo 1 redo 0 keep 3\n"
+    expect output("forget new") == "samples 500 edits 5\n"
+    expect output("info new") == "samples 500 edits 5\n"
+    expect output("check new") == "ok samples 500 clips 5 levels 2 pages 3 free 4 history 0\n"
+  })
+}
+
 test "only a new step drops what could be redone, and a refusal writes nothing" {
   with_episode(() => {
     expect output("undo ep") == "samples 0 edits 2\n"

@@ -2,7 +2,7 @@
 import io
 import ./clips { Clip, Length, Samples, Source, max_samples }
 import ./draft { Draft, PagesTouched }
-import ./header { Header }
+import ./header { Header, Keep, step_count }
 import ./history { Direction }
 import ./image { Image, has_header, header_of, was_read }
 import ./node { Subtree }
@@ -31,6 +31,9 @@ pub Refusal is Shown {
 
 // The edit at this index can't be made, so none of them was.
 pub data Refused { index: Size, reason: Refusal }
+
+// What a file's header says of its timeline and its history.
+pub data Summary { edits: Size, samples: Samples, undo_steps: Keep, redo_steps: Keep, keep: Keep }
 
 pub data Saved { edits: Size, samples: Samples, pages: PagesTouched }
 
@@ -261,6 +264,18 @@ fn make_edits(edit next: Draft, take start: Tree, changes: [Edit]) -> Tree {
 }
 
 fn saved_tree(file: Store) -> Tree { file.header.root.map(root => Subtree.of_root(root)) }
+
+// Reads only the header.
+pub fn summary(path: Path) -> Summary {
+  saved = store.open_to_read(path).header
+  Summary {
+    edits: saved.edits,
+    samples: saved.samples(),
+    undo_steps: step_count(saved.history.undo),
+    redo_steps: step_count(saved.history.redo),
+    keep: saved.history.keep,
+  }
+}
 
 pub fn source_at(path: Path, position: Samples) -> (Source, PagesTouched) {
   // The answer is the sample that the file has at that position, however tall its tree is.
