@@ -14,7 +14,7 @@ fn commit_free_pages(count: Int) {
 }
 
 fn is_all_free() -> Bool {
-  checker.check("t").free_pages == Fs.files["t"].size / 4096 - 2
+  checker.check("t").free_pages == Fs.files["t"].size / page.page_size - 2
 }
 
 test "no page is lost where the free list just fills one page or two" {

@@ -5,8 +5,8 @@ import system { FakeDisk }
 import ./checker
 import ./clips { Clip }
 import ./header
-import ./page { page_size }
 import ./store
+import ./testing/file_bytes { garble, page_in }
 import ./timeline
 
 with Fs, Disk, FileInfo, FileControl = FakeDisk.new()
@@ -67,10 +67,8 @@ fn History.add(edit self, step: Step) {
 }
 
 fn damage_if_other_is_readable(path: Str, number: HeaderCopy) {
-  other = (1 - number) * page_size
-  if header.decode(Fs.files[path][other..other + page_size]) is not none {
-    Fs.files[path][number * page_size + 100] +%= 1
-  }
+  edit bytes = Fs.files[path]
+  if header.decode(page_in(bytes, 1 - number)) is not none { garble(edit bytes, number) }
 }
 
 fn History.expect_kept(self) {

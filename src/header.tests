@@ -38,7 +38,8 @@ test "a change to any byte is noticed" {
   }
 }
 
-// The sample's bytes with one word replaced, and a checksum that matches.
+// The sample's bytes with one word replaced, and a checksum that matches. Its place is written
+// as a number, to pin the format.
 fn with_word(index: Size, word: Int) -> List<u8> {
   var bytes = encode(sample())
   bytes.store_le64(index * 8, u64.wrap(word))

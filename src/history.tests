@@ -3,7 +3,9 @@ import random
 import system { FakeDisk }
 import ./checker
 import ./model { Model, Request, perform }
+import ./page { page_size }
 import ./store
+import ./testing/file_bytes { after_headers, headers_in }
 
 with Fs, Disk, FileInfo, FileControl = FakeDisk.new()
 
@@ -13,7 +15,7 @@ test "random commands agree with a list of every version's clips" (seed: u64) {
   var expected = Model { keep: [0, 1, 3, 30, 100][rng.below(5)] }
   store.create("t", 4, expected.keep)
   for _ in 0..40 {
-    (headers, before) = (copy Fs.files["t"][..2 * 4096], copy expected)
+    (headers, before) = (headers_in(Fs.files["t"]), copy expected)
     request = expected.random_request(edit rng)
     if not expected.perform(request) {
       expect perform("t", request) fails NoStep { .. }
@@ -24,10 +26,10 @@ test "random commands agree with a list of every version's clips" (seed: u64) {
     expect expected.is_in("t")
     report = checker.check("t")
     expect 2 + report.tree_pages + report.free_pages + report.history_pages
-      == Fs.files["t"].size / 4096
+      == Fs.files["t"].size / page_size
 
     // A crash just before the new header would have left every step whole, even a dropped one.
-    Fs.files["crashed"] = headers + Fs.files["t"][2 * 4096..]
+    Fs.files["crashed"] = headers + after_headers(Fs.files["t"])
     expect before.is_in("crashed")
     expect checker.check("crashed") succeeds
   }

@@ -2,7 +2,9 @@
 import server/scenarios {
   CommandResult, read_file, read_file_bytes, run_command, set_disk_fault, write_file,
 }
-import ./page { pack }
+import ./page { pack, page_size }
+import ./recovery { main_copy, spare_copy }
+import ./testing/file_bytes { garble }
 
 with scenarios
 
@@ -15,6 +17,14 @@ fn output(arguments: Str) -> Text {
 
 fn failure(exit_code: Int, message: Str) -> CommandResult {
   CommandResult { exit_code, stderr: "timeline: {message}\n" }
+}
+
+fn bytes_of(name: Str) -> List<u8> { read_file_bytes(name) else panic("the file was made") }
+
+fn garble_episode(number: Int, at: Int = 100) {
+  var bytes = bytes_of("ep")
+  garble(edit bytes, number, at)
+  write_file("ep", bytes)
 }
 
 // Runs a test's commands where the file `ep` has the first 100 samples of recording 1.
@@ -241,9 +251,7 @@ test "no command makes a file by accident, or writes over someone else's" {
 test "a damaged page is reported by every command that needs it" {
   with_episode(() => {
     expect output("check ep") == "ok samples 100 clips 1 levels 1 pages 1 free 0 history 3\n"
-    var bytes = read_file_bytes("ep") else panic("the file was made")
-    bytes[2 * 4096 + 16] ^= 1
-    write_file("ep", bytes)
+    garble_episode(2)
     commands = [
       "check ep", "at ep 0", "list ep", "insert ep 0 2 0 1", "cut ep 0 1", "move ep 0 1 2",
     ]
@@ -288,18 +296,12 @@ test "a disk that fails on an edit's header gives 4, since the edit may have bee
   })
 }
 
-fn flip_bit(at: Size) {
-  var bytes = read_file_bytes("ep") else panic("the file was made")
-  bytes[at] ^= 1
-  write_file("ep", bytes)
-}
-
 test "an edit that gave 2 doesn't come back when a copy of the header is damaged" {
   with_episode(() => {
     set_disk_fault(:error_after(2))
     expect run_command("cut ep 0 48").exit_code == 2
     set_disk_fault(:ok)
-    flip_bit(each(100, 4096 + 100))
+    garble_episode(each(main_copy, spare_copy))
     expect output("info ep") == "samples 100 edits 1\n"
   })
 }
@@ -309,7 +311,7 @@ const header_warning = "timeline: one copy of the header can't be read; the next
 test "check alone mentions an unreadable copy of the header, until an edit mends it" {
   with_episode(() => {
     sound = output("check ep")
-    flip_bit(each(0, 100, 4096, 4096 + 100))
+    garble_episode(each(main_copy, spare_copy), at: each(0, 100))
     expect run_command("check ep") == CommandResult { stdout: sound, stderr: header_warning }
     expect output("info ep") == "samples 100 edits 1\n"
     expect output("cut ep 0 1") == "samples 99 edits 2\n"
@@ -319,12 +321,12 @@ test "check alone mentions an unreadable copy of the header, until an edit mends
 
 test "check mentions an unreadable copy beside other damage, but not if both are unreadable" {
   with_episode(() => {
-    flip_bit(100)
-    flip_bit(2 * 4096 + 16)
+    garble_episode(main_copy)
+    garble_episode(2)
     damage = failure(3, "the file is damaged: page 2 doesn't match its checksum")
     expect run_command("check ep")
       == CommandResult { ..damage, stderr: header_warning + damage.stderr }
-    flip_bit(4096 + 100)
+    garble_episode(spare_copy)
     expect run_command("check ep")
       == failure(3, "the file is damaged: neither copy of its header can be read")
   })
@@ -449,7 +451,7 @@ test "damage in a page that only the history needs stops just the commands that 
 
     // Page 2 has the leaf from before the cut, and 9 has the stack. The others are steps' lists.
     number = each(2, 3, 4, 7, 8, 9)
-    flip_bit(number * 4096 + 16)
+    garble_episode(number)
     damage = failure(3, "the file is damaged: page {number} doesn't match its checksum")
     expect run_command("check ep") == damage
     expect output("at ep 0") == "recording 1 sample 1\n"
@@ -464,7 +466,8 @@ test "damage in a page that only the history needs stops just the commands that 
   })
 }
 
-// What the program with no history wrote for `create old` and `insert old 0 1 0 100`.
+// What the program with no history wrote for `create old` and `insert old 0 1 0 100`. Its offsets
+// are written as numbers, to pin the format.
 fn first_version_file() -> List<u8> {
   leaf = pack([0, 1, 1, 0, 100])
   var top = pack([0x656e_696c_656d_6974, 1, 170, 1, 3, 2, page.checksum(leaf), 0, 100])
@@ -478,8 +481,8 @@ test "a file of the first version opens, and once it has a step, neither header 
     expect output("history old") == "undo 0 redo 0 keep 100\n"
     expect output("check old") == "ok samples 100 clips 1 levels 1 pages 1 free 0 history 0\n"
     expect output("cut old 0 10") == "samples 90 edits 2\n"
-    bytes = read_file_bytes("old") else panic("the file was made")
-    expect bytes[8] == 2 and bytes[4096 + 8] == 2
+    bytes = bytes_of("old")
+    expect bytes[8] == 2 and bytes[page_size + 8] == 2
     expect output("undo old") == "samples 100 edits 3\n"
   })
 }
@@ -490,14 +493,12 @@ const edit_commands: List<Text> = [
   "insert ep 0 7 0 5", "cut ep 0 1", "move ep 0 1 2", "apply ep", "undo ep", "redo ep", "forget ep",
 ]
 
-fn episode_bytes() -> List<u8> { read_file_bytes("ep") else panic("the file was made") }
-
 // Gives `ep` these bytes, which each command has to refuse with exit code 3, and leave alone.
 fn expect_refused(bytes: [u8], commands: [Text], message: Str) {
   write_file("ep", bytes)
   for command in commands {
     expect run_command(command, input: "insert 0 7 0 5\n") == failure(3, message)
-    expect episode_bytes() == bytes
+    expect bytes_of("ep") == bytes
   }
 }
 
@@ -506,10 +507,11 @@ fn expect_no_timeline(bytes: [u8]) {
   expect_refused(bytes, edit_commands + lookups + ["check ep"], message)
 }
 
+// The offset is written as a number, as README.md gives it.
 test "an archive with a timeline at byte 4096 is refused, and left alone" {
   with_episode(() => {
     empty = header.encode(header.Header { fanout: 100, history: header.History { keep: 47 } })
-    inside = each(empty + empty, episode_bytes())
+    inside = each(empty + empty, bytes_of("ep"))
     expect_no_timeline(concat(["n".repeat(4096), inside, "audio"]))
   })
 }
@@ -519,8 +521,8 @@ test "a header's first words don't make a file a timeline, or a clip a header" {
     _ = output("create new")
     _ = output("insert new 0 7308895159547947380 2 1000")
     expect output("cut new 0 10") == "samples 990 edits 2\n"
-    write_file("ep", read_file_bytes("new") else panic("the file was made"))
-    if each(false, true) { flip_bit(0) }
+    write_file("ep", bytes_of("new"))
+    if each(false, true) { garble_episode(main_copy, at: 0) }
     expect output("list ep") == "0 7308895159547947380 12 990\n"
     expect_no_timeline("timeline")
   })
@@ -534,9 +536,9 @@ fn filler(size: Size, pattern: [u8]) -> List<u8> {
 test "a timeline that follows anything else in a file is never opened" (pattern: List<u8>) {
   with_episode(() => {
     _ = output("create new")
-    inside = read_file_bytes(each("new", "ep")) else panic("the file was made")
+    inside = bytes_of(each("new", "ep"))
     after = filler(each(0, 5000), pattern)
-    for offset in [1, 512, 4095, 4096, 4097, 8192] {
+    for offset in [1, 512, page_size - 1, page_size, page_size + 1, 2 * page_size] {
       expect_no_timeline(filler(offset, pattern) + inside + after)
     }
   })
@@ -545,9 +547,9 @@ test "a timeline that follows anything else in a file is never opened" (pattern:
 test "a timeline opens whatever has replaced its first page" (pattern: List<u8>) {
   with_episode(() => {
     _ = output("create new")
-    bytes = read_file_bytes(each("new", "ep")) else panic("the file was made")
+    bytes = bytes_of(each("new", "ep"))
     write_file("sound", bytes)
-    write_file("ep", filler(4096, pattern) + bytes[4096..])
+    write_file("ep", filler(page_size, pattern) + bytes[page_size..])
     expect output("list ep") == output("list sound")
     expect output("insert ep 0 7 0 5") == output("insert sound 0 7 0 5")
     expect output("check ep") == output("check sound")
@@ -558,7 +560,7 @@ const cut_short = "the file is damaged: it's shorter than its header says"
 
 test "a file that lost its last byte gives up its clips, but can't be edited" {
   with_episode(() => {
-    bytes = episode_bytes()
+    bytes = bytes_of("ep")
     expect_refused(bytes[..bytes.size - 1], edit_commands + ["check ep"], cut_short)
     expect output("list ep") == "0 1 0 100\n"
     expect output("at ep 99") == "recording 1 sample 99\n"
@@ -568,8 +570,8 @@ test "a file that lost its last byte gives up its clips, but can't be edited" {
     expect output("history ep") == "undo 1 redo 0 keep 100\n"
 
     // Page 2 has the clip.
-    expect_refused(bytes[..3 * 4096 - 1], ["list ep", "at ep 0"], cut_short)
+    expect_refused(bytes[..3 * page_size - 1], ["list ep", "at ep 0"], cut_short)
     expect output("info ep") == "samples 100 edits 1\n"
-    expect_no_timeline(bytes[..2 * 4096 - 1])
+    expect_no_timeline(bytes[..2 * page_size - 1])
   })
 }

@@ -7,6 +7,7 @@ import ./clips { Clip }
 import ./header
 import ./page { page_size }
 import ./store
+import ./testing/file_bytes { after_headers, page_in }
 import ./timeline
 
 with Fs, Disk, FileInfo, FileControl = FakeDisk.new()
@@ -96,8 +97,8 @@ fn Machine.flush(edit self, fate: Fate) {
 fn Machine.new(keep: header.Keep) -> Machine {
   store.create("t", 4, keep)
   _ = timeline.apply("t", [:insert(0, Clip { recording: 1, start: 0, length: 1000 })])
-  saved = HeaderCopy(Fs.files["t"][..page_size])
-  Machine { copies: [saved, saved], pages: Fs.files["t"][2 * page_size..] }
+  saved = HeaderCopy(page_in(Fs.files["t"], main_copy))
+  Machine { copies: [saved, saved], pages: after_headers(Fs.files["t"]) }
 }
 
 // Gives the file the bytes that a command would read.
@@ -123,7 +124,7 @@ fn Machine.cut(edit self, length: clips.Length, ending: Ending, failing_read: Pl
     }
   }
 
-  @pages = Fs.files["t"][2 * page_size..]
+  @pages = after_headers(Fs.files["t"])
 }
 
 fn Machine.cut_power(edit self, main: Fate, spare: Fate) {

@@ -3,7 +3,7 @@ type BranchHeight = Height where it >= 1
 
 fn reads_back(page: Page) -> Bool {
   bytes = encode(page)
-  bytes.size == 4096 and decode(bytes) == page
+  bytes.size == page_size and decode(bytes) == page
 }
 
 test "a leaf reads back" (rows: Rows<Clip>) { expect reads_back(:leaf(rows)) }
@@ -33,6 +33,7 @@ test "the fullest stack fits in a page" (step: Step) {
 test "a full page reads back" (clip: Clip) { expect reads_back(:leaf(List.filled(170, clip))) }
 
 test "the layout stays as saved files have it" {
+  expect page_size == 4096  // Other tests use the name, unless they pin the format too.
   link = Link { page: 7, checksum: 9 }
   expect encode(:leaf([Clip { recording: 1, start: 2, length: 3 }])) == pack([0, 1, 1, 2, 3])
   expect encode(:branch(2, [Child { link, samples: 5 }])) == pack([2, 1, 7, 9, 5])

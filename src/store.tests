@@ -3,6 +3,7 @@ import system { FakeDisk }
 import ./clips { Clip }
 import ./header
 import ./page { Child, Root }
+import ./testing/file_bytes { after_headers, garble, page_in }
 
 with Fs, Disk, FileInfo, FileControl = FakeDisk.new()
 
@@ -88,14 +89,14 @@ test "only a failure to save the new header leaves a commit in doubt" {
 test "either copy of the header is enough, and the next commit mends the other" {
   create_with_edits(2)
   damaged = each(main_copy, spare_copy)
-  Fs.files["t"][damaged * page_size + 30] ^= 1
+  garble(edit Fs.files["t"], damaged)
   expect saved_edits() == 2
 
   commit_next()
-  Fs.files["t"][(1 - damaged) * page_size + 30] ^= 1
+  garble(edit Fs.files["t"], 1 - damaged)
   expect saved_edits() == 3
 
-  Fs.files["t"][damaged * page_size + 30] ^= 1
+  garble(edit Fs.files["t"], damaged)
   expect saved_edits() fails Damage.no_header
 }
 
@@ -108,7 +109,7 @@ fn expect_syncs_in_commit(count: Int) {
 test "a commit takes a sixth sync only to mend a copy of the header" {
   create_with_edits(2)
   damaged = each(main_copy, spare_copy)
-  Fs.files["t"][damaged * page_size + 30] ^= 1
+  garble(edit Fs.files["t"], damaged)
   expect_syncs_in_commit(6)
   expect_syncs_in_commit(5)
 }
@@ -116,7 +117,7 @@ test "a commit takes a sixth sync only to mend a copy of the header" {
 test "a mend takes six syncs again if its first header's sync failed, and five if its second's did" {
   create_with_edits(2)
   damaged = each(main_copy, spare_copy)
-  Fs.files["t"][damaged * page_size + 30] ^= 1
+  garble(edit Fs.files["t"], damaged)
   (working, needed) = each((1, 6), (2, 5))
   Fs.syncs_before_failure = working
   expect commit_next() fails io.Error { .. }
@@ -127,12 +128,12 @@ test "a spare that an earlier version wrote without its pages is passed over, an
   create_with_edits(1)
   saved = open_to_read("t").header
   stray = header.encode(Header { ..saved, edits: 2, page_count: 9 })
-  Fs.files["t"] = Fs.files["t"][..page_size] + stray + Fs.files["t"][2 * page_size..]
+  Fs.files["t"] = Fs.files["t"][..page_size] + stray + after_headers(Fs.files["t"])
   expect saved_edits() == 1
 
   Fs.syncs_before_failure = 2
   expect commit_next() fails io.Error { .. }
-  Fs.files["t"][30] ^= 1
+  garble(edit Fs.files["t"], main_copy)
   expect saved_edits() == 1
 }
 
@@ -146,7 +147,7 @@ test "a mend that an earlier version left unfinished is finished, whichever copy
   })
 
   Fs.files["t"] =
-    copies.flat_map(contents => header.encode(contents)) + Fs.files["t"][2 * page_size..]
+    copies.flat_map(contents => header.encode(contents)) + after_headers(Fs.files["t"])
   expect saved_edits() == 1
   expect_syncs_in_commit(6)
   expect_syncs_in_commit(5)
@@ -155,7 +156,7 @@ test "a mend that an earlier version left unfinished is finished, whichever copy
 
 test "a changed page, a short file and someone else's file are refused" {
   create_with_edits(1)
-  Fs.files["t"][2 * page_size + 30] ^= 1
+  garble(edit Fs.files["t"], 2)
   expect saved_edits() fails Damage.at_page(2, :checksum)
 
   Fs.files["t"].truncate(3 * page_size - 1)
@@ -174,7 +175,7 @@ test "a file that has lost even a byte of its last page can't be opened for an e
 
 test "a file that's too short for both headers isn't a timeline, even if its first is sound" {
   create_with_edits(0)
-  if each(false, true) { Fs.files["t"][30] ^= 1 }
+  if each(false, true) { garble(edit Fs.files["t"], main_copy) }
   size = each(page_size - 1, page_size, 2 * page_size - 1)
   Fs.files["t"].truncate(size)
   expect open_to_read("t") fails Damage.not_a_timeline
@@ -184,17 +185,17 @@ test "a file that's too short for both headers isn't a timeline, even if its fir
 test "a file is known for a damaged timeline by either copy of its header" {
   create_with_edits(1)
   wiped = each(main_copy, spare_copy)
-  Fs.files["t"][wiped * page_size] ^= 1
-  Fs.files["t"][(1 - wiped) * page_size + 30] ^= 1
+  garble(edit Fs.files["t"], wiped, at: 0)
+  garble(edit Fs.files["t"], 1 - wiped)
   expect saved_edits() fails Damage.no_header
 }
 
 test "a link isn't followed to a header, or to what an unfinished commit left past the end" {
   create_with_edits(1)
-  leftover = copy Fs.files["t"][2 * page_size..]
+  leftover = copy after_headers(Fs.files["t"])
   Fs.files["t"].append(leftover)
   number = each(main_copy, spare_copy, 3)
-  checksum = page.checksum(Fs.files["t"][number * page_size..(number + 1) * page_size])
+  checksum = page.checksum(page_in(Fs.files["t"], number))
   var store = open_to_read("t")
   expect store.read(Link { page: number, checksum }) fails Damage.at_page(number, :outside)
 }

@@ -5,6 +5,8 @@ import tasks
 import ./checker
 import ./header { Fanout, Keep }
 import ./model as plain { Request, moved_by_hand, perform, random_move }
+import ./page { page_size }
+import ./testing/file_bytes { after_headers, garble, headers_in }
 
 with Fs, Disk, FileInfo, FileControl = FakeDisk.new()
 
@@ -55,7 +57,7 @@ test "random edits agree with a list of samples" (seed: u64, fanout: SmallFanout
   var rng = random.new(seed), model = Model {}
   store.create("t", fanout)
   for _ in 0..20 {
-    (headers, before) = (copy Fs.files["t"][..2 * 4096], copy model.samples)
+    (headers, before) = (headers_in(Fs.files["t"]), copy model.samples)
     var changes = List<Edit>()
     for _ in 0..(if rng.below(3) == 0 { 30 } else { 1 }) {
       change = random_edit(edit rng, model.samples.size)
@@ -68,7 +70,7 @@ test "random edits agree with a list of samples" (seed: u64, fanout: SmallFanout
     expect checker.check("t").samples == model.samples.size
 
     // A crash just before the new header would have left the old timeline whole.
-    Fs.files["crashed"] = headers + Fs.files["t"][2 * 4096..]
+    Fs.files["crashed"] = headers + after_headers(Fs.files["t"])
     expect played("crashed") == before and checker.check("crashed").samples == before.size
   }
 
@@ -197,12 +199,12 @@ type Meter { pages: PagesTouched = PagesTouched { read: 0, written: 0 } }
 
 Meter is Disk {
   fn read_at(edit self, file: OpenFile, at: Int, edit into: [u8]) -> Disk.read_at {
-    @pages.read += into.size.ceil_div(4096)
+    @pages.read += into.size.ceil_div(page_size)
     Disk.read_at(file, at, edit into)
   }
 
   fn write_at(edit self, file: OpenFile, at: Int, bytes: [u8]) -> Disk.write_at {
-    @pages.written += bytes.size.ceil_div(4096)
+    @pages.written += bytes.size.ceil_div(page_size)
     Disk.write_at(file, at, bytes)
   }
 
@@ -232,7 +234,7 @@ test "a lookup reads the two headers and one page on each level" {
 test "an edit counts its pages whichever copy of the header it first rewrites" {
   create_numbered(4, 1, 10, keep: 0)
   torn: Int? = each(none, some(0), some(1))
-  if torn is some(number) { Fs.files["t"][number * 4096 + 30] ^= 1 }
+  if torn is some(number) { garble(edit Fs.files["t"], number) }
 
   // It then writes a leaf, a free list and both headers.
   expect measured(:cut(0, 1)).pages == PagesTouched {
@@ -333,7 +335,7 @@ test "the file only grows when little of it is free, through any mix of commands
   create_numbered(4, 24, 1, keep: 1 + rng.below(30))
   _ = forget("t")  // So every version has 24 clips.
   for round in 0..100 {
-    (headers, size) = (copy Fs.files["t"][..2 * 4096], Fs.files["t"].size)
+    (headers, size) = (headers_in(Fs.files["t"]), Fs.files["t"].size)
     at = rng.below(24)
     request: Request = match rng.below(20) {
       0 => :forget
@@ -346,7 +348,7 @@ test "the file only grows when little of it is free, through any mix of commands
 
     // Each page that was free has to have been opened or reused first.
     if Fs.files["t"].size > size {
-      Fs.files["before"] = headers + Fs.files["t"][2 * 4096..]
+      Fs.files["before"] = headers + after_headers(Fs.files["t"])
       expect checker.check("before").free_pages <= saved.pages.read + saved.pages.written
     }
   }
@@ -394,6 +396,9 @@ test "cutting and reinserting the clip that added a level costs about as much as
   expect checker.check("at_edge").levels == 7
 }
 
+// The memory that an insert or a cut may ask for on each level. It has nothing to do with pages.
+const bytes_per_level = 4096
+
 // Work that touches no page is seen by the memory that it asks for.
 test "an edit in a batch takes memory for each level, and not for each clip" (seed: u64) {
   store.create("t", 4)
@@ -410,7 +415,7 @@ test "an edit in a batch takes memory for each level, and not for each clip" (se
     }
 
     bytes = sim.bytes_allocated(() => { current = make_edits(edit next, current.take(), [change]) })
-    expect bytes <= 4096 * (height + 1)
+    expect bytes <= bytes_per_level * (height + 1)
   }
 }
 
@@ -421,6 +426,6 @@ test "a move in a batch takes memory for each level, and not for each clip" (see
   for _ in 0..100 {
     (change, levels) = (random_move(edit rng, 4000), (current?.height else 0) + 1)
     bytes = sim.bytes_allocated(() => { current = make_edits(edit next, current.take(), [change]) })
-    expect bytes <= 3 * 4096 * levels  // It splits the tree three times.
+    expect bytes <= 3 * bytes_per_level * levels  // It splits the tree three times.
   }
 }

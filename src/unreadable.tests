@@ -8,6 +8,7 @@ import ./header { header_pages }
 import ./model { Model, Request, perform }
 import ./page { page_size }
 import ./store { Damage }
+import ./testing/file_bytes { garble }
 import ./timeline
 
 with Fs, Disk, FileInfo, FileControl = FakeDisk.new()
@@ -76,7 +77,7 @@ fn random_file(seed: u64) -> (List<u8>, List<Command>) {
 }
 
 fn with_garbled(take bytes: List<u8>, copies: [Int]) -> List<u8> {
-  for place in copies { bytes[place * page_size + 100] +%= 1 }
+  for place in copies { garble(edit bytes, place) }
   bytes
 }
 

@@ -7,6 +7,7 @@ import subprocess
 
 CLIPS = 1_000_000
 LENGTH = 4800
+PAGE_SIZE = 4096
 
 
 def run(*arguments, lines=()):
@@ -90,7 +91,7 @@ for _ in range(999):
 assert run("history", "ep").stdout == "undo 1 redo 999 keep 1000\n"
 assert run("list", "ep").stdout == clips
 *_, pages, _, free, _, history = run("check", "ep").stdout.split()
-assert (2 + int(pages) + int(free) + int(history)) * 4096 == os.path.getsize("ep")
+assert (2 + int(pages) + int(free) + int(history)) * PAGE_SIZE == os.path.getsize("ep")
 
 # This drops 1000 undone steps, and the last of them is the batch.
 touching(8, 8, "undo", "ep")

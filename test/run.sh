@@ -2,6 +2,8 @@
 # Runs each command of the built program, $PROGRAM, on a real file. It starts in an empty folder.
 set -eu
 
+page_size=4096
+
 # Runs the program with the remaining arguments, and checks its exit code and its output.
 expect() {
   expected="$1 $2"
@@ -39,7 +41,7 @@ expect_copy() {
 # Spoils the page whose number is in this word of the header.
 damage() {
   page=$(od -An -tu8 -j $(($1 * 8)) -N 8 ep)
-  printf x | dd of=ep bs=1 seek=$((page * 4096 + 100)) conv=notrunc 2> err
+  printf x | dd of=ep bs=1 seek=$((page * page_size + 100)) conv=notrunc 2> err
 }
 
 damage 9  # the free list
