@@ -1,17 +1,15 @@
 // These tests make edits on a disk that fails again and again, and hold the file to what each
 // edit's user was told, with either copy of the header damaged.
-import io
 import system { FakeDisk }
 import ./checker
 import ./clips { Clip }
 import ./header
+import ./model { Answer, attempt }
 import ./store
 import ./testing/file_bytes { garble, page_in }
 import ./timeline
 
 with Fs, Disk, FileInfo, FileControl = FakeDisk.new()
-
-type Answer = acknowledged | not_made | in_doubt
 
 // Edit number n inserts a clip of recording n.
 type History { answers: List<Answer> = [] }
@@ -26,12 +24,7 @@ fn History.new(edits: Size) -> History {
 
 fn History.try_edit(self) -> Answer {
   clip = Clip { recording: @answers.size, start: 0, length: 1 }
-  _ = timeline.apply("t", [:insert(0, clip)]) catch e {
-    expect e is io.Error(_) | store.InDoubt(_)
-    return if e is io.Error(_) { :not_made } else { :in_doubt }
-  }
-
-  :acknowledged
+  attempt("t", :apply([:insert(0, clip)]))
 }
 
 // An edit of a small file makes fewer writes and syncs than this, so the largest lets it finish.
@@ -78,7 +71,7 @@ fn History.expect_kept(self) {
     saved = timeline.all_clips("damaged").map(clip => clip.recording)
     expect checker.check("damaged").clips == saved.size
     for recording, answer in @answers {
-      if answer is not :in_doubt { expect saved.has(recording) == (answer is :acknowledged) }
+      if answer is not :in_doubt { expect saved.has(recording) == (answer is :acknowledged(_)) }
     }
   }
 }
@@ -159,7 +152,7 @@ test "`most_changes` is enough for an edit that has to mend the header and trim 
   history.add(:failing_edit(5))
   damage_if_other_is_readable("t", each(0, 1))
   history.add(:failing_edit(most_changes))
-  expect history.answers[2..] == [:not_made, :acknowledged]
+  expect history.answers[2..] is [:not_made, :acknowledged(_)]
 }
 
 test "answers stay true through any mix of failures, power cuts and damage" (steps: List<Step>) {

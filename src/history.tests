@@ -1,8 +1,7 @@
-import io
 import random
 import system { FakeDisk }
 import ./checker
-import ./model { Model, Request, perform }
+import ./model { Model, Request, attempt, perform }
 import ./page { page_size }
 import ./store
 import ./testing/file_bytes { after_headers, headers_in }
@@ -62,24 +61,16 @@ test "every kept step survives any mix of failing commands and power cuts" (seed
 
     after = rng.below(30)
     if rng.below(2) == 0 { Fs.failing_changes = [after] } else { Disk.power_loss_after = after }
-    is_made = try_to_perform(request)
+    answer = attempt("t", request)
     Fs.failing_changes = []
     Disk.restart(rng.below(100))
-    if is_made else changed.is_in("t") { expected = changed }
+    if answer is :acknowledged(_) or (answer is :in_doubt and changed.is_in("t")) {
+      expected = changed
+    }
 
     expect expected.is_in("t")
     expect checker.check("t") succeeds
     Fs.files["copy"] = Fs.files["t"]
     expected.expect_every_version("copy")
   }
-}
-
-// Returns whether the edit was made, or none if that's in doubt.
-fn try_to_perform(request: Request) -> Bool? {
-  _ = perform("t", request) catch e {
-    expect e is io.Error(_) | store.InDoubt(_)
-    return if e is io.Error(_) { false } else { none }
-  }
-
-  true
 }

@@ -1,13 +1,14 @@
 // These tests follow each copy of the header through the system's cache and onto the disk, which
 // FakeDisk only does for a whole file.
-import io
-import system { FakeDisk, OpenFile }
+import system { FakeDisk }
 import ./checker
 import ./clips { Clip }
 import ./header
+import ./model { attempt }
 import ./page { page_size }
 import ./store
 import ./testing/file_bytes { after_headers, page_in }
+import ./testing/watched_disk { Call, WatchedDisk }
 import ./timeline
 
 with Fs, Disk, FileInfo, FileControl = FakeDisk.new()
@@ -40,54 +41,21 @@ fn HeaderCopy.evict(edit self) {
 // How an edit ends. Its syncs are counted from 1.
 type Ending = finishes | killed_at(sync: Int) | fails_at(sync: Int, Fate)
 
+// What one of an edit's syncs does with the writes before it. A kill leaves them waiting.
+fn Ending.fate_at(self, sync: Int) -> Fate? {
+  match self {
+    :killed_at(last) if last == sync => none
+    :fails_at(last, fate) if last == sync => fate
+    else => :saved
+  }
+}
+
 // A file with one clip, of 1000 samples at first. Each edit cuts from its start.
 data Machine {
   copies: List<HeaderCopy>,
   pages: List<u8>,
   allowed: List<Int> = [1000],  // the lengths that the edits' answers leave possible
   is_mending: Bool = false,     // whether an edit has met damage, and none has finished since
-  ending: Ending = :finishes,
-  failing_read: Place? = none,  // the copy that the latest edit couldn't read
-  syncs: Int = 0,               // by the latest edit
-}
-
-Machine is Disk {
-  fn read_at(edit self, file: OpenFile, at: Int, edit into: [u8]) -> Disk.read_at {
-    if @failing_read == at / page_size {
-      :failed(:other)
-    } else {
-      Disk.read_at(file, at, edit into)
-    }
-  }
-
-  fn write_at(edit self, file: OpenFile, at: Int, bytes: [u8]) -> Disk.write_at {
-    if edit @copies.get(at / page_size) is some(written) {
-      (written.cached, written.is_dirty) = (copy bytes, true)
-    }
-
-    Disk.write_at(file, at, bytes)
-  }
-
-  fn sync_yielding(edit self, file: OpenFile, _whole: Bool) -> Disk.sync_yielding {
-    @syncs += 1
-    is_file = Disk.stat_file(file) is :ok(stat) and stat.kind is :file
-    match @ending {
-      :killed_at(sync) if sync == @syncs => :failed(:other)
-      :fails_at(sync, fate) if sync == @syncs => {
-        if is_file { @flush(fate) }
-        :failed(:other)
-      }
-      else => {
-        if is_file { @flush(:saved) }
-        :done
-      }
-    }
-  }
-
-  forward open, open_like, open_to_change, open_above, save_target, draft, draft_in_turn, draft_like
-  forward create_to_replace, publish, copy_range, read_at_yielding, sync, resize
-  forward reserve, truncate_and_reopen, size, stat_file, lock, is_locked, sync_parent, unlink
-  forward keep_open, free_space, close, real_path
 }
 
 fn Machine.flush(edit self, fate: Fate) {
@@ -106,25 +74,47 @@ fn Machine.mount(self) {
   Fs.files["t"] = concat([@copies[0].cached, @copies[1].cached, @pages])
 }
 
+// Makes an edit. `failing_read` is a copy of the header that it can't read.
 fn Machine.cut(edit self, length: clips.Length, ending: Ending, failing_read: Place? = none) {
   @mount()
-  (@ending, @failing_read, @syncs) = (ending, failing_read, 0)
+  var disk = WatchedDisk {}
+  if ending is :killed_at(sync) | :fails_at(sync, _) { disk.failing_sync = sync }
+  if failing_read is some(place) { disk.bad_pages = [place] }
   is_garbled = @copies.any(each_copy => each_copy.cached == noise)
   if is_garbled or failing_read is not none { @is_mending = true }
-  {
-    saved = with Disk = edit self { timeline.apply("t", [:cut(0, length)]) }
-    expect if @is_mending { @syncs <= most_syncs } else { @syncs == 5 }
+
+  answer = with Disk = edit disk { attempt("t", :apply([:cut(0, length)])) }
+  @follow(disk.calls, ending)
+  if answer is :acknowledged(saved) {
+    expect if @is_mending { disk.syncs() <= most_syncs } else { disk.syncs() == 5 }
     (@allowed, @is_mending) = ([saved.samples], false)
-  } catch e {
-    expect e is io.Error(_) | store.InDoubt(_)
-    expect ending is :killed_at(sync) | :fails_at(sync, _) and sync == @syncs
-    if e is store.InDoubt(_) {
-      offered = header.decode(@copies[spare_copy].cached) else panic("the spare was written")
-      @allowed.push(offered.samples())
-    }
+  } else {
+    expect disk.failing_sync == disk.syncs()
+  }
+
+  if answer is :in_doubt {
+    offered = header.decode(@copies[spare_copy].cached) else panic("the spare was written")
+    @allowed.push(offered.samples())
   }
 
   @pages = after_headers(Fs.files["t"])
+}
+
+// Takes each copy through an edit's writes and syncs.
+fn Machine.follow(edit self, calls: [Call], ending: Ending) {
+  var syncs = 0
+  for call in calls {
+    match call {
+      :read(_, _) => {}
+      :write(at, bytes) => if edit @copies.get(at / page_size) is some(written) {
+        (written.cached, written.is_dirty) = (bytes, true)
+      }
+      :sync(is_file) => {
+        syncs += 1
+        if is_file and ending.fate_at(syncs) is some(fate) { @flush(fate) }
+      }
+    }
+  }
 }
 
 fn Machine.cut_power(edit self, main: Fate, spare: Fate) {

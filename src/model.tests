@@ -1,4 +1,5 @@
 // A timeline and its history as plain lists, which other tests compare the engine with.
+import io
 import random
 import ./clips { Clip }
 import ./header { Keep, step_count }
@@ -14,6 +15,18 @@ pub fn perform(path: Path, request: Request) -> Saved {
     :redo => timeline.take_step(path, :redo)
     :forget => timeline.forget(path)
   }
+}
+
+// What the user is told of a valid request, on a disk that may fail.
+pub type Answer = acknowledged(Saved) | not_made | in_doubt
+
+pub fn attempt(path: Path, request: Request) -> Answer {
+  saved = perform(path, request) catch e {
+    expect e is io.Error(_) | store.InDoubt(_)
+    return if e is io.Error(_) { :not_made } else { :in_doubt }
+  }
+
+  :acknowledged(saved)
 }
 
 pub data Model {

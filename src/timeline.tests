@@ -1,12 +1,12 @@
 import random
 import sim
-import system { FakeDisk, OpenFile }
+import system { FakeDisk }
 import tasks
 import ./checker
 import ./header { Fanout, Keep }
 import ./model as plain { Request, moved_by_hand, perform, random_move }
-import ./page { page_size }
 import ./testing/file_bytes { after_headers, garble, headers_in }
+import ./testing/watched_disk { WatchedDisk }
 
 with Fs, Disk, FileInfo, FileControl = FakeDisk.new()
 
@@ -194,41 +194,21 @@ test "a reader doesn't wait for another reader" {
   expect other.header.edits == 1
 }
 
-// Counts the pages that reach the disk, so that the engine's own counters play no part.
-type Meter { pages: PagesTouched = PagesTouched { read: 0, written: 0 } }
-
-Meter is Disk {
-  fn read_at(edit self, file: OpenFile, at: Int, edit into: [u8]) -> Disk.read_at {
-    @pages.read += into.size.ceil_div(page_size)
-    Disk.read_at(file, at, edit into)
-  }
-
-  fn write_at(edit self, file: OpenFile, at: Int, bytes: [u8]) -> Disk.write_at {
-    @pages.written += bytes.size.ceil_div(page_size)
-    Disk.write_at(file, at, bytes)
-  }
-
-  forward open, open_like, open_to_change, open_above, save_target, draft, draft_in_turn, draft_like
-  forward create_to_replace, publish, copy_range, read_at_yielding, sync, sync_yielding, resize
-  forward reserve, truncate_and_reopen, size, stat_file, lock, is_locked, sync_parent, unlink
-  forward keep_open, free_space, close, real_path
-}
-
 // Makes an edit, and expects it to report just the pages that the disk saw.
 fn measured(change: Edit) -> Saved { measured_request(:apply([change])) }
 
 fn measured_request(request: Request) -> Saved {
-  var meter = Meter {}
-  saved = with Disk = edit meter { perform("t", request) }
-  expect saved.pages == meter.pages
+  var disk = WatchedDisk {}
+  saved = with Disk = edit disk { perform("t", request) }
+  expect saved.pages == disk.pages_touched()
   saved
 }
 
 test "a lookup reads the two headers and one page on each level" {
   create_numbered(4, 24, 2)
-  var meter = Meter {}
-  (_, pages) = with Disk = edit meter { source_at("t", each(0, 23, 47)) }
-  expect pages == meter.pages and pages == PagesTouched { read: 2 + 4, written: 0 }
+  var disk = WatchedDisk {}
+  (_, pages) = with Disk = edit disk { source_at("t", each(0, 23, 47)) }
+  expect pages == disk.pages_touched() and pages == PagesTouched { read: 2 + 4, written: 0 }
 }
 
 test "an edit counts its pages whichever copy of the header it first rewrites" {
@@ -323,10 +303,11 @@ test "a step takes space, and reads in a check, only for what it changed" {
   for step in 0..100 { _ = apply("t", [:cut(step * 50, 1)]) }
   for _ in 0..each(0, 50, 100) { _ = take_step("t", :undo) }
 
-  var meter = Meter {}
-  report = with Disk = edit meter { checker.check("t") }
+  var disk = WatchedDisk {}
+  report = with Disk = edit disk { checker.check("t") }
   expect report.history_pages <= 100 * (report.levels + 3)
-  expect meter.pages.read <= 2 + report.tree_pages + report.free_pages + 2 * report.history_pages
+  expect disk.pages_touched().read
+    <= 2 + report.tree_pages + report.free_pages + 2 * report.history_pages
 }
 
 test "the file only grows when little of it is free, through any mix of commands" (seed: u64) {

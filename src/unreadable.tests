@@ -1,7 +1,7 @@
 // These tests take pages away from a file, and compare each command with what it does otherwise.
 import io
 import random
-import system { FakeDisk, OpenFile }
+import system { FakeDisk }
 import ./checker
 import ./clips { Samples }
 import ./header { header_pages }
@@ -9,24 +9,10 @@ import ./model { Model, Request, perform }
 import ./page { page_size }
 import ./store { Damage }
 import ./testing/file_bytes { garble }
+import ./testing/watched_disk { WatchedDisk }
 import ./timeline
 
 with Fs, Disk, FileInfo, FileControl = FakeDisk.new()
-
-// Fails each read of a bad page, and notes every page that's asked for.
-data Sectors { bad: List<Int> = [], asked: List<Int> = [] }
-
-Sectors is Disk {
-  fn read_at(edit self, file: OpenFile, at: Int, edit into: [u8]) -> Disk.read_at {
-    @asked.push(at / page_size)
-    if @bad.has(at / page_size) { :failed(:other) } else { Disk.read_at(file, at, edit into) }
-  }
-
-  forward open, open_like, open_to_change, open_above, save_target, draft, draft_in_turn, draft_like
-  forward create_to_replace, publish, copy_range, read_at_yielding, sync, sync_yielding, resize
-  forward reserve, truncate_and_reopen, size, stat_file, lock, is_locked, sync_parent, unlink
-  forward keep_open, free_space, close, real_path, write_at
-}
 
 // `info` and `history` each print part of the header.
 type Command = at(Samples) | list | header | check | change(Request)
@@ -46,9 +32,9 @@ fn answer(command: Command) -> Text {
 }
 
 // Runs a command on a file with these bytes. Unless it saves an edit, it has to leave them alone.
-fn Sectors.run(edit self, command: Command, bytes: [u8]) -> Outcome {
+fn run(edit disk: WatchedDisk, command: Command, bytes: [u8]) -> Outcome {
   Fs.files["t"] = bytes
-  outcome = Outcome.answer(with Disk = edit self { answer(command) }) catch e {
+  outcome = Outcome.answer(with Disk = edit disk { answer(command) }) catch e {
     match e {
       io.Error(_) => :read_error
       Damage(damage) => :damaged(damage)
@@ -97,12 +83,12 @@ test "a read error is as garbling in one copy of the header, and stops what need
   bad_copies = copies_with(:read_error, faults)
   bad_pages: List<Int> = if other_page is some(number) { [header_pages + number % 16] } else { [] }
   for command in commands {
-    var working = Sectors {}, failing = Sectors { bad: bad_copies + bad_pages }
-    if_garbled = working.run(command, with_garbled(bytes, bad_copies))
+    var working = WatchedDisk {}, failing = WatchedDisk { bad_pages: bad_copies + bad_pages }
+    if_garbled = run(edit working, command, with_garbled(bytes, bad_copies))
     edited = copy Fs.files["t"]
-    outcome = failing.run(command, bytes)
+    outcome = run(edit failing, command, bytes)
     has_no_header = not faults.has(:sound) and not bad_copies.is_empty()
-    if has_no_header or bad_pages.any(number => working.asked.has(number)) {
+    if has_no_header or bad_pages.any(number => working.pages_asked().has(number)) {
       expect outcome is :read_error
     } else {
       expect outcome == if_garbled
@@ -119,11 +105,11 @@ test "a short file answers the lookups whose pages it still has, and refuses all
   bytes = with_garbled(sound, [0, 1].filter(place => garbled[place]))
   for command in commands {
     // What a sound file's command reads is all that it needs.
-    var needed = Sectors {}, sectors = Sectors {}
-    _ = needed.run(command, sound)
-    if_whole = sectors.run(command, bytes)
+    var needed = WatchedDisk {}, disk = WatchedDisk {}
+    _ = run(edit needed, command, sound)
+    if_whole = run(edit disk, command, bytes)
     for pages in 0..bytes.size / page_size {
-      has_needed = needed.asked.all(number => number < pages)
+      has_needed = needed.pages_asked().all(number => number < pages)
       expected: Outcome = if pages < header_pages {
         :damaged(:not_a_timeline)
       } else if garbled == [true, true] or (has_needed and command is not :check | :change(_)) {
@@ -133,7 +119,7 @@ test "a short file answers the lookups whose pages it still has, and refuses all
       }
 
       for part in [0, page_size - 1] {
-        expect sectors.run(command, bytes[..pages * page_size + part]) == expected
+        expect run(edit disk, command, bytes[..pages * page_size + part]) == expected
       }
     }
   }
