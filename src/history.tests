@@ -1,17 +1,18 @@
 import random
 import system { FakeDisk }
 import ./checker
-import ./model { Model, Request, attempt, perform }
 import ./page { page_size }
 import ./store
 import ./testing/file_bytes { after_headers, headers_in }
+import ./testing/requests { Request, attempt, perform }
+import ./testing/version_model { VersionModel }
 
 with Fs, Disk, FileInfo, FileControl = FakeDisk.new()
 
 test "random commands agree with a list of every version's clips" (seed: u64) {
   set_time_limit(120s)
   var rng = random.new(seed)
-  var expected = Model { keep: [0, 1, 3, 30, 100][rng.below(5)] }
+  var expected = VersionModel { keep: [0, 1, 3, 30, 100][rng.below(5)] }
   store.create("t", 4, expected.keep)
   for _ in 0..40 {
     (headers, before) = (headers_in(Fs.files["t"]), copy expected)
@@ -37,7 +38,7 @@ test "random commands agree with a list of every version's clips" (seed: u64) {
 }
 
 test "a long history is gone through both ways, after any number of its steps were dropped" {
-  var rng = random.new(1), expected = Model { keep: each(25, 26, 60) }
+  var rng = random.new(1), expected = VersionModel { keep: each(25, 26, 60) }
   store.create("t", 4, expected.keep)
   for _ in 0..expected.keep + each(0, 1, 24, 25, 26) {
     request = Request.apply([expected.random_edit(edit rng)])
@@ -51,7 +52,7 @@ test "a long history is gone through both ways, after any number of its steps we
 
 test "every kept step survives any mix of failing commands and power cuts" (seed: u64) {
   set_time_limit(120s)
-  var rng = random.new(seed), expected = Model { keep: 3 }
+  var rng = random.new(seed), expected = VersionModel { keep: 3 }
   Fs.garbles_torn_writes = true
   store.create("t", 4, expected.keep)
   for _ in 0..30 {

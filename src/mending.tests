@@ -4,10 +4,10 @@ import system { FakeDisk }
 import ./checker
 import ./clips { Clip }
 import ./header
-import ./model { attempt }
 import ./page { page_size }
 import ./store
 import ./testing/file_bytes { after_headers, page_in }
+import ./testing/requests { attempt }
 import ./testing/watched_disk { Call, WatchedDisk }
 import ./timeline
 

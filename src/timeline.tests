@@ -4,16 +4,17 @@ import system { FakeDisk }
 import tasks
 import ./checker
 import ./header { Fanout, Keep }
-import ./model as plain { Request, moved_by_hand, perform, random_move }
 import ./testing/file_bytes { after_headers, garble, headers_in }
+import ./testing/requests { Request, perform }
+import ./testing/version_model { moved_by_hand, random_move }
 import ./testing/watched_disk { WatchedDisk }
 
 with Fs, Disk, FileInfo, FileControl = FakeDisk.new()
 
 // The model is a list with one item for each sample of the timeline.
-type Model { samples: List<Source> = [] }
+type SampleModel { samples: List<Source> = [] }
 
-fn Model.apply(edit self, change: Edit) {
+fn SampleModel.apply(edit self, change: Edit) {
   match change {
     :insert(position, clip) => for offset in 0..clip.length {
       @samples.insert(position + offset, Source {
@@ -54,7 +55,7 @@ fn random_edit(edit rng: random.Rng, length: Size) -> Edit {
 type SmallFanout = Fanout where it <= 7
 
 test "random edits agree with a list of samples" (seed: u64, fanout: SmallFanout) {
-  var rng = random.new(seed), model = Model {}
+  var rng = random.new(seed), model = SampleModel {}
   store.create("t", fanout)
   for _ in 0..20 {
     (headers, before) = (headers_in(Fs.files["t"]), copy model.samples)

@@ -5,10 +5,11 @@ import system { FakeDisk }
 import ./checker
 import ./clips { Samples }
 import ./header { header_pages }
-import ./model { Model, Request, perform }
 import ./page { page_size }
 import ./store { Damage }
 import ./testing/file_bytes { garble }
+import ./testing/requests { Request, perform }
+import ./testing/version_model { VersionModel }
 import ./testing/watched_disk { WatchedDisk }
 import ./timeline
 
@@ -49,7 +50,7 @@ fn run(edit disk: WatchedDisk, command: Command, bytes: [u8]) -> Outcome {
 // Returns the bytes of a file that has had a few edits, and one command of each kind for it.
 fn random_file(seed: u64) -> (List<u8>, List<Command>) {
   var rng = random.new(seed)
-  var expected = Model { keep: rng.below(3) }
+  var expected = VersionModel { keep: rng.below(3) }
   store.create("t", 4, expected.keep)
   for _ in 0..rng.below(6) {
     request = expected.random_request(edit rng)

@@ -1,35 +1,14 @@
-// A timeline and its history as plain lists, which other tests compare the engine with.
-import io
+// A timeline and its history as a plain list of clips for each version, which tests compare the
+// engine with. It shares the engine's code for splitting a clip, so timeline.tests has another
+// model, of single samples, which doesn't.
 import random
-import ./clips { Clip }
-import ./header { Keep, step_count }
-import ./store
-import ./timeline { Edit, Saved }
+import ../clips { Clip }
+import ../header { Keep, step_count }
+import ../store
+import ../timeline { Edit }
+import ./requests { Request, perform }
 
-pub type Request = apply(List<Edit>) | undo | redo | forget
-
-pub fn perform(path: Path, request: Request) -> Saved {
-  match request {
-    :apply(changes) => timeline.apply(path, changes)
-    :undo => timeline.take_step(path, :undo)
-    :redo => timeline.take_step(path, :redo)
-    :forget => timeline.forget(path)
-  }
-}
-
-// What the user is told of a valid request, on a disk that may fail.
-pub type Answer = acknowledged(Saved) | not_made | in_doubt
-
-pub fn attempt(path: Path, request: Request) -> Answer {
-  saved = perform(path, request) catch e {
-    expect e is io.Error(_) | store.InDoubt(_)
-    return if e is io.Error(_) { :not_made } else { :in_doubt }
-  }
-
-  :acknowledged(saved)
-}
-
-pub data Model {
+pub data VersionModel {
   keep: Keep,
   versions: List<List<Clip>> = [[]],  // from the oldest to the newest
   current: Size = 0,
@@ -37,7 +16,7 @@ pub data Model {
 }
 
 // Returns false if there's no such step.
-pub fn Model.perform(edit self, request: Request) -> Bool {
+pub fn VersionModel.perform(edit self, request: Request) -> Bool {
   match request {
     :apply(changes) => {
       var edited = copy @versions[@current]
@@ -78,7 +57,7 @@ pub fn moved_by_hand(listed: [Clip], position: Int, length: Int, to: Int) -> Lis
 }
 
 // Whether a file has these clips, and the same counts.
-pub fn Model.is_in(self, path: Path) -> Bool {
+pub fn VersionModel.is_in(self, path: Path) -> Bool {
   saved = store.open_to_read(path).header
   saved.edits == @edits
     and saved.history.keep == @keep
@@ -88,7 +67,7 @@ pub fn Model.is_in(self, path: Path) -> Bool {
 }
 
 // Undoes every step in a file, and then redoes them all.
-pub fn Model.expect_every_version(take self, path: Path) {
+pub fn VersionModel.expect_every_version(take self, path: Path) {
   for request in [Request.undo, Request.redo] {
     while @perform(request) {
       _ = perform(path, request)
@@ -97,7 +76,7 @@ pub fn Model.expect_every_version(take self, path: Path) {
   }
 }
 
-pub fn Model.random_edit(self, edit rng: random.Rng) -> Edit {
+pub fn VersionModel.random_edit(self, edit rng: random.Rng) -> Edit {
   length = @versions[@current].sum(clip => clip.length)
   if length > 1 and rng.below(4) == 0 { return random_move(edit rng, length) }
   if length == 0 or rng.below(3) > 0 {
@@ -121,7 +100,7 @@ fn random_clip(edit rng: random.Rng) -> Clip {
   Clip { recording: rng.below(1000), start: rng.below(1000), length: 1 + rng.below(4) }
 }
 
-pub fn Model.random_request(self, edit rng: random.Rng) -> Request {
+pub fn VersionModel.random_request(self, edit rng: random.Rng) -> Request {
   match rng.below(20) {
     0..=4 => :undo
     5..=7 => :redo
