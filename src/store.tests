@@ -1,3 +1,5 @@
+// These tests are about which files open, what can be read from them, and keeping a file's name.
+// Those of a commit that meets a failure or damage in the header are in recovery.tests.
 import file_details
 import system { FakeDisk }
 import ./clips { Clip }
@@ -9,7 +11,7 @@ with Fs, Disk, FileInfo, FileControl = FakeDisk.new()
 
 // Commits a timeline of one clip, whose recording is the number of the edit. It takes turns between
 // two pages, so each commit writes over the version before last.
-fn commit_next() {
+pub fn commit_next() {
   store = open_to_edit("t")
   edits = store.header.edits + 1
   number = header_pages + (edits - 1) % 2
@@ -20,13 +22,8 @@ fn commit_next() {
   _ = store.commit([NewPage { number, bytes }], next)
 }
 
-fn succeeds_in_committing() -> Bool {
-  commit_next() catch _ { return false }
-  true
-}
-
 // Returns the number of edits that the file has, having checked that it has the last one's page.
-fn saved_edits() -> Int {
+pub fn saved_edits() -> Int {
   var store = open_to_read("t")
   root = store.header.root else return 0
   leaf = store.read(root.child.link)
@@ -34,7 +31,7 @@ fn saved_edits() -> Int {
   store.header.edits
 }
 
-fn create_with_edits(count: Int) {
+pub fn create_with_edits(count: Int) {
   create("t", 170)
   for _ in 0..count { commit_next() }
 }
@@ -42,115 +39,6 @@ fn create_with_edits(count: Int) {
 test "a commit is there after a power cut" {
   create_with_edits(3)
   Disk.restart(0)
-  expect saved_edits() == 3
-}
-
-test "a power cut that garbles what's being written leaves the old version or the new" {
-  create_with_edits(2)
-  Fs.garbles_torn_writes = true
-  Disk.power_loss_after = each(0..11)
-  is_acknowledged = succeeds_in_committing()
-  Disk.restart(each(0..12))
-  expect saved_edits() == 3 or (saved_edits() == 2 and not is_acknowledged)
-}
-
-test "a failed write or sync, and then a power cut during the next run, lose nothing" {
-  earlier = each(0, 2)
-  create_with_edits(earlier)
-  Fs.garbles_torn_writes = true
-  Fs.failing_changes = [each(0..10)]
-  _ = succeeds_in_committing()
-  Fs.failing_changes = []
-  if each(false, true) { Disk.drop_cache() }
-
-  seen = saved_edits()
-  Disk.power_loss_after = each(0..12)
-  is_acknowledged = succeeds_in_committing()
-  Disk.restart(each(0..4))
-  expect if is_acknowledged {
-    saved_edits() == seen + 1
-  } else {
-    earlier <= saved_edits() <= seen + 1
-  }
-}
-
-test "only a failure to save the new header leaves a commit in doubt" {
-  create_with_edits(2)
-  Fs.syncs_before_failure = each(0, 1, 2)
-  expect commit_next() fails io.Error { .. }
-  expect saved_edits() == 2
-
-  Fs.syncs_before_failure = none
-  commit_next()
-  Fs.syncs_before_failure = each(3, 4)
-  expect commit_next() fails InDoubt { .. }
-}
-
-test "either copy of the header is enough, and the next commit mends the other" {
-  create_with_edits(2)
-  damaged = each(main_copy, spare_copy)
-  garble(edit Fs.files["t"], damaged)
-  expect saved_edits() == 2
-
-  commit_next()
-  garble(edit Fs.files["t"], 1 - damaged)
-  expect saved_edits() == 3
-
-  garble(edit Fs.files["t"], damaged)
-  expect saved_edits() fails Damage.no_header
-}
-
-fn expect_syncs_in_commit(count: Int) {
-  Fs.syncs_before_failure = count
-  commit_next()
-  expect Fs.syncs_before_failure == 0
-}
-
-test "a commit takes a sixth sync only to mend a copy of the header" {
-  create_with_edits(2)
-  damaged = each(main_copy, spare_copy)
-  garble(edit Fs.files["t"], damaged)
-  expect_syncs_in_commit(6)
-  expect_syncs_in_commit(5)
-}
-
-test "a mend takes six syncs again if its first header's sync failed, and five if its second's did" {
-  create_with_edits(2)
-  damaged = each(main_copy, spare_copy)
-  garble(edit Fs.files["t"], damaged)
-  (working, needed) = each((1, 6), (2, 5))
-  Fs.syncs_before_failure = working
-  expect commit_next() fails io.Error { .. }
-  expect_syncs_in_commit(needed)
-}
-
-test "a spare that an earlier version wrote without its pages is passed over, and then replaced" {
-  create_with_edits(1)
-  saved = open_to_read("t").header
-  stray = header.encode(Header { ..saved, edits: 2, page_count: 9 })
-  Fs.files["t"] = Fs.files["t"][..page_size] + stray + after_headers(Fs.files["t"])
-  expect saved_edits() == 1
-
-  Fs.syncs_before_failure = 2
-  expect commit_next() fails io.Error { .. }
-  garble(edit Fs.files["t"], main_copy)
-  expect saved_edits() == 1
-}
-
-test "a mend that an earlier version left unfinished is finished, whichever copy it had marked" {
-  create_with_edits(1)
-  saved = open_to_read("t").header
-  marked = each(main_copy, spare_copy)
-  copies = [main_copy, spare_copy].map(place => Header {
-    ..saved,
-    mends: if place == marked { 1 } else { 0 },
-  })
-
-  Fs.files["t"] =
-    copies.flat_map(contents => header.encode(contents)) + after_headers(Fs.files["t"])
-  expect saved_edits() == 1
-  expect_syncs_in_commit(6)
-  expect_syncs_in_commit(5)
   expect saved_edits() == 3
 }
 

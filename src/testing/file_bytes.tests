@@ -2,6 +2,9 @@
 import ../header { header_pages }
 import ../page { page_size }
 
+// The page of one copy of the header.
+pub type Place = Int where 0 <= it < header_pages
+
 // Changes one byte of a page, in a way that doing so again doesn't undo. A copy of the header is
 // still known for one, unless the byte is among its first words.
 pub fn garble(edit bytes: List<u8>, page: Int, at: Int = 100) { bytes[page * page_size + at] +%= 1 }

@@ -1,32 +1,30 @@
-// These tests follow each copy of the header through the system's cache and onto the disk, which
-// FakeDisk only does for a whole file.
+// Follows each copy of the header through the system's cache and onto the disk, which FakeDisk only
+// does for a whole file.
 import system { FakeDisk }
-import ./checker
-import ./clips { Clip }
-import ./header
-import ./page { page_size }
-import ./store
-import ./testing/file_bytes { after_headers, page_in }
-import ./testing/requests { attempt }
-import ./testing/watched_disk { Call, WatchedDisk }
-import ./timeline
+import ../checker
+import ../clips { Clip }
+import ../header
+import ../page { page_size }
+import ../recovery { main_copy, spare_copy }
+import ../store
+import ../timeline
+import ./file_bytes { Place, after_headers, page_in }
+import ./requests { attempt }
+import ./watched_disk { Call, WatchedDisk }
 
+// This only says which fake `Fs` is. The disk itself is the calling test's.
 with Fs, Disk, FileInfo, FileControl = FakeDisk.new()
 
-type Place = Int where 0 <= it <= 1
-
-const main_copy = 0
-const spare_copy = 1
 const most_syncs = 7
-const noise: List<u8> = List.filled(page_size, u8('x'))
+pub const noise: List<u8> = List.filled(page_size, u8('x'))
 
 // A copy that isn't dirty can still differ from the disk's, if its sync failed.
-data HeaderCopy { cached: List<u8>, on_disk: List<u8>, is_dirty: Bool = false }
+pub data HeaderCopy { cached: List<u8>, on_disk: List<u8>, is_dirty: Bool = false }
 
-fn HeaderCopy.new(bytes: [u8]) -> HeaderCopy { HeaderCopy { cached: bytes, on_disk: bytes } }
+pub fn HeaderCopy.new(bytes: [u8]) -> HeaderCopy { HeaderCopy { cached: bytes, on_disk: bytes } }
 
 // What becomes of a write that hadn't reached the disk.
-type Fate = saved | lost | torn
+pub type Fate = saved | lost | torn
 
 fn HeaderCopy.flush(edit self, fate: Fate) {
   if @is_dirty and fate is :saved { @on_disk = @cached }
@@ -34,12 +32,12 @@ fn HeaderCopy.flush(edit self, fate: Fate) {
   @is_dirty = false
 }
 
-fn HeaderCopy.evict(edit self) {
+pub fn HeaderCopy.evict(edit self) {
   if not @is_dirty { @cached = @on_disk }
 }
 
 // How an edit ends. Its syncs are counted from 1.
-type Ending = finishes | killed_at(sync: Int) | fails_at(sync: Int, Fate)
+pub type Ending = finishes | killed_at(sync: Int) | fails_at(sync: Int, Fate)
 
 // What one of an edit's syncs does with the writes before it. A kill leaves them waiting.
 fn Ending.fate_at(self, sync: Int) -> Fate? {
@@ -51,7 +49,7 @@ fn Ending.fate_at(self, sync: Int) -> Fate? {
 }
 
 // A file with one clip, of 1000 samples at first. Each edit cuts from its start.
-data Machine {
+pub data Machine {
   copies: List<HeaderCopy>,
   pages: List<u8>,
   allowed: List<Int> = [1000],  // the lengths that the edits' answers leave possible
@@ -62,7 +60,7 @@ fn Machine.flush(edit self, fate: Fate) {
   for edit each_copy in @copies { each_copy.flush(fate) }
 }
 
-fn Machine.new(keep: header.Keep) -> Machine {
+pub fn Machine.new(keep: header.Keep) -> Machine {
   store.create("t", 4, keep)
   _ = timeline.apply("t", [:insert(0, Clip { recording: 1, start: 0, length: 1000 })])
   saved = HeaderCopy(page_in(Fs.files["t"], main_copy))
@@ -70,12 +68,12 @@ fn Machine.new(keep: header.Keep) -> Machine {
 }
 
 // Gives the file the bytes that a command would read.
-fn Machine.mount(self) {
+pub fn Machine.mount(self) {
   Fs.files["t"] = concat([@copies[0].cached, @copies[1].cached, @pages])
 }
 
 // Makes an edit. `failing_read` is a copy of the header that it can't read.
-fn Machine.cut(edit self, length: clips.Length, ending: Ending, failing_read: Place? = none) {
+pub fn Machine.cut(edit self, length: clips.Length, ending: Ending, failing_read: Place? = none) {
   @mount()
   var disk = WatchedDisk {}
   if ending is :killed_at(sync) | :fails_at(sync, _) { disk.failing_sync = sync }
@@ -117,33 +115,19 @@ fn Machine.follow(edit self, calls: [Call], ending: Ending) {
   }
 }
 
-fn Machine.cut_power(edit self, main: Fate, spare: Fate) {
+pub fn Machine.cut_power(edit self, main: Fate, spare: Fate) {
   @copies[main_copy].flush(main)
   @copies[spare_copy].flush(spare)
   for edit each_copy in @copies { each_copy.evict() }
 }
 
-fn Machine.is_sound(self) -> Bool {
+pub fn Machine.is_sound(self) -> Bool {
   @mount()
   report = checker.check("t") catch _ { return false }
   @allowed.has(report.samples)
 }
 
-test "the file survives an interrupted mend, the earlier spare's return and a torn write" {
-  var machine = Machine(100)
-  machine.cut(10, :fails_at(4, :lost))
-  machine.copies[main_copy] = HeaderCopy(noise)
-  sync = each(2, 3)
-  machine.cut(20, each(Ending.fails_at(sync, :lost), Ending.killed_at(sync)))
-  machine.copies[spare_copy].evict()
-
-  machine.cut(30, :killed_at(each(2, 3)))
-  machine.cut_power(each(Fate.lost, Fate.torn), :torn)
-  machine.mount()
-  expect timeline.all_clips("t") is [clip] and (clip.start, clip.length) is (0, 1000) | (10, 990)
-}
-
-type Event =
+pub type Event =
   | cut(Ending)
   // The copy's bytes are unharmed, and can be read again later.
   | cut_with_read_error(Place, Ending)
@@ -153,9 +137,9 @@ type Event =
   | power_cut(main: Fate, spare: Fate)
 
 // Which copies can be damaged: either by garbling, or one by both garbling and read errors.
-type Weakness = either | one(Place)
+pub type Weakness = either | one(Place)
 
-fn all_events(weakness: Weakness) -> List<Event> {
+pub fn all_events(weakness: Weakness) -> List<Event> {
   var endings: List<Ending> = [:finishes]
   for sync in 1..=most_syncs {
     endings.push(:killed_at(sync))
@@ -183,7 +167,7 @@ fn Machine.can_lose(self, place: Place) -> Bool {
   @copies[1 - place].on_disk != noise and not @copies[1 - place].is_dirty
 }
 
-fn Machine.undergo(edit self, event: Event) {
+pub fn Machine.undergo(edit self, event: Event) {
   match event {
     :cut(ending) => @cut(1, ending)
     :cut_with_read_error(place, ending) => if @can_lose(place) { @cut(1, ending, place) }
@@ -199,7 +183,7 @@ const telling_words = [3, 11, 12]
 
 // Those grow without end, so two machines count as the same if each word's values are in the same
 // order.
-fn Machine.shape(self) -> List<Bool> {
+pub fn Machine.shape(self) -> List<Bool> {
   headers = @copies.flat_map(each_copy => [each_copy.cached, each_copy.on_disk])
   var shape = headers.map(bytes => bytes == noise) + @copies.map(each_copy => each_copy.is_dirty)
   shape.push(@is_mending)
@@ -209,24 +193,4 @@ fn Machine.shape(self) -> List<Bool> {
   }
 
   shape
-}
-
-test "no order of failed edits, damage, evictions and power cuts loses an acknowledged edit" {
-  set_time_limit(120s)
-  choices = all_events(each(Weakness.either, Weakness.one(main_copy), Weakness.one(spare_copy)))
-  var pending = Deque<(Machine, List<Event>)>(), seen = Set<List<Bool>>()
-  pending.push_back((Machine(0), []))  // With no history, pages are reused at once.
-  while pending.pop_front() is some((machine, past)) {
-    for event in choices {
-      var next = copy machine
-      next.undergo(event)
-      events = past + [event]
-      if not next.is_sound() { panic("the file isn't sound after {events}") }
-      if seen.has(next.shape()) { continue }
-      seen.add(next.shape())
-      pending.push_back((next, events))
-    }
-  }
-
-  expect seen.size > 100
 }
