@@ -118,11 +118,12 @@ One damaged leaf of the tree stops `list` altogether, though `at` still works el
 Damage in free space or in the history stops the edits that reach it, with exit code 3, though the
 timeline is whole. To go on after that, or from a short file, copy its clips into a new file:
 
-    $ timeline create new
-    $ { echo begin; timeline list ep && echo end; } | sed '/^[0-9]/s/^/insert /' | timeline apply new
+    $ timeline create new &&
+        { echo begin; timeline list ep && echo end; } | sed '/^[0-9]/s/^/insert /' | timeline apply new
     samples 48150 edits 5
 
-If `list` fails, there's no `end`, and nothing is saved. The new file counts one edit for each clip.
+If `new` already exists, that stops at `create`. If `list` fails, there's no `end`, and nothing is
+saved. The new file counts one edit for each clip.
 
 ## Backups
 Copy the file while you hold the lock that the commands use:
