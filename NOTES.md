@@ -52,7 +52,7 @@
 - An `apply` whose edits cancel out is still a step.
 
 ### The file
-- Only `create` makes a file, and no lookup writes to one.
+- Only `create` makes a file, and it never replaces one. No lookup writes to a file.
 - The `--fanout` of `create` sets the most entries in a node. The default of 170 fills a page, and a
   smaller one makes a tall tree from few clips.
 - The file never shrinks, except to drop what an unfinished edit added. Freed pages are reused

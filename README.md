@@ -1,12 +1,23 @@
 # timeline
 
-A crash-safe storage engine for an audio episode's timeline. It keeps the clips, which are
-references to stretches of recordings, in one file, as a balanced tree of 4 KiB pages whose branches
-count the samples beneath them. Cutting five million clips out of eight million touches 29 pages,
-and can be undone.
+`timeline` is a storage engine for a podcast editor, with a command that drives it. It keeps an
+episode's *timeline*, which is a sequence of *clips*. Each clip refers to a stretch of samples in
+some recording, and no audio is stored. You can insert, cut and move stretches, undo those edits,
+and ask what plays at any position. Everything after an edit slides along to make room or to close
+the gap.
+
+The timeline is kept in one file, and a crash leaves each edit wholly there or wholly absent. Edits
+stay cheap as the file grows: cutting five million clips out of eight million touches 29 pages of
+4 KiB, and can be undone.
 
 ## Running it
-`stet release -o out/timeline` builds it. With that on your PATH:
+Build it in the project's folder, and put it on your PATH:
+
+    stet release -o out/timeline
+    export PATH="$PWD/out:$PATH"
+
+The examples on this page follow one another, starting in an empty folder. This one makes a
+timeline, edits it and looks at the result:
 
     $ timeline create ep
     $ timeline insert ep 0 1 0 48000       # at 0: recording 1, from its sample 0, for 48000
@@ -21,17 +32,23 @@ and can be undone.
     0 1 0 900
     900 2 7200 300
     1200 1 1000 47000
-    $ printf 'cut 0 100\ninsert 0 3 0 50\n' | timeline apply ep   # all of them or none
-    samples 48150 edits 5
     $ timeline info ep
-    samples 48150 edits 5
-    $ timeline check ep
-    ok samples 48150 clips 4 levels 1 pages 1 free 3 history 12
+    samples 48200 edits 3
+    $ timeline check ep                    # looks for damage anywhere in the file
+    ok samples 48200 clips 3 levels 1 pages 1 free 3 history 9
 
-Positions count samples from 0, and a recording is a whole number that you choose. `--stats` says how many
-pages an edit or a lookup touched. An edit is acknowledged by its line of output, and is durable by
-then. Several commands may run at once. An edit waits until it has the file to itself, and there's
-no queue, so readers that keep overlapping can hold it up for as long as they do.
+Positions count samples from 0, and a recording is a whole number that you choose. An edit is
+acknowledged by its line of output, and is durable by then. `--stats` says how many pages an edit or
+a lookup touched, and `--help` lists every command.
+
+Several commands may run at once. An edit waits until it has the file to itself, and there's no
+queue, so readers that keep overlapping can hold it up for as long as they do.
+
+### Batches
+`apply` reads edits from standard input, one to a line, and saves all of them or none:
+
+    $ printf 'cut 0 100\ninsert 0 3 0 50\n' | timeline apply ep
+    samples 48150 edits 5
 
 If a program feeds `apply`, have it put its lines between `begin` and `end`:
 
@@ -40,10 +57,11 @@ If a program feeds `apply`, have it put its lines between `begin` and `end`:
 
 If it dies before its `end`, the input is incomplete, and nothing changes. Without `begin`, a last
 edit that lacks its newline is incomplete too, but **a batch that stops early at a line's end can't
-be noticed**, and the lines that arrived are saved. A feeder that dies before it sends anything, even
-its `begin`, looks like an empty batch. Then `apply` changes nothing, prints what `info` does and
-gives 0.
+be noticed**, and the lines that arrived are saved. A program that dies before it sends anything,
+even its `begin`, looks like an empty batch. Then `apply` changes nothing, prints what `info` does
+and gives 0.
 
+### Undo and redo
 Each saved `insert`, `cut`, `move` or `apply` is one *step*, which you can take back, even after a
 restart:
 
@@ -66,6 +84,7 @@ an edit. In `check`'s line, `history` is the number of pages that are held only 
 from the version that had no history opens with no steps and a limit of 100. After its next edit,
 that version refuses it.
 
+### Moves
 To reorder segments, `move FILE POSITION LENGTH TO` moves the LENGTH samples that begin at POSITION:
 
     $ timeline create talk
@@ -85,6 +104,7 @@ TO is a position in the timeline as it is before the move, and the timeline's le
 stretch last. It can't be inside the stretch, or at either of its ends. `move POSITION LENGTH TO` is
 also a line for `apply`. A move counts as one edit, and touches few pages however much it moves.
 
+### Exit codes
 | Exit code | Meaning |
 |-|-|
 | 0 | Done |
@@ -96,34 +116,47 @@ also a line for `apply`. A move counts as one edit, and touches few pages howeve
 After a kill or exit code 4, `info` says whether the edit is there now. That only becomes final with
 the next acknowledged edit, so check the count of edits on that one's line too.
 
-The file has two copies of its header, and either is enough. If one is garbled or gives a read
-error, `check` says so on standard error, with its usual output and exit code, and the next edit
-rewrites it. A read error gives 2 if neither copy can be used, or on another page that's needed.
+## When a file is damaged
+A command that needs a damaged page says so, gives exit code 3 and changes nothing.
+
+### The header
+The file has two copies of its header, and either is enough, since a power cut can tear one. If one
+is garbled or gives a read error, `check` says so on standard error, with its usual output and exit
+code. The next edit *mends* it, by rewriting both. A read error gives 2 if neither copy can be used,
+or on another page that's needed.
+
 **The promise covers faults in one copy of the header until its mend finishes.** If the other copy
 has a fault too before then, the file may be lost.
 
-A file isn't a timeline if it doesn't begin with a readable header, and a timeline with both headers
-begins at its byte 4096, as one can in a tar file. Every command that opens it says so, gives 3 and
-changes nothing. A real timeline whose first 4096 bytes are zeros or noise still opens. **The rule
-needs both of the inner headers to be readable.** If the second is damaged or cut off, the archive
-looks like a timeline that has lost its main copy, and an edit can destroy it. A file that *begins*
-with a timeline is one too, and an edit drops whatever follows its last page.
+### Other pages
+One damaged leaf of the tree stops `list` altogether, though `at` still works elsewhere. Damage in
+free space or in the history stops the edits that reach it, though the timeline is whole.
 
+### A short file
 In a file that's shorter than its header says, `at`, `list`, `info` and `history` answer as usual,
 unless they need a page that's wholly or partly missing. Then they give 3, with no answer. `check`
 and every edit give 3, and so does any command if the file is too short for both headers.
 
-One damaged leaf of the tree stops `list` altogether, though `at` still works elsewhere.
-
-Damage in free space or in the history stops the edits that reach it, with exit code 3, though the
-timeline is whole. To go on after that, or from a short file, copy its clips into a new file:
+### Copying the clips to a new file
+If `list` still works on a damaged or short file, you can go on in a new one:
 
     $ timeline create new &&
-        { echo begin; timeline list ep && echo end; } | sed '/^[0-9]/s/^/insert /' | timeline apply new
+        { echo begin; timeline list ep && echo end; } |
+        sed '/^[0-9]/s/^/insert /' | timeline apply new
     samples 48150 edits 5
 
 If `new` already exists, that stops at `create`. If `list` fails, there's no `end`, and nothing is
 saved. The new file counts one edit for each clip.
+
+### A file that isn't a timeline
+An archive, such as a tar file, can hold a timeline that begins at its byte 4096. So a file isn't a
+timeline if it doesn't begin with a readable header, and a timeline with both headers begins at that
+byte. Every command that opens it says so, gives 3 and changes nothing. A real timeline whose first
+4096 bytes are zeros or noise still opens.
+
+**The rule needs both of the inner headers to be readable.** If the second is damaged or cut off,
+the archive looks like a timeline that has lost its main copy, and an edit can destroy it. A file
+that *begins* with a timeline is one too, and an edit drops whatever follows its last page.
 
 ## Backups
 Copy the file while you hold the lock that the commands use:
@@ -140,14 +173,18 @@ And `flock` makes an empty `ep` if there's none, which `cp` would put over your 
 backup a new name.
 
 ## How it works
+The file is a balanced tree of pages. Its leaves hold the clips, and its branches count the samples
+beneath them.
+
 - **Edits** (src/tree.stet) copy the nodes on their path to unused pages. A cut opens only the nodes
   at its two ends and their neighbors, and drops the subtrees between them unread. A move splits the
   tree in three places and joins the parts in their new order, so it too leaves the rest unread.
 - **A commit** (src/store.stet) first makes sure that the file's name is durable, and that both
   copies of the header have the last commit. It then writes those pages, the spare copy and the main
   copy, and syncs after each of the three. There's no log to replay.
-- **A mend** rewrites the unreadable copy of the header, and then the other. Headers count the mends,
-  so if one is interrupted, the next edit knows which copy to write first.
+- **Recovery** (src/recovery.stet) decides which copies a commit rewrites first, and in what order.
+  A mend rewrites the unreadable copy, and then the other. Headers count the mends, so if one is
+  interrupted, the next edit knows which copy to write first.
 - **A step** (src/history.stet) has the root of a neighboring version, and two lists: the pages that
   only that version uses, and those that only this one does. Taking the step swaps them, and
   dropping it frees the first. Neither reads a list.
@@ -165,7 +202,7 @@ every total is right, each step's lists match its trees, and every page is in th
 history or free, exactly once (src/safety.stet). A *commit* saves an edit: it writes some new pages,
 and then replaces the old header with a new one.
 
-Proved:
+### Proved
 - **Lookups.** If a lookup or a listing gives an answer, it's what the file has at those positions.
   It never comes from a page of the tree that has the wrong checksum, height or total. A listing has
   just the current version's clips. A lookup is only refused past the end, and reads at most the two
@@ -200,7 +237,7 @@ Proved:
 - **Locks.** A file is locked before it's read, locked exclusively before a commit writes to it, and
   never unlocked before it's closed.
 
-Where the proofs stop:
+### Where the proofs stop
 - They suppose that nothing else changes the file while a command has it locked. They're about the
   file that the command opened, so if that's renamed while an edit waits, the edit may go with it.
   They take a copy of the header that gave a read error to be garbled.
@@ -217,44 +254,43 @@ Where the proofs stop:
   those to the file format. Damage that leaves a page's 32-bit checksum the same may not be noticed.
 - They begin after the command line and the input are parsed, and end before the output is worded.
 
-Checked at run time, on every read of a tree's page: its checksum, its height, its number of
-entries, and that they add up to the total that its parent has for it. `check` does that for the
-tree of every version. It also checks that nodes are at least half full, that each step's lists
-match its trees, and that every page is in the tree, in the history or free, exactly once.
+### Checked at run time
+Every read of a tree's page checks its checksum, its height, its number of entries, and that they
+add up to the total that its parent has for it. `check` does that for the tree of every version. It
+also checks that nodes are at least half full, that each step's lists match its trees, and that
+every page is in the tree, in the history or free, exactly once.
 
-Only tested:
-- That an edit is wholly present or absent after a crash, along with its change to the history, kept
-  once acknowledged, and absent if its exit code says that no edit was made. Tests simulate kills,
-  power cuts, torn writes and failing disks at each file operation, and kill the built program at
-  random moments. They also cut the power after an edit of a file that was just copied or moved, or
-  is reached through a link.
-- That this still holds with either copy of the header damaged. Tests fail three edits in a row at
-  each write and sync, and mix failures, power cuts and damage at random. They also damage each copy
-  after the other's sync has failed, and then fail the edits that mend it, and cut the power. One
+### Only tested
+- **Valid commands succeed, and split clips in the right places.** Edits and lookups are compared
+  with a plain list of samples, on random edits and on every possible cut of a small tree. Random
+  mixes with `undo`, `redo` and `forget` are compared with a list of every version's clips. Random
+  moves, and every possible move in two small trees, give the clips that a cut and inserts by hand
+  would.
+- **A crash leaves an edit wholly present or absent,** along with its change to the history. The
+  edit is kept once it's acknowledged, and is absent if its exit code says that none was made. Tests
+  simulate kills, power cuts, torn writes and failing disks at each file operation, and kill the
+  built program at random moments. They also cut the power after an edit of a file that was just
+  copied or moved, or is reached through a link.
+- **That still holds with either copy of the header damaged.** Tests fail three edits in a row at
+  each write and sync, interrupt mends, and mix failures, power cuts and damage at random. One
   searches the states that the two copies can reach, when either may also leave the system's cache.
   There either copy may be garbled, or one may be garbled and give read errors that come and go.
-- That a read error on one copy of the header has the same effect as garbling it, and that one on
-  another page stops just the commands that read it.
-- That a batch which is cut short changes nothing. Random batches are cut at every byte.
-- That valid edits and lookups succeed. They're compared with a plain list of samples, on random
-  edits and on every possible cut of a small tree. Random mixes with `undo`, `redo` and `forget` are
-  compared with a list of every version's clips.
-- That a move splits just the clips that a cut and inserts by hand would, and joins none. It's
-  compared with those on random moves, and on every possible move in two small trees.
-- That the tree stays balanced, that the pages an edit touches grow only with the greatest height
-  that the tree has had, and that freed space is reused. The counts that `--stats` gives are
+- **Damage stops only the commands that it should.** `check` finds each kind. A read error on one
+  copy of the header acts as garbling does, and one on another page stops just the commands that
+  read it. Damage in the history doesn't stop `at`, `list` or `info`, and a timeline opens whatever
+  has replaced its first page. Random files are cut short at every page, and each still answers the
+  lookups whose pages it has, while `check` refuses it.
+- **A batch that's cut short changes nothing,** within the limits under "Batches". Random batches
+  are cut at every byte.
+- **Edits stay cheap.** The tree stays balanced, and the pages that an edit touches grow only with
+  the greatest height that the tree has had. That holds however large or many the steps are, up to a
+  batch of a million inserts and 1000 steps dropped at once. The counts that `--stats` gives are
   compared with what a simulated disk sees, and the built program is run on a million clips.
-- That this holds however large or many the steps are, up to a batch of a million inserts and 1000
-  steps dropped at once. And that a step takes space, and reads in `check`, only for what it changed.
-- That damage in the history doesn't stop `at`, `list` or `info`.
-- That a file from the version with no history opens, and that its first step leaves it no header of
-  that version.
-- That each edit in a batch takes memory for each level, and not for each clip.
-- That a short file answers each lookup whose pages it still has, and that `check` refuses it. Random
-  files are cut short at every page.
-- That a timeline opens whatever has replaced its first page.
-- That `check` finds each kind of damage.
-- That commands which run at once act as if one ran after the other, including a slow reader that
-  several edits wait for.
-- That the two commands for backups are safe during edits. A script runs them on 200,000 clips.
-- The command line, the output and the exit codes.
+- **Space isn't wasted.** Freed pages are reused. A step takes space, and reads in `check`, only for
+  what it changed. Each edit in a batch takes memory for each level, and not for each clip.
+- **Commands that run at once act as if one ran after the other,** including a slow reader that
+  several edits wait for. A script runs the two commands for backups during edits of 200,000 clips.
+- **A file from the version with no history opens,** and its first step leaves it no header of that
+  version.
+- **The command line, the output and the exit codes are as this page says.** A script runs each
+  example that's shown after a `$`.
