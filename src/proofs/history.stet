@@ -121,7 +121,6 @@ proof fn taken_step_draft_is_right(commit: Commit, built: [NewPage], taken: Take
     }
   } by {
     if commit.can_start_from(image) and commit.takes(image, taken) {
-      safety.taken_step_laid_out(commit, built, taken)
       safety.taken_step_is_right(image, commit, taken)
     }
   }
