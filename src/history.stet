@@ -206,6 +206,7 @@ pub fn take_step(edit next: Draft, direction: Direction) -> Header {
   sealed = next.seal(step.root, history, saved.edits + 1)
 
   spec commit = commit_of(next, sealed, none, taken.entries(saved.root, step.held))
+  proof safety.taken_step_entries(taken, saved.root, step.held)
   proof stays_accounted(opened, next, commit)
   prove accounts_for_file(commit)
   proof taken_step_draft_is_right(commit, built, taken)

@@ -100,19 +100,10 @@ proof fn new_step_draft_is_right(commit: Commit, built: [NewPage], new: NewStep)
 
 proof fn taken_step_draft_is_right(commit: Commit, built: [NewPage], taken: TakenStep) {
   require commit.builds_stacks(built, taken)
-  require commit.kept == taken.entries(commit.saved.root, taken.step.held)
   claim every image: Image {
     if has_pages(image, commit.pages) { has_pages(image, built) }
   } by {
     safety.taken_step_laid_out(commit, built, taken)
-  }
-
-  claim every census: Census {
-    census.of_entries(commit.kept)
-      == census.of_stack(taken.ahead)
-        + census.of_stack(taken.behind)
-        + census.of_entries(tree_entries(commit.saved.root))
-        + census.of_entries([:bundle(taken.step.held)])
   }
 
   claim every image: Image {
